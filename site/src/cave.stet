@@ -1,0 +1,48 @@
+// A cave at one moment: what stands on its floor, and what's left of its roof.
+import ./grid { Spot }
+
+// How many steps a support reaches through the roof.
+pub const span = 2
+
+// A heap of this height touches the roof.
+pub const tall_heap = 3
+
+pub type Thickness = Int where 1 <= it <= 3
+pub type Ground = wall | floor | pillar | cracked_pillar
+pub type Life = nothing | fern | roost
+
+pub data Tile {
+  ground: Ground = :wall,
+  life: Life = :nothing,
+  thickness: Thickness = 1,
+  has_fallen: Bool = false,
+  rubble: Int = 0,
+}
+
+pub fn Tile.is_pillar(self) -> Bool { @ground is :pillar | :cracked_pillar }
+
+pub fn Tile.is_tall_heap(self) -> Bool { @rubble >= tall_heap }
+
+pub fn Tile.is_support(self) -> Bool { @ground == :wall or @is_pillar() or @is_tall_heap() }
+
+pub fn Tile.has_roof(self) -> Bool { @ground != :wall and not @has_fallen }
+
+pub data Cave { tiles: List<Tile> } where tiles.size == grid.spot_count
+
+pub fn Cave.solid_rock() -> Cave { Cave { tiles: List.filled(grid.spot_count, Tile {}) } }
+
+// The spots of the tiles that pass a test, in reading order.
+pub fn Cave.spots_where(self, passes: fn(Tile) -> Bool) -> List<Spot> {
+  var spots = List<Spot>()
+  for spot in 0..grid.spot_count {
+    if passes(@tiles[spot]) { spots.push(spot) }
+  }
+
+  spots
+}
+
+pub fn Cave.pillars(self) -> List<Spot> { @spots_where(tile => tile.is_pillar()) }
+
+pub fn Cave.ferns(self) -> List<Spot> { @spots_where(tile => tile.life == :fern) }
+
+pub fn Cave.roosts(self) -> List<Spot> { @spots_where(tile => tile.life == :roost) }

@@ -1,0 +1,17 @@
+// Small caves for the tests of the rules.
+import ./cave { Cave, Tile }
+import ./grid { Spot }
+
+pub fn spot(column: Int, row: Int) -> Spot { grid.spot_at(column, row) else panic("not a tile") }
+
+// A hall under thin roof. Its walls are too far off to hold anything in row 5, from column 7 to 25.
+pub fn hall() -> Cave {
+  var cave = Cave.solid_rock()
+  for at in 0..grid.spot_count {
+    if 2 <= grid.column_of(at) <= 30 and 3 <= grid.row_of(at) <= 7 {
+      cave.tiles[at] = Tile { ground: :floor }
+    }
+  }
+
+  cave
+}
