@@ -1,0 +1,117 @@
+// How the roof comes down, one wave at a time.
+import ./cave { Cave, Tile, span }
+import ./grid { Spot }
+import ./support { has_path_within, is_loose, is_stable }
+
+// A cracked pillar snaps when a slab lands this near. That's just beyond the roof that it holds.
+pub const shock_reach = span + 1
+
+pub spec fn is_unsupported(cave: Cave, spot: Spot) -> Bool {
+  cave.tiles[spot].has_roof() and not has_path_within(cave, spot, span)
+}
+
+// What may happen to a tile over any number of waves: fallen roof stays down, all of its rock is in
+// the heap below it, and nothing else changes but that a pillar may go.
+pub spec fn is_later_tile(before: Tile, after: Tile) -> Bool {
+  has_dropped = after.has_fallen and not before.has_fallen
+  (after.has_fallen or not before.has_fallen)
+    and after.rubble == before.rubble + (if has_dropped { before.thickness } else { 0 })
+    and after.thickness == before.thickness
+    and after.life == before.life
+    and (after.ground == before.ground or (before.is_pillar() and after.ground == :floor))
+}
+
+pub spec fn is_later(before: Cave, after: Cave) -> Bool {
+  every spot: Spot { is_later_tile(before.tiles[spot], after.tiles[spot]) }
+}
+
+// One wave drops every unsupported tile and no other. Support is judged before any of them lands.
+pub spec fn is_wave(before: Cave, after: Cave) -> Bool {
+  is_later(before, after)
+    and (every spot: Spot {
+      after.tiles[spot].has_fallen
+        == (before.tiles[spot].has_fallen or is_unsupported(before, spot))
+    })
+    and every spot: Spot {
+      (after.tiles[spot].ground != before.tiles[spot].ground) == snaps(before, spot)
+    }
+}
+
+spec fn snaps(cave: Cave, pillar: Spot) -> Bool {
+  cave.tiles[pillar].ground == :cracked_pillar and any spot: Spot {
+    is_unsupported(cave, spot) and grid.distance(spot, pillar) <= shock_reach
+  }
+}
+
+fn loose_spots(cave: Cave) -> List<Spot> {
+  claim every spot: Spot { result.has(spot) == is_loose(cave, spot) }
+
+  var loose = List<Spot>()
+  for spot in 0..grid.spot_count {
+    invariant every other: Spot { loose.has(other) == (other < spot and is_loose(cave, other)) }
+
+    if is_loose(cave, spot) { loose.push(spot) }
+  }
+
+  loose
+}
+
+fn tile_after_wave(take tile: Tile, spot: Spot, falling: [Spot]) -> Tile {
+  if falling.has(spot) {
+    tile.has_fallen = true
+    tile.rubble += tile.thickness
+  }
+
+  if tile.ground == :cracked_pillar and falling.any(it => grid.distance(it, spot) <= shock_reach) {
+    tile.ground = :floor
+  }
+
+  tile
+}
+
+pub fn after_wave(cave: Cave) -> Cave {
+  claim is_wave(cave, result)
+
+  falling = loose_spots(cave)
+  Cave {
+    tiles: List.filled_by(
+      grid.spot_count,
+      spot => tile_after_wave(cave.tiles[spot], spot, falling),
+    ),
+  }
+}
+
+// The cave as it's given, and then as it is after each wave, until nothing more falls.
+pub fn stages(take cave: Cave) -> List<Cave> {
+  claim result.size >= 1 and result[0] == old cave
+  claim every i in 1..result.size { is_wave(result[i - 1], result[i]) }
+  claim is_stable(result[result.size - 1]) and is_later(old cave, result[result.size - 1])
+  claim terminates
+
+  var stages: List<Cave> = [cave]
+  while not is_stable(cave) {
+    invariant stages.size >= 1
+      and stages[0] == old cave
+      and identical(stages[stages.size - 1], cave)
+    invariant every i in 1..stages.size { is_wave(stages[i - 1], stages[i]) }
+    invariant is_later(old cave, cave)
+    decreases cave.tiles.count(tile => tile.has_roof())
+
+    cave = after_wave(cave)
+    stages.push(cave)
+  }
+
+  stages
+}
+
+// What differs between two stages, for the page to show and tell.
+pub data Change { fallen: List<Spot>, heaps: List<Spot>, snapped: List<Spot> }
+
+pub fn change_between(before: Cave, after: Cave) -> Change {
+  fallen = before.spots_where(tile => tile.has_roof()).filter(it => after.tiles[it].has_fallen)
+  Change {
+    heaps: fallen.filter(it => after.tiles[it].is_tall_heap()),
+    snapped: before.pillars().filter(it => not after.tiles[it].is_pillar()),
+    fallen,
+  }
+}
