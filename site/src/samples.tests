@@ -15,3 +15,16 @@ pub fn hall() -> Cave {
 
   cave
 }
+
+// The hall, with a pillar at either end of its middle row. The thick slab by the west pillar can
+// hold the roost's roof, but only if it's down before the east pillar goes.
+pub fn two_pillar_hall() -> Cave {
+  var cave = hall()
+  cave.tiles[spot(11, 5)].ground = :pillar
+  cave.tiles[spot(21, 5)].ground = :pillar
+  cave.tiles[spot(15, 5)].thickness = 3
+  cave.tiles[spot(9, 5)].life = :fern
+  cave.tiles[spot(23, 5)].life = :fern
+  cave.tiles[spot(19, 5)].life = :roost
+  cave
+}

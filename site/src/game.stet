@@ -1,0 +1,80 @@
+// One attempt at a cave. The page can only change a cave through a Game.
+import ./cave { Cave, Tile, span }
+import ./collapse { is_later, is_wave }
+import ./grid { Spot }
+import ./support { is_path, is_stable }
+
+pub type Outcome = playing | won | bats_woken | out_of_strikes
+pub type Refusal = unstable_cave | not_a_pillar | game_over
+
+pub type Game {
+  start: Frozen<Cave>,
+  pub readonly cave: Cave,
+  pub readonly strikes: Size,
+  pub readonly strikes_left: Size,
+}
+  // Between strikes, no tile hangs in the air, and no rock has been lost or made.
+  claim is_stable(@cave)
+  claim is_later(@start.value, @cave)
+  claim @strikes_left <= @strikes
+
+pub fn Game.new(take cave: Cave, strikes: Size) -> Game {
+  claim succeeds == is_stable(old cave)
+  claim if succeeds {
+    identical(result.cave, old cave) and result.strikes_left == strikes
+  }
+
+  if not is_stable(cave) { fail Refusal.unstable_cave }
+  Game { start: Frozen.of(cave), cave, strikes, strikes_left: strikes }
+}
+
+fn is_dark_fern(tile: Tile) -> Bool { tile.life == :fern and not tile.has_fallen }
+
+fn is_lit_roost(tile: Tile) -> Bool { tile.life == :roost and tile.has_fallen }
+
+pub fn Game.outcome(self) -> Outcome {
+  claim (result == :won) == every tile in @cave.tiles {
+    (if tile.life == :fern { tile.has_fallen }) and (if tile.life == :roost { not tile.has_fallen })
+  }
+
+  if @cave.tiles.any(is_lit_roost) { return :bats_woken }
+  if not @cave.tiles.any(is_dark_fern) { return :won }
+  if @strikes_left == 0 { :out_of_strikes } else { :playing }
+}
+
+// Knocks a pillar out. Returns the cave without it, and then the cave after each wave.
+pub fn Game.strike(edit self, pillar: Spot) -> List<Cave> {
+  claim succeeds == (old @outcome() == :playing and old @cave.tiles[pillar].is_pillar())
+  claim if fails { identical(self, old self) } else { @strikes_left == old @strikes_left - 1 }
+  claim if succeeds {
+    result.size >= 1
+      and lacks_only(old @cave, result[0], pillar)
+      and (every i in 1..result.size { is_wave(result[i - 1], result[i]) })
+      and identical(@cave, result[result.size - 1])
+  }
+
+  if @outcome() != :playing { fail Refusal.game_over }
+  if not @cave.tiles[pillar].is_pillar() { fail Refusal.not_a_pillar }
+  var struck = @cave
+  struck.tiles[pillar].ground = :floor
+  stages = collapse.stages(struck)
+  @cave = stages[stages.size - 1]
+  @strikes_left -= 1
+  stages
+}
+
+spec fn lacks_only(before: Cave, after: Cave, pillar: Spot) -> Bool {
+  every spot: Spot {
+    tile = before.tiles[spot]
+    after.tiles[spot] == if spot == pillar { Tile { ..tile, ground: :floor } } else { tile }
+  }
+}
+
+// Every standing tile has a real path to show, and a wall or a hole has none.
+pub fn Game.inspect(self, spot: Spot) -> List<Spot>? {
+  claim (result is none) == not @cave.tiles[spot].has_roof()
+  claim if result is some(path) { is_path(@cave, spot, path) and path.size <= span + 1 }
+
+  if not @cave.tiles[spot].has_roof() { return none }
+  support.path_to_support(@cave, spot)
+}
