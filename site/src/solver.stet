@@ -20,7 +20,7 @@ pub fn solve(game: Game) -> List<Spot>? {
 
 fn solve_within(game: Game, depth: Int) -> List<Spot>? {
   if game.outcome() == :won { return [] }
-  if depth == 0 { return none }
+  if depth == 0 or game.outcome() != :playing { return none }
   for pillar in game.cave.pillars() {
     next = after_strike(game, pillar) else continue
     if solve_within(next, depth - 1) is some(rest) { return [pillar] + rest }

@@ -1,0 +1,18 @@
+########################################################
+ ########################################################
+##1 ()1 ########1 1 ############1 1 ####################
+ ##1 1 1 ######1 1 ##############1 2 1 2 ################
+####2 1 1 ######1 1 1 1 2 1 ##1 1 1 1 1 1 1 1 ##########
+ ######1 1 ####1 1 1P1 2 1 1 1 1 1 1 1 1 1 1 1 ##########
+########1 2 1 1 2 1 1 1f1 1 1 1 2 1P1 1 1 1 1 1 1 1 1 ##
+ ########1 1 1 1 1 1 1 1:1 1 2 1 1 1 1b1 1 2 1 1 2 1 1 ##
+############1 1 1 1 1 1 1 1P1:1b3 1P1 1 1 2P1 1 2 ######
+ ##########1 1 1 1 1 1f1 1 1 1 1 1 1 1 1f1 2 1 2 ########
+############1 1 1 1C1 1 1 1 2 1b2 3 1 1 1 3 1 1 ########
+ ####1 1 1 1 1 1 1 1 1 1f1 1 1 1P1f1 1 1 1 1 1 1 ########
+####1 1 2 2 1 1 1 1 1 1 1 1 3 2 1 2 1:1C1 1 1 2 ########
+ ##1 1 ######1 1 1P3 1 1 1C2 1 1 1 2 1 1 1 1 ############
+##############1 1 1 3 1 1 1 2 1 1 1 1 1 1 1 ############
+ ##############1 1 1 1 1 1 1 1 2 1 1 1 ##################
+################1 1 1 1 1 1 ############################
+ ########################################################
