@@ -120,3 +120,12 @@ pub fn path_to_support(cave: Cave, spot: Spot) -> List<Spot>? {
 
   none
 }
+
+// Whether a tile's nearest wall is within the span. No strike can bring such a tile down.
+pub fn is_held_by_a_wall(cave: Cave, spot: Spot) -> Bool {
+  for other in 0..grid.spot_count {
+    if cave.tiles[other].ground == :wall and grid.distance(spot, other) <= span { return true }
+  }
+
+  false
+}

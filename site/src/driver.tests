@@ -1,0 +1,25 @@
+// Helpers for the page tests.
+import test_tabs { BrowserTab, TestColor, css, open_tab, wait }
+import ./cave { Cave }
+import ./layout { Point }
+import ./samples
+
+pub fn open_game() -> BrowserTab {
+  tab = open_tab("/")
+  tab.set_frame_rate(5)
+  wait(400ms)
+  tab
+}
+
+pub fn pixel_of(tab: BrowserTab, cave: Cave, column: Int, row: Int) -> Point {
+  box = tab.bounding_box(css("canvas"))
+  layout.fit(cave, box.width, box.height).pixel_of(samples.spot(column, row))
+}
+
+pub fn color_of(tab: BrowserTab, cave: Cave, column: Int, row: Int) -> TestColor {
+  pixel = pixel_of(tab, cave, column, row)
+  tab.color_at(css("canvas"), pixel.x, pixel.y)
+}
+
+// Daylight is bright and warm. The roof is dark, and a pillar is bluish.
+pub fn is_sunlit(color: TestColor) -> Bool { color.r > 130 and color.r > color.b + 25 }
