@@ -1,6 +1,6 @@
 import test_tabs
 import ./driver { color_of, is_sunlit, open_game }
-import ./levels
+import ./caves/levels
 
 with test_tabs
 

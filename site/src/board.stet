@@ -1,7 +1,7 @@
 // The canvas that shows the cave.
 import browser
 import ./layout { Layout }
-import ./levels
+import ./caves/levels
 import ./paint/brush { Brush }
 import ./paint/frame
 import ./paint/terrain

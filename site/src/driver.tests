@@ -1,8 +1,8 @@
 // Helpers for the page tests.
 import test_tabs { BrowserTab, TestColor, css, open_tab, wait }
-import ./cave { Cave }
+import ./rules/cave { Cave }
 import ./layout { Point }
-import ./samples
+import ./rules/samples
 
 pub fn open_game() -> BrowserTab {
   tab = open_tab("/")

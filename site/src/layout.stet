@@ -1,7 +1,7 @@
 // Where each tile is on the canvas. The painters work in *map units*, in which neighbors are 1
 // apart.
-import ./cave { Cave }
-import ./grid { Spot }
+import ./rules/cave { Cave }
+import ./rules/grid { Spot }
 
 const row_height = 0.8660254
 

@@ -1,5 +1,5 @@
 // Paints one frame, over terrain that's already there.
-import ../cave { Cave }
+import ../rules/cave { Cave }
 import ./brush { Brush }
 import ./daylight
 import ./life

@@ -1,11 +1,11 @@
 // Everything that keeps still between waves: the rock, the roof, the rubble and the pillars.
 import browser
 import math { tau }
-import ../cave { Cave, Tile, tall_heap }
-import ../grid { Spot }
+import ../rules/cave { Cave, Tile, tall_heap }
+import ../rules/grid { Spot }
 import ../layout { Point }
-import ../levels { Level }
-import ../support
+import ../caves/levels { Level }
+import ../rules/support
 import ./brush { Brush, noise, tile_radius }
 
 pub const bedrock = "#0e0c11"

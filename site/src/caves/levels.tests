@@ -1,4 +1,4 @@
-import ./solver
+import ../rules/solver
 
 // A separate implementation of the rules found these. The pillars are lettered in reading order.
 const answers = ["B", "AB", "AB", "BC", "DC", "EDC", "A", "DE", "FDA", "FBG", "CADF", "ACGE"]

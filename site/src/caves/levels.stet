@@ -1,7 +1,7 @@
 // The caves that come with the game, in the order that they teach it.
 import ./chart
-import ./game { Game }
-import ./grid { Spot }
+import ../rules/game { Game }
+import ../rules/grid { Spot }
 
 pub data Level { name: Text, advice: Text, start: Game }
 

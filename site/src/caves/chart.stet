@@ -6,8 +6,8 @@
 //
 //     P  a pillar          f  a fern          .  old rubble, one high
 //     C  a cracked pillar  b  a roost         :  old rubble, two high
-import ./cave { Cave, Thickness, Tile }
-import ./grid
+import ../rules/cave { Cave, Thickness, Tile }
+import ../rules/grid
 
 pub data BadChart { row: Int, column: Int }
 
