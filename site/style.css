@@ -14,7 +14,7 @@ body { background: var(--bedrock) }
 
 .app {
   display: grid;
-  grid-template: auto minmax(0, 1fr) / minmax(0, 1fr);
+  grid-template: auto minmax(0, 1fr) / minmax(0, 1fr) 20rem;
   height: 100dvh;
 }
 
@@ -33,3 +33,91 @@ h1 span { color: var(--muted-foreground); font-size: 1rem; font-style: italic; f
 
 .stage { position: relative }
 canvas { position: absolute; width: 100%; height: 100% }
+
+/* The panel */
+
+aside {
+  display: flex;
+  flex-direction: column;
+  gap: 1rem;
+  overflow-y: auto;
+  padding: 1.1rem;
+  border-left: 1px solid var(--line);
+  background: var(--panel);
+}
+
+aside section { display: grid; gap: 0.45rem }
+aside :is(h2, h3, p, dl), .ending :is(h2, p) { margin: 0 }
+aside h2 { font-size: 1.55rem; line-height: 1.15 }
+aside p { font-size: 0.9rem; line-height: 1.45 }
+.advice { color: #c6c3d2 }
+.report { min-height: 2.9em; color: var(--muted-foreground) }
+
+aside h3, .goals dt {
+  color: var(--muted-foreground);
+  font: 600 0.68rem var(--font-sans);
+  letter-spacing: 0.07em;
+  text-transform: uppercase;
+  white-space: nowrap;
+}
+
+.goals {
+  display: flex;
+  justify-content: space-between;
+  padding: 0.7rem 0;
+  border-block: 1px solid var(--line);
+}
+
+.goals dd {
+  display: flex;
+  align-items: center;
+  gap: 0.35rem;
+  margin: 0.15rem 0 0;
+  font-size: 1.35rem;
+  font-weight: 650;
+  font-variant-numeric: tabular-nums;
+}
+
+.ferns dd { color: #8fe0a4 }
+.roosts dd { color: #d9a8ff }
+.roosts.lost dd { color: #ff7b87 }
+
+.pillars { display: flex; flex-wrap: wrap; gap: 0.5rem }
+
+.pillars button {
+  width: 2.6rem;
+  height: 2.6rem;
+  padding: 0;
+  border: 0;
+  border-radius: 50%;
+  background: #e4e9f3;
+  box-shadow: inset 0 -4px #8590a8;
+  color: #1b1d2c;
+  font-size: 1.05rem;
+  font-weight: 700;
+}
+
+.pillars .cracked { background: #f3e5b5; box-shadow: inset 0 -4px #a08e62; border: 2px dashed #3a2a10 }
+.pillars .gone { border: 1px dashed; background: none; box-shadow: none; color: var(--muted-foreground) }
+
+/* The end of an attempt */
+
+.ending {
+  position: absolute;
+  inset: auto 1rem 1rem;
+  display: flex;
+  flex-wrap: wrap;
+  align-items: center;
+  justify-content: space-between;
+  gap: 0.6rem 2rem;
+  width: fit-content;
+  margin-inline: auto;
+  padding: 0.8rem 1.2rem;
+  border: 1px solid #7a3a48;
+  border-radius: 0.9rem;
+  background: rgb(22 20 28 / 0.94);
+  box-shadow: 0 0.6rem 2.5rem #000;
+}
+
+.ending.won { border-color: var(--sun); box-shadow: 0 0 3rem rgb(245 199 110 / 0.25) }
+.ending.won h2 { color: var(--sun) }

@@ -1,8 +1,32 @@
+import icons { Icon }
 import ./board { Board }
+import ./ending { Ending }
+import ./panel { Panel }
+import ./play
 
 view Page() {
   <div class="app dark">
-    <header><h1>"Skylights " <span>"in the Lava Tube"</span></h1></header>
-    <main class="stage"><Board/></main>
+    <header>
+      <h1>"Skylights " <span>"in the Lava Tube"</span></h1>
+      <Tool
+        label="Undo"
+        icon={icons.undo_2}
+        disabled={not play.can_undo}
+        on.click={play.undo_strike()}
+      />
+      <Tool
+        label="Restart"
+        icon={icons.rotate_ccw}
+        disabled={not play.can_undo}
+        on.click={play.restart()}
+      />
+    </header>
+    <main class="stage"><Board/><Ending/></main>
+    <Panel/>
   </div>
+}
+
+// A button whose label gives way to its icon on a narrow screen.
+view Tool(label: Str, icon: icons.Drawing, ...button) {
+  <button class="ghost" aria-label={label} ...><Icon name={icon}/><span>{label}</span></button>
 }

@@ -1,5 +1,5 @@
-import test_tabs
-import ./driver { color_of, is_sunlit, open_game }
+import test_tabs { css, wait }
+import ./driver { click_at, color_of, goals, is_sunlit, knock_out, open_game }
 import ./caves/levels
 
 with test_tabs
@@ -10,4 +10,38 @@ test "the first cave is dark, but for its old skylight" {
   expect is_sunlit(color_of(tab, cave, 6, 2))
   expect not is_sunlit(color_of(tab, cave, 30, 8))
   expect not is_sunlit(color_of(tab, cave, 25, 7))
+}
+
+test "a click on the right pillar opens the roof over the ferns" {
+  tab = open_game()
+  cave = levels.load(1).start.cave
+  expect goals(tab) == ["0/2", "1/1", "1"]
+  click_at(tab, cave, 28, 8)
+  wait(5s)
+  expect goals(tab) == ["2/2", "1/1", "0"]
+  expect tab.is_visible("Daylight!")
+  expect is_sunlit(color_of(tab, cave, 28, 8))
+  expect not is_sunlit(color_of(tab, cave, 23, 9))
+}
+
+test "a click on a wall or on plain roof costs nothing" {
+  tab = open_game()
+  cave = levels.load(1).start.cave
+  click_at(tab, cave, 4, 12)
+  click_at(tab, cave, 26, 8)
+  wait(5s)
+  expect goals(tab) == ["0/2", "1/1", "1"] and tab.is_disabled("Undo")
+}
+
+test "the wrong pillar wakes the bats, and can be taken back" {
+  tab = open_game()
+  cave = levels.load(1).start.cave
+  knock_out(tab, "A")
+  expect tab.is_visible("The bats are awake") and goals(tab) == ["0/2", "0/1", "0"]
+  expect tab.is_disabled("Knock out pillar B")
+  expect is_sunlit(color_of(tab, cave, 23, 7))
+  tab.click("Take it back")
+  wait(1s)
+  expect goals(tab) == ["0/2", "1/1", "1"] and tab.count(css(".ending")) == 0
+  expect not is_sunlit(color_of(tab, cave, 23, 7))
 }

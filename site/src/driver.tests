@@ -16,6 +16,28 @@ pub fn pixel_of(tab: BrowserTab, cave: Cave, column: Int, row: Int) -> Point {
   layout.fit(cave, box.width, box.height).pixel_of(samples.spot(column, row))
 }
 
+pub fn point_at(tab: BrowserTab, cave: Cave, column: Int, row: Int) {
+  pixel = pixel_of(tab, cave, column, row)
+  tab.point_at(css("canvas"), pixel.x, pixel.y)
+}
+
+pub fn click_at(tab: BrowserTab, cave: Cave, column: Int, row: Int) {
+  point_at(tab, cave, column, row)
+  tab.pointer_down()
+  tab.pointer_up()
+}
+
+// Strikes each pillar by its button, and lets the roof settle.
+pub fn knock_out(tab: BrowserTab, letters: Str) {
+  for letter in letters.chars {
+    tab.click(css(".pillars button", text: "{letter}"))
+    wait(5s)
+  }
+}
+
+// The ferns that are lit, the roosts that are dark, and the strikes that are left.
+pub fn goals(tab: BrowserTab) -> List<Text> { tab.texts(css(".goals dd")) }
+
 pub fn color_of(tab: BrowserTab, cave: Cave, column: Int, row: Int) -> TestColor {
   pixel = pixel_of(tab, cave, column, row)
   tab.color_at(css("canvas"), pixel.x, pixel.y)

@@ -1,0 +1,31 @@
+// The card that appears when an attempt is over.
+import ./play
+
+pub view Ending() {
+  match play.outcome {
+    :playing => {}
+    :won => {
+      <Card title="Daylight!" detail="Every fern is lit, and the bats slept through it." is_win>
+        <button on.click={play.restart()}>"Play it again"</button>
+      </Card>
+    }
+    :bats_woken => {
+      <Card title="The bats are awake" detail="The roof came down over a roost."><Retry/></Card>
+    }
+    :out_of_strikes => {
+      <Card title="No strikes left" detail="Not every fern has its skylight."><Retry/></Card>
+    }
+  }
+}
+
+view Card(title: Str, detail: Str, is_win: Bool = false, children: view()) {
+  <div class="ending" class.won={is_win}>
+    <hgroup role="alert"><h2>{title}</h2><p>{detail}</p></hgroup>
+    <div class="row">children()</div>
+  </div>
+}
+
+view Retry() {
+  <button on.click={play.restart()}>"Start over"</button>
+  <button class="primary" autofocus on.click={play.undo_strike()}>"Take it back"</button>
+}

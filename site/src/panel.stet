@@ -1,0 +1,60 @@
+// The column beside the cave, with the goals and the pillars.
+import icons { Icon }
+import ./play
+
+pub view Panel() {
+  <aside>
+    <section>
+      <h2>{play.level.name}</h2>
+      <p class="advice">{play.level.advice}</p>
+    </section>
+    <Goals/>
+    <Pillars/>
+  </aside>
+}
+
+view Goals() {
+  cave = play.game.cave
+  (ferns, roosts) = (cave.ferns(), cave.roosts())
+  lit = ferns.count(spot => cave.tiles[spot].has_fallen)
+  dark = roosts.count(spot => not cave.tiles[spot].has_fallen)
+
+  <dl class="goals">
+    <div class="ferns">
+      <dt>"Ferns lit"</dt>
+      <dd><Icon name={icons.sprout}/>"{lit}/{ferns.size}"</dd>
+    </div>
+    <div class="roosts" class.lost={dark < roosts.size}>
+      <dt>"Roosts dark"</dt>
+      <dd><Icon name={icons.moon}/>"{dark}/{roosts.size}"</dd>
+    </div>
+    <div>
+      <dt>"Strikes left"</dt>
+      <dd><Icon name={icons.hammer}/>"{play.game.strikes_left}"</dd>
+    </div>
+  </dl>
+}
+
+view Pillars() {
+  start = play.level.start.cave
+
+  <section>
+    <h3>"Knock out"</h3>
+    <div class="pillars">
+      for spot in start.pillars() {
+        letter = play.level.letter_of(spot)
+        is_cracked = start.tiles[spot].ground == :cracked_pillar
+        <button
+          aria-label="Knock out {if is_cracked { "cracked " } else { "" }}pillar {letter}"
+          class.cracked={is_cracked}
+          class.gone={not play.game.cave.tiles[spot].is_pillar()}
+          disabled={not play.can_strike(spot)}
+          on.click={play.strike(spot)}
+        >
+          {letter}
+        </button>
+      }
+    </div>
+    <p class="report" role="status">{play.report}</p>
+  </section>
+}
