@@ -121,3 +121,20 @@ aside h3, .goals dt {
 
 .ending.won { border-color: var(--sun); box-shadow: 0 0 3rem rgb(245 199 110 / 0.25) }
 .ending.won h2 { color: var(--sun) }
+
+.wave {
+  position: absolute;
+  inset: 0.8rem 0 auto;
+  margin: 0;
+  color: var(--sun);
+  font: italic 1.6rem var(--font-heading);
+  text-align: center;
+  text-shadow: 0 0 0.6rem #000;
+  pointer-events: none;
+}
+
+@media (prefers-reduced-motion: no-preference) {
+  .ending, .wave { animation: rise 0.35s ease-out }
+}
+
+@keyframes rise { from { opacity: 0; translate: 0 0.7rem } }

@@ -21,7 +21,13 @@ view Page() {
         on.click={play.restart()}
       />
     </header>
-    <main class="stage"><Board/><Ending/></main>
+    <main class="stage">
+      <Board/>
+      if play.is_collapsing and play.scene.wave > 0 {
+        <p class="wave" key={play.scene.wave}>"Wave {play.scene.wave}"</p>
+      }
+      <Ending/>
+    </main>
     <Panel/>
   </div>
 }

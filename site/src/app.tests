@@ -45,3 +45,25 @@ test "the wrong pillar wakes the bats, and can be taken back" {
   expect goals(tab) == ["0/2", "1/1", "1"] and tab.count(css(".ending")) == 0
   expect not is_sunlit(color_of(tab, cave, 23, 7))
 }
+
+test "the goals and the ending wait for the roof to land" {
+  tab = open_game()
+  tab.click("Knock out pillar B")
+  wait(500ms)
+  expect goals(tab) == ["0/2", "1/1", "0"] and not tab.is_visible("Wave 1")
+  wait(500ms)
+  expect goals(tab) == ["2/2", "1/1", "0"] and tab.is_visible("Wave 1")
+  expect not tab.is_visible("Daylight!")
+  wait(1500ms)
+  expect tab.is_visible("Daylight!") and not tab.is_visible("Wave 1")
+}
+
+test "a collapse that's interrupted doesn't go on" {
+  tab = open_game()
+  tab.click("Knock out pillar B")
+  wait(500ms)
+  tab.click(each("Undo", "Restart"))
+  wait(5s)
+  expect goals(tab) == ["0/2", "1/1", "1"] and tab.texts(css(".report")) == [""]
+  expect not is_sunlit(color_of(tab, levels.load(1).start.cave, 28, 8))
+}

@@ -2,52 +2,72 @@
 import browser
 import ./layout { Layout, Point }
 import ./paint/brush { Brush }
-import ./paint/frame
+import ./paint/frame { Timing }
+import ./paint/rockfall
 import ./paint/terrain
 import ./play
-import ./rules/cave { Cave }
 import ./rules/grid { Spot }
+
+data Viewport { width: F64, height: F64, pixel_ratio: F64 }
+
+fn viewport_of(canvas: HTMLCanvasElement) -> Viewport {
+  Viewport {
+    width: F64(max(canvas.client_width, 1)),
+    height: F64(max(canvas.client_height, 1)),
+    pixel_ratio: min(window.device_pixel_ratio, 2.0),
+  }
+}
 
 fn animate(canvas: HTMLCanvasElement) {
   pen = canvas.get_context("2d") else return
 
   // The terrain has hundreds of shapes and seldom changes, so it's kept on a canvas of its own.
   backdrop = document.create_element("canvas")
-  var painted: (F64, F64, F64, Cave)? = none
-  var fitted = layout.fit(play.game.cave, 1.0, 1.0)
+  var viewport = viewport_of(canvas), scene = play.scene, scene_began = 0.0
+  var fitted = repaint_terrain(canvas, backdrop, viewport)
   loop {
     now = await Window.next_frame() / 1000.0
-    (width, height) = (F64(canvas.client_width), F64(canvas.client_height))
-    if width == 0.0 or height == 0.0 { continue }
-    pixel_ratio = min(window.device_pixel_ratio, 2.0)
-    if painted != (width, height, pixel_ratio, play.game.cave) {
-      painted = (width, height, pixel_ratio, play.game.cave)
-      fitted = layout.fit(play.game.cave, width, height)
-      resize(canvas, fitted, pixel_ratio)
-      paint_backdrop(backdrop, fitted, pixel_ratio)
+    if scene != play.scene or viewport != viewport_of(canvas) {
+      if scene != play.scene { scene_began = now }
+      scene = play.scene
+      viewport = viewport_of(canvas)
+      fitted = repaint_terrain(canvas, backdrop, viewport)
     }
 
-    pen.reset_transform()
-    pen.draw_image(backdrop, 0, 0)
-    brush = Brush { pen, layout: fitted }
-    brush.use_map_units(pixel_ratio)
-    frame.paint(brush, play.game.cave, now)
+    is_calm = Window.matches_media("(prefers-reduced-motion: reduce)")
+    timing = if is_calm { frame.standstill } else { Timing { now, age: now - scene_began } }
+    paint_frame(Brush { pen, layout: fitted }, backdrop, viewport.pixel_ratio, timing)
   }
 }
 
-fn resize(canvas: HTMLCanvasElement, fitted: Layout, pixel_ratio: F64) {
-  canvas.width = (fitted.width * pixel_ratio).round()
-  canvas.height = (fitted.height * pixel_ratio).round()
-}
+// Sizes both canvases, paints the terrain on the hidden one, and returns where the tiles went.
+fn repaint_terrain(
+  canvas: HTMLCanvasElement,
+  backdrop: HTMLCanvasElement,
+  viewport: Viewport,
+) -> Layout {
+  for surface in [canvas, backdrop] {
+    surface.width = (viewport.width * viewport.pixel_ratio).ceil()
+    surface.height = (viewport.height * viewport.pixel_ratio).ceil()
+  }
 
-fn paint_backdrop(backdrop: HTMLCanvasElement, fitted: Layout, pixel_ratio: F64) {
-  resize(backdrop, fitted, pixel_ratio)
-  pen = backdrop.get_context("2d") else return
+  fitted = layout.fit(play.scene.cave, viewport.width, viewport.height)
+  pen = backdrop.get_context("2d") else return fitted
   pen.fill_style = terrain.bedrock
   pen.fill_rect(0, 0, backdrop.width, backdrop.height)
   brush = Brush { pen, layout: fitted }
+  brush.use_map_units(viewport.pixel_ratio)
+  terrain.paint(brush, play.level, play.scene.cave)
+  fitted
+}
+
+fn paint_frame(brush: Brush, backdrop: HTMLCanvasElement, pixel_ratio: F64, timing: Timing) {
+  jolt = rockfall.jolt(play.scene.change.fallen.size, timing.age)
+  brush.pen.set_transform(1, 0, 0, 1, jolt.x * pixel_ratio, jolt.y * pixel_ratio)
+  brush.pen.draw_image(backdrop, 0, 0)
   brush.use_map_units(pixel_ratio)
-  terrain.paint(brush, play.level, play.game.cave)
+  brush.pen.translate(jolt.x / brush.layout.scale, jolt.y / brush.layout.scale)
+  frame.paint(brush, play.scene, timing)
 }
 
 fn spot_under(event: PointerEvent) -> Spot? {

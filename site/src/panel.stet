@@ -14,7 +14,7 @@ pub view Panel() {
 }
 
 view Goals() {
-  cave = play.game.cave
+  cave = play.scene.cave
   (ferns, roosts) = (cave.ferns(), cave.roosts())
   lit = ferns.count(spot => cave.tiles[spot].has_fallen)
   dark = roosts.count(spot => not cave.tiles[spot].has_fallen)
@@ -47,7 +47,7 @@ view Pillars() {
         <button
           aria-label="Knock out {if is_cracked { "cracked " } else { "" }}pillar {letter}"
           class.cracked={is_cracked}
-          class.gone={not play.game.cave.tiles[spot].is_pillar()}
+          class.gone={not play.scene.cave.tiles[spot].is_pillar()}
           disabled={not play.can_strike(spot)}
           on.click={play.strike(spot)}
         >

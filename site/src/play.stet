@@ -1,37 +1,63 @@
 // The cave that's being played, and what the player can do to it.
 import extra/undo
 import ./caves/levels { Level }
-import ./rules/game { Game }
+import ./rules/game { Game, Outcome }
 import ./rules/grid { Spot }
+import ./scene { Scene, of_strike }
 import ./wording
 
+const tremor_time = 800ms
+const wave_time = 1200ms
+
 pub var level = levels.load(1)
-pub var game = levels.load(1).start
+pub var game = @level.start
 var history = undo.History<Game>.new()
+
+// While a collapse plays out, the scene is behind the game.
+pub var scene = Scene { cave: @game.cave }
 
 // What the last strike did.
 pub var report = ""
 
-pub live outcome = @game.outcome()
+pub live is_collapsing = show_collapse.running
+pub live outcome = if @is_collapsing { Outcome.playing } else { @game.outcome() }
 pub live can_undo = @history.can_undo()
 
 pub fn can_strike(spot: Spot) -> Bool {
-  @outcome == :playing and @game.cave.tiles[spot].is_pillar()
+  not @is_collapsing and @outcome == :playing and @game.cave.tiles[spot].is_pillar()
 }
 
 pub fn strike(pillar: Spot) {
   if not can_strike(pillar) { return }
   @history.record(@game)
   stages = @game.strike(pillar)
-  @report = wording.report(@level.letter_of(pillar), stages)
+  @report = ""
+  show_collapse(of_strike(@scene.cave, stages), wording.report(@level.letter_of(pillar), stages))
+}
+
+action show_collapse(scenes: List<Scene>, summary: Text) {
+  restart if running
+
+  for next in scenes {
+    @scene = next
+    await sleep(if next.wave == 0 { tremor_time } else { wave_time })
+  }
+
+  @report = summary
 }
 
 pub fn undo_strike() {
-  if @history.undo(edit @game) { @report = "" }
+  if @history.undo(edit @game) { show_at_rest() }
 }
 
 pub fn restart() {
   @game = @level.start
   @history.clear()
+  show_at_rest()
+}
+
+fn show_at_rest() {
+  show_collapse.stop()
+  @scene = Scene { cave: @game.cave }
   @report = ""
 }
