@@ -32,7 +32,8 @@ h1 { margin: 0 auto 0 0; color: var(--sun); font-size: 1.4rem }
 h1 span { color: var(--muted-foreground); font-size: 1rem; font-style: italic; font-weight: 400 }
 
 .stage { position: relative }
-canvas { position: absolute; width: 100%; height: 100% }
+canvas { position: absolute; width: 100%; height: 100%; touch-action: manipulation }
+canvas.over-pillar { cursor: pointer }
 
 /* The panel */
 
@@ -99,6 +100,12 @@ aside h3, .goals dt {
 
 .pillars .cracked { background: #f3e5b5; box-shadow: inset 0 -4px #a08e62; border: 2px dashed #3a2a10 }
 .pillars .gone { border: 1px dashed; background: none; box-shadow: none; color: var(--muted-foreground) }
+
+.profile { width: 100%; max-width: 18rem; border-radius: 0.5rem; background: var(--bedrock) }
+.profile :is(.load, .sprig) { fill: none; stroke-width: 3; stroke-linecap: round; stroke-linejoin: round }
+.profile .load { stroke: #5ff0ff }
+.profile .sprig { stroke: #8fe0a4 }
+.forecast { color: var(--sun) }
 
 /* The end of an attempt */
 

@@ -1,8 +1,10 @@
 // The canvas that shows the cave.
 import browser
+import ./aim
 import ./layout { Layout, Point }
 import ./paint/brush { Brush }
 import ./paint/frame { Timing }
+import ./paint/marks
 import ./paint/rockfall
 import ./paint/terrain
 import ./play
@@ -68,6 +70,7 @@ fn paint_frame(brush: Brush, backdrop: HTMLCanvasElement, pixel_ratio: F64, timi
   brush.use_map_units(pixel_ratio)
   brush.pen.translate(jolt.x / brush.layout.scale, jolt.y / brush.layout.scale)
   frame.paint(brush, play.scene, timing)
+  if aim.findings is some(found) { marks.paint(brush, play.game.cave, found) }
 }
 
 fn spot_under(event: PointerEvent) -> Spot? {
@@ -75,10 +78,26 @@ fn spot_under(event: PointerEvent) -> Spot? {
 }
 
 pub view Board() {
+  // A finger can't hover, so its first tap on a pillar only shows what would fall.
+  var is_first_tap = false
+
+  fn press(event: PointerEvent) {
+    @is_first_tap = event.touch and aim.spot != spot_under(event)
+  }
+
+  fn choose(event: PointerEvent) {
+    aim.point_at(spot_under(event))
+    if aim.spot is some(spot) and not @is_first_tap { play.strike(spot) }
+  }
+
   <canvas
     role="img"
     aria-label="The cave from above"
-    on.click={if spot_under(event) is some(spot) { play.strike(spot) }}
+    class.over-pillar={aim.spot is some(spot) and play.can_strike(spot)}
+    on.pointermove={if not event.touch { aim.point_at(spot_under(event)) }}
+    on.pointerleave={aim.leave(event)}
+    on.pointerdown={press(event)}
+    on.click={choose(event)}
     on.mount={await animate(element)}
   ></canvas>
 }

@@ -1,5 +1,7 @@
 // The column beside the cave, with the goals and the pillars.
 import icons { Icon }
+import ./aim
+import ./inspector { Inspector }
 import ./play
 
 pub view Panel() {
@@ -10,6 +12,7 @@ pub view Panel() {
     </section>
     <Goals/>
     <Pillars/>
+    <Inspector/>
   </aside>
 }
 
@@ -50,6 +53,9 @@ view Pillars() {
           class.gone={not play.scene.cave.tiles[spot].is_pillar()}
           disabled={not play.can_strike(spot)}
           on.click={play.strike(spot)}
+          on.focus={aim.point_at(spot)}
+          on.pointerenter={aim.point_at(spot)}
+          on.pointerleave={aim.leave(event)}
         >
           {letter}
         </button>

@@ -1,6 +1,9 @@
 // The sentences that describe the cave.
-import ./rules/cave { Cave }
-import ./rules/collapse
+import ./caves/levels { Level }
+import ./rules/cave { Cave, Tile }
+import ./rules/collapse { Change }
+import ./rules/grid { Spot }
+import ./survey { Survey }
 
 // What a strike did, from the stages that it went through.
 pub fn report(letter: Str, stages: [Cave]) -> Text {
@@ -14,4 +17,49 @@ pub fn report(letter: Str, stages: [Cave]) -> Text {
   }
 
   text + "."
+}
+
+// What a tile is, and what holds it up.
+pub fn finding(level: Level, cave: Cave, survey: Survey) -> Text {
+  tile = cave.tiles[survey.spot]
+  path = survey.path else return skylight(tile)
+  support = support_name(level, cave, path[path.size - 1])
+  slab = "Roof {tile.thickness} thick{what_is_under(tile)}"
+  if path.size == 1 { return "{slab}, resting on {support}." }
+  "{slab}. Held by {support}, {(path.size - 1).with_noun("tile", "tiles")} away."
+}
+
+fn skylight(tile: Tile) -> Text {
+  if tile.is_tall_heap() {
+    "A skylight over a heap {tile.rubble} high, which is tall enough to hold roof."
+  } else {
+    "A skylight over rubble {tile.rubble} high, which is too low to hold roof."
+  }
+}
+
+fn what_is_under(tile: Tile) -> Text {
+  match tile.life {
+    :fern => ", over a fern"
+    :roost => ", over a roost"
+    :nothing if tile.rubble > 0 => ", over old rubble {tile.rubble} high"
+    :nothing => ""
+  }
+}
+
+fn support_name(level: Level, cave: Cave, spot: Spot) -> Text {
+  match cave.tiles[spot].ground {
+    :wall => "the wall"
+    :floor => "a tall heap"
+    :pillar => "pillar {level.letter_of(spot)}"
+    :cracked_pillar => "cracked pillar {level.letter_of(spot)}"
+  }
+}
+
+// What the first wave would be, if a pillar were struck.
+pub fn forecast(level: Level, change: Change) -> Text {
+  if change.fallen.is_empty() { return "Knock it out now, and nothing falls." }
+  fall = "Knock it out now, and {change.fallen.size.with_noun("tile falls", "tiles fall")}."
+  if change.snapped.is_empty() { return fall }
+  letters = change.snapped.map(spot => level.letter_of(spot))
+  "{fall} That snaps {letters.join(" and ")}, so more may follow."
 }

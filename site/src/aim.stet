@@ -1,0 +1,22 @@
+// The tile that the pointer, a finger or the arrow keys have picked out.
+import ./play
+import ./rules/grid { Spot }
+import ./survey
+
+pub var spot: Spot? = none
+
+// There's nothing to measure while the roof is on the move.
+pub live findings = if play.is_collapsing {
+  none
+} else {
+  @spot.map(it => survey.of(play.game, it))
+}
+
+pub fn point_at(target: Spot?) {
+  @spot = if target is some(it) and play.game.cave.tiles[it].ground != :wall { it } else { none }
+}
+
+// A finger leaves as soon as it's lifted, and what it touched should stay picked.
+pub fn leave(event: PointerEvent) {
+  if not event.touch { @spot = none }
+}

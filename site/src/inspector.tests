@@ -1,0 +1,53 @@
+import test_tabs { css, open_blank_tab, wait }
+import ./caves/levels
+import ./driver { color_of, goals, knock_out, open_game, pixel_of, point_at }
+
+with test_tabs
+
+test "a standing tile names its support, and its path is drawn" {
+  tab = open_game()
+  cave = levels.load(1).start.cave
+  point_at(tab, cave, 26, 10)
+  wait(400ms)
+  expect tab.texts(css(".finding"))
+    == ["Roof 1 thick, over a fern. Held by pillar B, 2 tiles away."]
+  expect tab.count(css(".profile g")) == 3
+
+  // The only path goes through the tile between them, and not the one beside that.
+  expect color_of(tab, cave, 27, 9).g > 200 and color_of(tab, cave, 25, 9).g < 120
+
+  point_at(tab, cave, 27, 11)
+  expect tab.texts(css(".finding")) == ["Roof 1 thick. Held by the wall, 2 tiles away."]
+  point_at(tab, cave, 4, 12)
+  expect tab.count(css(".finding")) == 0
+}
+
+test "a pillar forecasts the tiles that then fall" {
+  tab = open_game()
+  cave = levels.load(1).start.cave
+  unmarked = color_of(tab, cave, 27, 9)
+  tab.hover("Knock out pillar B")
+  wait(400ms)
+  expect tab.texts(css(".forecast")) == ["Knock it out now, and 12 tiles fall."]
+  expect color_of(tab, cave, 27, 9).r > unmarked.r + 30
+  knock_out(tab, "B")
+  expect tab.texts(css(".report")) == ["Pillar B is out. 12 tiles fell."]
+  point_at(tab, cave, 27, 9)
+  expect tab.texts(css(".finding"))
+    == ["A skylight over rubble 1 high, which is too low to hold roof."]
+}
+
+test "a finger's first tap on a pillar only looks, and its second strikes" {
+  tab = open_blank_tab()
+  tab.add_touch_screen()
+  tab.visit("/")
+  tab.set_frame_rate(5)
+  pixel = pixel_of(tab, levels.load(1).start.cave, 28, 8)
+  for strikes_left in ["1", "0"] {
+    tab.finger_down(css("canvas"), pixel.x, pixel.y)
+    tab.finger_up()
+    wait(500ms)
+    expect goals(tab)[2] == strikes_left
+    expect tab.count(css(".forecast")) == if strikes_left == "1" { 1 } else { 0 }
+  }
+}
