@@ -28,6 +28,7 @@ body { background: var(--bedrock) }
   background: var(--panel);
 }
 
+h2 { font-family: var(--font-heading) }
 h1 { margin: 0 auto 0 0; color: var(--sun); font-size: 1.4rem }
 h1 span { color: var(--muted-foreground); font-size: 1rem; font-style: italic; font-weight: 400 }
 
@@ -145,3 +146,34 @@ aside h3, .goals dt {
 }
 
 @keyframes rise { from { opacity: 0; translate: 0 0.7rem } }
+
+/* Dialogs */
+
+dialog { border: 1px solid var(--line); background: var(--panel) }
+dialog > header { display: flex; align-items: center; justify-content: space-between }
+dialog h2 { margin: 0; font-size: 1.55rem }
+dialog.atlas { width: min(56rem, 100vw - 2rem); max-width: none }
+
+.caves { display: grid; grid-template-columns: repeat(auto-fill, minmax(min(11rem, 44%), 1fr)); gap: 0.6rem }
+
+.caves button {
+  display: grid;
+  align-content: start;
+  gap: 0.1rem;
+  padding: 0.5rem 0.7rem;
+  border: 1px solid var(--line);
+  border-radius: 0.6rem;
+  background: var(--bedrock);
+  text-align: start;
+}
+
+.caves button:is(:hover, [aria-current="true"]) { border-color: var(--sun) }
+.caves small { color: var(--muted-foreground) }
+.caves svg { width: 100%; height: auto }
+.caves path { stroke-width: 5; stroke-linecap: round }
+.caves .tube { stroke: #30364e; stroke-width: 9 }
+.caves .fern { stroke: #8fe0a4 }
+.caves .roost { stroke: #d9a8ff }
+.caves .pillar { stroke: #e4e9f3 }
+.caves .finished .tube { stroke: #94702f }
+.caves .finished small { color: var(--sun) }

@@ -12,6 +12,13 @@ pub live findings = if play.is_collapsing {
   @spot.map(it => survey.of(play.game, it))
 }
 
+// The same spot in another cave may be solid rock.
+task forget_on_leaving {
+  restart on play.level.name
+
+  @spot = none
+}
+
 pub fn point_at(target: Spot?) {
   @spot = if target is some(it) and play.game.cave.tiles[it].ground != :wall { it } else { none }
 }

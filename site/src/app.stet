@@ -1,10 +1,13 @@
 import icons { Icon }
+import ./atlas { Atlas }
 import ./board { Board }
 import ./ending { Ending }
 import ./panel { Panel }
 import ./play
 
 view Page() {
+  var is_choosing = false
+
   <div class="app dark">
     <header>
       <h1>"Skylights " <span>"in the Lava Tube"</span></h1>
@@ -20,6 +23,7 @@ view Page() {
         disabled={not play.can_undo}
         on.click={play.restart()}
       />
+      <Tool label="Caves" icon={icons.map} on.click={@is_choosing = true}/>
     </header>
     <main class="stage">
       <Board/>
@@ -29,6 +33,7 @@ view Page() {
       <Ending/>
     </main>
     <Panel/>
+    if @is_choosing { <Atlas on.close={@is_choosing = false}/> }
   </div>
 }
 

@@ -1,5 +1,5 @@
 import test_tabs { css, wait }
-import ./driver { click_at, color_of, goals, is_sunlit, knock_out, open_game }
+import ./driver { click_at, color_of, goals, is_sunlit, knock_out, open_cave, open_game }
 import ./caves/levels
 
 with test_tabs
@@ -66,4 +66,38 @@ test "a collapse that's interrupted doesn't go on" {
   wait(5s)
   expect goals(tab) == ["0/2", "1/1", "1"] and tab.texts(css(".report")) == [""]
   expect not is_sunlit(color_of(tab, levels.load(1).start.cave, 28, 8))
+}
+
+test "a heap holds the roost's roof, but only if it falls first" {
+  tab = open_cave("The Prop")
+  knock_out(tab, "B")
+  expect tab.is_visible("The bats are awake")
+  tab.click("Start over")
+  knock_out(tab, "A")
+  expect tab.texts(css(".report")) == ["Pillar A is out. 5 tiles fell, making 1 tall heap."]
+  expect goals(tab) == ["1/2", "2/2", "1"]
+  knock_out(tab, "B")
+  expect tab.is_visible("Daylight!")
+  driver.point_at(tab, levels.load(3).start.cave, 25, 5)
+  expect tab.texts(css(".finding"))
+    == ["Roof 1 thick, over a roost. Held by a tall heap, 2 tiles away."]
+}
+
+test "cracked pillars carry one strike through three waves" {
+  tab = open_cave("Hairline")
+  tab.hover("Knock out pillar A")
+  expect tab.texts(css(".forecast"))
+    == ["Knock it out now, and 14 tiles fall. That snaps B, so more may follow."]
+  knock_out(tab, "A")
+  expect tab.texts(css(".report")) == ["Pillar A is out. 36 tiles fell in 3 waves."]
+  expect tab.count(css(".pillars .gone")) == 3
+}
+
+test "a second strike is ignored while the roof is falling" {
+  tab = open_cave("The Prop")
+  cave = levels.load(3).start.cave
+  click_at(tab, cave, 20, 6)
+  click_at(tab, cave, 26, 6)
+  wait(5s)
+  expect goals(tab) == ["1/2", "2/2", "1"]
 }

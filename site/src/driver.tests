@@ -11,6 +11,13 @@ pub fn open_game() -> BrowserTab {
   tab
 }
 
+pub fn open_cave(name: Str) -> BrowserTab {
+  tab = open_game()
+  tab.click("Caves")
+  tab.click(name)
+  tab
+}
+
 pub fn pixel_of(tab: BrowserTab, cave: Cave, column: Int, row: Int) -> Point {
   box = tab.bounding_box(css("canvas"))
   layout.fit(cave, box.width, box.height).pixel_of(samples.spot(column, row))

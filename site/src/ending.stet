@@ -1,4 +1,5 @@
 // The card that appears when an attempt is over.
+import ./caves/levels
 import ./play
 
 pub view Ending() {
@@ -7,6 +8,11 @@ pub view Ending() {
     :won => {
       <Card title="Daylight!" detail="Every fern is lit, and the bats slept through it." is_win>
         <button on.click={play.restart()}>"Play it again"</button>
+        if levels.Number.of(play.level.number + 1) is some(next) {
+          <button class="primary" autofocus on.click={play.enter(levels.load(next))}>
+            "Next cave"
+          </button>
+        }
       </Card>
     }
     :bats_woken => {

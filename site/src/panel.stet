@@ -1,12 +1,14 @@
 // The column beside the cave, with the goals and the pillars.
 import icons { Icon }
 import ./aim
+import ./caves/levels
 import ./inspector { Inspector }
 import ./play
 
 pub view Panel() {
   <aside>
     <section>
+      <h3>"Cave {play.level.number} of {levels.count}"</h3>
       <h2>{play.level.name}</h2>
       <p class="advice">{play.level.advice}</p>
     </section>

@@ -1,6 +1,7 @@
 // The cave that's being played, and what the player can do to it.
 import extra/undo
 import ./caves/levels { Level }
+import ./progress
 import ./rules/game { Game, Outcome }
 import ./rules/grid { Spot }
 import ./scene { Scene, of_strike }
@@ -9,7 +10,7 @@ import ./wording
 const tremor_time = 800ms
 const wave_time = 1200ms
 
-pub var level = levels.load(1)
+pub var level = levels.load(progress.place_to_resume())
 pub var game = @level.start
 var history = undo.History<Game>.new()
 
@@ -32,6 +33,7 @@ pub fn strike(pillar: Spot) {
   @history.record(@game)
   stages = @game.strike(pillar)
   @report = ""
+  if @game.outcome() == :won { progress.finish(@level.number) }
   show_collapse(of_strike(@scene.cave, stages), wording.report(@level.letter_of(pillar), stages))
 }
 
@@ -48,6 +50,11 @@ action show_collapse(scenes: List<Scene>, summary: Text) {
 
 pub fn undo_strike() {
   if @history.undo(edit @game) { show_at_rest() }
+}
+
+pub fn enter(take next: Level) {
+  @level = next
+  restart()
 }
 
 pub fn restart() {

@@ -3,7 +3,7 @@ import ./chart
 import ../rules/game { Game }
 import ../rules/grid { Spot }
 
-pub data Level { name: Text, advice: Text, start: Game }
+pub data Level { number: Number, name: Text, advice: Text, start: Game }
 
 // A pillar keeps the letter that it started with, as the others go.
 pub fn Level.letter_of(self, pillar: Spot) -> Text {
@@ -105,13 +105,11 @@ pub const count = entries.size
 
 pub type Number = Int where 1 <= it <= count
 
-pub fn name_of(number: Number) -> Text { entries[number - 1].name }
-
 pub fn load(number: Number) -> Level {
   entry = entries[number - 1]
   start = Game(chart.read(entry.chart), entry.strikes) catch _ {
     panic("cave {number} is badly charted")
   }
 
-  Level { name: entry.name, advice: entry.advice, start }
+  Level { number, name: entry.name, advice: entry.advice, start }
 }

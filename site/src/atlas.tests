@@ -1,0 +1,41 @@
+import test_tabs { css, wait }
+import ./driver { goals, knock_out, open_cave, open_game }
+
+with test_tabs
+
+test "a finished cave is remembered, and play resumes after it" {
+  tab = open_game()
+  knock_out(tab, "B")
+  tab.click("Next cave")
+  expect tab.texts(css("aside h2")) == ["A Shared Load"] and tab.is_disabled("Undo")
+  tab.reload()
+  expect tab.texts(css("aside h2")) == ["A Shared Load"]
+  tab.click("Caves")
+  expect tab.texts(css(".finished strong")) == ["1. First Light"]
+}
+
+test "a lost cave isn't counted as finished" {
+  tab = open_game()
+  knock_out(tab, "A")
+  tab.click("Caves")
+  expect tab.count(css(".caves button")) == 12 and tab.count(css(".finished")) == 0
+}
+
+test "two tabs keep each other's finished caves" {
+  (first, second) = (open_game(), open_cave("Hairline"))
+  first.click("Knock out pillar B")
+  second.click("Knock out pillar A")
+  wait(1s)
+  first.click("Caves")
+  expect first.texts(css(".finished strong")) == ["1. First Light", "7. Hairline"]
+}
+
+test "leaving in the middle of a collapse leaves it behind" {
+  tab = open_cave("Hairline")
+  tab.click("Knock out pillar A")
+  wait(1s)
+  tab.click("Caves")
+  tab.click("The Prop")
+  wait(5s)
+  expect goals(tab) == ["0/2", "2/2", "2"] and tab.texts(css(".report")) == [""]
+}
