@@ -53,7 +53,8 @@ aside :is(h2, h3, p, dl), .ending :is(h2, p) { margin: 0 }
 aside h2 { font-size: 1.55rem; line-height: 1.15 }
 aside p { font-size: 0.9rem; line-height: 1.45 }
 .advice { color: #c6c3d2 }
-.report { min-height: 2.9em; color: var(--muted-foreground) }
+.news { min-height: 2.6rem }
+.report { color: var(--muted-foreground) }
 
 aside h3, .goals dt {
   color: var(--muted-foreground);
@@ -106,7 +107,7 @@ aside h3, .goals dt {
 .profile :is(.load, .sprig) { fill: none; stroke-width: 3; stroke-linecap: round; stroke-linejoin: round }
 .profile .load { stroke: #5ff0ff }
 .profile .sprig { stroke: #8fe0a4 }
-.forecast { color: var(--sun) }
+.forecast, .hint { color: var(--sun) }
 
 /* The end of an attempt */
 

@@ -2,6 +2,7 @@ import icons { Icon }
 import ./atlas { Atlas }
 import ./board { Board }
 import ./ending { Ending }
+import ./hint
 import ./panel { Panel }
 import ./play
 
@@ -23,6 +24,7 @@ view Page() {
         disabled={not play.can_undo}
         on.click={play.restart()}
       />
+      <Tool label="Hint" icon={icons.lightbulb} disabled={not hint.is_offered} on.click={hint.ask()}/>
       <Tool label="Caves" icon={icons.map} on.click={@is_choosing = true}/>
     </header>
     <main class="stage">

@@ -2,6 +2,7 @@
 import icons { Icon }
 import ./aim
 import ./caves/levels
+import ./hint
 import ./inspector { Inspector }
 import ./play
 
@@ -63,6 +64,9 @@ view Pillars() {
         </button>
       }
     </div>
-    <p class="report" role="status">{play.report}</p>
+    <div class="news" role="status">
+      <p class="report">{play.report}</p>
+      <p class="hint">{hint.text}</p>
+    </div>
   </section>
 }

@@ -1,0 +1,33 @@
+// A nudge for a player who's stuck.
+import ./aim
+import ./play
+import ./rules/game { Game }
+import ./rules/solver
+
+data Hint { game: Game, text: Text }
+
+var latest: Hint? = none
+
+pub live is_offered = not play.is_collapsing and play.outcome == :playing
+
+// A hint is only true of the position that it was given for.
+pub live text = if @latest is some(hint) and hint.game == play.game { hint.text } else { "" }
+
+pub action ask() {
+  skip if running
+
+  if not @is_offered { return }
+
+  // The search can take a moment, so let the page say so first.
+  @latest = Hint { game: play.game, text: "Sounding the roof…" }
+  await sleep(50ms)
+  if @text.is_empty() { return }
+  pillar = solver.solve(play.game)?.first()
+  aim.point_at(pillar)
+  advice = match pillar {
+    some(spot) => "Try pillar {play.level.letter_of(spot)}."
+    none => "There's no way to win from here. Undo a strike."
+  }
+
+  @latest = Hint { game: play.game, text: advice }
+}
