@@ -34,6 +34,7 @@ h1 span { color: var(--muted-foreground); font-size: 1rem; font-style: italic; f
 
 .stage { position: relative }
 canvas { position: absolute; width: 100%; height: 100%; touch-action: manipulation }
+canvas:focus-visible { outline-offset: -3px }
 canvas.over-pillar { cursor: pointer }
 
 /* The panel */
@@ -178,3 +179,24 @@ dialog.atlas { width: min(56rem, 100vw - 2rem); max-width: none }
 .caves .pillar { stroke: #e4e9f3 }
 .caves .finished .tube { stroke: #94702f }
 .caves .finished small { color: var(--sun) }
+
+dialog.help { width: min(38rem, 100vw - 2rem); max-width: none; font-size: 0.92rem }
+.rules { display: grid; gap: 0.8rem; padding: 0; list-style: none }
+.rules li { display: flex; align-items: center; gap: 0.9rem; margin: 0 }
+.rules p { margin: 0 }
+.rules strong { display: block }
+
+.mark {
+  display: grid;
+  flex: none;
+  place-items: center;
+  width: 2.6rem;
+  height: 3rem;
+  clip-path: polygon(50% 0, 100% 25%, 100% 75%, 50% 100%, 0 75%, 0 25%);
+  font-weight: 700;
+}
+
+.pillar .mark { background: #e4e9f3; color: #1b1d2c; clip-path: circle(1.25rem) }
+.cracked .mark { background: #f3e5b5; color: #1b1d2c; clip-path: circle(1.25rem) }
+.slab .mark { background: #3f4a69 }
+.heap .mark { background: #8a4a32 }

@@ -1,4 +1,5 @@
 // The tile that the pointer, a finger or the arrow keys have picked out.
+import ./cursor { Arrow }
 import ./play
 import ./rules/grid { Spot }
 import ./survey
@@ -21,6 +22,14 @@ task forget_on_leaving {
 
 pub fn point_at(target: Spot?) {
   @spot = if target is some(it) and play.game.cave.tiles[it].ground != :wall { it } else { none }
+}
+
+// The first press of an arrow picks the first pillar.
+pub fn nudge(arrow: Arrow, is_turned: Bool) {
+  @spot = match @spot {
+    some(from) => cursor.step(play.game.cave, from, arrow, is_turned)
+    none => play.level.start.cave.pillars().first()
+  }
 }
 
 // A finger leaves as soon as it's lifted, and what it touched should stay picked.

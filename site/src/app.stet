@@ -1,31 +1,64 @@
 import icons { Icon }
+import widgets/shortcuts { Command }
 import ./atlas { Atlas }
 import ./board { Board }
 import ./ending { Ending }
+import ./help { Help }
 import ./hint
 import ./panel { Panel }
 import ./play
 
-view Page() {
-  var is_choosing = false
+type Tool = undo | restart | hint | caves | help
 
-  <div class="app dark">
+const commands: List<Command<Tool>> = [
+  Command { id: Tool.undo, label: "Undo", keys: "z" },
+  Command { id: Tool.restart, label: "Restart", keys: "r" },
+  Command { id: Tool.hint, label: "Hint", keys: "h" },
+  Command { id: Tool.caves, label: "Caves", keys: "c" },
+  Command { id: Tool.help, label: "Help", keys: "?" },
+]
+
+var listener = shortcuts.Listener()
+var is_choosing = false
+var is_helping = false
+
+fn run(tool: Tool) {
+  match tool {
+    :undo => play.undo_strike()
+    :restart => play.restart()
+    :hint => hint.ask()
+    :caves => @is_choosing = true
+    :help => @is_helping = true
+  }
+}
+
+view Page() {
+  <div
+    class="app dark"
+    on.keydown={if @listener.press(event, commands) is some(tool) { run(tool) }}
+  >
     <header>
       <h1>"Skylights " <span>"in the Lava Tube"</span></h1>
-      <Tool
+      <ToolButton
         label="Undo"
         icon={icons.undo_2}
         disabled={not play.can_undo}
-        on.click={play.undo_strike()}
+        on.click={run(:undo)}
       />
-      <Tool
+      <ToolButton
         label="Restart"
         icon={icons.rotate_ccw}
         disabled={not play.can_undo}
-        on.click={play.restart()}
+        on.click={run(:restart)}
       />
-      <Tool label="Hint" icon={icons.lightbulb} disabled={not hint.is_offered} on.click={hint.ask()}/>
-      <Tool label="Caves" icon={icons.map} on.click={@is_choosing = true}/>
+      <ToolButton
+        label="Hint"
+        icon={icons.lightbulb}
+        disabled={not hint.is_offered}
+        on.click={run(:hint)}
+      />
+      <ToolButton label="Caves" icon={icons.map} on.click={run(:caves)}/>
+      <ToolButton label="Help" icon={icons.circle_question_mark} on.click={run(:help)}/>
     </header>
     <main class="stage">
       <Board/>
@@ -36,10 +69,13 @@ view Page() {
     </main>
     <Panel/>
     if @is_choosing { <Atlas on.close={@is_choosing = false}/> }
+    if @is_helping {
+      <Help on.close={@is_helping = false}><shortcuts.Sheet commands={commands}/></Help>
+    }
   </div>
 }
 
 // A button whose label gives way to its icon on a narrow screen.
-view Tool(label: Str, icon: icons.Drawing, ...button) {
+view ToolButton(label: Str, icon: icons.Drawing, ...button) {
   <button class="ghost" aria-label={label} ...><Icon name={icon}/><span>{label}</span></button>
 }

@@ -101,3 +101,27 @@ test "a second strike is ignored while the roof is falling" {
   wait(5s)
   expect goals(tab) == ["1/2", "2/2", "1"]
 }
+
+test "the first cave can be won from the keyboard" {
+  tab = open_game()
+  tab.focus(css("canvas"))
+  tab.press("down")
+  expect tab.texts(css(".finding")) == ["Roof 1 thick, resting on pillar A."]
+  for key in ["down", "right", "right", "right", "enter"] { tab.press(key) }
+  wait(5s)
+  expect tab.is_visible("Daylight!") and tab.is_focused("Next cave")
+  tab.press("z")
+  expect goals(tab) == ["0/2", "1/1", "1"]
+}
+
+test "shortcuts open the help, and do nothing behind it" {
+  tab = open_game()
+  knock_out(tab, "A")
+  tab.press("?")
+  expect tab.is_visible("Supports reach two tiles")
+  tab.press("r")
+  tab.press("escape")
+  expect tab.count(css("dialog")) == 0 and goals(tab) == ["0/2", "0/1", "0"]
+  tab.press("r")
+  expect goals(tab) == ["0/2", "1/1", "1"]
+}

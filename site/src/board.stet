@@ -10,6 +10,8 @@ import ./paint/terrain
 import ./play
 import ./rules/grid { Spot }
 
+var is_turned = false
+
 data Viewport { width: F64, height: F64, pixel_ratio: F64 }
 
 fn viewport_of(canvas: HTMLCanvasElement) -> Viewport {
@@ -54,6 +56,7 @@ fn repaint_terrain(
   }
 
   fitted = layout.fit(play.scene.cave, viewport.width, viewport.height)
+  @is_turned = fitted.is_turned
   pen = backdrop.get_context("2d") else return fitted
   pen.fill_style = terrain.bedrock
   pen.fill_rect(0, 0, backdrop.width, backdrop.height)
@@ -91,13 +94,20 @@ pub view Board() {
   }
 
   <canvas
-    role="img"
+    role="application"
     aria-label="The cave from above"
+    aria-description="Use the arrow keys to survey tiles, and Enter to knock out a pillar."
+    tabindex="0"
     class.over-pillar={aim.spot is some(spot) and play.can_strike(spot)}
     on.pointermove={if not event.touch { aim.point_at(spot_under(event)) }}
     on.pointerleave={aim.leave(event)}
     on.pointerdown={press(event)}
     on.click={choose(event)}
+    on.keydown.left.prevent={aim.nudge(:left, @is_turned)}
+    on.keydown.right.prevent={aim.nudge(:right, @is_turned)}
+    on.keydown.up.prevent={aim.nudge(:up, @is_turned)}
+    on.keydown.down.prevent={aim.nudge(:down, @is_turned)}
+    on.keydown.enter={if aim.spot is some(spot) { play.strike(spot) }}
     on.mount={await animate(element)}
   ></canvas>
 }

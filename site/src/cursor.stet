@@ -1,0 +1,29 @@
+// How the four arrow keys move over a grid that has six directions.
+import ./rules/cave { Cave }
+import ./rules/grid { Spot }
+
+pub type Arrow = left | right | up | down
+
+// The tile that an arrow leads to. It stays put if there's only rock that way.
+pub fn step(cave: Cave, from: Spot, arrow: Arrow, is_turned: Bool) -> Spot {
+  (column, row) = (grid.column_of(from), grid.row_of(from))
+
+  // Leaning one way on even rows and the other on odd rows keeps a run of presses in line.
+  lean = if row % 2 == 0 { 1 } else { -1 }
+  choices: List<(Int, Int)> = match if is_turned { turned(arrow) } else { arrow } {
+    :left => [(column - 2, row)]
+    :right => [(column + 2, row)]
+    :up => [(column + lean, row - 1), (column - lean, row - 1)]
+    :down => [(column + lean, row + 1), (column - lean, row + 1)]
+  }
+
+  spots = choices.filter_map(((x, y)) => grid.spot_at(x, y))
+  spots.first_where(spot => cave.tiles[spot].ground != :wall) else from
+}
+
+table turned(arrow: Arrow) -> Arrow {
+  :left  => :up
+  :right => :down
+  :up    => :left
+  :down  => :right
+}

@@ -1,0 +1,24 @@
+import ./caves/levels
+import ./rules/samples { hall, spot }
+
+test "two presses down go straight down, and a wall stops the cursor" {
+  below = step(hall(), spot(15, 5), :down, false)
+  expect step(hall(), below, :down, false) == spot(15, 7)
+  expect step(hall(), spot(15, 7), :down, false) == spot(15, 7)
+  expect step(hall(), spot(15, 5), :down, true) == spot(17, 5)
+}
+
+test "the arrows reach every tile of every cave" {
+  cave = levels.load(each(1..=levels.count)).start.cave
+  var reached: List<Spot> = [cave.pillars()[0]], explored = 0
+  while explored < reached.size {
+    for arrow in Arrow.all {
+      next = step(cave, reached[explored], arrow, false)
+      if not reached.has(next) { reached.push(next) }
+    }
+
+    explored += 1
+  }
+
+  expect reached.sorted() == cave.spots_where(tile => tile.ground != :wall)
+}
