@@ -33,9 +33,9 @@ h1 { margin: 0 auto 0 0; color: var(--sun); font-size: 1.4rem }
 h1 span { color: var(--muted-foreground); font-size: 1rem; font-style: italic; font-weight: 400 }
 
 .stage { position: relative }
-canvas { position: absolute; width: 100%; height: 100%; touch-action: manipulation }
+.board, canvas { position: absolute; width: 100%; height: 100%; touch-action: manipulation }
 canvas:focus-visible { outline-offset: -3px }
-canvas.over-pillar { cursor: pointer }
+.board.over-pillar { cursor: pointer }
 
 /* The panel */
 
@@ -153,6 +153,8 @@ aside h3, .goals dt {
 
 dialog { border: 1px solid var(--line); background: var(--panel) }
 dialog > header { display: flex; align-items: center; justify-content: space-between }
+dialog > footer { display: flex; flex-wrap: wrap; align-items: center; gap: 0.6rem }
+dialog > footer p { margin: 0 auto 0 0 }
 dialog h2 { margin: 0; font-size: 1.55rem }
 dialog.atlas { width: min(56rem, 100vw - 2rem); max-width: none }
 

@@ -15,7 +15,7 @@ pub live findings = if play.is_collapsing {
 
 // The same spot in another cave may be solid rock.
 task forget_on_leaving {
-  restart on play.level.name
+  restart on play.level
 
   @spot = none
 }

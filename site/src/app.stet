@@ -62,7 +62,9 @@ view Page() {
     </header>
     <main class="stage">
       <Board/>
-      if play.is_collapsing and play.scene.wave > 0 {
+      if play.is_exploring {
+        <p class="wave">"Exploring…"</p>
+      } else if play.is_collapsing and play.scene.wave > 0 {
         <p class="wave" key={play.scene.wave}>"Wave {play.scene.wave}"</p>
       }
       <Ending/>

@@ -39,6 +39,19 @@ pub view Atlas(on.close) {
         </button>
       }
     </div>
+    <footer>
+      <p class="muted">
+        "There's no end to the wild caves, and each is checked to have an answer."
+      </p>
+      <button
+        on.click={
+          play.explore()
+          on.close()
+        }
+      >
+        <Icon name={icons.compass}/>"Find a wild cave"
+      </button>
+    </footer>
   </dialog.Dialog>
 }
 

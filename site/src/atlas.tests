@@ -39,3 +39,28 @@ test "leaving in the middle of a collapse leaves it behind" {
   wait(5s)
   expect goals(tab) == ["0/2", "2/2", "2"] and tab.texts(css(".report")) == [""]
 }
+
+test "a wild cave can be won by its hints, and finishes no charted cave" {
+  set_time_limit(120s)
+  tab = open_cave("Find a wild cave")
+  expect tab.is_visible("Exploring…") and tab.is_disabled("Knock out pillar B")
+  wait(3s)
+  expect tab.is_visible("A wild cave") and goals(tab)[2] == "3"
+  for _ in 0..3 {
+    tab.click("Hint")
+    wait(200ms)
+    knock_out(tab, tab.texts(css(".hint"))[0].replace("Try pillar ", "").replace(".", ""))
+  }
+
+  expect tab.is_visible("Daylight!")
+  tab.click("Caves")
+  expect tab.count(css(".finished")) == 0
+}
+
+test "choosing a charted cave calls off the search for a wild one" {
+  tab = open_cave("Find a wild cave")
+  tab.click("Caves")
+  tab.click("The Prop")
+  wait(3s)
+  expect tab.texts(css("aside h2")) == ["The Prop"]
+}

@@ -80,6 +80,19 @@ fn spot_under(event: PointerEvent) -> Spot? {
   layout.fit(play.game.cave, event.width, event.height).spot_under(Point { x: event.x, y: event.y })
 }
 
+fn press_key(event: KeyEvent) {
+  match event.key {
+    "ArrowLeft" => aim.nudge(:left, @is_turned)
+    "ArrowRight" => aim.nudge(:right, @is_turned)
+    "ArrowUp" => aim.nudge(:up, @is_turned)
+    "ArrowDown" => aim.nudge(:down, @is_turned)
+    "Enter" | " " => if aim.spot is some(spot) { play.strike(spot) }
+    else => return
+  }
+
+  event.prevent_default()
+}
+
 pub view Board() {
   // A finger can't hover, so its first tap on a pillar only shows what would fall.
   var is_first_tap = false
@@ -93,21 +106,22 @@ pub view Board() {
     if aim.spot is some(spot) and not @is_first_tap { play.strike(spot) }
   }
 
-  <canvas
-    role="application"
-    aria-label="The cave from above"
-    aria-description="Use the arrow keys to survey tiles, and Enter to knock out a pillar."
-    tabindex="0"
+  <div
+    class="board"
     class.over-pillar={aim.spot is some(spot) and play.can_strike(spot)}
+    role="presentation"
     on.pointermove={if not event.touch { aim.point_at(spot_under(event)) }}
     on.pointerleave={aim.leave(event)}
     on.pointerdown={press(event)}
     on.click={choose(event)}
-    on.keydown.left.prevent={aim.nudge(:left, @is_turned)}
-    on.keydown.right.prevent={aim.nudge(:right, @is_turned)}
-    on.keydown.up.prevent={aim.nudge(:up, @is_turned)}
-    on.keydown.down.prevent={aim.nudge(:down, @is_turned)}
-    on.keydown.enter={if aim.spot is some(spot) { play.strike(spot) }}
-    on.mount={await animate(element)}
-  ></canvas>
+  >
+    <canvas
+      role="application"
+      aria-label="The cave from above"
+      aria-description="Use the arrow keys to survey tiles, and Enter to knock out a pillar."
+      tabindex="0"
+      on.keydown={press_key(event)}
+      on.mount={await animate(element)}
+    ></canvas>
+  </div>
 }

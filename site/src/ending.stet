@@ -8,10 +8,12 @@ pub view Ending() {
     :won => {
       <Card title="Daylight!" detail="Every fern is lit, and the bats slept through it." is_win>
         <button on.click={play.restart()}>"Play it again"</button>
-        if levels.Number.of(play.level.number + 1) is some(next) {
+        if play.level.number is some(number) and levels.Number.of(number + 1) is some(next) {
           <button class="primary" autofocus on.click={play.enter(levels.load(next))}>
             "Next cave"
           </button>
+        } else {
+          <button class="primary" autofocus on.click={play.explore()}>"Find a wild cave"</button>
         }
       </Card>
     }

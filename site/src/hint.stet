@@ -8,7 +8,7 @@ data Hint { game: Game, text: Text }
 
 var latest: Hint? = none
 
-pub live is_offered = not play.is_collapsing and play.outcome == :playing
+pub live is_offered = not play.is_busy and play.outcome == :playing
 
 // A hint is only true of the position that it was given for.
 pub live text = if @latest is some(hint) and hint.game == play.game { hint.text } else { "" }

@@ -47,7 +47,7 @@ fn extent(values: [F64]) -> (F64, F64) {
   ((values.min() else 0.0) - margin, (values.max() else 0.0) + margin)
 }
 
-fn place(spot: Spot, is_turned: Bool) -> Point {
+pub fn place(spot: Spot, is_turned: Bool) -> Point {
   along = F64(grid.column_of(spot)) / 2.0
   across = F64(grid.row_of(spot)) * row_height
   if is_turned { Point { x: across, y: along } } else { Point { x: along, y: across } }

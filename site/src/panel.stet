@@ -9,7 +9,13 @@ import ./play
 pub view Panel() {
   <aside>
     <section>
-      <h3>"Cave {play.level.number} of {levels.count}"</h3>
+      <h3>
+        if play.level.number is some(number) {
+          "Cave {number} of {levels.count}"
+        } else {
+          "A wild cave"
+        }
+      </h3>
       <h2>{play.level.name}</h2>
       <p class="advice">{play.level.advice}</p>
     </section>

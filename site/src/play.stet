@@ -1,6 +1,7 @@
 // The cave that's being played, and what the player can do to it.
 import extra/undo
 import ./caves/levels { Level }
+import ./caves/wild
 import ./progress
 import ./rules/game { Game, Outcome }
 import ./rules/grid { Spot }
@@ -21,11 +22,13 @@ pub var scene = Scene { cave: @game.cave }
 pub var report = ""
 
 pub live is_collapsing = show_collapse.running
-pub live outcome = if @is_collapsing { Outcome.playing } else { @game.outcome() }
+pub live is_exploring = explore.running
+pub live is_busy = @is_collapsing or @is_exploring
+pub live outcome = if @is_busy { Outcome.playing } else { @game.outcome() }
 pub live can_undo = @history.can_undo()
 
 pub fn can_strike(spot: Spot) -> Bool {
-  not @is_collapsing and @outcome == :playing and @game.cave.tiles[spot].is_pillar()
+  not @is_busy and @outcome == :playing and @game.cave.tiles[spot].is_pillar()
 }
 
 pub fn strike(pillar: Spot) {
@@ -33,7 +36,7 @@ pub fn strike(pillar: Spot) {
   @history.record(@game)
   stages = @game.strike(pillar)
   @report = ""
-  if @game.outcome() == :won { progress.finish(@level.number) }
+  if @game.outcome() == :won and @level.number is some(number) { progress.finish(number) }
   show_collapse(of_strike(@scene.cave, stages), wording.report(@level.letter_of(pillar), stages))
 }
 
@@ -53,8 +56,20 @@ pub fn undo_strike() {
 }
 
 pub fn enter(take next: Level) {
+  explore.stop()
   @level = next
   restart()
+}
+
+// Looks for a wild cave, and lets the page draw between tries.
+pub action explore() {
+  skip if running
+
+  loop {
+    await sleep(30ms)
+    @level = wild.attempt(Random.below(1_000_000_000)) else continue
+    return restart()
+  }
 }
 
 pub fn restart() {

@@ -3,7 +3,8 @@ import ./chart
 import ../rules/game { Game }
 import ../rules/grid { Spot }
 
-pub data Level { number: Number, name: Text, advice: Text, start: Game }
+// A wild cave has no number.
+pub data Level { number: Number?, name: Text, advice: Text, start: Game }
 
 // A pillar keeps the letter that it started with, as the others go.
 pub fn Level.letter_of(self, pillar: Spot) -> Text {

@@ -43,7 +43,7 @@ spec fn snaps(cave: Cave, pillar: Spot) -> Bool {
   }
 }
 
-fn loose_spots(cave: Cave) -> List<Spot> {
+pub fn loose_spots(cave: Cave) -> List<Spot> {
   claim every spot: Spot { result.has(spot) == is_loose(cave, spot) }
 
   var loose = List<Spot>()

@@ -4,7 +4,7 @@ import ./grid { Spot }
 
 // The game after a strike, or none if it can't be made.
 pub fn after_strike(game: Game, pillar: Spot) -> Game? {
-  var next = game
+  var next = copy game
   _ = next.strike(pillar) catch _ { return none }
   next
 }

@@ -1,0 +1,84 @@
+// Makes new puzzles. It picks one way for a random cave to end up, and then places ferns and roosts
+// so that no other ending wins. The solver has the last word on whether that worked.
+import random { Rng }
+import ../rules/cave { Cave }
+import ../rules/collapse
+import ../rules/game { Game }
+import ../rules/grid { Spot }
+import ../rules/solver
+import ./carve
+import ./levels { Level }
+
+const strikes = 3
+const most_pillars = 8
+const most_life = 7
+
+const moods = ["Whispering", "Ashen", "Dripping", "Crooked", "Drowsy", "Glassy", "Ropy", "Lost"]
+const places = ["Gallery", "Vault", "Grotto", "Throat", "Hollow", "Cellar", "Nave", "Burrow"]
+
+// Where the roof is open after some strikes, by spot.
+data Ending { strikes: Int, is_open: List<Bool> }
+
+// Many seeds give no good puzzle, so the caller tries another.
+pub fn attempt(seed: Int) -> Level? {
+  var rng = random.new(seed)
+  bare = carve.carve(edit rng)
+  if not (strikes < bare.pillars().size <= most_pillars) { return none }
+  endings = endings_of(bare, 1)
+  for goal in rng.sample(endings.filter(it => it.strikes == strikes), 8) {
+    start = Game(populate(bare, goal, endings, edit rng), strikes) catch _ { return none }
+    if is_good_puzzle(start) {
+      name = "The {moods[rng.below(moods.size)]} {places[rng.below(places.size)]}"
+      advice =
+        "Nobody has charted this one. It can be done in three strikes, and their order matters."
+      return Level { number: none, name, advice, start }
+    }
+  }
+
+  none
+}
+
+fn endings_of(cave: Cave, strike: Int) -> List<Ending> {
+  var endings = List<Ending>()
+  for pillar in cave.pillars() {
+    var struck = cave
+    struck.tiles[pillar].ground = :floor
+    stages = collapse.stages(struck)
+    settled = stages[stages.size - 1]
+    endings.push(Ending { strikes: strike, is_open: settled.tiles.map(tile => tile.has_fallen) })
+    if strike < strikes { endings.append(endings_of(settled, strike + 1)) }
+  }
+
+  endings
+}
+
+// Each fern or roost goes where it rules out the most rival endings that are left.
+fn populate(take cave: Cave, goal: Ending, endings: [Ending], edit rng: Rng) -> Cave {
+  var rivals = endings.filter(it => it.is_open != goal.is_open)
+  var sites = cave.spots_where(it => it.ground == :floor and it.thickness == 1 and it.rubble == 0)
+  sites.retain(spot => endings.any(it => it.is_open[spot]))
+  rng.shuffle(edit sites)
+  for _ in 0..most_life {
+    if rivals.is_empty() and cave.ferns().size >= 3 { break }
+    if rivals.is_empty() { sites.retain(spot => goal.is_open[spot]) }
+    site: Spot =
+      sites.max_by(spot => rivals.count(it => it.is_open[spot] != goal.is_open[spot])) else break
+    cave.tiles[site].life = if goal.is_open[site] { :fern } else { :roost }
+    rivals.retain(it => it.is_open[site] == goal.is_open[site])
+    sites.retain(spot => grid.distance(spot, site) > 1)
+  }
+
+  cave
+}
+
+// It takes every strike, and the same strikes fail if they're made backward.
+fn is_good_puzzle(start: Game) -> Bool {
+  if start.cave.ferns().size < 2 or start.cave.roosts().is_empty() { return false }
+  answer = solver.solve(start) else return false
+  var backward = start
+  for pillar in reverse answer {
+    _ = backward.strike(pillar) catch _ { break }
+  }
+
+  answer.size == strikes and backward.outcome() != :won
+}
