@@ -7,14 +7,16 @@ import ./help { Help }
 import ./hint
 import ./panel { Panel }
 import ./play
+import ./sound
 
-type Tool = undo | restart | hint | caves | help
+type Tool = undo | restart | hint | caves | sound | help
 
 const commands: List<Command<Tool>> = [
   Command { id: Tool.undo, label: "Undo", keys: "z" },
   Command { id: Tool.restart, label: "Restart", keys: "r" },
   Command { id: Tool.hint, label: "Hint", keys: "h" },
   Command { id: Tool.caves, label: "Caves", keys: "c" },
+  Command { id: Tool.sound, label: "Sound on or off", keys: "m" },
   Command { id: Tool.help, label: "Help", keys: "?" },
 ]
 
@@ -28,6 +30,7 @@ fn run(tool: Tool) {
     :restart => play.restart()
     :hint => hint.ask()
     :caves => @is_choosing = true
+    :sound => sound.toggle()
     :help => @is_helping = true
   }
 }
@@ -58,6 +61,11 @@ view Page() {
         on.click={run(:hint)}
       />
       <ToolButton label="Caves" icon={icons.map} on.click={run(:caves)}/>
+      <ToolButton
+        label={if sound.is_on { "Mute" } else { "Unmute" }}
+        icon={if sound.is_on { icons.volume_2 } else { icons.volume_x }}
+        on.click={run(:sound)}
+      />
       <ToolButton label="Help" icon={icons.circle_question_mark} on.click={run(:help)}/>
     </header>
     <main class="stage">

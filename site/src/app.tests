@@ -125,3 +125,13 @@ test "shortcuts open the help, and do nothing behind it" {
   tab.press("r")
   expect goals(tab) == ["0/2", "1/1", "1"]
 }
+
+test "muting is remembered, and the game plays on in silence" {
+  tab = open_game()
+  tab.click("Mute")
+  tab.reload()
+  knock_out(tab, "B")
+  expect tab.is_visible("Daylight!")
+  tab.click("Unmute")
+  expect tab.is_visible("Mute")
+}

@@ -6,6 +6,7 @@ import ./progress
 import ./rules/game { Game, Outcome }
 import ./rules/grid { Spot }
 import ./scene { Scene, of_strike }
+import ./sound
 import ./wording
 
 const tremor_time = 800ms
@@ -45,10 +46,12 @@ action show_collapse(scenes: List<Scene>, summary: Text) {
 
   for next in scenes {
     @scene = next
+    sound.play_scene(next)
     await sleep(if next.wave == 0 { tremor_time } else { wave_time })
   }
 
   @report = summary
+  sound.play_ending(@game.outcome())
 }
 
 pub fn undo_strike() {
