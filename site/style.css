@@ -202,3 +202,30 @@ dialog.help { width: min(38rem, 100vw - 2rem); max-width: none; font-size: 0.92r
 .cracked .mark { background: #f3e5b5; color: #1b1d2c; clip-path: circle(1.25rem) }
 .slab .mark { background: #3f4a69 }
 .heap .mark { background: #8a4a32 }
+
+/* On a narrow screen, the panel's parts go above and below the cave, and the page scrolls. */
+
+@media (width < 58rem) {
+  .app > header button span { display: none }
+}
+
+@media (width < 50rem) and (orientation: portrait), (width < 36rem) {
+  .app { display: flex; flex-direction: column; height: auto; min-height: 100dvh }
+  .app > header { order: -2; gap: 0; padding: 0.3rem 0.4rem 0.3rem 1rem }
+  .app > header button { min-width: 0; padding-inline: 0.55rem }
+  h1 { font-size: 1.2rem }
+  h1 span, .inspector h3, .intro h3 { display: none }
+  aside { display: contents }
+  aside h2 { font-size: 1.2rem }
+  aside p { font-size: 0.85rem }
+  aside section { gap: 0.25rem; padding: 0.5rem 1rem; background: var(--panel) }
+  aside .goals { order: -1; padding: 0.35rem 1rem; background: var(--panel) }
+  .goals dd { margin: 0; font-size: 1.05rem }
+  .intro { order: -1 }
+  .stage { height: max(24rem, 100svh - 18.5rem) }
+  aside .inspector { grid-template-columns: 1fr auto; align-content: center; column-gap: 0.7rem; min-height: 6rem }
+  .inspector p { grid-column: 1 }
+  .profile { grid-area: 1 / 2 / span 2; align-self: center; width: 8rem }
+  .strikes { order: 1; flex: 1; align-content: start }
+  .ending { inset: auto 0.5rem 0.5rem; justify-content: center; text-align: center }
+}

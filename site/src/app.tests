@@ -1,6 +1,7 @@
 import test_tabs { css, wait }
 import ./driver { click_at, color_of, goals, is_sunlit, knock_out, open_cave, open_game }
 import ./caves/levels
+import ./rules/grid
 
 with test_tabs
 
@@ -134,4 +135,17 @@ test "muting is remembered, and the game plays on in silence" {
   expect tab.is_visible("Daylight!")
   tab.click("Unmute")
   expect tab.is_visible("Mute")
+}
+
+test "the largest cave fits a phone, where it's turned upright and can still be played" {
+  tab = open_cave("The Cathedral")
+  tab.resize(360, 740)
+  wait(400ms)
+  expect not tab.overflows_horizontally(css("html"))
+  box = tab.bounding_box(css("canvas"))
+  expect box.height > box.width and box.y + box.height <= 740.0
+  cave = levels.load(12).start.cave
+  click_at(tab, cave, grid.column_of(cave.pillars()[0]), grid.row_of(cave.pillars()[0]))
+  wait(5s)
+  expect tab.texts(css(".report"))[0].starts_with("Pillar A is out")
 }

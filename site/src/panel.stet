@@ -8,7 +8,7 @@ import ./play
 
 pub view Panel() {
   <aside>
-    <section>
+    <section class="intro">
       <h3>
         if play.level.number is some(number) {
           "Cave {number} of {levels.count}"
@@ -50,7 +50,7 @@ view Goals() {
 view Pillars() {
   start = play.level.start.cave
 
-  <section>
+  <section class="strikes">
     <h3>"Knock out"</h3>
     <div class="pillars">
       for spot in start.pillars() {
