@@ -60,7 +60,7 @@ aside p { font-size: 0.9rem; line-height: 1.45 }
 aside h3, .goals dt {
   color: var(--muted-foreground);
   font: 600 0.68rem var(--font-sans);
-  letter-spacing: 0.07em;
+  letter-spacing: 0.04em;
   text-transform: uppercase;
   white-space: nowrap;
 }
@@ -129,6 +129,7 @@ aside h3, .goals dt {
   box-shadow: 0 0.6rem 2.5rem #000;
 }
 
+.ending h2 { font-size: 1.3rem }
 .ending.won { border-color: var(--sun); box-shadow: 0 0 3rem rgb(245 199 110 / 0.25) }
 .ending.won h2 { color: var(--sun) }
 

@@ -49,7 +49,8 @@ fn speakers() -> AudioContext? {
 // Noise with its top cut off, which is a crack if the cutoff is high and a rumble if it's low.
 fn crash(context: AudioContext, delay: F64, cutoff: F64, volume: F64, length: F64) {
   var rng = random.new(Random.below(1000))
-  samples = List.filled_by((8000.0 * length).to_int_clamped(1, 80_000), _ => F32(2.0 * rng.float() - 1.0))
+  samples =
+    List.filled_by((8000.0 * length).to_int_clamped(1, 80_000), _ => F32(2.0 * rng.float() - 1.0))
   buffer = AudioBuffer(length: samples.size, sample_rate: 8000)
   buffer.copy_to_channel(Float32Array(samples), 0)
   source = AudioBufferSourceNode(context, buffer: buffer)

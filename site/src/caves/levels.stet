@@ -91,7 +91,7 @@ const entries = [
   Entry {
     name: "Pele's Loom",
     strikes: 4,
-    advice: "Four strikes, and one order. Every heap helps somewhere and hinders somewhere else.",
+    advice: "Four strikes, and one order. A heap that helps in one place may hinder in another.",
     chart: peles_loom,
   },
   Entry {

@@ -5,6 +5,7 @@ import ./brush { Brush, ease }
 import ./daylight
 import ./life
 import ./rockfall { drop_time }
+import ./terrain
 
 // In seconds: how long the page has been open, and how long the scene has been showing.
 pub data Timing { now: F64, age: F64 }
@@ -16,6 +17,10 @@ pub fn paint(brush: Brush, scene: Scene, timing: Timing) {
   for spot in scene.cave.spots_where(tile => tile.has_fallen) {
     strength = openness(scene, spot, timing)
     daylight.paint(brush, brush.layout.center_of(spot), spot, strength, timing.now)
+  }
+
+  for spot in scene.cave.spots_where(tile => tile.is_tall_heap()) {
+    terrain.paint_heap(brush, brush.layout.center_of(spot), spot, scene.cave.tiles[spot].rubble)
   }
 
   for spot in scene.trembling {
@@ -47,7 +52,11 @@ fn paint_rockfall(brush: Brush, scene: Scene, age: F64) {
 fn paint_life(brush: Brush, scene: Scene, timing: Timing) {
   for spot in scene.cave.ferns() {
     growth = openness(scene, spot, timing)
-    life.paint_fern(brush, brush.layout.center_of(spot), spot, growth, timing.now)
+    center = brush.layout.center_of(spot)
+    life.paint_fern(brush, center, spot, growth, timing.now)
+    if growth > 0.0 {
+      life.paint_butterfly(brush, center, spot, growth, timing.now)
+    }
   }
 
   for spot in scene.cave.roosts() {

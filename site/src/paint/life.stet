@@ -1,45 +1,55 @@
-// The ferns and the bats.
+// The ferns, the butterflies and the bats.
 import browser
 import math { tau }
 import ../layout { Point }
 import ./brush { Brush, noise }
 
-const fronds = 5
-const leaflets = 7
+const fronds = 7
+const leaflets = 9
 
-// A fern is pale and small at a growth of 0, and green and spread at 1.
+// A fern is pale and curled at a growth of 0, and green and spread at 1.
 pub fn paint_fern(brush: Brush, center: Point, seed: Int, growth: F64, time: F64) {
   if growth < 1.0 {
-    brush.glow(center, 0.62, "110 235 160", 0.3 * (1.0 - growth))
+    brush.hexagon(center, 0.5)
+    brush.fill("rgb(14 48 40 / {(1.0 - growth).to_fixed(2)})")
   }
 
   for i in 0..fronds {
     sway = 0.06 * (time * 1.3 + F64(seed + i)).sin()
-    lean = F64(i - fronds / 2)
-    angle = -tau / 4.0 + lean * (0.36 + 0.12 * growth) + sway
-    length = (0.74 + 0.42 * growth) * (1.0 - 0.15 * lean.abs())
-    trace_frond(brush, center.moved(0.0, 0.34), angle, length, curl: 0.45 * lean + 0.1)
-    if growth > 0.0 { brush.stroke("rgb(14 60 24 / {growth.to_fixed(2)})", 0.085) }
-    hue = 145.0 - 35.0 * growth + 14.0 * noise(seed, i + 9)
-    color = "hsl({hue.to_fixed(0)} 55% {(72.0 - 30.0 * growth).to_fixed(0)}%)"
-    brush.stroke(color, 0.026 + 0.022 * growth)
+    angle = (F64(i) / F64(fronds) + noise(seed, 1)) * tau + sway
+    length = (0.56 + 0.26 * growth) * (0.88 + 0.2 * noise(seed, i + 2))
+    trace_frond(brush, center, angle, length, 2.3 - 1.2 * growth)
+    lightness = 64.0 - 29.0 * growth - 9.0 * noise(seed, i + 12)
+    brush.stroke("#0d3a20", 0.035)
+    brush.fill("hsl({(142.0 - 30.0 * growth).to_fixed(0)} 58% {lightness.to_fixed(0)}%)")
   }
 }
 
-fn trace_frond(brush: Brush, root: Point, angle: F64, length: F64, curl: F64 = 0.0) {
-  brush.pen.begin_path()
-  var joint = root
+// A saw-toothed outline round a stem that bends by `curl` from its root to its tip.
+fn trace_frond(brush: Brush, root: Point, angle: F64, length: F64, curl: F64) {
+  var joint = root, left = List<Point>(), right = List<Point>()
   for i in 0..leaflets {
     along = F64(i) / F64(leaflets)
     heading = angle + curl * along
-    next = joint.toward(heading, length / F64(leaflets))
-    leaflet = if i < 2 { 0.0 } else { length * 0.19 * (1.05 - along) }
-    for end in [joint, next.toward(heading - 1.1, leaflet), next.toward(heading + 1.1, leaflet)] {
-      brush.pen.move_to(next.x, next.y)
-      brush.pen.line_to(end.x, end.y)
-    }
+    leaflet = length * 0.24 * min(0.15 + 3.0 * along, 1.1 - along)
+    left.extend([joint.toward(heading - 1.5, 0.015), joint.toward(heading - 1.0, leaflet)])
+    right.extend([joint.toward(heading + 1.5, 0.015), joint.toward(heading + 1.0, leaflet)])
+    joint = joint.toward(heading, length / F64(leaflets))
+  }
 
-    joint = next
+  brush.polygon(left + [joint] + right.reversed())
+}
+
+// A butterfly finds each fern that's in the light.
+pub fn paint_butterfly(brush: Brush, fern: Point, seed: Int, size: F64, time: F64) {
+  phase = time * 0.6 + 40.0 * noise(seed, 3)
+  body = fern.moved(1.1 * phase.sin(), 0.6 * (phase * 1.7).cos() - 0.3)
+  spread = 0.35 + 0.65 * (time * 8.0 + F64(seed)).cos().abs()
+  for side in [-1.0, 1.0] {
+    wing = [(0.0, 0.0), (0.17, -0.15), (0.2, -0.02), (0.1, 0.02), (0.13, 0.12), (0.03, 0.1)]
+    brush.polygon(wing.map(((x, y)) => body.moved(x * side * spread * size, y * size)))
+    brush.stroke("#3a1408", 0.04 * size + 0.001)
+    brush.fill("#ff7a3c")
   }
 }
 

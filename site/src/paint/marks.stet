@@ -23,7 +23,12 @@ fn paint_path(brush: Brush, path: [Spot]) {
   brush.glow(end, 0.9, "95 240 255", 0.4)
   brush.hexagon(end, tile_radius)
   brush.stroke(path_color, 0.07)
-  brush.trace(points)
+
+  // The line stops short of the support's center, so that a pillar's letter still shows.
+  last = points[points.size - 2]
+  brush.trace(
+    points[..points.size - 1] + [last.moved((end.x - last.x) * 0.62, (end.y - last.y) * 0.62)]
+  )
   brush.stroke("#06222b", 0.17)
   brush.stroke(path_color, 0.08)
   for point in points[..points.size - 1] {
@@ -36,7 +41,12 @@ fn paint_forecast(brush: Brush, cave: Cave, change: Change) {
   for spot in change.fallen {
     is_roost = cave.tiles[spot].life == :roost
     brush.hexagon(brush.layout.center_of(spot), tile_radius - 0.07)
-    brush.fill(if is_roost { "rgb(255 60 80 / 0.35)" } else { "rgb(255 200 100 / 0.24)" })
+    if is_roost {
+      brush.fill("rgb(255 60 80 / 0.35)")
+    } else if cave.tiles[spot].life == :nothing {
+      brush.fill("rgb(255 170 20 / 0.26)")
+    }
+
     brush.pen.set_line_dash([0.1, 0.13])
     brush.stroke(if is_roost { danger_color } else { "#ffd682" }, 0.05)
     brush.pen.set_line_dash([0.0, 0.0])

@@ -75,7 +75,7 @@ fn paint_ledge(brush: Brush, center: Point, spot: Spot) {
   brush.fill("hsl(236 20% {(13.5 + 3.0 * noise(spot, 1)).to_fixed(1)}%)")
 }
 
-pub fn paint_slab(brush: Brush, center: Point, spot: Spot, tile: Tile) {
+fn paint_slab(brush: Brush, center: Point, spot: Spot, tile: Tile) {
   makes_heap = tile.thickness + tile.rubble >= tall_heap
   tint = if makes_heap { "16 46%" } else { "226 23%" }
   lightness = 23.0 + 4.0 * F64(tile.thickness) + 3.5 * noise(spot, 1)
@@ -104,7 +104,7 @@ fn paint_sunlit_floor(brush: Brush, spot: Spot) {
 }
 
 fn paint_rubble(brush: Brush, center: Point, spot: Spot, tile: Tile) {
-  if tile.is_tall_heap() { return paint_heap(brush, center, spot, tile.rubble) }
+  if tile.is_tall_heap() { return }
   for i in 0..3 * tile.rubble {
     angle = (F64(i) / F64(3 * tile.rubble) + noise(spot, 3)) * tau
     stone = center.toward(angle, 0.14 + 0.24 * noise(spot, i + 4))
@@ -112,13 +112,14 @@ fn paint_rubble(brush: Brush, center: Point, spot: Spot, tile: Tile) {
   }
 }
 
-fn paint_heap(brush: Brush, center: Point, spot: Spot, height: Int) {
+// A heap is painted after the daylight, which would wash it out.
+pub fn paint_heap(brush: Brush, center: Point, spot: Spot, height: Int) {
   brush.glow(center.moved(0.1, 0.14), 0.75, "50 20 10", 0.8)
   for i in 0..8 {
-    paint_stone(brush, center.toward(F64(i) * tau / 8.0, 0.35), 0.18, spot + i, "15 42%", 33.0)
+    paint_stone(brush, center.toward(F64(i) * tau / 8.0, 0.35), 0.18, spot + i, "15 42%", 27.0)
   }
 
-  paint_stone(brush, center, 0.31, spot, "17 52%", 44.0)
+  paint_stone(brush, center, 0.31, spot, "17 52%", 38.0)
   brush.label("{height}", center, 0.4, "#fff1e2")
 }
 
