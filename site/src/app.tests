@@ -149,3 +149,20 @@ test "the largest cave fits a phone, where it's turned upright and can still be 
   wait(5s)
   expect tab.texts(css(".report"))[0].starts_with("Pillar A is out")
 }
+
+test "running out of strikes ends the attempt, and Undo goes back one strike at a time" {
+  tab = open_cave("Too Much Help")
+  knock_out(tab, "CB")
+  expect tab.is_visible("No strikes left")
+  for strikes_left in ["1", "2"] {
+    tab.click("Undo")
+    expect goals(tab)[2] == strikes_left
+  }
+
+  expect tab.is_disabled("Undo") and tab.count(css(".pillars .gone")) == 0
+}
+
+test "random clicking doesn't break the page" {
+  set_time_limit(120s)
+  open_cave("Between Waves").run_random_steps(60)
+}

@@ -1,4 +1,5 @@
 import ../rules/solver
+import ../rules/support
 
 // A separate implementation of the rules found these. The pillars are lettered in reading order.
 const answers = ["B", "AB", "AB", "BC", "DC", "EDC", "A", "DE", "FDA", "FBG", "CADF", "ACGE"]
@@ -36,4 +37,12 @@ test "each cave has ferns and bats, and no fern can be buried under a tall heap"
   cave = load(each(1..=count)).start.cave
   expect cave.ferns().size >= 2 and cave.roosts().size >= 1
   expect cave.ferns().all(it => cave.tiles[it].rubble + cave.tiles[it].thickness < 3)
+}
+
+test "the tiles that are drawn dark are those that would stand with no pillars at all" {
+  var cave = load(each(1..=count)).start.cave
+  for pillar in cave.pillars() { cave.tiles[pillar].ground = :floor }
+  for spot in cave.spots_where(tile => tile.has_roof()) {
+    expect support.is_held_by_a_wall(cave, spot) == not support.is_loose(cave, spot)
+  }
 }

@@ -43,6 +43,18 @@ spec fn snaps(cave: Cave, pillar: Spot) -> Bool {
   }
 }
 
+// What a player counts on: a prop isn't lost, and nor is the roof that touches it.
+pub proof fn a_prop_keeps_its_roof(before: Cave, after: Cave, prop: Spot, spot: Spot) {
+  require is_wave(before, after)
+  require before.tiles[prop].ground == :wall or before.tiles[prop].rubble >= 3
+  require grid.is_inland(spot) and grid.distance(spot, prop) == 1
+  claim after.tiles[prop].ground == :wall or after.tiles[prop].rubble >= 3
+  claim after.tiles[spot].has_fallen == before.tiles[spot].has_fallen
+
+  grid.steps_lead_next_door(spot, prop)
+  if before.tiles[spot].has_roof() { support.one_path_is_enough(before, spot, [spot, prop], span) }
+}
+
 pub fn loose_spots(cave: Cave) -> List<Spot> {
   claim every spot: Spot { result.has(spot) == is_loose(cave, spot) }
 

@@ -20,6 +20,7 @@ pub type Game {
 
 pub fn Game.new(take cave: Cave, strikes: Size) -> Game {
   claim succeeds == is_stable(old cave)
+  claim if succeeds { identical(result.start.value, old cave) }
   claim if succeeds {
     identical(result.cave, old cave) and result.strikes_left == strikes
   }
@@ -46,6 +47,7 @@ pub fn Game.outcome(self) -> Outcome {
 pub fn Game.strike(edit self, pillar: Spot) -> List<Cave> {
   claim succeeds == (old @outcome() == :playing and old @cave.tiles[pillar].is_pillar())
   claim if fails { identical(self, old self) } else { @strikes_left == old @strikes_left - 1 }
+  claim identical(@start, old @start) and @strikes == old @strikes
   claim if succeeds {
     result.size >= 1
       and lacks_only(old @cave, result[0], pillar)

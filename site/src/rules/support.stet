@@ -19,7 +19,7 @@ pub spec fn has_path_within(cave: Cave, from: Spot, reach: Int) -> Bool {
   any path: [Spot] { is_path(cave, from, path) and path.size <= reach + 1 }
 }
 
-proof fn one_path_is_enough(cave: Cave, from: Spot, path: [Spot], reach: Int) {
+pub proof fn one_path_is_enough(cave: Cave, from: Spot, path: [Spot], reach: Int) {
   require is_path(cave, from, path) and path.size <= reach + 1
   claim has_path_within(cave, from, reach)
 }
