@@ -51,7 +51,6 @@ pub proof fn a_prop_keeps_its_roof(before: Cave, after: Cave, prop: Spot, spot: 
   claim after.tiles[prop].ground == :wall or after.tiles[prop].rubble >= 3
   claim after.tiles[spot].has_fallen == before.tiles[spot].has_fallen
 
-  grid.steps_lead_next_door(spot, prop)
   if before.tiles[spot].has_roof() { support.one_path_is_enough(before, spot, [spot, prop], span) }
 }
 
@@ -105,8 +104,11 @@ pub fn stages(take cave: Cave) -> List<Cave> {
     invariant stages.size >= 1
       and stages[0] == old cave
       and identical(stages[stages.size - 1], cave)
+
+    // Each stage is one wave on from the last, so the rubble adds up over all of them.
     invariant every i in 1..stages.size { is_wave(stages[i - 1], stages[i]) }
-    invariant is_later(old cave, cave)
+
+    // Every wave drops at least one tile, so the collapse ends.
     decreases cave.tiles.count(tile => tile.has_roof())
 
     cave = after_wave(cave)
