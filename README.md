@@ -67,7 +67,7 @@ definitions of a support and of roof in cave.stet, and of distance in grid.stet.
 - The solver, and so the hints. Every wild cave is checked by the solver before it's offered: it
   takes three strikes, which fail if they're made backward. It may have more than one answer.
 - Everything that's drawn or said. Page tests read back the goals, reports and surveys, and sample
-  the canvas for daylight, paths and forecasts. They cover mouse, touch, keys, interrupted collapses,
+  the canvas for daylight, heaps, paths and forecasts. They cover mouse, touch, keys, interrupted collapses,
   saved progress and a phone's screen.
 
 The tests run the sound code, but nobody has listened to it. The setting for reduced motion is untested.

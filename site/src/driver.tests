@@ -52,3 +52,12 @@ pub fn color_of(tab: BrowserTab, cave: Cave, column: Int, row: Int) -> TestColor
 
 // Daylight is bright and warm. The roof is dark, and a pillar is bluish.
 pub fn is_sunlit(color: TestColor) -> Bool { color.r > 130 and color.r > color.b + 25 }
+
+// The color a little below a tile's center, clear of any number that's written there.
+pub fn ground_color(tab: BrowserTab, cave: Cave, column: Int, row: Int) -> TestColor {
+  pixel = pixel_of(tab, cave, column, row)
+  tile_width = pixel_of(tab, cave, column + 2, row).distance_to(pixel)
+  tab.color_at(css("canvas"), pixel.x, pixel.y + 0.24 * tile_width)
+}
+
+pub fn is_rust(color: TestColor) -> Bool { color.r > color.b + 30 and color.g < 120 }

@@ -1,6 +1,8 @@
 import test_tabs { css, open_blank_tab, wait }
 import ./caves/levels
-import ./driver { color_of, goals, knock_out, open_game, pixel_of, point_at }
+import ./driver {
+  color_of, goals, ground_color, is_rust, knock_out, open_cave, open_game, pixel_of, point_at,
+}
 
 with test_tabs
 
@@ -50,4 +52,25 @@ test "a finger's first tap on a pillar only looks, and its second strikes" {
     expect goals(tab)[2] == strikes_left
     expect tab.count(css(".forecast")) == if strikes_left == "1" { 1 } else { 0 }
   }
+}
+
+test "slabs that would make tall heaps are rust-colored, and so are the heaps" {
+  tab = open_cave("The Long Gallery")
+  cave = levels.load(10).start.cave
+  wait(400ms)
+
+  // These are 3 thick, 2 thick over old rubble, and 2 thick over bare floor.
+  expect is_rust(ground_color(tab, cave, 36, 6)) and is_rust(ground_color(tab, cave, 35, 11))
+  expect not is_rust(ground_color(tab, cave, 32, 6))
+  knock_out(tab, "F")
+  expect is_rust(ground_color(tab, cave, 36, 6))
+  expect not is_rust(ground_color(tab, cave, 32, 6))
+}
+
+test "the side view draws each slab on the path as thick as it is" {
+  tab = open_cave("The Long Gallery")
+  point_at(tab, levels.load(10).start.cave, 20, 6)
+  expect tab.texts(css(".finding")) == ["Roof 3 thick. Held by pillar A, 1 tile away."]
+  expect tab.attribute(css(".profile g:nth-of-type(1) rect"), "height") == "36"
+  expect tab.attribute(css(".profile g:nth-of-type(2) rect"), "height") == "12"
 }
