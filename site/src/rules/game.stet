@@ -21,9 +21,8 @@ pub type Game {
 pub fn Game.new(take cave: Cave, strikes: Size) -> Game {
   claim succeeds == is_stable(old cave)
   claim if succeeds { identical(result.start.value, old cave) }
-  claim if succeeds {
-    identical(result.cave, old cave) and result.strikes_left == strikes
-  }
+  claim if succeeds { identical(result.cave, old cave) }
+  claim if succeeds { result.strikes == strikes and result.strikes_left == strikes }
 
   if not is_stable(cave) { fail Refusal.unstable_cave }
   Game { start: Frozen.of(cave), cave, strikes, strikes_left: strikes }
@@ -34,9 +33,18 @@ fn is_dark_fern(tile: Tile) -> Bool { tile.life == :fern and not tile.has_fallen
 fn is_lit_roost(tile: Tile) -> Bool { tile.life == :roost and tile.has_fallen }
 
 pub fn Game.outcome(self) -> Outcome {
-  claim (result == :won) == every tile in @cave.tiles {
-    (if tile.life == :fern { tile.has_fallen }) and (if tile.life == :roost { not tile.has_fallen })
+  spec are_ferns_lit = every tile in @cave.tiles {
+    if tile.life == :fern { tile.has_fallen }
   }
+
+  spec are_bats_asleep = every tile in @cave.tiles {
+    if tile.life == :roost { not tile.has_fallen }
+  }
+
+  claim (result == :won) == (are_ferns_lit and are_bats_asleep)
+  claim (result == :bats_woken) == not are_bats_asleep
+  claim (result == :out_of_strikes)
+    == (are_bats_asleep and not are_ferns_lit and @strikes_left == 0)
 
   if @cave.tiles.any(is_lit_roost) { return :bats_woken }
   if not @cave.tiles.any(is_dark_fern) { return :won }
@@ -72,10 +80,12 @@ spec fn lacks_only(before: Cave, after: Cave, pillar: Spot) -> Bool {
   }
 }
 
-// Every standing tile has a real path to show, and a wall or a hole has none.
+// Every standing tile has a real path to show, which is a shortest one, and a wall or a hole has
+// none.
 pub fn Game.inspect(self, spot: Spot) -> List<Spot>? {
   claim (result is none) == not @cave.tiles[spot].has_roof()
   claim if result is some(path) { is_path(@cave, spot, path) and path.size <= span + 1 }
+  claim if result is some(path) { not support.has_path_within(@cave, spot, path.size - 2) }
 
   if not @cave.tiles[spot].has_roof() { return none }
   support.path_to_support(@cave, spot)

@@ -32,3 +32,15 @@ test "only a pillar can be struck, once, and only while strikes are left" {
   expect short.outcome() == :out_of_strikes
   expect short.strike(spot(21, 5)) fails Refusal.game_over
 }
+
+test "woken bats lose the game, even as the last fern is lit by the last strike" {
+  var game = Game(two_pillar_hall(), 1)
+  _ = game.strike(spot(21, 5))
+  expect game.outcome() == :bats_woken
+
+  var cave = two_pillar_hall()
+  cave.tiles[spot(9, 5)].life = :nothing
+  var lit = Game(cave, 1)
+  _ = lit.strike(spot(21, 5))
+  expect lit.cave.tiles[spot(23, 5)].has_fallen and lit.outcome() == :bats_woken
+}

@@ -82,6 +82,10 @@ pub fn is_loose(cave: Cave, spot: Spot) -> Bool {
 }
 
 pub fn is_stable(cave: Cave) -> Bool {
+  claim result == every spot: Spot {
+    if cave.tiles[spot].has_roof() { has_path_within(cave, spot, span) }
+  }
+
   for spot in 0..grid.spot_count {
     if is_loose(cave, spot) { return false }
   }
