@@ -31,6 +31,17 @@ pub data Cave { tiles: List<Tile> } where tiles.size == grid.spot_count
 
 pub fn Cave.solid_rock() -> Cave { Cave { tiles: List.filled(grid.spot_count, Tile {}) } }
 
+// A step from the grid's edge would wrap round it, so a cave that's played has only rock there.
+pub fn Cave.keeps_off_the_edge(self) -> Bool {
+  claim result == every spot: Spot { grid.is_inland(spot) or @tiles[spot].ground == :wall }
+
+  for spot in 0..grid.spot_count {
+    if not grid.is_inland(spot) and @tiles[spot].ground != :wall { return false }
+  }
+
+  true
+}
+
 // The spots of the tiles that pass a test, in reading order.
 pub fn Cave.spots_where(self, passes: fn(Tile) -> Bool) -> List<Spot> {
   var spots = List<Spot>()

@@ -5,7 +5,7 @@ import ./grid { Spot }
 import ./support { is_path, is_stable }
 
 pub type Outcome = playing | won | bats_woken | out_of_strikes
-pub type Refusal = unstable_cave | not_a_pillar | game_over
+pub type Refusal = cave_at_the_edge | unstable_cave | not_a_pillar | game_over
 
 pub type Game {
   start: Frozen<Cave>,
@@ -17,13 +17,15 @@ pub type Game {
   claim is_stable(@cave)
   claim is_later(@start.value, @cave)
   claim @strikes_left <= @strikes
+  claim @cave.keeps_off_the_edge()
 
 pub fn Game.new(take cave: Cave, strikes: Size) -> Game {
-  claim succeeds == is_stable(old cave)
+  claim succeeds == (old cave.keeps_off_the_edge() and is_stable(old cave))
   claim if succeeds { identical(result.start.value, old cave) }
   claim if succeeds { identical(result.cave, old cave) }
   claim if succeeds { result.strikes == strikes and result.strikes_left == strikes }
 
+  if not cave.keeps_off_the_edge() { fail Refusal.cave_at_the_edge }
   if not is_stable(cave) { fail Refusal.unstable_cave }
   Game { start: Frozen.of(cave), cave, strikes, strikes_left: strikes }
 }
@@ -85,8 +87,19 @@ spec fn lacks_only(before: Cave, after: Cave, pillar: Spot) -> Bool {
 pub fn Game.inspect(self, spot: Spot) -> List<Spot>? {
   claim (result is none) == not @cave.tiles[spot].has_roof()
   claim if result is some(path) { is_path(@cave, spot, path) and path.size <= span + 1 }
+  claim if result is some(path) {
+    every i in 1..path.size { grid.distance(path[i - 1], path[i]) == 1 }
+  }
+
   claim if result is some(path) { not support.has_path_within(@cave, spot, path.size - 2) }
 
   if not @cave.tiles[spot].has_roof() { return none }
   support.path_to_support(@cave, spot)
+}
+
+// In a game, a step from any roof leads to just the tiles that touch it. So a path never jumps
+// across the grid, and no way to a support is overlooked.
+pub proof fn roof_steps_lead_next_door(game: Game, from: Spot, to: Spot) {
+  require game.cave.tiles[from].has_roof()
+  claim grid.steps.has(to - from) == (grid.distance(from, to) == 1)
 }

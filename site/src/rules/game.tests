@@ -4,6 +4,20 @@ test "a cave that would fall by itself is refused" {
   expect Game(hall(), 1) fails Refusal.unstable_cave
 }
 
+test "a cave that reaches the grid's edge is refused, and one that stops just short isn't" {
+  (edge, inside) = each(
+    (spot(1, 5), spot(2, 4)),
+    (spot(61, 5), spot(60, 4)),
+    (spot(40, 0), spot(41, 1)),
+    (spot(40, 20), spot(41, 19)),
+  )
+  var cave = two_pillar_hall()
+  cave.tiles[inside].ground = :floor
+  expect Game(cave, 1) succeeds
+  cave.tiles[edge].ground = :floor
+  expect Game(cave, 1) fails Refusal.cave_at_the_edge
+}
+
 test "the right order lights both ferns and spares the roost" {
   var game = Game(two_pillar_hall(), 2)
   expect game.strike(spot(11, 5)).size == 2
