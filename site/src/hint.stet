@@ -22,7 +22,7 @@ pub action ask() {
   @latest = Hint { game: play.game, text: "Sounding the roof…" }
   await sleep(50ms)
   if @text.is_empty() { return }
-  pillar = solver.solve(play.game)?.first()
+  pillar = solver.next_strike(play.game)
   aim.point_at(pillar)
   advice = match pillar {
     some(spot) => "Try pillar {play.level.letter_of(spot)}."

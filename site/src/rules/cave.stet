@@ -44,6 +44,9 @@ pub fn Cave.keeps_off_the_edge(self) -> Bool {
 
 // The spots of the tiles that pass a test, in reading order.
 pub fn Cave.spots_where(self, passes: fn(Tile) -> Bool) -> List<Spot> {
+  claim every spot: Spot { result.has(spot) == passes(@tiles[spot]) }
+  claim every i in 1..result.size { result[i - 1] < result[i] }
+
   var spots = List<Spot>()
   for spot in 0..grid.spot_count {
     if passes(@tiles[spot]) { spots.push(spot) }
@@ -52,7 +55,11 @@ pub fn Cave.spots_where(self, passes: fn(Tile) -> Bool) -> List<Spot> {
   spots
 }
 
-pub fn Cave.pillars(self) -> List<Spot> { @spots_where(tile => tile.is_pillar()) }
+pub fn Cave.pillars(self) -> List<Spot> {
+  claim every spot: Spot { result.has(spot) == @tiles[spot].is_pillar() }
+
+  @spots_where(tile => tile.is_pillar())
+}
 
 pub fn Cave.ferns(self) -> List<Spot> { @spots_where(tile => tile.life == :fern) }
 

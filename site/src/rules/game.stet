@@ -58,12 +58,7 @@ pub fn Game.strike(edit self, pillar: Spot) -> List<Cave> {
   claim succeeds == (old @outcome() == :playing and old @cave.tiles[pillar].is_pillar())
   claim if fails { identical(self, old self) } else { @strikes_left == old @strikes_left - 1 }
   claim identical(@start, old @start) and @strikes == old @strikes
-  claim if succeeds {
-    result.size >= 1
-      and lacks_only(old @cave, result[0], pillar)
-      and (every i in 1..result.size { is_wave(result[i - 1], result[i]) })
-      and identical(@cave, result[result.size - 1])
-  }
+  claim if succeeds { is_strike(old @cave, pillar, result, @cave) }
 
   if @outcome() != :playing { fail Refusal.game_over }
   if not @cave.tiles[pillar].is_pillar() { fail Refusal.not_a_pillar }
@@ -75,7 +70,15 @@ pub fn Game.strike(edit self, pillar: Spot) -> List<Cave> {
   stages
 }
 
-spec fn lacks_only(before: Cave, after: Cave, pillar: Spot) -> Bool {
+// The stages of a strike begin with just that pillar gone, and go by waves to the cave after it.
+pub spec fn is_strike(before: Cave, pillar: Spot, stages: [Cave], after: Cave) -> Bool {
+  stages.size >= 1
+    and lacks_only(before, stages[0], pillar)
+    and (every i in 1..stages.size { is_wave(stages[i - 1], stages[i]) })
+    and identical(after, stages[stages.size - 1])
+}
+
+pub spec fn lacks_only(before: Cave, after: Cave, pillar: Spot) -> Bool {
   every spot: Spot {
     tile = before.tiles[spot]
     after.tiles[spot] == if spot == pillar { Tile { ..tile, ground: :floor } } else { tile }
