@@ -5,7 +5,7 @@ import ../rules/cave { Cave }
 import ../rules/collapse
 import ../rules/game { Game }
 import ../rules/grid { Spot }
-import ../rules/solver
+import ../rules/solver { can_be_won, is_answer }
 import ./carve
 import ./levels { Level }
 
@@ -19,8 +19,23 @@ const places = ["Gallery", "Vault", "Grotto", "Throat", "Hollow", "Cellar", "Nav
 // Where the roof is open after some strikes, by spot.
 data Ending { strikes: Int, is_open: List<Bool> }
 
+// A wild cave has ferns and bats, and can be won. Every answer takes three strikes, and fails if
+// they're made backward.
+pub spec fn is_as_promised(start: Game) -> Bool {
+  start.cave.ferns().size >= 2
+    and start.cave.roosts().size >= 1
+    and can_be_won(start)
+    and every line: [Spot] {
+      if is_answer(start, line) { line.size == 3 and not is_answer(start, line.reversed()) }
+    }
+}
+
 // Many seeds give no good puzzle, so the caller tries another.
 pub fn attempt(seed: Int) -> Level? {
+  claim if result is some(level) {
+    is_as_promised(level.start) and level.start.strikes_left == 3 and level.number is none
+  }
+
   var rng = random.new(seed)
   bare = carve.carve(edit rng)
   if not (strikes < bare.pillars().size <= most_pillars) { return none }
@@ -71,14 +86,11 @@ fn populate(take cave: Cave, goal: Ending, endings: [Ending], edit rng: Rng) -> 
   cave
 }
 
-// It takes every strike, and the same strikes fail if they're made backward.
 fn is_good_puzzle(start: Game) -> Bool {
-  if start.cave.ferns().size < 2 or start.cave.roosts().is_empty() { return false }
-  answer = solver.solve(start) else return false
-  var backward = start
-  for pillar in reverse answer {
-    _ = backward.strike(pillar) catch _ { break }
-  }
+  claim result == is_as_promised(start)
 
-  answer.size == strikes and backward.outcome() != :won
+  if start.cave.ferns().size < 2 or start.cave.roosts().is_empty() { return false }
+  answers = solver.answers(start)
+  not answers.is_empty()
+    and answers.all(it => it.size == strikes and not answers.has(it.reversed()))
 }

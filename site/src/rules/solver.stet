@@ -83,3 +83,31 @@ fn solve_within(game: Game, depth: Size) -> List<Spot>? {
 
   none
 }
+
+// Every answer that there is.
+pub fn answers(game: Game) -> List<List<Spot>> {
+  claim every line: List<Spot> { result.has(line) == is_answer(game, line) }
+  decreases game.strikes_left
+
+  if game.outcome() == :won { return [[]] }
+  var found = List<List<Spot>>()
+  pillars = game.cave.pillars()
+  for at, pillar in pillars {
+    invariant every line: List<Spot> {
+      found.has(line) == (is_answer(game, line) and pillars[..at].has(line[0]))
+    }
+
+    next = after_strike(game, pillar) else continue
+    found.append(each_after(pillar, answers(next)))
+  }
+
+  found
+}
+
+fn each_after(first: Spot, rests: [List<Spot>]) -> List<List<Spot>> {
+  claim every line: List<Spot> {
+    result.has(line) == (line.size >= 1 and line[0] == first and rests.has(line[1..].list()))
+  }
+
+  rests.map(rest => [first] + rest)
+}
