@@ -1,5 +1,7 @@
 import test_tabs { css, open_blank_tab, wait }
 import ./caves/levels
+import ./rules/grid
+import ./rules/support
 import ./driver {
   color_of, goals, ground_color, is_rust, knock_out, open_cave, open_game, pixel_of, point_at,
 }
@@ -65,6 +67,20 @@ test "slabs that would make tall heaps are rust-colored, and so are the heaps" {
   knock_out(tab, "F")
   expect is_rust(ground_color(tab, cave, 36, 6))
   expect not is_rust(ground_color(tab, cave, 32, 6))
+}
+
+test "a tile is drawn dark just if it would stand with no pillars at all" {
+  tab = open_game()
+  cave = levels.load(1).start.cave
+  var bare = copy cave
+  for pillar in cave.pillars() { bare.tiles[pillar].ground = :floor }
+
+  // These rows cross the hall, clear of the old skylight's glow.
+  for spot in cave.spots_where(tile => tile.ground == :floor and tile.life == :nothing) {
+    if not (9 <= grid.row_of(spot) <= 11) { continue }
+    is_dark = color_of(tab, cave, grid.column_of(spot), grid.row_of(spot)).b < 65
+    expect is_dark == not support.is_loose(bare, spot)
+  }
 }
 
 test "the side view draws each slab on the path as thick as it is" {

@@ -1,7 +1,7 @@
 // How the roof comes down, one wave at a time.
 import ./cave { Cave, Tile, span }
 import ./grid { Spot }
-import ./support { has_path_within, is_loose, is_stable }
+import ./support { has_path_within, has_wall_within, is_loose, is_stable }
 
 // A cracked pillar snaps when a slab lands this near. That's just beyond the roof that it holds.
 pub const shock_reach = span + 1
@@ -54,6 +54,30 @@ pub proof fn a_prop_keeps_its_roof(before: Cave, after: Cave, prop: Spot, spot: 
   if before.tiles[spot].has_roof() { support.one_path_is_enough(before, spot, [spot, prop], span) }
 }
 
+// Roof that a wall held is still standing, and a wall still holds it.
+pub spec fn keeps_wall_roof(before: Cave, after: Cave) -> Bool {
+  every spot: Spot {
+    if before.tiles[spot].has_roof() and has_wall_within(before, spot, span) {
+      after.tiles[spot].has_roof() and has_wall_within(after, spot, span)
+    }
+  }
+}
+
+// Every tile on a path to a wall is held by that wall, so a wave breaks no such path.
+proof fn a_wave_keeps_wall_roof(before: Cave, after: Cave) {
+  require is_wave(before, after)
+  claim keeps_wall_roof(before, after)
+
+  prove every path: [Spot] {
+    if 1 <= path.size <= span + 1 and support.is_wall_path(before, path[0], path) {
+      support.is_wall_path(after, path[0], path)
+    }
+  } by {
+    support.one_path_is_enough(before, path[0], path, span)
+    if path.size > 1 { support.one_path_is_enough(before, path[1], path[1..], span) }
+  }
+}
+
 pub fn loose_spots(cave: Cave) -> List<Spot> {
   claim every spot: Spot { result.has(spot) == is_loose(cave, spot) }
 
@@ -82,6 +106,7 @@ fn tile_after_wave(take tile: Tile, spot: Spot, falling: [Spot]) -> Tile {
 
 pub fn after_wave(cave: Cave) -> Cave {
   claim is_wave(cave, result)
+  claim keeps_wall_roof(cave, result) by { a_wave_keeps_wall_roof(cave, result) }
 
   falling = loose_spots(cave)
   Cave {
@@ -97,6 +122,7 @@ pub fn stages(take cave: Cave) -> List<Cave> {
   claim result.size >= 1 and result[0] == old cave
   claim every i in 1..result.size { is_wave(result[i - 1], result[i]) }
   claim is_stable(result[result.size - 1]) and is_later(old cave, result[result.size - 1])
+  claim keeps_wall_roof(old cave, result[result.size - 1])
   claim terminates
 
   var stages: List<Cave> = [cave]
@@ -107,6 +133,8 @@ pub fn stages(take cave: Cave) -> List<Cave> {
 
     // Each stage is one wave on from the last, so the rubble adds up over all of them.
     invariant every i in 1..stages.size { is_wave(stages[i - 1], stages[i]) }
+
+    invariant keeps_wall_roof(old cave, cave)
 
     // Every wave drops at least one tile, so the collapse ends.
     decreases cave.tiles.count(tile => tile.has_roof())

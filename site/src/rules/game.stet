@@ -1,6 +1,6 @@
 // One attempt at a cave. The page can only change a cave through a Game.
 import ./cave { Cave, Tile, span }
-import ./collapse { is_later, is_wave }
+import ./collapse { is_later, is_wave, keeps_wall_roof }
 import ./grid { Spot }
 import ./support { is_path, is_stable }
 
@@ -18,6 +18,7 @@ pub type Game {
   claim is_later(@start.value, @cave)
   claim @strikes_left <= @strikes
   claim @cave.keeps_off_the_edge()
+  claim keeps_wall_roof(@start.value, @cave)
 
 pub fn Game.new(take cave: Cave, strikes: Size) -> Game {
   claim succeeds == (old cave.keeps_off_the_edge() and is_stable(old cave))
@@ -58,6 +59,7 @@ pub fn Game.strike(edit self, pillar: Spot) -> List<Cave> {
   claim succeeds == (old @outcome() == :playing and old @cave.tiles[pillar].is_pillar())
   claim if fails { identical(self, old self) } else { @strikes_left == old @strikes_left - 1 }
   claim identical(@start, old @start) and @strikes == old @strikes
+  claim keeps_wall_roof(old @cave, @cave)
   claim if succeeds { is_strike(old @cave, pillar, result, @cave) }
 
   if @outcome() != :playing { fail Refusal.game_over }

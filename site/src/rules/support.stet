@@ -125,10 +125,45 @@ pub fn path_to_support(cave: Cave, spot: Spot) -> List<Spot>? {
   none
 }
 
-// Whether a tile's nearest wall is within the span. No strike can bring such a tile down.
+// A path that ends at a wall doesn't depend on any pillar.
+pub spec fn is_wall_path(cave: Cave, from: Spot, path: [Spot]) -> Bool {
+  is_path(cave, from, path) and cave.tiles[path[path.size - 1]].ground == :wall
+}
+
+pub spec fn has_wall_within(cave: Cave, from: Spot, reach: Int) -> Bool {
+  any path: [Spot] { is_wall_path(cave, from, path) and path.size <= reach + 1 }
+}
+
+// Whether the tile is roof that a wall holds. No strike can bring such a tile down.
 pub fn is_held_by_a_wall(cave: Cave, spot: Spot) -> Bool {
-  for other in 0..grid.spot_count {
-    if cave.tiles[other].ground == :wall and grid.distance(spot, other) <= span { return true }
+  claim result == (cave.tiles[spot].has_roof() and has_wall_within(cave, spot, span))
+
+  cave.tiles[spot].has_roof() and reaches_a_wall(cave, spot, span)
+}
+
+fn reaches_a_wall(cave: Cave, spot: Spot, reach: Reach) -> Bool {
+  claim result == has_wall_within(cave, spot, reach)
+  decreases reach
+
+  if cave.tiles[spot].ground == :wall {
+    prove is_wall_path(cave, spot, [spot])
+    return true
+  }
+
+  if reach == 0 or not cave.tiles[spot].has_roof() { return false }
+  for step in grid.steps {
+    next = Spot.of(spot + step) else continue
+    if reaches_a_wall(cave, next, reach - 1) {
+      prove every path: [Spot] {
+        if is_wall_path(cave, next, path) { is_wall_path(cave, spot, [spot] + path) }
+      }
+
+      return true
+    }
+  }
+
+  prove every path: [Spot] {
+    if is_wall_path(cave, spot, path) { path.size >= 2 and is_wall_path(cave, path[1], path[1..]) }
   }
 
   false

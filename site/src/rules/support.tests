@@ -32,3 +32,18 @@ test "support doesn't cross a hole" {
   expect is_loose(cave, spot(19, 5))
   expect not is_loose(cave, spot(11, 5))
 }
+
+// The tile is two from the wall as the crow flies, but both tiles between them are open sky.
+test "a wall doesn't hold roof across a skylight" {
+  var cave = hall()
+  expect is_held_by_a_wall(cave, spot(14, 4)) and not is_held_by_a_wall(cave, spot(15, 5))
+  cave.tiles[spot(13, 3)].has_fallen = true
+  expect is_held_by_a_wall(cave, spot(14, 4))
+  cave.tiles[spot(15, 3)].has_fallen = true
+  expect is_loose(cave, spot(14, 4)) and not is_held_by_a_wall(cave, spot(14, 4))
+
+  // Nor does a pillar or a heap count as a wall.
+  cave.tiles[spot(15, 3)].rubble = 3
+  cave.tiles[spot(16, 4)].ground = :pillar
+  expect not is_held_by_a_wall(cave, spot(14, 4))
+}
