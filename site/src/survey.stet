@@ -1,6 +1,7 @@
 // What can be learned about one tile without touching it.
-import ./rules/collapse { Change }
-import ./rules/game { Game }
+import ./rules/cave { Cave }
+import ./rules/collapse { Change, is_next_wave }
+import ./rules/game { Game, lacks_only }
 import ./rules/grid { Spot }
 
 pub data Survey {
@@ -13,6 +14,15 @@ pub data Survey {
 }
 
 pub fn of(game: Game, spot: Spot) -> Survey {
+  claim result.spot == spot and result.path == game.inspect(spot)
+  claim (result.forecast is none)
+    == not (game.outcome() == :playing and game.cave.tiles[spot].is_pillar())
+  claim if result.forecast is some(change) {
+    any struck: Cave {
+      lacks_only(game.cave, struck, spot) and is_next_wave(struck, change)
+    }
+  }
+
   Survey { spot, path: game.inspect(spot), forecast: forecast(game, spot) }
 }
 

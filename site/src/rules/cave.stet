@@ -45,7 +45,9 @@ pub fn Cave.keeps_off_the_edge(self) -> Bool {
 // The spots of the tiles that pass a test, in reading order.
 pub fn Cave.spots_where(self, passes: fn(Tile) -> Bool) -> List<Spot> {
   claim every spot: Spot { result.has(spot) == passes(@tiles[spot]) }
-  claim every i in 1..result.size { result[i - 1] < result[i] }
+  claim every later in 0..result.size {
+    every earlier in 0..later { result[earlier] < result[later] }
+  }
 
   var spots = List<Spot>()
   for spot in 0..grid.spot_count {

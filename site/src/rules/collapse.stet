@@ -37,7 +37,7 @@ pub spec fn is_wave(before: Cave, after: Cave) -> Bool {
     }
 }
 
-spec fn snaps(cave: Cave, pillar: Spot) -> Bool {
+pub spec fn snaps(cave: Cave, pillar: Spot) -> Bool {
   cave.tiles[pillar].ground == :cracked_pillar and any spot: Spot {
     is_unsupported(cave, spot) and grid.distance(spot, pillar) <= shock_reach
   }
@@ -149,7 +149,38 @@ pub fn stages(take cave: Cave) -> List<Cave> {
 // What differs between two stages, for the page to show and tell.
 pub data Change { fallen: List<Spot>, heaps: List<Spot>, snapped: List<Spot> }
 
+// A list's size is shown as a count of tiles, so none may be in it twice.
+spec fn is_in_order(spots: [Spot]) -> Bool {
+  every later in 0..spots.size {
+    every earlier in 0..later { spots[earlier] < spots[later] }
+  }
+}
+
+pub spec fn is_change(before: Cave, after: Cave, change: Change) -> Bool {
+  is_in_order(change.fallen)
+    and is_in_order(change.heaps)
+    and is_in_order(change.snapped)
+    and every spot: Spot {
+      (was, now) = (before.tiles[spot], after.tiles[spot])
+      change.fallen.has(spot) == (was.has_roof() and now.has_fallen)
+        and change.heaps.has(spot) == (was.has_roof() and now.has_fallen and now.rubble >= 3)
+        and change.snapped.has(spot) == (was.is_pillar() and not now.is_pillar())
+    }
+}
+
+// The change lists just what the next wave does to this cave, which is nothing if it's stable.
+pub spec fn is_next_wave(cave: Cave, change: Change) -> Bool {
+  is_in_order(change.fallen) and is_in_order(change.snapped) and every spot: Spot {
+    change.fallen.has(spot) == is_unsupported(cave, spot)
+      and change.snapped.has(spot) == snaps(cave, spot)
+  }
+}
+
 pub fn change_between(before: Cave, after: Cave) -> Change {
+  claim is_change(before, after, result)
+  claim if is_wave(before, after) { is_next_wave(before, result) }
+  claim if is_stable(before) and identical(before, after) { is_next_wave(before, result) }
+
   fallen = before.spots_where(tile => tile.has_roof()).filter(it => after.tiles[it].has_fallen)
   Change {
     heaps: fallen.filter(it => after.tiles[it].is_tall_heap()),
