@@ -5,7 +5,7 @@ import ./caves/wild
 import ./progress
 import ./rules/game { Game, Outcome }
 import ./rules/grid { Spot }
-import ./scene { Scene, of_strike }
+import ./scene { Scene, strike_and_replay }
 import ./sound
 import ./wording
 
@@ -35,10 +35,10 @@ pub fn can_strike(spot: Spot) -> Bool {
 pub fn strike(pillar: Spot) {
   if not can_strike(pillar) { return }
   @history.record(@game)
-  stages = @game.strike(pillar)
+  replay = strike_and_replay(edit @game, pillar)
   @report = ""
   if @game.outcome() == :won and @level.number is some(number) { progress.finish(number) }
-  show_collapse(of_strike(@scene.cave, stages), wording.report(@level.letter_of(pillar), stages))
+  show_collapse(replay.scenes, wording.report(@level.letter_of(pillar), replay))
 }
 
 action show_collapse(scenes: List<Scene>, summary: Text) {

@@ -1,4 +1,3 @@
-import ./rules/game { Game }
 import ./rules/samples { hall, spot }
 
 test "each wave trembles in one scene and falls in the next" {
@@ -7,7 +6,9 @@ test "each wave trembles in one scene and falls in the next" {
   cave.tiles[spot(21, 5)].ground = :cracked_pillar
   cave.tiles[spot(25, 5)].life = :fern
   var game = Game(cave, 1)
-  scenes = of_strike(cave, game.strike(spot(11, 5)))
+  replay = strike_and_replay(edit game, spot(11, 5))
+  expect replay.total.fallen.size == 10 and replay.total.heaps == []
+  scenes = replay.scenes
   (west, east) =
     ([7, 9, 11, 13, 15].map(x => spot(x, 5)), [17, 19, 21, 23, 25].map(x => spot(x, 5)))
   expect scenes.map(it => it.trembling) == [west, east, []]

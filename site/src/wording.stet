@@ -3,13 +3,14 @@ import ./caves/levels { Level }
 import ./rules/cave { Cave, Tile }
 import ./rules/collapse { Change }
 import ./rules/grid { Spot }
+import ./scene { Replay }
 import ./survey { Survey }
 
-// What a strike did, from the stages that it went through.
-pub fn report(letter: Str, stages: [Cave]) -> Text {
-  waves = stages.size - 1
+// What a strike did.
+pub fn report(letter: Str, replay: Replay) -> Text {
+  waves = replay.scenes.size - 1
   if waves == 0 { return "Pillar {letter} is out, and the roof held." }
-  change = collapse.change_between(stages[0], stages[waves])
+  change = replay.total
   var text = "Pillar {letter} is out. {change.fallen.size.with_noun("tile", "tiles")} fell"
   if waves > 1 { text.add(" in {waves} waves") }
   if not change.heaps.is_empty() {

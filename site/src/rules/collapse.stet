@@ -120,7 +120,10 @@ pub fn after_wave(cave: Cave) -> Cave {
 // The cave as it's given, and then as it is after each wave, until nothing more falls.
 pub fn stages(take cave: Cave) -> List<Cave> {
   claim result.size >= 1 and result[0] == old cave
-  claim every i in 1..result.size { is_wave(result[i - 1], result[i]) }
+  claim every i in 1..result.size {
+    is_wave(result[i - 1], result[i]) and not is_stable(result[i - 1])
+  }
+
   claim is_stable(result[result.size - 1]) and is_later(old cave, result[result.size - 1])
   claim keeps_wall_roof(old cave, result[result.size - 1])
   claim terminates
@@ -132,7 +135,9 @@ pub fn stages(take cave: Cave) -> List<Cave> {
       and identical(stages[stages.size - 1], cave)
 
     // Each stage is one wave on from the last, so the rubble adds up over all of them.
-    invariant every i in 1..stages.size { is_wave(stages[i - 1], stages[i]) }
+    invariant every i in 1..stages.size {
+      is_wave(stages[i - 1], stages[i]) and not is_stable(stages[i - 1])
+    }
 
     invariant keeps_wall_roof(old cave, cave)
 
@@ -179,6 +184,7 @@ pub spec fn is_next_wave(cave: Cave, change: Change) -> Bool {
 pub fn change_between(before: Cave, after: Cave) -> Change {
   claim is_change(before, after, result)
   claim if is_wave(before, after) { is_next_wave(before, result) }
+  claim if is_wave(before, after) and not is_stable(before) { not result.fallen.is_empty() }
   claim if is_stable(before) and identical(before, after) { is_next_wave(before, result) }
 
   fallen = before.spots_where(tile => tile.has_roof()).filter(it => after.tiles[it].has_fallen)

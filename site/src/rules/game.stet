@@ -72,11 +72,14 @@ pub fn Game.strike(edit self, pillar: Spot) -> List<Cave> {
   stages
 }
 
-// The stages of a strike begin with just that pillar gone, and go by waves to the cave after it.
+// The stages of a strike begin with just that pillar gone, and go by waves to the cave after it. No
+// wave is empty.
 pub spec fn is_strike(before: Cave, pillar: Spot, stages: [Cave], after: Cave) -> Bool {
   stages.size >= 1
     and lacks_only(before, stages[0], pillar)
-    and (every i in 1..stages.size { is_wave(stages[i - 1], stages[i]) })
+    and (every i in 1..stages.size {
+      is_wave(stages[i - 1], stages[i]) and not is_stable(stages[i - 1])
+    })
     and identical(after, stages[stages.size - 1])
 }
 
