@@ -10,8 +10,12 @@ var latest: Hint? = none
 
 pub live is_offered = not play.is_busy and play.outcome == :playing
 
-// A hint is only true of the position that it was given for.
-pub live text = if @latest is some(hint) and hint.game == play.game { hint.text } else { "" }
+// A hint is only true of the position that it was given for, once the roof has settled.
+pub live text = if @is_offered and @latest is some(hint) and hint.game == play.game {
+  hint.text
+} else {
+  ""
+}
 
 pub action ask() {
   skip if running
@@ -21,7 +25,12 @@ pub action ask() {
   // The search can take a moment, so let the page say so first.
   @latest = Hint { game: play.game, text: "Sounding the roof…" }
   await sleep(50ms)
-  if @text.is_empty() { return }
+  if @text.is_empty() {
+    // The player has moved on, and mustn't find it half finished after an Undo.
+    @latest = none
+    return
+  }
+
   pillar = solver.next_strike(play.game)
   aim.point_at(pillar)
   advice = match pillar {

@@ -1,4 +1,4 @@
-import test_tabs { css, wait }
+import test_tabs { BrowserTab, css, wait }
 import ./driver { knock_out, open_cave }
 
 with test_tabs
@@ -33,4 +33,60 @@ test "a hint that's overtaken by a strike is dropped" {
   tab.click("Hint")
   knock_out(tab, "B")
   expect tab.texts(css(".hint")) == [""]
+
+  // It doesn't come back, half finished, with the position that it was for.
+  tab.click("Undo")
+  wait(1s)
+  expect tab.texts(css(".hint")) == [""]
+}
+
+// Presses H, and gives the hint that shows at once and the one that shows after the search.
+fn press_for_hint(tab: BrowserTab) -> List<Text> {
+  tab.press("h")
+  at_once = tab.texts(css(".hint"))
+  wait(200ms)
+  at_once + tab.texts(css(".hint"))
+}
+
+test "the H key gives no hint until the roof has settled" {
+  tab = open_cave("The Prop")
+  tab.click("Knock out pillar A")
+  expect tab.is_disabled("Hint") and press_for_hint(tab) == ["", ""]
+  wait(5s)
+  expect press_for_hint(tab) == ["Sounding the roof…", "Try pillar B."]
+}
+
+test "an earlier hint stays hidden while the same strike plays out again" {
+  tab = open_cave("The Prop")
+  knock_out(tab, "A")
+  expect press_for_hint(tab)[1] == "Try pillar B."
+  tab.click("Undo")
+  tab.click("Knock out pillar A")
+  wait(500ms)
+  expect tab.texts(css(".hint")) == [""]
+}
+
+test "the H key gives no hint once the attempt is over" {
+  (cave, letters, ending) = each(
+    ("First Light", "B", "Daylight!"),
+    ("First Light", "A", "The bats are awake"),
+    ("Too Much Help", "CB", "No strikes left"),
+  )
+  tab = open_cave(cave)
+  knock_out(tab, letters)
+  expect tab.is_visible(ending) and press_for_hint(tab) == ["", ""]
+  tab.press("r")
+  expect press_for_hint(tab) == ["Sounding the roof…", "Try pillar B."]
+}
+
+test "the H key gives no hint for a cave that's being left for a wild one" {
+  tab = open_cave("Find a wild cave")
+  tab.press("h")
+  expect tab.is_visible("Exploring…") and tab.texts(css(".hint")) == [""]
+}
+
+test "a hint points at the pillar that it names" {
+  tab = open_cave("First Light")
+  expect press_for_hint(tab)[1] == "Try pillar B."
+  expect tab.texts(css(".finding")) == ["Roof 1 thick, resting on pillar B."]
 }
