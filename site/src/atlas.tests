@@ -21,6 +21,13 @@ test "a lost cave isn't counted as finished" {
   expect tab.count(css(".caves button")) == 12 and tab.count(css(".finished")) == 0
 }
 
+test "a cave that's half done, or ran out of strikes, isn't counted as finished" {
+  tab = open_cave("Too Much Help")
+  knock_out(tab, each("B", "CB"))
+  tab.click("Caves")
+  expect tab.count(css(".caves button")) == 12 and tab.count(css(".finished")) == 0
+}
+
 test "two tabs keep each other's finished caves" {
   (first, second) = (open_game(), open_cave("Hairline"))
   first.click("Knock out pillar B")

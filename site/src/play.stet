@@ -28,6 +28,10 @@ pub live is_busy = @is_collapsing or @is_exploring
 pub live outcome = if @is_busy { Outcome.playing } else { @game.outcome() }
 pub live can_undo = @history.can_undo()
 
+// At rest, the cave that's drawn is the one that's played, and just its strikes can be undone.
+tested claim @is_collapsing or @scene.cave == @game.cave
+tested claim @can_undo == (@game.strikes_left < @game.strikes)
+
 pub fn can_strike(spot: Spot) -> Bool {
   not @is_busy and @outcome == :playing and @game.cave.tiles[spot].is_pillar()
 }
