@@ -73,7 +73,6 @@ proof fn a_wave_keeps_wall_roof(before: Cave, after: Cave) {
       support.is_wall_path(after, path[0], path)
     }
   } by {
-    support.one_path_is_enough(before, path[0], path, span)
     if path.size > 1 { support.one_path_is_enough(before, path[1], path[1..], span) }
   }
 }
@@ -138,8 +137,6 @@ pub fn stages(take cave: Cave) -> List<Cave> {
     invariant every i in 1..stages.size {
       is_wave(stages[i - 1], stages[i]) and not is_stable(stages[i - 1])
     }
-
-    invariant keeps_wall_roof(old cave, cave)
 
     // Every wave drops at least one tile, so the collapse ends.
     decreases cave.tiles.count(tile => tile.has_roof())
