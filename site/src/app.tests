@@ -150,6 +150,17 @@ test "the largest cave fits a phone, where it's turned upright and can still be 
   expect tab.texts(css(".report"))[0].starts_with("Pillar A is out")
 }
 
+test "the arrows follow the screen when the cave is turned upright" {
+  tab = open_game()
+  tab.resize(360, 740)
+  wait(400ms)
+  tab.focus(css("canvas"))
+
+  // The first press picks pillar A. B is then one row to the right, and three tiles down.
+  for key in ["down", "right", "down", "down", "down"] { tab.press(key) }
+  expect tab.texts(css(".finding")) == ["Roof 1 thick, resting on pillar B."]
+}
+
 test "running out of strikes ends the attempt, and Undo goes back one strike at a time" {
   tab = open_cave("Too Much Help")
   knock_out(tab, "CB")

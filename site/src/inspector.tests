@@ -90,3 +90,22 @@ test "the side view draws each slab on the path as thick as it is" {
   expect tab.attribute(css(".profile g:nth-of-type(1) rect"), "height") == "36"
   expect tab.attribute(css(".profile g:nth-of-type(2) rect"), "height") == "12"
 }
+
+test "the side view draws old rubble as high as it is" {
+  tab = open_cave("The Long Gallery")
+  point_at(tab, levels.load(10).start.cave, 21, 11)
+  expect tab.has_text(css(".finding"), "Roof 1 thick, over old rubble 2 high.")
+
+  // The floor is at 78, and each unit of rock is 12.
+  outline = tab.attribute(css(".profile g:nth-of-type(1) path"), "d") else ""
+  expect outline.contains("L 22 54 H 60")
+}
+
+test "nothing is surveyed until the roof has landed" {
+  tab = open_cave("The Prop")
+  tab.click("Knock out pillar A")
+  point_at(tab, levels.load(3).start.cave, 21, 5)
+  expect tab.count(css(".finding")) == 0
+  wait(5s)
+  expect tab.has_text(css(".finding"), "A skylight over a heap 3 high")
+}

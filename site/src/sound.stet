@@ -41,6 +41,8 @@ pub fn play_ending(outcome: Outcome) {
 }
 
 fn speakers() -> AudioContext? {
+  tested claim @is_on or result is none
+
   if not @is_on { return none }
   if @audio is none and window.supports("AudioContext") { @audio = AudioContext() }
   @audio

@@ -31,3 +31,22 @@ test "a pillar that holds nothing alone is forecast and reported as harmless" {
   expect report("A", scene.strike_and_replay(edit game, spot(3, 3)))
     == "Pillar A is out, and the roof held."
 }
+
+// What's said of a tile that's next to a cracked pillar.
+fn finding_for(tile: Tile) -> Text {
+  var cave = samples.two_pillar_hall()
+  cave.tiles[spot(11, 5)].ground = :cracked_pillar
+  cave.tiles[spot(9, 5)] = tile
+  cave.tiles[spot(7, 5)].has_fallen = true
+  level = Level { number: none, name: "", advice: "", start: Game(cave, 1) }
+  finding(level, cave, survey.of(level.start, spot(9, 5)))
+}
+
+test "a finding gives a slab's thickness, the rubble's height, and whether that holds roof" {
+  expect finding_for(Tile { ground: :floor, thickness: 1, rubble: 2 })
+    == "Roof 1 thick, over old rubble 2 high. Held by cracked pillar A, 1 tile away."
+  expect finding_for(Tile { ground: :floor, has_fallen: true, rubble: 2 })
+    == "A skylight over rubble 2 high, which is too low to hold roof."
+  expect finding_for(Tile { ground: :floor, has_fallen: true, rubble: 3 })
+    == "A skylight over a heap 3 high, which is tall enough to hold roof."
+}

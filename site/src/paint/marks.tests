@@ -66,3 +66,14 @@ test "a forecast tints the tiles of the first wave, and no others" {
     (25, 9), (27, 9),
   ]
 }
+
+test "a forecast marks a roost in red if its roof would fall" {
+  cave = levels.load(1).start.cave
+  tab = open_cave("First Light")
+  wait(400ms)
+  unmarked = ground_color(tab, cave, 23, 9)
+  tab.hover("Knock out pillar A")
+  wait(400ms)
+  marked = ground_color(tab, cave, 23, 9)
+  expect marked.r - marked.b > unmarked.r - unmarked.b + 50 and marked.g < marked.r - 40
+}
