@@ -40,37 +40,79 @@ make waves real without bending those rules, caves from the seventh on may have 
 5. Inspecting any standing tile shows a real path to its support.
 6. A fern is lit, or a roost is woken, when the tile right over it falls. You win when every fern is
    lit and no roost is woken. An attempt also ends when a roost wakes or the strikes run out.
+7. The darker tiles are those with a path to a wall, and they never fall.
+8. A hint is given only while the roof is at rest and the attempt isn't over, and can be trusted.
+9. A wild cave can be won. Every answer takes three strikes, and fails if they're made backward.
+   There may be more than one.
 
 ## What's proved
 
-These hold for every cave. The claims are in site/src/rules/, and are written in terms of the short
-definitions of a support and of roof in cave.stet, and of distance in grid.stet.
+These hold for every cave that a game accepts, which is just those that stand by themselves and have
+only rock at the grid's edge. The claims are in rules/, scene.stet, survey.stet and caves/wild.stet.
+
+**The roof**
 
 - A wave drops exactly the tiles that had no path to a support before it began, and snaps exactly
   the cracked pillars that are near one of them.
 - Each tile's rubble is what it started with, plus its thickness if it has fallen since, over a whole
   attempt. Fallen roof stays down.
-- A collapse always ends, and then every standing tile has a support.
+- A collapse always ends, none of its waves is empty, and then every standing tile has a support.
 - A wall or a tall heap is never lost in a wave, and nor is the roof that touches it.
-- Inspection finds a real path, of two steps at most, for every standing tile. The search that it
-  uses gives a shortest one.
+- The tiles that are picked to be darker are exactly those with a path to a wall, and no strike or
+  list of strikes brings one down.
+- Inspection finds a real path for every standing tile. It's a shortest one, of two steps at most.
+- The steps from a roof tile lead to exactly the tiles that touch it, so no path wraps round the grid.
+
+**An attempt**
+
 - A strike removes only the chosen pillar, and uses one strike. It's refused, with nothing changed,
   just when there's no pillar there or the attempt is over.
-- An attempt is won exactly when every fern's roof is down and every roost's is up.
-- Away from the grid's edge, a tile's six steps lead to exactly the tiles that touch it.
+- The bats are awake exactly when a roost's roof is down. Otherwise the attempt is won exactly when
+  every fern's roof is down, and failing that, it ends exactly when no strikes are left.
+
+**Hints and wild caves**
+
+- After the strike that a hint names, the bats are still asleep and the cave can still be won. Until
+  the cave is won, there's no pillar to name exactly when no list of strikes wins.
+- The solver's answer wins, and none is shorter. Its list of all the answers is exact.
+- Every wild cave that's offered keeps rule 9, and has a roost and at least two ferns. Each candidate
+  is checked as it's made, and what's proved is that this check is right. That any candidate passes
+  is only tested.
+
+**What the page is given to show**
+
+- There's a forecast for just the pillars that can be struck. It lists exactly the tiles that the
+  first wave would drop, and the pillars that it would snap.
+- A strike has one scene for the blow and one for each wave, in order, ending at the game's cave.
+  Each lists exactly what has just fallen, piled up or snapped, and the tiles that fall next.
+- A report's lists have each fallen tile and each new tall heap once, and nothing else.
+
+**Where the proofs stop**
+
+- They end at those values. Turning them into words and pictures is only tested, and so is when the
+  page asks for a strike or a hint.
+- The claims share a few short definitions with the code: a support, roof and the three limits of
+  rules 1, 3 and 4, and a tile's place and distance in grid.stet. Worked examples test those, and
+  distance is compared with a walk over the grid.
+- They're about calls that return, and don't rule out a panic or say how long a search takes.
 
 ## What's only tested
 
 - Waves match a second, plain model of support, on generated caves.
-- Each charted cave has just one answer (two orders of it, in the second cave), and caves keep off
-  the grid's edge.
-- The solver, and so the hints. Every wild cave is checked by the solver before it's offered: it
-  takes three strikes, which fail if they're made backward. It may have more than one answer.
-- Everything that's drawn or said. Page tests read back the goals, reports and surveys, and sample
-  the canvas for daylight, heaps, paths and forecasts. They cover mouse, touch, keys, interrupted collapses,
-  saved progress and a phone's screen.
+- Each charted cave is accepted by the game, and has just one answer (two orders of it, in the second
+  cave). A wild cave turns up within a few tries.
+- Everything that's drawn or said. Page tests read back the goals, reports, hints and surveys. They
+  sample the canvas for daylight, darker tiles, heaps, ferns, bats, paths, forecasts, tremors and the
+  ring round a cracked pillar. They cover mouse, touch, keys and a phone's screen.
+- Undo, Restart and hints during a collapse, against a plain stack of games. Three `tested claim`s
+  apply throughout the page tests: at rest the cave that's drawn is the one that's played, Undo is
+  offered just when a strike has been made, and no sound is started while it's muted.
+- Saved progress, including two tabs, a full store, and text that's damaged or out of range. Only a
+  win finishes a cave.
+- With reduced motion the canvas keeps still, and shows each wave as it ends up.
 
-The tests run the sound code, but nobody has listened to it. The setting for reduced motion is untested.
+The tests run the sound code, but nobody has listened to it. No test sees that reduced motion also
+stops the ending's card and the wave's label from sliding in.
 
 ## The code
 
