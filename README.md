@@ -41,7 +41,8 @@ make waves real without bending those rules, caves from the seventh on may have 
 6. A fern is lit, or a roost is woken, when the tile right over it falls. You win when every fern is
    lit and no roost is woken. An attempt also ends when a roost wakes or the strikes run out.
 7. The darker tiles are those with a path to a wall, and they never fall.
-8. A hint is given only while the roof is at rest and the attempt isn't over, and can be trusted.
+8. A hint names a strike that leads to a win, or says that there's none. It shows only while the
+   roof is at rest and the attempt isn't over.
 9. A wild cave can be won. Every answer takes three strikes, and fails if they're made backward.
    There may be more than one.
 
