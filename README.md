@@ -106,7 +106,7 @@ only rock at the grid's edge. The claims are in rules/, scene.stet, survey.stet 
   sample the canvas for daylight, darker tiles, heaps, ferns, bats, paths, forecasts, tremors and the
   ring round a cracked pillar. They cover mouse, touch, keys and a phone's screen.
 - Undo, Restart and hints during a collapse, against a plain stack of games. Three `tested claim`s
-  apply throughout the page tests: at rest the cave that's drawn is the one that's played, Undo is
+  are tried as the page tests run: at rest the cave that's drawn is the one that's played, Undo is
   offered just when a strike has been made, and no sound is started while it's muted.
 - Saved progress, including two tabs, a full store, and text that's damaged or out of range. Only a
   win finishes a cave.
