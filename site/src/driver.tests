@@ -1,5 +1,5 @@
 // Helpers for the page tests.
-import test_tabs { BrowserTab, TestColor, css, open_tab, wait }
+import test_tabs { BrowserTab, TestColor, css, open_blank_tab, open_tab, wait }
 import ./rules/cave { Cave }
 import ./layout { Point }
 import ./rules/samples
@@ -15,6 +15,18 @@ pub fn open_cave(name: Str) -> BrowserTab {
   tab = open_game()
   tab.click("Caves")
   tab.click(name)
+  tab
+}
+
+pub fn open_on_touch_screen(name: Str, width: Int, height: Int) -> BrowserTab {
+  tab = open_blank_tab()
+  tab.add_touch_screen()
+  tab.resize(width, height)
+  tab.visit("/")
+  tab.set_frame_rate(5)
+  tab.tap("Caves")
+  tab.tap(name)
+  wait(400ms)
   tab
 }
 
