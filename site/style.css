@@ -224,9 +224,20 @@ dialog.help { width: min(38rem, 100vw - 2rem); max-width: none; font-size: 0.92r
   .goals dd { margin: 0; font-size: 1.05rem }
   .intro { order: -1 }
   .stage { height: max(24rem, 100svh - 18.5rem) }
-  aside .inspector { grid-template-columns: 1fr auto; align-content: center; column-gap: 0.7rem; min-height: 6rem }
-  .inspector p { grid-column: 1 }
-  .profile { grid-area: 1 / 2 / span 2; align-self: center; width: 8rem }
+
+  /* The survey's height is fixed, or a touch on a lettered button would move it from the finger. */
+  aside .inspector {
+    grid-template-columns: 1fr auto;
+    align-content: safe center;
+    align-items: center;
+    column-gap: 0.7rem;
+    height: 7.5rem;
+    overflow-y: auto;
+  }
+
+  .inspector p { grid-column: 1 / -1 }
+  .inspector .finding { grid-area: 1 / 1 }
+  .profile { grid-area: 1 / 2; width: 7rem }
   .strikes { order: 1; flex: 1; align-content: start }
   .ending { inset: auto 0.5rem 0.5rem; justify-content: center; text-align: center }
 }
