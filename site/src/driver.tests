@@ -30,6 +30,12 @@ pub fn open_on_touch_screen(name: Str, width: Int, height: Int) -> BrowserTab {
   tab
 }
 
+// Whether all of an element is in a window of this size, as the page is scrolled now.
+pub fn is_on_screen(tab: BrowserTab, target: Str, width: Int, height: Int) -> Bool {
+  box = tab.bounding_box(target)
+  0.0 <= box.x <= F64(width) - box.width and 0.0 <= box.y <= F64(height) - box.height
+}
+
 pub fn pixel_of(tab: BrowserTab, cave: Cave, column: Int, row: Int) -> Point {
   box = tab.bounding_box(css("canvas"))
   layout.fit(cave, box.width, box.height).pixel_of(samples.spot(column, row))

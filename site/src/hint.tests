@@ -1,5 +1,5 @@
 import test_tabs { BrowserTab, css, wait }
-import ./driver { knock_out, open_cave }
+import ./driver { is_on_screen, knock_out, open_cave, open_on_touch_screen }
 
 with test_tabs
 
@@ -89,4 +89,13 @@ test "a hint points at the pillar that it names" {
   tab = open_cave("First Light")
   expect press_for_hint(tab)[1] == "Try pillar B."
   expect tab.texts(css(".finding")) == ["Roof 1 thick, resting on pillar B."]
+}
+
+test "on a phone, the hint that there's no way to win is on the screen" {
+  tab = open_on_touch_screen("A Shared Load", 390, 664)
+  knock_out(tab, "D")
+  tab.tap("Hint")
+  wait(200ms)
+  expect tab.texts(css(".hint")) == ["There's no way to win from here. Undo a strike."]
+  expect is_on_screen(tab, css(".hint"), 390, 664)
 }

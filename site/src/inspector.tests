@@ -109,3 +109,11 @@ test "nothing is surveyed until the roof has landed" {
   wait(5s)
   expect tab.has_text(css(".finding"), "A skylight over a heap 3 high")
 }
+
+test "on a laptop, a pillar's forecast is on the screen" {
+  tab = open_cave("The Cathedral")
+  tab.resize(1280, 590)
+  point_at(tab, levels.load(12).start.cave, 19, 5)
+  expect tab.has_text(css(".forecast"), "That snaps F")
+  expect driver.is_on_screen(tab, css(".forecast"), 1280, 590)
+}
