@@ -1,5 +1,7 @@
 import test_tabs { BrowserTab, css, wait }
-import ./driver { open_cave, open_on_touch_screen }
+import ./caves/levels
+import ./driver { is_on_screen, open_cave, open_on_touch_screen, point_at }
+import ./rules/grid
 
 with test_tabs
 
@@ -29,6 +31,42 @@ test "no control moves when a pillar is surveyed" {
     for letter in "ABCDEFGHIJ".chars {
       tab.focus(css(".pillars button", text: "{letter}"))
       expect tab.count(css(".forecast")) == 1 and control_offsets(tab) == at_rest
+    }
+  }
+}
+
+test "a hint is on the screen, whatever its size and however far the page has scrolled" {
+  set_time_limit(120s)
+  tab = open_cave("Between Waves")
+  tab.set_frame_rate(1)
+  for (width, height) in [
+    (320, 568), (390, 664), (667, 300), (844, 340), (1280, 590), (1280, 800),
+  ] {
+    tab.resize(width, height)
+    for control in ["Hint", "Knock out pillar A"] {
+      tab.press_in(control, "h")
+      wait(200ms)
+      expect tab.texts(css(".hint")) == ["Try pillar D."]
+      expect is_on_screen(tab, css(".hint"), width, height)
+    }
+  }
+}
+
+// A survey goes when the mouse leaves its tile, so any scrolling has to be done beforehand.
+test "a mouse can read every pillar's survey, and has to scroll only in a very low window" {
+  set_time_limit(120s)
+  chosen = levels.load(each(8, 12))
+  cave = chosen.start.cave
+  tab = open_cave(chosen.name)
+  tab.set_frame_rate(1)
+  for (width, height) in [(1280, 720), (1366, 640), (1280, 590), (900, 400)] {
+    tab.resize(width, height)
+    if height < 590 { tab.scroll_by(css("aside"), 0.0, 1000.0) }
+    for pillar in cave.pillars() {
+      point_at(tab, cave, grid.column_of(pillar), grid.row_of(pillar))
+      for part in [css(".profile"), css(".finding"), css(".forecast")] {
+        expect is_on_screen(tab, part, width, height)
+      }
     }
   }
 }
