@@ -37,6 +37,18 @@ h1 span { color: var(--muted-foreground); font-size: 1rem; font-style: italic; f
 canvas:focus-visible { outline-offset: -3px }
 .board.over-pillar { cursor: pointer }
 
+/* A hint goes over the cave, since on a small screen most of the panel is out of sight. */
+.hint {
+  position: sticky;
+  top: 0;
+  margin: 0;
+  background: rgb(22 20 28 / 0.85);
+  color: var(--sun);
+  line-height: 1.7;
+  text-align: center;
+  pointer-events: none;
+}
+
 /* The panel */
 
 aside {
@@ -54,8 +66,7 @@ aside :is(h2, h3, p, dl), .ending :is(h2, p) { margin: 0 }
 aside h2 { font-size: 1.55rem; line-height: 1.15 }
 aside p { font-size: 0.9rem; line-height: 1.45 }
 .advice { color: #c6c3d2 }
-.news { min-height: 2.6rem }
-.report { color: var(--muted-foreground) }
+.report { min-height: 2lh; color: var(--muted-foreground) }
 
 aside h3, .goals dt {
   color: var(--muted-foreground);
@@ -108,7 +119,7 @@ aside h3, .goals dt {
 .profile :is(.load, .sprig) { fill: none; stroke-width: 3; stroke-linecap: round; stroke-linejoin: round }
 .profile .load { stroke: #5ff0ff }
 .profile .sprig { stroke: #8fe0a4 }
-.forecast, .hint { color: var(--sun) }
+.forecast { color: var(--sun) }
 
 /* The end of an attempt */
 
@@ -204,6 +215,28 @@ dialog.help { width: min(38rem, 100vw - 2rem); max-width: none; font-size: 0.92r
 .slab .mark { background: #3f4a69 }
 .heap .mark { background: #8a4a32 }
 
+/* On a small screen, the survey is compact and has a fixed height. If it grew, a touch on a lettered
+   button would move that button from under the finger, and a mouse couldn't scroll to the rest. */
+
+@media (height < 42rem), (width < 50rem) and (orientation: portrait), (width < 36rem) {
+  aside { gap: 0.6rem; padding-block: 0.6rem }
+
+  aside .inspector {
+    flex: none;
+    grid-template-columns: 1fr auto;
+    align-content: safe center;
+    align-items: center;
+    column-gap: 0.7rem;
+    height: 7.5rem;
+    overflow-y: auto;
+  }
+
+  .inspector h3 { display: none }
+  .inspector p { grid-column: 1 / -1 }
+  .inspector .finding { grid-area: 1 / 1 }
+  .profile { grid-area: 1 / 2; width: 7rem }
+}
+
 /* On a narrow screen, the panel's parts go above and below the cave, and the page scrolls. */
 
 @media (width < 58rem) {
@@ -215,7 +248,7 @@ dialog.help { width: min(38rem, 100vw - 2rem); max-width: none; font-size: 0.92r
   .app > header { order: -2; gap: 0; padding: 0.3rem 0.4rem 0.3rem 1rem }
   .app > header button { min-width: 0; padding-inline: 0.55rem }
   h1 { font-size: 1.2rem }
-  h1 span, .inspector h3, .intro h3 { display: none }
+  h1 span, .intro h3 { display: none }
   aside { display: contents }
   aside h2 { font-size: 1.2rem }
   aside p { font-size: 0.85rem }
@@ -224,20 +257,6 @@ dialog.help { width: min(38rem, 100vw - 2rem); max-width: none; font-size: 0.92r
   .goals dd { margin: 0; font-size: 1.05rem }
   .intro { order: -1 }
   .stage { height: max(24rem, 100svh - 18.5rem) }
-
-  /* The survey's height is fixed, or a touch on a lettered button would move it from the finger. */
-  aside .inspector {
-    grid-template-columns: 1fr auto;
-    align-content: safe center;
-    align-items: center;
-    column-gap: 0.7rem;
-    height: 7.5rem;
-    overflow-y: auto;
-  }
-
-  .inspector p { grid-column: 1 / -1 }
-  .inspector .finding { grid-area: 1 / 1 }
-  .profile { grid-area: 1 / 2; width: 7rem }
   .strikes { order: 1; flex: 1; align-content: start }
   .ending { inset: auto 0.5rem 0.5rem; justify-content: center; text-align: center }
 }

@@ -70,6 +70,7 @@ view Page() {
     </header>
     <main class="stage">
       <Board/>
+      <p class="hint" role="status">{hint.text}</p>
       if play.is_exploring {
         <p class="wave">"Exploring…"</p>
       } else if play.is_collapsing and play.scene.wave > 0 {

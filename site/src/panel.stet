@@ -2,7 +2,6 @@
 import icons { Icon }
 import ./aim
 import ./caves/levels
-import ./hint
 import ./inspector { Inspector }
 import ./play
 
@@ -70,9 +69,6 @@ view Pillars() {
         </button>
       }
     </div>
-    <div class="news" role="status">
-      <p class="report">{play.report}</p>
-      <p class="hint">{hint.text}</p>
-    </div>
+    <p class="report" role="status">{play.report}</p>
   </section>
 }

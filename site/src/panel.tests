@@ -59,7 +59,7 @@ test "a mouse can read every pillar's survey, and has to scroll only in a very l
   cave = chosen.start.cave
   tab = open_cave(chosen.name)
   tab.set_frame_rate(1)
-  for (width, height) in [(1280, 720), (1366, 640), (1280, 590), (900, 400)] {
+  for (width, height) in [(1280, 672), (1366, 640), (1280, 590), (900, 400)] {
     tab.resize(width, height)
     if height < 590 { tab.scroll_by(css("aside"), 0.0, 1000.0) }
     for pillar in cave.pillars() {
