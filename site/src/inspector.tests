@@ -56,6 +56,19 @@ test "a finger's first tap on a pillar only looks, and its second strikes" {
   }
 }
 
+test "a first tap at the very edge of a pillar doesn't strike it" {
+  tab = driver.open_on_touch_screen("First Light", 390, 664)
+  cave = levels.load(1).start.cave
+  (pillar, fern) = (pixel_of(tab, cave, 28, 8), pixel_of(tab, cave, 30, 8))
+  for x in [fern.x, (pillar.x + fern.x) / 2.0 + 0.01] {
+    tab.finger_down(css("canvas"), x, fern.y)
+    tab.finger_up()
+    wait(500ms)
+  }
+
+  expect goals(tab)[2] == "1"
+}
+
 test "slabs that would make tall heaps are rust-colored, and so are the heaps" {
   tab = open_cave("The Long Gallery")
   cave = levels.load(10).start.cave
