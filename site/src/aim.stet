@@ -32,7 +32,9 @@ pub fn nudge(arrow: Arrow, is_turned: Bool) {
   }
 }
 
-// A finger leaves as soon as it's lifted, and what it touched should stay picked.
+pub fn is_finger_or_pen(event: PointerEvent) -> Bool { event.touch or event.pen }
+
+// A finger or a pen leaves as soon as it's lifted, and what it touched should stay picked.
 pub fn leave(event: PointerEvent) {
-  if not event.touch { @spot = none }
+  if not is_finger_or_pen(event) { @spot = none }
 }

@@ -94,16 +94,20 @@ fn press_key(event: KeyEvent) {
 }
 
 pub view Board() {
-  // A finger can't hover, so its first tap on a pillar only shows what would fall.
-  var is_first_tap = false
+  // A finger can't hover, and nor can every pen, so a tap strikes only a pillar that was already
+  // picked. A first tap just shows what would fall.
+  var is_tap = false
+  var picked_before_press: Spot? = none
 
   fn press(event: PointerEvent) {
-    @is_first_tap = event.touch and aim.spot != spot_under(event)
+    @is_tap = aim.is_finger_or_pen(event)
+    @picked_before_press = aim.spot
   }
 
   fn choose(event: PointerEvent) {
     aim.point_at(spot_under(event))
-    if aim.spot is some(spot) and not @is_first_tap { play.strike(spot) }
+    spot = aim.spot else return
+    if not @is_tap or @picked_before_press == spot { play.strike(spot) }
   }
 
   <div

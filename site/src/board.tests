@@ -4,32 +4,27 @@ import ./driver { goals, open_on_touch_screen, pixel_of }
 
 with test_tabs
 
-// Taps the cave, and checks that if this strikes, the pillar's forecast was already showing.
+// Taps the first cave, and checks that this strikes only if a forecast was already showing.
 fn tap_and_check(tab: BrowserTab, pixel: Point) {
   had_forecast = tab.count(css(".forecast")) == 1
   tab.finger_down(css("canvas"), pixel.x, pixel.y)
   tab.finger_up()
   wait(400ms)
-  if goals(tab)[2] == "0" {
-    expect had_forecast
-    tab.tap("Undo")
-  }
+  expect had_forecast or goals(tab)[2] == "1"
 }
 
 test "no tap strikes a pillar whose forecast wasn't showing, on any side of it" {
   set_time_limit(120s)
+  (column, row) = each((30, 8), (29, 9), (27, 9), (26, 8), (27, 7), (29, 7))
   tab = open_on_touch_screen("First Light", 390, 664)
   tab.set_frame_rate(1)
   cave = levels.load(1).start.cave
-  pillar = pixel_of(tab, cave, 28, 8)
-  for (column, row) in [(30, 8), (29, 9), (27, 9), (26, 8), (27, 7), (29, 7)] {
-    neighbor = pixel_of(tab, cave, column, row)
-    for part in [0.0, 0.49, 0.501, 0.51, 0.53] {
-      tap_and_check(tab, neighbor)
-      tap_and_check(
-        tab,
-        pillar.moved(part * (neighbor.x - pillar.x), part * (neighbor.y - pillar.y)),
-      )
-    }
+  (pillar, neighbor) = (pixel_of(tab, cave, 28, 8), pixel_of(tab, cave, column, row))
+  for part in [0.53, 0.51, 0.501, 0.49, 0.0] {
+    tap_and_check(tab, neighbor)
+    tap_and_check(tab, pillar.moved(part * (neighbor.x - pillar.x), part * (neighbor.y - pillar.y)))
   }
+
+  tap_and_check(tab, pillar)
+  expect goals(tab)[2] == "0"
 }
