@@ -12,6 +12,9 @@ pub live is_on = not @muted.value
 // A browser allows sound only after a click or a key press, so this is made for the first one.
 var audio: AudioContext? = none
 
+// Sounds are queued ahead of time, so while it's muted there mustn't be anything to play them.
+tested claim @is_on or @audio is none
+
 pub fn toggle() { @muted.set(@is_on) }
 
 pub fn play_scene(scene: Scene) {
