@@ -17,6 +17,13 @@ tested claim @is_on or @audio is none
 
 pub fn toggle() { @muted.set(@is_on) }
 
+// This is a task since another tab can mute this one.
+task fall_silent {
+  run while not @is_on
+
+  if @audio.take() is some(context) { await context.close() }
+}
+
 pub fn play_scene(scene: Scene) {
   context = speakers() else return
   if not scene.change.snapped.is_empty() { crash(context, 0.0, 2600.0, 0.3, 0.3) }
