@@ -42,12 +42,17 @@ pub fn Cave.keeps_off_the_edge(self) -> Bool {
   true
 }
 
+// A list's size is used as a count of tiles, so none may be in it twice.
+pub spec fn is_in_order(spots: [Spot]) -> Bool {
+  every later in 0..spots.size {
+    every earlier in 0..later { spots[earlier] < spots[later] }
+  }
+}
+
 // The spots of the tiles that pass a test, in reading order.
 pub fn Cave.spots_where(self, passes: fn(Tile) -> Bool) -> List<Spot> {
   claim every spot: Spot { result.has(spot) == passes(@tiles[spot]) }
-  claim every later in 0..result.size {
-    every earlier in 0..later { result[earlier] < result[later] }
-  }
+  claim is_in_order(result)
 
   var spots = List<Spot>()
   for spot in 0..grid.spot_count {
@@ -63,6 +68,16 @@ pub fn Cave.pillars(self) -> List<Spot> {
   @spots_where(tile => tile.is_pillar())
 }
 
-pub fn Cave.ferns(self) -> List<Spot> { @spots_where(tile => tile.life == :fern) }
+pub fn Cave.ferns(self) -> List<Spot> {
+  claim every spot: Spot { result.has(spot) == (@tiles[spot].life == :fern) }
+  claim is_in_order(result)
 
-pub fn Cave.roosts(self) -> List<Spot> { @spots_where(tile => tile.life == :roost) }
+  @spots_where(tile => tile.life == :fern)
+}
+
+pub fn Cave.roosts(self) -> List<Spot> {
+  claim every spot: Spot { result.has(spot) == (@tiles[spot].life == :roost) }
+  claim is_in_order(result)
+
+  @spots_where(tile => tile.life == :roost)
+}

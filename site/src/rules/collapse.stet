@@ -1,5 +1,5 @@
 // How the roof comes down, one wave at a time.
-import ./cave { Cave, Tile, span }
+import ./cave { Cave, Tile, is_in_order, span }
 import ./grid { Spot }
 import ./support { has_path_within, has_wall_within, is_loose, is_stable }
 
@@ -150,13 +150,6 @@ pub fn stages(take cave: Cave) -> List<Cave> {
 
 // What differs between two stages, for the page to show and tell.
 pub data Change { fallen: List<Spot>, heaps: List<Spot>, snapped: List<Spot> }
-
-// A list's size is shown as a count of tiles, so none may be in it twice.
-spec fn is_in_order(spots: [Spot]) -> Bool {
-  every later in 0..spots.size {
-    every earlier in 0..later { spots[earlier] < spots[later] }
-  }
-}
 
 pub spec fn is_change(before: Cave, after: Cave, change: Change) -> Bool {
   is_in_order(change.fallen)
