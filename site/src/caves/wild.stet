@@ -41,7 +41,10 @@ pub fn attempt(seed: Int) -> Level? {
   if not (strikes < bare.pillars().size <= most_pillars) { return none }
   endings = endings_of(bare, 1)
   for goal in rng.sample(endings.filter(it => it.strikes == strikes), 8) {
-    start = Game(populate(bare, goal, endings, edit rng), strikes) catch _ { return none }
+    start = Game(populate(bare, goal, endings, edit rng), strikes) catch _ {
+      panic("a carved cave stands by itself, and keeps off the edge")
+    }
+
     if is_good_puzzle(start) {
       name = "The {moods[rng.below(moods.size)]} {places[rng.below(places.size)]}"
       advice =
