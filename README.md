@@ -15,18 +15,24 @@ It's written in Stet, whose pages are experimental. It has only been tried in Ch
 
 - **Point at a tile** to see its path to a support, from above and from the side.
 - **Point at a pillar** to see the first wave that would fall, and click to knock it out. On a touch
-  screen, tap once to look and again to strike. The lettered buttons strike at once.
+  screen, with a finger or a pen, tap once to look and again to strike. The lettered buttons strike
+  at once.
 - **By keyboard,** Tab to the cave, move with the arrows and strike with Enter. Z undoes, R restarts,
   H gives a hint, C lists the caves, M mutes and ? explains.
 
 The browser remembers which charted caves you've finished, and whether you've muted it. It doesn't
 keep an attempt that's under way.
 
-## A question for the owner
+## Questions for the owner
 
 Are cracked pillars welcome? With only the brief's rules, a collapse could never have a second wave:
 a held tile's path runs through other held tiles, so a fall never takes away anyone's support. To
-make waves real without bending those rules, caves from the seventh on may have cracked pillars.
+make waves real without bending those rules, caves from the seventh on, and wild ones, may have
+cracked pillars.
+
+Should an attempt be kept? Today a reload, Restart or any choice in Caves drops it without asking,
+and Undo doesn't bring it back. That's four strikes at most. But a wild cave that's left, even by a
+reload, can't be found again. The browser could save the wild cave's seed and the strikes so far.
 
 ## The rules
 
@@ -36,13 +42,13 @@ make waves real without bending those rules, caves from the seventh on may have 
    with it, but it does count in the next wave.
 3. A fallen tile adds exactly its thickness, from 1 to 3, to the rubble below. A heap is tall at 3.
    A pillar leaves no rubble.
-4. A cracked pillar snaps when a slab lands within three tiles of it, in a straight line.
+4. A cracked pillar snaps when a slab lands within three tiles of it, whatever lies between.
 5. Inspecting any standing tile shows a real path to its support.
 6. A fern is lit, or a roost is woken, when the tile right over it falls. You win when every fern is
    lit and no roost is woken. An attempt also ends when a roost wakes or the strikes run out.
 7. The darker tiles are those with a path to a wall, and they never fall.
 8. A hint names a strike that leads to a win, or says that there's none. It shows only while the
-   roof is at rest and the attempt isn't over.
+   roof is at rest and the attempt isn't over, at the top of the cave.
 9. A wild cave can be won. Every answer takes three strikes, and fails if they're made backward.
    There may be more than one.
 
@@ -87,6 +93,7 @@ only rock at the grid's edge. The claims are in rules/, scene.stet, survey.stet 
 - A strike has one scene for the blow and one for each wave, in order, ending at the game's cave.
   Each lists exactly what has just fallen, piled up or snapped, and the tiles that fall next.
 - A report's lists have each fallen tile and each new tall heap once, and nothing else.
+- The lists that the goals count have each fern and each roost once, and nothing else.
 
 **Where the proofs stop**
 
@@ -105,15 +112,20 @@ only rock at the grid's edge. The claims are in rules/, scene.stet, survey.stet 
 - Everything that's drawn or said. Page tests read back the goals, reports, hints and surveys. They
   sample the canvas for daylight, darker tiles, heaps, ferns, bats, paths, forecasts, tremors and the
   ring round a cracked pillar. They cover mouse, touch, keys and a phone's screen.
-- Undo, Restart and hints during a collapse, against a plain stack of games. Three `tested claim`s
+- On screens from 320 pixels wide, a hint is in sight and a survey moves no control. A mouse can read
+  a whole survey, without scrolling in a window that's 590 pixels high. A tap on the cave strikes
+  only a pillar whose forecast was showing.
+- Undo, Restart and hints during a collapse, against a plain stack of games. Four `tested claim`s
   are tried as the page tests run: at rest the cave that's drawn is the one that's played, Undo is
-  offered just when a strike has been made, and no sound is started while it's muted.
+  offered just when a strike has been made, and while it's muted no sound is started and the
+  browser's audio has been given up.
 - Saved progress, including two tabs, a full store, and text that's damaged or out of range. Only a
   win finishes a cave.
 - With reduced motion the canvas keeps still, and shows each wave as it ends up.
 
-The tests run the sound code, but nobody has listened to it. No test sees that reduced motion also
-stops the ending's card and the wave's label from sliding in.
+Three things have no test, and were checked by hand in Chromium: that sound comes out and Mute cuts
+it off at once, that a pen's first tap only looks, and that reduced motion stops the ending's card
+and the wave's label from sliding in. The sound was measured, but nobody has listened to it.
 
 ## The code
 
