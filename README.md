@@ -20,19 +20,27 @@ It's written in Stet, whose pages are experimental. It has only been tried in Ch
 - **By keyboard,** Tab to the cave, move with the arrows and strike with Enter. Z undoes, R restarts,
   H gives a hint, C lists the caves, M mutes and ? explains.
 
-The browser remembers which charted caves you've finished, and whether you've muted it. It doesn't
-keep an attempt that's under way.
+## What the browser keeps
 
-## Questions for the owner
+It remembers which charted caves you've finished, whether you've muted it, your attempt and the
+latest wild cave.
 
-Are cracked pillars welcome? With only the brief's rules, a collapse could never have a second wave:
-a held tile's path runs through other held tiles, so a fall never takes away anyone's support. To
-make waves real without bending those rules, caves from the seventh on, and wild ones, may have
-cracked pillars.
+- Opening the page returns to the cave that was last played, charted or wild, with its strikes made
+  and its roof at rest. Undo takes them back one at a time. A lost attempt comes back with its card.
+  After a win, the page opens at the first unfinished cave.
+- A strike is kept at once, even if its collapse is still showing. So are Undo, Restart and choosing
+  a cave. Restart and choosing a cave drop the strikes without asking.
+- Caves offers the latest wild cave by name, until another is found. Choosing it starts it afresh.
+- Play in one tab never changes the cave in another. The page opens at whichever attempt changed last.
+- A kept attempt that's damaged, or that has a strike which the rules refuse, is ignored whole.
+- With full or blocked storage, play goes on.
 
-Should an attempt be kept? Today a reload, Restart or any choice in Caves drops it without asking,
-and Undo doesn't bring it back. That's four strikes at most. But a wild cave that's left, even by a
-reload, can't be found again. The browser could save the wild cave's seed and the strikes so far.
+Two things must always hold:
+
+- An attempt that comes back is exactly the one that was left: the same cave, roof, rubble, pillars
+  and strikes left.
+- Whatever the browser has stored, the page opens at a position that legal strikes can reach, and
+  coming back never marks a cave finished.
 
 ## The rules
 
@@ -42,7 +50,8 @@ reload, can't be found again. The browser could save the wild cave's seed and th
    with it, but it does count in the next wave.
 3. A fallen tile adds exactly its thickness, from 1 to 3, to the rubble below. A heap is tall at 3.
    A pillar leaves no rubble.
-4. A cracked pillar snaps when a slab lands within three tiles of it, whatever lies between.
+4. A cracked pillar snaps when a slab lands within three tiles of it, whatever lies between. Caves
+   from the seventh on, and wild ones, may have them. Nothing else can start a second wave.
 5. Inspecting any standing tile shows a real path to its support.
 6. A fern is lit, or a roost is woken, when the tile right over it falls. You win when every fern is
    lit and no roost is woken. An attempt also ends when a roost wakes or the strikes run out.
