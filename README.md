@@ -144,9 +144,10 @@ and the wave's label from sliding in. The sound was measured, but nobody has lis
 | caves/ | The charted caves, and the generator of wild ones |
 | paint/ | The canvas painters |
 | play, aim, hint, progress, sound | The page's state |
+| attempt | A cave and the strikes that have been made in it |
 | scene, survey, wording, layout, cursor | Plain functions that work out what to show |
 | app, board, panel, inspector, ending, atlas, help | The views |
 
-It uses Stet's look, icons, dialog, shortcuts and undo. It leaves out zoomable, since a cave always
-fits the screen and the arrow keys move over tiles, and tooltips, since the buttons have labels
-wherever there's room for them.
+It uses Stet's look, icons, dialog and shortcuts. It leaves out zoomable, since a cave always fits
+the screen and the arrow keys move over tiles, tooltips, since the buttons have labels wherever
+there's room for them, and undo, since an attempt's list of strikes is already its history.

@@ -1,6 +1,7 @@
 // The dialog in which to choose a cave.
 import icons { Icon }
 import widgets/dialog
+import ./attempt { Attempt }
 import ./caves/levels
 import ./layout
 import ./play
@@ -26,7 +27,7 @@ pub view Atlas(on.close) {
           aria-label="{level.name}{if is_finished { ", finished" } else { "" }}"
           aria-current={if play.level.number == number { "true" } else { "false" }}
           on.click={
-            play.enter(level)
+            play.enter(Attempt.charted(number))
             on.close()
           }
         >

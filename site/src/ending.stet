@@ -1,4 +1,5 @@
 // The card that appears when an attempt is over.
+import ./attempt { Attempt }
 import ./caves/levels
 import ./play
 
@@ -9,7 +10,7 @@ pub view Ending() {
       <Card title="Daylight!" detail="Every fern is lit, and the bats slept through it." is_win>
         <button on.click={play.restart()}>"Play it again"</button>
         if play.level.number is some(number) and levels.Number.of(number + 1) is some(next) {
-          <button class="primary" autofocus on.click={play.enter(levels.load(next))}>
+          <button class="primary" autofocus on.click={play.enter(Attempt.charted(next))}>
             "Next cave"
           </button>
         } else {

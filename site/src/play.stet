@@ -1,20 +1,19 @@
 // The cave that's being played, and what the player can do to it.
-import extra/undo
-import ./caves/levels { Level }
+import ./attempt { Attempt }
 import ./caves/wild
 import ./progress
-import ./rules/game { Game, Outcome }
+import ./rules/game { Outcome }
 import ./rules/grid { Spot }
-import ./scene { Scene, strike_and_replay }
+import ./scene { Scene }
 import ./sound
 import ./wording
 
 const tremor_time = 800ms
 const wave_time = 1200ms
 
-pub var level = levels.load(progress.place_to_resume())
-pub var game = @level.start
-var history = undo.History<Game>.new()
+var current = Attempt.charted(progress.place_to_resume())
+pub live level = @current.level
+pub live game = @current.game
 
 // While a collapse plays out, the scene is behind the game.
 pub var scene = Scene { cave: @game.cave }
@@ -26,7 +25,7 @@ pub live is_collapsing = show_collapse.running
 pub live is_exploring = explore.running
 pub live is_busy = @is_collapsing or @is_exploring
 pub live outcome = if @is_busy { Outcome.playing } else { @game.outcome() }
-pub live can_undo = @history.can_undo()
+pub live can_undo = not @current.strikes.is_empty()
 
 // At rest, the cave that's drawn is the one that's played, and just its strikes can be undone.
 tested claim @is_collapsing or @scene.cave == @game.cave
@@ -38,8 +37,7 @@ pub fn can_strike(spot: Spot) -> Bool {
 
 pub fn strike(pillar: Spot) {
   if not can_strike(pillar) { return }
-  @history.record(@game)
-  replay = strike_and_replay(edit @game, pillar)
+  replay = @current.strike(pillar)
   @report = ""
   if @game.outcome() == :won and @level.number is some(number) { progress.finish(number) }
   show_collapse(replay.scenes, wording.report(@level.letter_of(pillar), replay))
@@ -59,13 +57,22 @@ action show_collapse(scenes: List<Scene>, summary: Text) {
 }
 
 pub fn undo_strike() {
-  if @history.undo(edit @game) { show_at_rest() }
+  if @can_undo { rewind(@current.strikes.size - 1) }
 }
 
-pub fn enter(take next: Level) {
+pub fn restart() {
+  if @can_undo { rewind(0) }
+}
+
+fn rewind(count: Size) {
+  @current.rewind(count)
+  show_at_rest()
+}
+
+pub fn enter(take next: Attempt) {
   explore.stop()
-  @level = next
-  restart()
+  @current = next
+  show_at_rest()
 }
 
 // Looks for a wild cave, and lets the page draw between tries.
@@ -74,15 +81,9 @@ pub action explore() {
 
   loop {
     await sleep(30ms)
-    @level = wild.attempt(Random.below(1_000_000_000)) else continue
-    return restart()
+    @current = Attempt.begin(:wild(Random.below(wild.seed_count))) else continue
+    return show_at_rest()
   }
-}
-
-pub fn restart() {
-  @game = @level.start
-  @history.clear()
-  show_at_rest()
 }
 
 fn show_at_rest() {

@@ -1,6 +1,8 @@
 import random
 import test_tabs { css, wait }
+import ./caves/levels
 import ./driver { goals, open_cave }
+import ./rules/game { Game }
 import ./rules/solver
 
 with test_tabs

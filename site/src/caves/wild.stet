@@ -13,6 +13,10 @@ const strikes = 3
 const most_pillars = 8
 const most_life = 7
 
+pub const seed_count = 1_000_000_000
+
+pub type Seed = Int where 0 <= it < seed_count
+
 const moods = ["Whispering", "Ashen", "Dripping", "Crooked", "Drowsy", "Glassy", "Ropy", "Lost"]
 const places = ["Gallery", "Vault", "Grotto", "Throat", "Hollow", "Cellar", "Nave", "Burrow"]
 
