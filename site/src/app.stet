@@ -1,13 +1,18 @@
 import icons { Icon }
 import widgets/shortcuts { Command }
 import ./atlas { Atlas }
+import ./attempt { Attempt }
 import ./board { Board }
 import ./ending { Ending }
 import ./help { Help }
 import ./hint
 import ./panel { Panel }
 import ./play
+import ./progress
 import ./sound
+
+// Only a strike that the player has just made can finish a cave, so coming back never does.
+claim before progress.finish(_) { Attempt.strike returned _ }
 
 type Tool = undo | restart | hint | caves | sound | help
 

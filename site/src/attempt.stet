@@ -1,4 +1,5 @@
 // A cave and the strikes that have been made in it, which is all that it takes to come back to it.
+import json { Json }
 import ./caves/levels { Level }
 import ./caves/wild
 import ./rules/game { Game }
@@ -6,8 +7,14 @@ import ./rules/grid { Spot }
 import ./rules/solver { after_strike }
 import ./scene { Replay, strike_and_replay }
 
-// What a cave can be made again from.
-pub type Origin = charted(levels.Number) | wild(wild.Seed)
+// What a cave can be made again from. The number is a plain Int, so that the saved type doesn't
+// depend on the list of caves.
+pub type Origin = charted(Int) | wild(wild.Seed)
+Origin is Json
+
+// An attempt as it's saved. One that's read back may have been changed by hand.
+pub data Kept { origin: Origin, strikes: List<Spot> }
+Kept is Json
 
 pub type Attempt {
   pub readonly origin: Origin,
@@ -21,7 +28,7 @@ pub type Attempt {
 
 fn level_of(origin: Origin) -> Level? {
   match origin {
-    :charted(number) => levels.load(number)
+    :charted(number) => levels.load(try levels.Number.of(number))
     :wild(seed) => wild.attempt(seed)
   }
 }
@@ -40,7 +47,7 @@ fn play_out(start: Game, strikes: [Spot]) -> Game? {
   game
 }
 
-// Returns none for a seed that gives no wild cave.
+// Returns none if there's no such cave, as for many seeds.
 pub fn Attempt.begin(origin: Origin) -> Attempt? {
   level = try level_of(origin)
   Attempt { origin, strikes: [], game: level.start, level }
@@ -66,4 +73,25 @@ pub fn Attempt.rewind(edit self, count: Size) {
 
   @strikes.truncate(count)
   @game = play_out(@level.start, @strikes) else panic("these strikes were allowed before")
+}
+
+pub fn Attempt.kept(self) -> Kept { Kept { origin: @origin, strikes: @strikes } }
+
+// Returns none if there's no such cave, the rules refuse a strike, or there's nothing left to do
+// because it was won.
+pub fn Attempt.resume(kept: Kept) -> Attempt? {
+  claim if result is some(attempt) { attempt.kept() == kept and attempt.game.outcome() != :won }
+
+  level = try level_of(kept.origin)
+  game = try play_out(level.start, kept.strikes)
+  if game.outcome() == :won { return none }
+  Attempt { origin: kept.origin, level, strikes: kept.strikes, game }
+}
+
+// What a player counts on: unless it was won, the saved text gives back the very same attempt.
+pub proof fn comes_back_as_it_was_left(left: Attempt) {
+  claim json.try_decode<Kept>(json.encode(left.kept())) == left.kept()
+  claim if Attempt.resume(left.kept()) returns back {
+    back == if left.game.outcome() == :won { none } else { some(left) }
+  }
 }

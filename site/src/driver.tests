@@ -2,7 +2,9 @@
 import test_tabs { BrowserTab, TestColor, css, open_blank_tab, open_tab, wait }
 import ./rules/cave { Cave }
 import ./layout { Point }
+import ./rules/grid { Spot }
 import ./rules/samples
+import ./rules/support
 
 pub fn open_game() -> BrowserTab {
   tab = open_tab("/")
@@ -28,6 +30,11 @@ pub fn open_on_touch_screen(name: Str, width: Int, height: Int) -> BrowserTab {
   tab.tap(name)
   wait(400ms)
   tab
+}
+
+pub fn reload(tab: BrowserTab) {
+  tab.reload()
+  wait(400ms)
 }
 
 // Whether all of an element is in a window of this size, as the page is scrolled now.
@@ -58,6 +65,15 @@ pub fn knock_out(tab: BrowserTab, letters: Str) {
     tab.click(css(".pillars button", text: "{letter}"))
     wait(5s)
   }
+}
+
+// Points at each tile of a cave's roof that could fall, and lists those that are now skylights.
+pub fn fallen_tiles(tab: BrowserTab, cave: Cave) -> List<Spot> {
+  cave.spots_where(tile => tile.has_roof()).filter(spot => {
+    if support.is_held_by_a_wall(cave, spot) { return false }
+    point_at(tab, cave, grid.column_of(spot), grid.row_of(spot))
+    tab.has_text(css(".finding"), "A skylight")
+  })
 }
 
 // The ferns that are lit, the roosts that are dark, and the strikes that are left.

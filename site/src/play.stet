@@ -11,7 +11,8 @@ import ./wording
 const tremor_time = 800ms
 const wave_time = 1200ms
 
-var current = Attempt.charted(progress.place_to_resume())
+// What's kept is read only as the page opens, so play in another tab never changes this.
+var current = progress.place_to_resume()
 pub live level = @current.level
 pub live game = @current.game
 
@@ -38,6 +39,7 @@ pub fn can_strike(spot: Spot) -> Bool {
 pub fn strike(pillar: Spot) {
   if not can_strike(pillar) { return }
   replay = @current.strike(pillar)
+  progress.keep(@current)
   @report = ""
   if @game.outcome() == :won and @level.number is some(number) { progress.finish(number) }
   show_collapse(replay.scenes, wording.report(@level.letter_of(pillar), replay))
@@ -66,13 +68,13 @@ pub fn restart() {
 
 fn rewind(count: Size) {
   @current.rewind(count)
-  show_at_rest()
+  keep_and_show()
 }
 
 pub fn enter(take next: Attempt) {
   explore.stop()
   @current = next
-  show_at_rest()
+  keep_and_show()
 }
 
 // Looks for a wild cave, and lets the page draw between tries.
@@ -82,11 +84,13 @@ pub action explore() {
   loop {
     await sleep(30ms)
     @current = Attempt.begin(:wild(Random.below(wild.seed_count))) else continue
-    return show_at_rest()
+    return keep_and_show()
   }
 }
 
-fn show_at_rest() {
+// Follows any change to the attempt but a strike, so the roof is at rest at once.
+fn keep_and_show() {
+  progress.keep(@current)
   show_collapse.stop()
   @scene = Scene { cave: @game.cave }
   @report = ""

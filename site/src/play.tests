@@ -8,7 +8,7 @@ import ./rules/solver
 with test_tabs
 
 // The model is a plain stack of games, and the time that the last strike still needs to play out.
-test "however strikes, undos and hints overlap a collapse, the page shows the strikes that stand" {
+test "however strikes, undos, hints and reloads overlap a collapse, the strikes that stand show" {
   set_time_limit(120s)
   var rng = random.new(each(0..4))
   chosen = levels.load(8)
@@ -18,7 +18,7 @@ test "however strikes, undos and hints overlap a collapse, the page shows the st
   var games: List<Game> = [chosen.start], falling_ms = 0
   for _ in 0..40 {
     now = games[games.size - 1]
-    match rng.below(10) {
+    match rng.below(11) {
       0..=3 => {
         pillar = pillars[rng.below(pillars.size)]
         button = css(".pillars button", text: chosen.letter_of(pillar))
@@ -37,6 +37,10 @@ test "however strikes, undos and hints overlap a collapse, the page shows the st
         falling_ms = 0
       }
       6 => tab.press("h")
+      7 if now.outcome() != :won => {
+        tab.reload()
+        falling_ms = 0
+      }
       else => {
         wait(1500ms)
         falling_ms -= 1500

@@ -1,12 +1,18 @@
-// Which caves have been finished, which the browser remembers.
+// What the browser remembers of play: the finished caves, and the attempt that changed last.
 import json { Json }
 import storage
+import ./attempt { Attempt, Kept }
 import ./caves/levels
+
+const attempt_key = "skylights-attempt"
 
 data Progress { finished: List<Int> = [] }
 Progress is Json
 
 live saved = storage.slot("skylights", Progress {})
+
+// A notice that this couldn't be saved would cover a phone's survey after every strike.
+live kept = storage.slot<Kept?>(attempt_key, none, shows_notice: false)
 
 pub fn is_finished(number: levels.Number) -> Bool { @saved.value.finished.has(number) }
 
@@ -14,8 +20,20 @@ pub fn finish(number: levels.Number) {
   if not is_finished(number) { @saved.change(it => it.finished.push(number)) }
 }
 
+pub fn keep(attempt: Attempt) {
+  @kept.set(attempt.kept())
+
+  // What's still stored isn't the attempt as the player will leave it, so it mustn't come back.
+  if @kept.has_failed { _ = Storage.set(:local, attempt_key, none) }
+}
+
+pub fn place_to_resume() -> Attempt {
+  if @kept.value is some(stored) and Attempt.resume(stored) is some(attempt) { return attempt }
+  Attempt.charted(first_unfinished())
+}
+
 // The first cave that's still to do, or else the last one.
-pub fn place_to_resume() -> levels.Number {
+fn first_unfinished() -> levels.Number {
   for number in 1..=levels.count {
     if not is_finished(number) { return number }
   }

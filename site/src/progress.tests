@@ -1,5 +1,6 @@
-import test_tabs { BrowserTab, css, open_blank_tab }
-import ./driver { knock_out }
+import test_tabs { BrowserTab, css, open_blank_tab, wait }
+import ./caves/levels
+import ./driver { goals, knock_out, open_cave, reload }
 
 with test_tabs
 
@@ -54,6 +55,7 @@ test "a cave can be won when nothing can be saved" {
   tab = open_with("skylights", `{"finished":[]}`)
   tab.set_storage_full(true)
   knock_out(tab, "B")
+  expect tab.is_visible("Dismiss")
   expect tab.is_visible("Daylight!")
     and tab.texts(css(".report")) == ["Pillar B is out. 12 tiles fell."]
   tab.click("Next cave")
@@ -65,4 +67,146 @@ test "a damaged sound setting leaves the sound on, and can be changed" {
   tab.click("Mute")
   tab.reload()
   expect tab.is_visible("Unmute")
+}
+
+fn cave_name(tab: BrowserTab) -> Text { tab.texts(css("aside h2")).join("") }
+
+fn standing(tab: BrowserTab) -> Text { tab.texts(css(".pillars button:not(.gone)")).join("") }
+
+// The text that's kept for an attempt at a charted cave.
+fn kept_text(number: levels.Number, letters: Str) -> Text {
+  pillars = levels.load(number).start.cave.pillars()
+  spots = letters.bytes.map(letter => "{pillars[letter - 'A']}")
+  `{"origin":{"charted":` + "{number}" + `},"strikes":[` + spots.join(",") + "]}"
+}
+
+test "an attempt comes back, and Undo takes its strikes back one at a time" {
+  tab = open_cave("The Cathedral")
+  knock_out(tab, "AC")
+  expect tab.stored(:local, "skylights-attempt") == kept_text(12, "AC")
+  reload(tab)
+  expect cave_name(tab) == "The Cathedral"
+  expect goals(tab) == ["3/5", "3/3", "2"] and standing(tab) == "BDEGHI"
+  tab.click("Undo")
+  expect goals(tab) == ["3/5", "3/3", "3"] and standing(tab) == "BCDEGHI"
+  tab.click("Undo")
+  expect goals(tab) == ["0/5", "3/3", "4"] and tab.is_disabled("Undo")
+  reload(tab)
+  expect cave_name(tab) == "The Cathedral" and goals(tab) == ["0/5", "3/3", "4"]
+}
+
+test "a strike is kept while its collapse is still showing, and comes back at rest" {
+  set_time_limit(120s)
+  tab = open_cave("The Cathedral")
+  tab.click("Knock out pillar A")
+  wait(1s)
+  expect tab.is_visible("Wave 1")
+  reload(tab)
+  expect tab.count(css(".wave")) == 0
+  expect goals(tab) == ["3/5", "3/3", "3"] and standing(tab) == "BCDEGHI"
+  expect driver.fallen_tiles(tab, levels.load(12).start.cave).size == 28
+  knock_out(tab, "CGE")
+  expect tab.is_visible("Daylight!")
+}
+
+test "a lost attempt comes back with its card, and a won one gives way to the first unfinished" {
+  tab = open_cave("The Prop")
+  knock_out(tab, "B")
+  reload(tab)
+  expect tab.is_visible("The bats are awake") and goals(tab) == ["1/2", "1/2", "1"]
+  tab.click("Take it back")
+  knock_out(tab, "AB")
+  expect tab.is_visible("Daylight!")
+  reload(tab)
+  expect cave_name(tab) == "First Light" and finished_caves(tab) == ["3. The Prop"]
+}
+
+test "an attempt that ran out of strikes comes back with its card, and Restart is kept" {
+  tab = open_cave("Too Much Help")
+  knock_out(tab, "CB")
+  reload(tab)
+  expect tab.is_visible("No strikes left")
+  tab.click("Restart")
+  reload(tab)
+  expect cave_name(tab) == "Too Much Help" and goals(tab)[2] == "2"
+}
+
+test "a kept attempt that's damaged or refused is ignored whole, and the rest is remembered" {
+  set_time_limit(120s)
+  tab = open_blank_tab()
+  tab.store(:local, "skylights", `{"finished":[1]}`)
+  tab.store(:local, "skylights-muted", "true")
+  for text in [
+    kept_text(12, "AA"),
+    kept_text(12, "AF"),  // F has snapped.
+    kept_text(3, "BA"),   // The bats are awake.
+    kept_text(4, "CBA"),  // No strikes are left.
+    kept_text(12, "A".repeat(100_000)),
+    kept_text(12, "A").replace("]", ",0]"),
+    kept_text(12, "A").replace("]", ",-1]"),
+    kept_text(12, "A").replace("]", ",662]"),
+    kept_text(12, "A").replace("12", "13"),
+    kept_text(12, "A").replace("]}", ""),
+    `{"origin":{"charted":12}}`,
+    `{"origin":{"wild":1e99},"strikes":[]}`,
+    `{"origin":{"wild":2},"strikes":[]}`,  // This seed gives no cave.
+    "",
+  ] {
+    tab.store(:local, "skylights-attempt", text)
+    tab.visit("/")
+    expect cave_name(tab) == "A Shared Load" and goals(tab)[2] == "2" and tab.is_disabled("Undo")
+    expect tab.is_visible("Unmute") and finished_caves(tab) == ["1. First Light"]
+  }
+}
+
+test "a kept attempt that wins doesn't mark its cave finished" {
+  tab = open_with("skylights-attempt", kept_text(12, "ACGE"))
+  expect cave_name(tab) == "First Light" and finished_caves(tab) == []
+}
+
+test "play in one tab leaves another alone, and the page opens at the attempt that changed last" {
+  first = open_cave("The Cathedral")
+  knock_out(first, "A")
+  second = open_cave("Between Waves")
+  knock_out(second, "D")
+  expect cave_name(first) == "The Cathedral" and goals(first) == ["3/5", "3/3", "3"]
+  reload(first)
+  expect cave_name(first) == "Between Waves" and goals(first) == ["0/3", "2/2", "1"]
+}
+
+test "a key that changes nothing doesn't replace another tab's attempt" {
+  (first, second) = (open_cave("The Prop"), open_cave("Hairline"))
+  first.press(each("z", "r"))
+  reload(second)
+  expect cave_name(second) == "Hairline"
+}
+
+test "a choice is kept even if the tab has missed another's save" {
+  tab = open_cave("The Prop")
+  tab.store(:local, "skylights-attempt", kept_text(12, "A"), is_heard: false)
+  tab.click("Caves")
+  tab.click("The Prop")
+  reload(tab)
+  expect cave_name(tab) == "The Prop"
+}
+
+test "with a full store play goes on, and an earlier state of the attempt doesn't come back" {
+  tab = open_cave("The Cathedral")
+  knock_out(tab, "A")
+  tab.set_storage_full(true)
+  knock_out(tab, "CG")
+  tab.click("Undo")
+  expect goals(tab) == ["3/5", "3/3", "2"] and not tab.is_visible("Dismiss")
+  reload(tab)
+  expect cave_name(tab) == "First Light"
+}
+
+test "once there's room again, the whole attempt is kept" {
+  tab = open_cave("The Cathedral")
+  tab.set_storage_full(true)
+  knock_out(tab, "A")
+  tab.set_storage_full(false)
+  knock_out(tab, "C")
+  reload(tab)
+  expect goals(tab) == ["3/5", "3/3", "2"] and standing(tab) == "BDEGHI"
 }
