@@ -19,26 +19,9 @@ pub view Atlas(on.close) {
     </header>
     <div class="caves">
       for number in 1..=levels.count {
-        level = levels.load(number)
-        is_finished = progress.is_finished(number)
-        <button
-          class="plain"
-          class.finished={is_finished}
-          aria-label="{level.name}{if is_finished { ", finished" } else { "" }}"
-          aria-current={if play.level.number == number { "true" } else { "false" }}
-          on.click={
-            play.enter(Attempt.charted(number))
-            on.close()
-          }
-        >
-          <Sketch cave={level.start.cave}/>
-          <strong>"{number}. {level.name}"</strong>
-          <small>
-            {level.start.strikes.with_noun("strike", "strikes")}
-            if is_finished { " · finished" }
-          </small>
-        </button>
+        <Choice fresh={Attempt.charted(number)} on.choose={on.close()}/>
       }
+      if progress.latest_wild is some(fresh) { <Choice fresh={fresh} on.choose={on.close()}/> }
     </div>
     <footer>
       <p class="muted">
@@ -54,6 +37,33 @@ pub view Atlas(on.close) {
       </button>
     </footer>
   </dialog.Dialog>
+}
+
+view Choice(fresh: Attempt, on.choose) {
+  level = fresh.level
+  is_finished = level.number is some(number) and progress.is_finished(number)
+
+  <button
+    class="plain"
+    class.finished={is_finished}
+    aria-label="{level.name}{if is_finished { ", finished" } else { "" }}"
+    aria-current={if play.level == level { "true" } else { "false" }}
+    on.click={
+      play.enter(fresh)
+      on.choose()
+    }
+  >
+    <Sketch cave={level.start.cave}/>
+    <strong>
+      if level.number is some(number) { "{number}. " }
+      {level.name}
+    </strong>
+    <small>
+      {level.start.strikes.with_noun("strike", "strikes")}
+      if is_finished { " · finished" }
+      if level.number is none { " · wild" }
+    </small>
+  </button>
 }
 
 view Sketch(cave: Cave) {

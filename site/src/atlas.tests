@@ -1,5 +1,5 @@
-import test_tabs { css, wait }
-import ./driver { goals, knock_out, open_cave, open_game }
+import test_tabs { BrowserTab, TestColor, css, wait }
+import ./driver { cave_name, follow_hint, goals, knock_out, open_cave, open_game, reload }
 
 with test_tabs
 
@@ -53,15 +53,12 @@ test "a wild cave can be won by its hints, and finishes no charted cave" {
   expect tab.is_visible("Exploring…") and tab.is_disabled("Knock out pillar B")
   wait(3s)
   expect tab.is_visible("A wild cave") and goals(tab)[2] == "3"
-  for _ in 0..3 {
-    tab.click("Hint")
-    wait(200ms)
-    knock_out(tab, tab.texts(css(".hint"))[0].replace("Try pillar ", "").replace(".", ""))
-  }
-
+  for _ in 0..3 { follow_hint(tab) }
   expect tab.is_visible("Daylight!")
   tab.click("Caves")
   expect tab.count(css(".finished")) == 0
+  reload(tab)
+  expect cave_name(tab) == "First Light" and wild_offers(tab).size == 1
 }
 
 test "choosing a charted cave calls off the search for a wild one" {
@@ -70,4 +67,86 @@ test "choosing a charted cave calls off the search for a wild one" {
   tab.click("The Prop")
   wait(3s)
   expect tab.texts(css("aside h2")) == ["The Prop"]
+}
+
+// The names that Caves offers after the twelve charted ones.
+fn wild_offers(tab: BrowserTab) -> List<Text> {
+  tab.click("Caves")
+  names = tab.texts(css(".caves strong"))[12..].list()
+  tab.click("Close")
+  names
+}
+
+fn find_wild_cave(tab: BrowserTab) -> Text {
+  tab.click("Caves")
+  tab.click("Find a wild cave")
+  wait(3s)
+  cave_name(tab)
+}
+
+// Colors from all over the canvas, with nothing surveyed. They keep still with reduced motion.
+fn picture(tab: BrowserTab) -> List<TestColor> {
+  tab.point_at(css("canvas"), 1.0, 1.0)
+  wait(400ms)
+  List.filled_by(
+    150,
+    i => tab.color_at(css("canvas"), F64(200 + 40 * (i % 15)), F64(190 + 40 * (i / 15))),
+  )
+}
+
+test "a wild cave comes back after a reload, and Caves offers it afresh once it's been left" {
+  set_time_limit(120s)
+  tab = open_game()
+  tab.set_reduced_motion(true)
+  name = find_wild_cave(tab)
+  at_start = (goals(tab), picture(tab))
+  follow_hint(tab)
+  as_left = (goals(tab), picture(tab))
+  expect as_left.1 != at_start.1
+  reload(tab)
+  expect cave_name(tab) == name and goals(tab)[2] == "2" and (goals(tab), picture(tab)) == as_left
+
+  tab.click("Caves")
+  expect tab.texts(css(".caves [aria-current=true] strong")) == [name]
+  tab.click("First Light")
+  reload(tab)
+  expect cave_name(tab) == "First Light"
+  tab.click("Caves")
+  tab.click(name)
+  expect cave_name(tab) == name and goals(tab)[2] == "3" and (goals(tab), picture(tab)) == at_start
+}
+
+test "Caves offers only the wild cave that was found last, in any tab" {
+  set_time_limit(120s)
+  (first, second) = (open_game(), open_game())
+  expect wild_offers(first) == []
+  older = find_wild_cave(first)
+  expect wild_offers(second) == [older]
+  newer = find_wild_cave(second)
+  expect newer != older
+
+  // Playing on in the older one doesn't make it the latest.
+  follow_hint(first)
+  expect cave_name(first) == older and wild_offers(first) == [newer]
+  reload(second)
+  expect cave_name(second) == older and wild_offers(second) == [newer]
+}
+
+test "a wild cave is offered even if it couldn't be saved" {
+  tab = open_game()
+  tab.set_storage_full(true)
+  name = find_wild_cave(tab)
+  expect wild_offers(tab) == [name]
+}
+
+test "a damaged wild cave isn't offered" {
+  tab = open_game()
+  tab.store(:local, "skylights-wild", "1")
+  expect wild_offers(tab) == ["The Lost Throat"]
+
+  // The seed 2 gives no cave.
+  for text in ["2", "-1", "1e99", "[1", ""] {
+    tab.store(:local, "skylights-wild", text)
+    expect wild_offers(tab) == []
+  }
 }

@@ -76,6 +76,15 @@ pub fn fallen_tiles(tab: BrowserTab, cave: Cave) -> List<Spot> {
   })
 }
 
+pub fn cave_name(tab: BrowserTab) -> Text { tab.texts(css("aside h2")).join("") }
+
+// Strikes the pillar that Hint names.
+pub fn follow_hint(tab: BrowserTab) {
+  tab.click("Hint")
+  wait(200ms)
+  knock_out(tab, tab.texts(css(".hint"))[0].replace("Try pillar ", "").replace(".", ""))
+}
+
 // The ferns that are lit, the roosts that are dark, and the strikes that are left.
 pub fn goals(tab: BrowserTab) -> List<Text> { tab.texts(css(".goals dd")) }
 

@@ -83,7 +83,9 @@ pub action explore() {
 
   loop {
     await sleep(30ms)
-    @current = Attempt.begin(:wild(Random.below(wild.seed_count))) else continue
+    seed = Random.below(wild.seed_count)
+    @current = Attempt.begin(:wild(seed)) else continue
+    progress.keep_wild(seed)
     return keep_and_show()
   }
 }

@@ -1,8 +1,10 @@
-// What the browser remembers of play: the finished caves, and the attempt that changed last.
+// What the browser remembers of play: the finished caves, the attempt that changed last, and the
+// latest wild cave.
 import json { Json }
 import storage
 import ./attempt { Attempt, Kept }
 import ./caves/levels
+import ./caves/wild { Seed }
 
 const attempt_key = "skylights-attempt"
 
@@ -11,14 +13,19 @@ Progress is Json
 
 live saved = storage.slot("skylights", Progress {})
 
-// A notice that this couldn't be saved would cover a phone's survey after every strike.
+// A notice that these couldn't be saved would cover a phone's survey after every strike.
 live kept = storage.slot<Kept?>(attempt_key, none, shows_notice: false)
+live wild_seed = storage.slot<Seed?>("skylights-wild", none, shows_notice: false)
+
+pub live latest_wild = if @wild_seed.value is some(seed) { Attempt.begin(:wild(seed)) } else { none }
 
 pub fn is_finished(number: levels.Number) -> Bool { @saved.value.finished.has(number) }
 
 pub fn finish(number: levels.Number) {
   if not is_finished(number) { @saved.change(it => it.finished.push(number)) }
 }
+
+pub fn keep_wild(seed: Seed) { @wild_seed.set(seed) }
 
 pub fn keep(attempt: Attempt) {
   @kept.set(attempt.kept())

@@ -1,6 +1,6 @@
 import test_tabs { BrowserTab, css, open_blank_tab, wait }
 import ./caves/levels
-import ./driver { goals, knock_out, open_cave, reload }
+import ./driver { cave_name, goals, knock_out, open_cave, reload }
 
 with test_tabs
 
@@ -68,8 +68,6 @@ test "a damaged sound setting leaves the sound on, and can be changed" {
   tab.reload()
   expect tab.is_visible("Unmute")
 }
-
-fn cave_name(tab: BrowserTab) -> Text { tab.texts(css("aside h2")).join("") }
 
 fn standing(tab: BrowserTab) -> Text { tab.texts(css(".pillars button:not(.gone)")).join("") }
 
