@@ -1,5 +1,5 @@
-import test_tabs { css, wait }
-import ./driver { cave_name, open_game }
+import test_tabs { BrowserTab, css, wait }
+import ./driver { cave_name, goals, knock_out, open_cave, open_game }
 
 with test_tabs
 
@@ -24,4 +24,59 @@ test "after the bats wake, the arrows work as soon as the strike is taken back" 
   tab.press(each("enter", "z", "r"))
   for key in ["down", "right", "right", "right"] { tab.press(key) }
   expect tab.texts(css(".finding")) == ["Roof 1 thick, resting on pillar B."]
+}
+
+type Exit = enter | space | click | undo_key | restart_key | another_cave | wild_cave
+
+// Sends the card away, starting with the focus on one of its buttons.
+fn leave_card(tab: BrowserTab, button: Str, exit: Exit) {
+  tab.focus(button)
+  match exit {
+    :enter => tab.press("enter")
+    :space => tab.press("space")
+    :click => tab.click(button)
+    :undo_key => tab.press("z")
+    :restart_key => tab.press("r")
+    :another_cave | :wild_cave => {
+      tab.press("c")
+      tab.press_in(
+        if exit == :wild_cave { css("dialog footer button") } else { "Hairline" },
+        "enter",
+      )
+    }
+  }
+}
+
+test "however any card goes while it has the focus, the cave gets the focus" {
+  set_time_limit(120s)
+  (number, letters) = each((1, "B"), (12, "ACGE"), (1, "A"), (4, "CB"))
+  tab = open_game()
+  tab.set_frame_rate(1)
+  for exit in Exit.all {
+    for button in [css(".ending button:first-child"), css(".ending button:last-child")] {
+      tab.click("Caves")
+      tab.click(css(".caves button:nth-child({number})"))
+      knock_out(tab, letters)
+      leave_card(tab, button, exit)
+      expect tab.count(css(".ending")) == 0 and tab.is_focused(css("canvas"))
+    }
+  }
+}
+
+test "a card that goes without the focus leaves the focus where it is" {
+  tab = open_cave("Too Much Help")
+  knock_out(tab, "CB")
+  tab.press_in("Undo", each("enter", "z"))
+  expect tab.count(css(".ending")) == 0 and tab.is_focused("Undo")
+}
+
+test "an Enter that's held on Take it back doesn't strike the pillar again" {
+  tab = open_game()
+  tab.focus(css("canvas"))
+  for key in ["down", "enter"] { tab.press(key) }
+  wait(5s)
+  tab.key_down("enter")
+  tab.key_repeat("enter")
+  tab.key_up("enter")
+  expect goals(tab) == ["0/2", "1/1", "1"]
 }
