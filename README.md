@@ -18,7 +18,8 @@ It's written in Stet, whose pages are experimental. It has only been tried in Ch
   screen, with a finger or a pen, tap once to look and again to strike. The lettered buttons strike
   at once.
 - **By keyboard,** Tab to the cave, move with the arrows and strike with Enter. Z undoes, R restarts,
-  H gives a hint, C lists the caves, M mutes and ? explains.
+  H gives a hint, C lists the caves, M mutes and ? explains. If the ending's card goes while it has
+  the focus, the cave gets the focus. A key that's held down doesn't strike again.
 
 ## What the browser keeps
 

@@ -81,7 +81,8 @@ view Page() {
       } else if play.is_collapsing and play.scene.wave > 0 {
         <p class="wave" key={play.scene.wave}>"Wave {play.scene.wave}"</p>
       }
-      <Ending/>
+      // If the card goes while it has the focus, that falls to this element, which hands it on.
+      <div tabindex="-1" on.focus={Window.focus("cave")}><Ending/></div>
     </main>
     <Panel/>
     if @is_choosing { <Atlas on.close={@is_choosing = false}/> }

@@ -86,7 +86,8 @@ fn press_key(event: KeyEvent) {
     "ArrowRight" => aim.nudge(:right, @is_turned)
     "ArrowUp" => aim.nudge(:up, @is_turned)
     "ArrowDown" => aim.nudge(:down, @is_turned)
-    "Enter" | " " => if aim.spot is some(spot) { play.strike(spot) }
+    // A key that's held on the ending's card goes on repeating here.
+    "Enter" | " " => if not event.repeat and aim.spot is some(spot) { play.strike(spot) }
     else => return
   }
 
@@ -120,6 +121,7 @@ pub view Board() {
     on.click={choose(event)}
   >
     <canvas
+      id="cave"
       role="application"
       aria-label="The cave from above"
       aria-description="Use the arrow keys to survey tiles, and Enter to knock out a pillar."
