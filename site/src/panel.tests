@@ -1,7 +1,8 @@
 import test_tabs { BrowserTab, css, wait }
 import ./caves/levels
-import ./driver { is_on_screen, open_cave, open_on_touch_screen, point_at }
-import ./rules/grid
+import ./driver { is_on_screen, open_cave, open_on_touch_screen, pixel_of, point_at }
+import ./rules/cave { Cave }
+import ./rules/grid { Spot }
 
 with test_tabs
 
@@ -69,4 +70,27 @@ test "a mouse can read every pillar's survey, and has to scroll only in a very l
       }
     }
   }
+}
+
+fn tap_tile(tab: BrowserTab, cave: Cave, spot: Spot) {
+  pixel = pixel_of(tab, cave, grid.column_of(spot), grid.row_of(spot))
+  tab.finger_down(css("canvas"), pixel.x, pixel.y)
+  tab.finger_up()
+}
+
+test "on a short phone, the cave is in sight with a forecast, and then with the report" {
+  (width, height) = each((360, 640), (390, 664), (800, 380))
+  tab = open_on_touch_screen("The Cathedral", width, height)
+  cave = levels.load(12).start.cave
+  tap_tile(tab, cave, cave.pillars()[0])
+  wait(400ms)
+  expect tab.texts(css(".forecast"))
+    == ["Knock it out now, and 6 tiles fall. That snaps F, so more may follow."]
+  expect is_on_screen(tab, css("canvas"), width, height)
+  expect is_on_screen(tab, css(".forecast"), width, height)
+  tap_tile(tab, cave, cave.pillars()[0])
+  wait(5s)
+  expect tab.texts(css(".report")) == ["Pillar A is out. 28 tiles fell in 3 waves."]
+  expect is_on_screen(tab, css("canvas"), width, height)
+  expect is_on_screen(tab, css(".report"), width, height)
 }
