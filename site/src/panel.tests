@@ -1,4 +1,6 @@
+import json
 import test_tabs { BrowserTab, css, wait }
+import ./attempt { Attempt, Origin }
 import ./caves/levels
 import ./driver { is_on_screen, open_cave, open_on_touch_screen, pixel_of, point_at }
 import ./rules/cave { Cave }
@@ -93,4 +95,56 @@ test "on a short phone, the cave is in sight with a forecast, and then with the 
   expect tab.texts(css(".report")) == ["Pillar A is out. 28 tiles fell in 3 waves."]
   expect is_on_screen(tab, css("canvas"), width, height)
   expect is_on_screen(tab, css(".report"), width, height)
+}
+
+// Checks that what a player goes by is all in the window, and that the survey's box cuts off none.
+fn expect_all_in_sight(tab: BrowserTab, width: Int, height: Int) {
+  for part in ["aside h2", ".goals", "canvas", ".inspector", ".report"] {
+    expect is_on_screen(tab, css(part), width, height)
+  }
+
+  frame = tab.bounding_box(css(".inspector"))
+  for box in tab.bounding_boxes(css(".inspector > *")) {
+    expect frame.y <= box.y and box.y + box.height <= frame.y + frame.height
+  }
+}
+
+fn survey_each_pillar(tab: BrowserTab, cave: Cave, width: Int, height: Int) {
+  for pillar in cave.pillars() {
+    tap_tile(tab, cave, pillar)
+    expect tab.count(css(".finding")) == 1
+    expect_all_in_sight(tab, width, height)
+  }
+}
+
+// These strikes have the longest reports, and this wild cave has a forecast that snaps three.
+test "on a phone, the cave, any survey and the last report are in sight together" {
+  set_time_limit(120s)
+  (origin, letters) = each((Origin.charted(10), "AB"), (:charted(12), "ABE"), (:wild(12), "DF"))
+  fresh = Attempt.begin(origin) else panic("no cave")
+  cave = fresh.game.cave
+  tab = open_on_touch_screen("First Light", 360, 640)
+  tab.set_frame_rate(1)
+  for (width, height) in [(360, 640), (390, 664), (375, 667), (430, 740), (800, 380), (844, 340)] {
+    tab.resize(width, height)
+    tab.store(:local, "skylights-attempt", json.encode(fresh.kept()))
+    tab.reload()
+    expect_all_in_sight(tab, width, height)
+    survey_each_pillar(tab, cave, width, height)
+    for letter in letters.bytes {
+      for _ in 0..2 { tap_tile(tab, cave, cave.pillars()[letter - 'A']) }
+      wait(5s)
+      expect tab.has_text(css(".report"), "Pillar {Char(letter)} is out.")
+      expect_all_in_sight(tab, width, height)
+    }
+
+    survey_each_pillar(tab, cave, width, height)
+  }
+}
+
+test "on a short phone, the room for the survey isn't taken from the cave" {
+  (width, height, least) =
+    each((360, 640, (360.0, 384.0)), (390, 664, (390.0, 384.0)), (800, 380, (480.0, 315.8)))
+  box = open_on_touch_screen("The Cathedral", width, height).bounding_box(css("canvas"))
+  expect box.width >= least.0 and box.height >= least.1
 }
