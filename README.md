@@ -17,6 +17,9 @@ It's written in Stet, whose pages are experimental. It has only been tried in Ch
 - **Point at a pillar** to see the first wave that would fall, and click to knock it out. On a touch
   screen, with a finger or a pen, tap once to look and again to strike. The lettered buttons strike
   at once.
+- **On a phone,** the cave, its goals, the survey and the last strike's report are in sight together,
+  from 360x640 upright, and at 800x380 on its side. The advice and the lettered buttons come
+  after them, and may need scrolling.
 - **By keyboard,** Tab to the cave, move with the arrows and strike with Enter. Z undoes, R restarts,
   H gives a hint, C lists the caves, M mutes and ? explains. If the ending's card goes while it has
   the focus, the cave gets the focus. A key that's held down doesn't strike again.

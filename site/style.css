@@ -52,9 +52,10 @@ canvas:focus-visible { outline-offset: -3px }
 /* The panel */
 
 aside {
+  --gap: 1rem;
   display: flex;
   flex-direction: column;
-  gap: 1rem;
+  gap: var(--gap);
   overflow-y: auto;
   padding: 1.1rem;
   border-left: 1px solid var(--line);
@@ -65,6 +66,7 @@ aside section { display: grid; gap: 0.45rem }
 aside :is(h2, h3, p, dl), .ending :is(h2, p) { margin: 0 }
 aside h2 { font-size: 1.55rem; line-height: 1.15 }
 aside p { font-size: 0.9rem; line-height: 1.45 }
+aside p:is(.advice, .report) { flex: none; margin-top: calc(0.45rem - var(--gap)) }
 .advice { color: #c6c3d2 }
 .report { min-height: 2lh; color: var(--muted-foreground) }
 
@@ -219,7 +221,7 @@ dialog.help { width: min(38rem, 100vw - 2rem); max-width: none; font-size: 0.92r
    button would move that button from under the finger, and a mouse couldn't scroll to the rest. */
 
 @media (height < 42rem), (width < 50rem) and (orientation: portrait), (width < 36rem) {
-  aside { gap: 0.6rem; padding-block: 0.6rem }
+  aside { --gap: 0.6rem; padding-block: 0.6rem }
 
   aside .inspector {
     flex: none;
@@ -237,6 +239,21 @@ dialog.help { width: min(38rem, 100vw - 2rem); max-width: none; font-size: 0.92r
   .profile { grid-area: 1 / 2; width: 7rem }
 }
 
+/* On a phone, whichever way up, the cave has to be in sight with the survey and the report. So the
+   rest is tighter, and the advice and the lettered buttons come last. */
+
+@media (height < 36rem), (width < 50rem) and (orientation: portrait), (width < 36rem) {
+  aside { --gap: 0.45rem }
+  aside h2 { font-size: 1.2rem }
+  aside p { font-size: 0.85rem; line-height: 1.3 }
+  aside section { gap: 0.25rem }
+  aside .goals { padding-block: 0.2rem }
+  .goals dd { margin: 0; font-size: 1.05rem }
+  aside .inspector { height: 6.5rem }
+  .report { order: 1 }
+  .advice, .strikes { order: 2 }
+}
+
 /* On a narrow screen, the panel's parts go above and below the cave, and the page scrolls. */
 
 @media (width < 58rem) {
@@ -244,19 +261,21 @@ dialog.help { width: min(38rem, 100vw - 2rem); max-width: none; font-size: 0.92r
 }
 
 @media (width < 50rem) and (orientation: portrait), (width < 36rem) {
-  .app { display: flex; flex-direction: column; height: auto; min-height: 100dvh }
-  .app > header { order: -2; gap: 0; padding: 0.3rem 0.4rem 0.3rem 1rem }
+  .app { display: flex; flex-direction: column; height: auto; min-height: 100dvh; background: var(--panel) }
+  .app > header { order: -2; gap: 0; padding: 0.1rem 0.4rem 0.1rem 1rem }
   .app > header button { min-width: 0; padding-inline: 0.55rem }
   h1 { font-size: 1.2rem }
   h1 span, .intro h3 { display: none }
   aside { display: contents }
-  aside h2 { font-size: 1.2rem }
-  aside p { font-size: 0.85rem }
-  aside section { gap: 0.25rem; padding: 0.5rem 1rem; background: var(--panel) }
-  aside .goals { order: -1; padding: 0.35rem 1rem; background: var(--panel) }
-  .goals dd { margin: 0; font-size: 1.05rem }
-  .intro { order: -1 }
+  aside > :is(section, p, .goals) { padding-inline: 1rem }
+  .intro, .goals { order: -1; padding-block: 0.2rem }
   .stage { height: max(24rem, 100svh - 18.5rem) }
-  .strikes { order: 1; flex: 1; align-content: start }
+  .advice, .strikes { padding-block: 0.5rem }
   .ending { inset: auto 0.5rem 0.5rem; justify-content: center; text-align: center }
+}
+
+/* Upright, and from 360 pixels wide, a survey takes four lines at most. */
+
+@media (22.5rem <= width < 50rem) and (orientation: portrait) {
+  aside .inspector { height: 5.6rem }
 }

@@ -16,10 +16,11 @@ pub view Panel() {
         }
       </h3>
       <h2>{play.level.name}</h2>
-      <p class="advice">{play.level.advice}</p>
     </section>
+    <p class="advice">{play.level.advice}</p>
     <Goals/>
     <Pillars/>
+    <p class="report" role="status">{play.report}</p>
     <Inspector/>
   </aside>
 }
@@ -69,6 +70,5 @@ view Pillars() {
         </button>
       }
     </div>
-    <p class="report" role="status">{play.report}</p>
   </section>
 }

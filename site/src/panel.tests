@@ -55,16 +55,15 @@ test "a hint is on the screen, whatever its size and however far the page has sc
   }
 }
 
-// A survey goes when the mouse leaves its tile, so any scrolling has to be done beforehand.
-test "a mouse can read every pillar's survey, and has to scroll only in a very low window" {
+// A survey goes when the mouse leaves its tile, so it can't be scrolled to.
+test "a mouse can read every pillar's survey without scrolling" {
   set_time_limit(120s)
   chosen = levels.load(each(8, 12))
   cave = chosen.start.cave
   tab = open_cave(chosen.name)
   tab.set_frame_rate(1)
-  for (width, height) in [(1280, 672), (1366, 640), (1280, 590), (900, 400)] {
+  for (width, height) in [(1280, 672), (1366, 640), (1280, 590), (1280, 576), (900, 400)] {
     tab.resize(width, height)
-    if height < 590 { tab.scroll_by(css("aside"), 0.0, 1000.0) }
     for pillar in cave.pillars() {
       point_at(tab, cave, grid.column_of(pillar), grid.row_of(pillar))
       for part in [css(".profile"), css(".finding"), css(".forecast")] {
@@ -121,25 +120,23 @@ fn survey_each_pillar(tab: BrowserTab, cave: Cave, width: Int, height: Int) {
 test "on a phone, the cave, any survey and the last report are in sight together" {
   set_time_limit(120s)
   (origin, letters) = each((Origin.charted(10), "AB"), (:charted(12), "ABE"), (:wild(12), "DF"))
+  (width, height) = each((360, 640), (390, 664), (375, 667), (430, 740), (800, 380), (844, 340))
   fresh = Attempt.begin(origin) else panic("no cave")
   cave = fresh.game.cave
-  tab = open_on_touch_screen("First Light", 360, 640)
+  tab = open_on_touch_screen("First Light", width, height)
   tab.set_frame_rate(1)
-  for (width, height) in [(360, 640), (390, 664), (375, 667), (430, 740), (800, 380), (844, 340)] {
-    tab.resize(width, height)
-    tab.store(:local, "skylights-attempt", json.encode(fresh.kept()))
-    tab.reload()
+  tab.store(:local, "skylights-attempt", json.encode(fresh.kept()))
+  tab.reload()
+  expect_all_in_sight(tab, width, height)
+  survey_each_pillar(tab, cave, width, height)
+  for letter in letters.bytes {
+    for _ in 0..2 { tap_tile(tab, cave, cave.pillars()[letter - 'A']) }
+    wait(5s)
+    expect tab.has_text(css(".report"), "Pillar {Char(letter)} is out.")
     expect_all_in_sight(tab, width, height)
-    survey_each_pillar(tab, cave, width, height)
-    for letter in letters.bytes {
-      for _ in 0..2 { tap_tile(tab, cave, cave.pillars()[letter - 'A']) }
-      wait(5s)
-      expect tab.has_text(css(".report"), "Pillar {Char(letter)} is out.")
-      expect_all_in_sight(tab, width, height)
-    }
-
-    survey_each_pillar(tab, cave, width, height)
   }
+
+  survey_each_pillar(tab, cave, width, height)
 }
 
 test "on a short phone, the room for the survey isn't taken from the cave" {
