@@ -19,14 +19,44 @@ pub view Atlas(on.close) {
     </header>
     <div class="caves">
       for number in 1..=levels.count {
-        <Choice fresh={Attempt.charted(number)} on.choose={on.close()}/>
+        level = levels.load(number)
+        is_finished = progress.is_finished(number)
+        <button
+          class="plain"
+          class.finished={is_finished}
+          aria-label="{level.name}{if is_finished { ", finished" } else { "" }}"
+          aria-current={if play.level.number == number { "true" } else { "false" }}
+          on.click={
+            play.enter(Attempt.charted(number))
+            on.close()
+          }
+        >
+          <Sketch cave={level.start.cave}/>
+          <strong>"{number}. {level.name}"</strong>
+          <small>
+            {level.start.strikes.with_noun("strike", "strikes")}
+            if is_finished { " · finished" }
+          </small>
+        </button>
       }
-      if progress.latest_wild is some(fresh) { <Choice fresh={fresh} on.choose={on.close()}/> }
     </div>
     <footer>
       <p class="muted">
         "There's no end to the wild caves, and each is checked to have an answer."
       </p>
+      if progress.latest_wild is some(fresh) {
+        <button
+          class="wild"
+          title="The latest wild cave"
+          aria-current={if play.level == fresh.level { "true" } else { "false" }}
+          on.click={
+            play.enter(fresh)
+            on.close()
+          }
+        >
+          {fresh.level.name}
+        </button>
+      }
       <button
         on.click={
           play.explore()
@@ -37,33 +67,6 @@ pub view Atlas(on.close) {
       </button>
     </footer>
   </dialog.Dialog>
-}
-
-view Choice(fresh: Attempt, on.choose) {
-  level = fresh.level
-  is_finished = level.number is some(number) and progress.is_finished(number)
-
-  <button
-    class="plain"
-    class.finished={is_finished}
-    aria-label="{level.name}{if is_finished { ", finished" } else { "" }}"
-    aria-current={if play.level == level { "true" } else { "false" }}
-    on.click={
-      play.enter(fresh)
-      on.choose()
-    }
-  >
-    <Sketch cave={level.start.cave}/>
-    <strong>
-      if level.number is some(number) { "{number}. " }
-      {level.name}
-    </strong>
-    <small>
-      {level.start.strikes.with_noun("strike", "strikes")}
-      if is_finished { " · finished" }
-      if level.number is none { " · wild" }
-    </small>
-  </button>
 }
 
 view Sketch(cave: Cave) {

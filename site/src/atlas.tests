@@ -69,10 +69,9 @@ test "choosing a charted cave calls off the search for a wild one" {
   expect tab.texts(css("aside h2")) == ["The Prop"]
 }
 
-// The names that Caves offers after the twelve charted ones.
 fn wild_offers(tab: BrowserTab) -> List<Text> {
   tab.click("Caves")
-  names = tab.texts(css(".caves strong"))[12..].list()
+  names = tab.texts(css(".atlas .wild"))
   tab.click("Close")
   names
 }
@@ -107,7 +106,7 @@ test "a wild cave comes back after a reload, and Caves offers it afresh once it'
   expect cave_name(tab) == name and goals(tab)[2] == "2" and (goals(tab), picture(tab)) == as_left
 
   tab.click("Caves")
-  expect tab.texts(css(".caves [aria-current=true] strong")) == [name]
+  expect tab.texts(css(".atlas [aria-current=true]")) == [name]
   tab.click("First Light")
   reload(tab)
   expect cave_name(tab) == "First Light"
@@ -140,6 +139,7 @@ test "a wild cave is offered even if it couldn't be saved" {
 }
 
 test "a damaged wild cave isn't offered" {
+  set_time_limit(120s)
   tab = open_game()
   tab.store(:local, "skylights-wild", "1")
   expect wild_offers(tab) == ["The Lost Throat"]

@@ -39,10 +39,7 @@ fn leave_card(tab: BrowserTab, button: Str, exit: Exit) {
     :restart_key => tab.press("r")
     :another_cave | :wild_cave => {
       tab.press("c")
-      tab.press_in(
-        if exit == :wild_cave { css("dialog footer button") } else { "Hairline" },
-        "enter",
-      )
+      tab.press_in(if exit == :wild_cave { "Find a wild cave" } else { "Hairline" }, "enter")
     }
   }
 }
