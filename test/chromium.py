@@ -114,6 +114,34 @@ class FirstLight(unittest.TestCase):
         self.browser.tap("pen")
         self.assertEqual(self.browser.strikes_left(), "0")
 
+    def test_mute_cuts_off_a_sound_thats_on_its_way(self):
+        # `audible` counts the sounds that haven't ended, and whose audio is still open.
+        self.browser.open_game("""
+          const sounds = new Set(), closed = new Set()
+          const audible = () => [...sounds].filter(it => !closed.has(it.context)).length
+          const { start } = AudioBufferSourceNode.prototype, { close } = AudioContext.prototype
+          AudioBufferSourceNode.prototype.start = function (...args) {
+            sounds.add(this)
+            this.addEventListener("ended", () => sounds.delete(this))
+            return start.apply(this, args)
+          }
+          AudioContext.prototype.close = function () {
+            closed.add(this)
+            return close.call(this)
+          }
+
+          const heard = shown(".wave").then(async () => {
+            const before = audible()
+            press("Mute")
+            await drawn()
+            return { before, after: audible() }
+          })
+        """)
+        self.browser.tap("mouse")
+        heard = self.browser.run("return heard")
+        self.assertGreater(heard["before"], 0)
+        self.assertEqual(heard["after"], 0)
+
 
 class Site(http.server.SimpleHTTPRequestHandler):
     def log_message(self, *_):
