@@ -142,6 +142,26 @@ class FirstLight(unittest.TestCase):
         self.assertGreater(heard["before"], 0)
         self.assertEqual(heard["after"], 0)
 
+    def animated_during_a_win(self, motion):
+        self.browser.call("Emulation.setEmulatedMedia",
+                          features=[{"name": "prefers-reduced-motion", "value": motion}])
+        self.browser.open_game("""
+          const animated = new Set()
+          new MutationObserver(() => {
+            for (const it of document.getAnimations()) {
+              if (it instanceof CSSAnimation) animated.add(it.effect.target.className)
+            }
+          }).observe(document, { childList: true, subtree: true })
+        """)
+        self.browser.tap("mouse")
+        return self.browser.run("await shown('.ending'); await drawn(); return [...animated]")
+
+    def test_the_waves_label_and_the_card_slide_in(self):
+        self.assertEqual(self.animated_during_a_win("no-preference"), ["wave", "ending won"])
+
+    def test_with_reduced_motion_nothing_slides_in(self):
+        self.assertEqual(self.animated_during_a_win("reduce"), [])
+
 
 class Site(http.server.SimpleHTTPRequestHandler):
     def log_message(self, *_):
