@@ -162,6 +162,16 @@ class FirstLight(unittest.TestCase):
     def test_with_reduced_motion_nothing_slides_in(self):
         self.assertEqual(self.animated_during_a_win("reduce"), [])
 
+    def test_with_blocked_storage_play_goes_on(self):
+        self.browser.open_game("""
+          Object.defineProperty(window, "localStorage", {
+            get() { throw new DOMException("Access is denied", "SecurityError") },
+          })
+        """)
+        self.browser.tap("mouse")
+        self.browser.run("await shown('.ending.won'); press('Undo'); await drawn()")
+        self.assertEqual(self.browser.strikes_left(), "1")
+
 
 class Site(http.server.SimpleHTTPRequestHandler):
     def log_message(self, *_):
