@@ -6,10 +6,11 @@ roost of bats. There are twelve charted caves, which teach one idea at a time, a
 
 It's written in Stet, whose pages are experimental. It has only been tried in Chromium.
 
-    stet run --watch    # serves it at http://127.0.0.1:8080, and needs Node 22.15 or later
-    stet test           # runs the tests, many of them in Chromium
-    stet prove          # proves the claims
-    stet release        # writes the site to site/dist
+    stet run --watch       # serves it at http://127.0.0.1:8080, and needs Node 22.15 or later
+    stet test              # runs the tests, many of them in Chromium
+    stet test --scripts    # also runs test/chromium.py, which needs Python 3.10 or later
+    stet prove             # proves the claims
+    stet release           # writes the site to site/dist
 
 ## Playing
 
@@ -37,7 +38,10 @@ latest wild cave.
 - Caves offers the latest wild cave by name, until another is found. Choosing it starts it afresh.
 - Play in one tab never changes the cave in another. The page opens at whichever attempt changed last.
 - A kept attempt that's damaged, or that has a strike which the rules refuse, is ignored whole.
-- With full or blocked storage, play goes on.
+- With full or blocked storage, play goes on. If an attempt can't be saved, the one that was saved
+  before it is dropped, so that an out-of-date position never comes back. There's no notice of that,
+  since on a phone it would cover the survey after every strike. There is one if a win or Mute
+  can't be saved.
 
 Two things must always hold:
 
@@ -68,7 +72,8 @@ Two things must always hold:
 ## What's proved
 
 These hold for every cave that a game accepts, which is just those that stand by themselves and have
-only rock at the grid's edge. The claims are in rules/, scene.stet, survey.stet and caves/wild.stet.
+only rock at the grid's edge. The claims are in rules/, attempt.stet, scene.stet, survey.stet,
+caves/wild.stet and app.stet.
 
 **The roof**
 
@@ -89,6 +94,17 @@ only rock at the grid's edge. The claims are in rules/, scene.stet, survey.stet 
   just when there's no pillar there or the attempt is over.
 - The bats are awake exactly when a roost's roof is down. Otherwise the attempt is won exactly when
   every fern's roof is down, and failing that, it ends exactly when no strikes are left.
+- An attempt is always at the position that its list of strikes leads to, from the start of a charted
+  or a wild cave. A strike adds one to that list, and going back keeps just the first ones.
+
+**Coming back**
+
+- The text that's saved for an attempt gives back the very same attempt, or none if it was won.
+  That's within one version of the game. That later versions make the same caves is only tested.
+- Whatever has been stored, what comes back has that cave and all of those strikes, and the rules
+  allowed each of them. Otherwise nothing comes back.
+- A cave is marked finished only in answer to a strike that has just been made, so never by coming
+  back. That the strike was a winning one is only tested.
 
 **Hints and wild caves**
 
@@ -111,7 +127,7 @@ only rock at the grid's edge. The claims are in rules/, scene.stet, survey.stet 
 **Where the proofs stop**
 
 - They end at those values. Turning them into words and pictures is only tested, and so is when the
-  page asks for a strike or a hint.
+  page asks for a strike or a hint, and when it saves an attempt or reads one back.
 - The claims share a few short definitions with the code: a support, roof and the three limits of
   rules 1, 3 and 4, and a tile's place and distance in grid.stet. Worked examples test those, and
   distance is compared with a walk over the grid.
@@ -126,19 +142,23 @@ only rock at the grid's edge. The claims are in rules/, scene.stet, survey.stet 
   sample the canvas for daylight, darker tiles, heaps, ferns, bats, paths, forecasts, tremors and the
   ring round a cracked pillar. They cover mouse, touch, keys and a phone's screen.
 - On screens from 320 pixels wide, a hint is in sight and a survey moves no control. A mouse can read
-  a whole survey, without scrolling in a window that's 590 pixels high. A tap on the cave strikes
-  only a pillar whose forecast was showing.
-- Undo, Restart and hints during a collapse, against a plain stack of games. Four `tested claim`s
+  a whole survey without scrolling. A tap on the cave strikes only a pillar whose forecast was
+  showing. On six phone screens, the cave, the survey and the report are in sight together.
+- The cave gets the focus, however the ending's card goes while it has it.
+- Undo, Restart, hints and reloads during a collapse, against a plain stack of games. Four `tested claim`s
   are tried as the page tests run: at rest the cave that's drawn is the one that's played, Undo is
   offered just when a strike has been made, and while it's muted no sound is started and the
   browser's audio has been given up.
-- Saved progress, including two tabs, a full store, and text that's damaged or out of range. Only a
-  win finishes a cave.
+- Saved progress, the kept attempt and the latest wild cave, including two tabs, a full store, and
+  text that's damaged or out of range. Only a win finishes a cave. Checksums pin the twelve charts
+  and five wild caves, since a kept attempt has only its cave's number or seed.
 - With reduced motion the canvas keeps still, and shows each wave as it ends up.
 
-Three things have no test, and were checked by hand in Chromium: that sound comes out and Mute cuts
-it off at once, that a pen's first tap only looks, and that reduced motion stops the ending's card
-and the wave's label from sliding in. The sound was measured, but nobody has listened to it.
+A page test has no pen, can't listen or block storage, and doesn't control a slide's clock. So
+test/chromium.py plays the built site in Chromium. It checks that a pen's first tap only looks, that
+Mute closes the audio of a crash that's on its way, that nothing slides in with reduced motion, and
+that play goes on with storage blocked. That sound comes out was measured by hand, but nobody has
+listened to it.
 
 ## The code
 
