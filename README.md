@@ -145,9 +145,9 @@ caves/wild.stet and app.stet.
   a whole survey without scrolling. A tap on the cave strikes only a pillar whose forecast was
   showing. On six phone screens, the cave, the survey and the report are in sight together.
 - The cave gets the focus, however the ending's card goes while it has it.
-- Undo, Restart, hints and reloads during a collapse, against a plain stack of games. Four `tested claim`s
-  are tried as the page tests run: at rest the cave that's drawn is the one that's played, Undo is
-  offered just when a strike has been made, and while it's muted no sound is started and the
+- Undo, Restart, hints and reloads during a collapse, against a plain stack of games. Four `tested
+  claim`s are tried as the page tests run: at rest the cave that's drawn is the one that's played,
+  Undo is offered just when a strike has been made, and while it's muted no sound is started and the
   browser's audio has been given up.
 - Saved progress, the kept attempt and the latest wild cave, including two tabs, a full store, and
   text that's damaged or out of range. Only a win finishes a cave. Checksums pin the twelve charts

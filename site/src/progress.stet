@@ -17,7 +17,7 @@ live saved = storage.slot("skylights", Progress {})
 live kept = storage.slot<Kept?>(attempt_key, none, shows_notice: false)
 live wild_seed = storage.slot<Seed?>("skylights-wild", none, shows_notice: false)
 
-pub live latest_wild = if @wild_seed.value is some(seed) { Attempt.begin(:wild(seed)) } else { none }
+pub live latest_wild = if @wild_seed.value is some(it) { Attempt.begin(:wild(it)) } else { none }
 
 pub fn is_finished(number: levels.Number) -> Bool { @saved.value.finished.has(number) }
 
