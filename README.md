@@ -3,6 +3,7 @@
 A puzzle on a 2D canvas. You look down through the roof of a branching lava cave, and knock out a
 few pillars, in the right order, so that the roof falls over every fern and stays up over every
 roost of bats. There are twelve charted caves, which teach one idea at a time, and endless wild ones.
+You can also make a cave, and send it to a friend as a link.
 
 It's written in Stet, whose pages are experimental. It has only been tried in Chromium.
 
@@ -25,19 +26,54 @@ It's written in Stet, whose pages are experimental. It has only been tried in Ch
   H gives a hint, C lists the caves, M mutes and ? explains. If the ending's card goes while it has
   the focus, the cave gets the focus. A key that's held down doesn't strike again.
 
+## Making a cave
+
+"Make a cave", in Caves, opens your one draft. The first time, that's a copy of the cave in play, as
+it started. Making never changes your attempt.
+
+- **Paint** any tile but the grid's edge, by a click, a drag, or the arrows and Enter. A slab has one
+  thing under it at most. Painting a thing keeps the thickness, and painting a thickness keeps the
+  thing. Over rock or an old skylight, the roof is new: 1 thick, with nothing under it.
+- **Point at roof** to see its path to a support, or that it has none. Nothing falls or snaps. A
+  finger can't point without pressing, so "Just look" is a brush that paints nothing.
+- **The limits** are ten pillars, 1 to 4 strikes, and a name of 24 characters, which are counted as
+  Unicode code points. A blank name plays as "A nameless cave".
+- **Undo** takes back one stroke, Copy or Clear, unless that changed nothing. Only Copy and its Undo
+  touch the name and the strikes.
+- **The verdict** is the first that applies: some tiles have no support, it needs a fern and a roost,
+  it can't be won, or it has so many answers. Each winning list of strikes counts, in each order.
+  "Show answer" names the shortest, alphabetically first in a tie, until the draft next changes.
+- **"Play it" and "Copy link"** are offered only when the draft has an answer. Each takes a copy, so
+  later painting changes neither. Winning a made cave finishes no charted one. A cave that came from
+  "Play it" has a button back to the maker.
+- **A link** holds the whole cave after its `#`, and needs no server. Opening it starts that cave in
+  place of the attempt, and takes it out of the address, so that a reload keeps your place. Anything
+  else after a `#` is refused, and changes nothing.
+
+Three things must always hold:
+
+- Every made cave that can be played, whether from the maker, a link or a save, stands by itself,
+  keeps the limits, and can be won from its start.
+- A link gives exactly the cave that was shared: every tile, its name and its strikes.
+- A verdict that shows is true of the draft that shows.
+
 ## What the browser keeps
 
-It remembers which charted caves you've finished, whether you've muted it, your attempt and the
-latest wild cave.
+It remembers which charted caves you've finished, whether you've muted it, your attempt, the latest
+wild cave and your draft.
 
-- Opening the page returns to the cave that was last played, charted or wild, with its strikes made
-  and its roof at rest. Undo takes them back one at a time. A lost attempt comes back with its card.
-  After a win, the page opens at the first unfinished cave.
+- Opening the page returns to the cave that was last played, charted, wild or made, with its strikes
+  made and its roof at rest. Undo takes them back one at a time. A lost attempt comes back with its
+  card. After a win, the page opens at the first unfinished cave.
 - A strike is kept at once, even if its collapse is still showing. So are Undo, Restart and choosing
   a cave. Restart and choosing a cave drop the strikes without asking.
 - Caves offers the latest wild cave by name, until another is found. Choosing it starts it afresh.
 - Play in one tab never changes the cave in another. The page opens at whichever attempt changed last.
 - A kept attempt that's damaged, or that has a strike which the rules refuse, is ignored whole.
+  So is one in a made cave that the maker wouldn't offer.
+- The draft is kept at each change, however faulty its cave, and is the same in every tab. Its Undo
+  lasts until a reload, or until another tab changes it. If it can't be saved, the maker says so and
+  goes on, and a reload brings back the last draft that could be.
 - With full or blocked storage, play goes on. If an attempt can't be saved, the one that was saved
   before it is dropped, so that an out-of-date position never comes back. There's no notice of that,
   since on a phone it would cover the survey after every strike. There is one if a win or Mute
