@@ -9,6 +9,8 @@
 import ../rules/cave { Cave, Thickness, Tile }
 import ../rules/grid
 
+pub const old_skylight = Tile { ground: :floor, has_fallen: true, rubble: 1 }
+
 pub data BadChart { row: Int, column: Int }
 
 pub fn read(chart: Str) -> Cave {
@@ -28,7 +30,7 @@ pub fn read(chart: Str) -> Cave {
 
 fn read_tile(above: u8, below: u8) -> Tile? {
   if above == '#' and below == '#' { return Tile {} }
-  if above == '(' and below == ')' { return Tile { ground: :floor, has_fallen: true, rubble: 1 } }
+  if above == '(' and below == ')' { return old_skylight }
   slab = Tile { ground: :floor, thickness: try Thickness.of(Int(above) - Int('0')) }
   match below {
     ' ' => slab

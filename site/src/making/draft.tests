@@ -1,0 +1,76 @@
+import ../caves/levels
+import ../caves/wild
+import ../rules/samples { spot }
+import ./samples as drafts { charted, pillar }
+
+// The tile that a chart would write as these two characters.
+fn tile_of(text: Str) -> Tile { chart.read("##\n ##{text}").tiles[spot(3, 1)] }
+
+test "each paint gives the tile that it should, over rock, a skylight and a slab with a thing" {
+  (paint, over_no_roof, over_a_roost, over_rubble) = each(
+    (Paint.rock, "##", "##", "##"),
+    (:floor, "1 ", "2 ", "3 "),
+    (:thin, "1 ", "1b", "1:"),
+    (:medium, "2 ", "2b", "2:"),
+    (:thick, "3 ", "3b", "3:"),
+    (:skylight, "()", "()", "()"),
+    (:pillar, "1P", "2P", "3P"),
+    (:cracked_pillar, "1C", "2C", "3C"),
+    (:fern, "1f", "2f", "3f"),
+    (:roost, "1b", "2b", "3b"),
+    (:low_rubble, "1.", "2.", "3."),
+    (:high_rubble, "1:", "2:", "3:"),
+  )
+  for (before, after) in [
+    ("##", over_no_roof),
+    ("()", over_no_roof),
+    ("2b", over_a_roost),
+    ("3:", over_rubble),
+  ] {
+    var draft = Draft.of("", 1, chart.read("##\n ##{before}")) else panic("refused")
+    draft.paint(spot(3, 1), paint)
+    expect draft.cave.tiles[spot(3, 1)] == tile_of(after)
+  }
+}
+
+test "a pillar keeps through a change of thickness, and gives way to any other thing" {
+  expect painted(tile_of("1C"), :thick) == tile_of("3C")
+  expect painted(tile_of("2P"), :fern) == tile_of("2f")
+  expect painted(tile_of("2P"), :floor) == tile_of("2 ")
+}
+
+test "the whole grid can be dug, but for its edge" {
+  draft = drafts.scribbled(1, List.filled_by(grid.spot_count, at => (at, Paint.floor)))
+
+  // Ten rows have 29 tiles, and the nine between them have 30.
+  expect draft.cave.spots_where(tile => tile.has_roof()).size == 560
+  expect draft.cave.keeps_off_the_edge()
+}
+
+test "an eleventh pillar is refused, but one of the ten can be repainted" {
+  var draft = charted(12)
+  expect draft.paint(spot(4, 2), each(Paint.pillar, :cracked_pillar)) fails :too_many_pillars
+  expect draft == charted(12)
+  draft.paint(pillar(draft, 'H'), :pillar)
+  draft.paint(pillar(draft, 'A'), :floor)
+  draft.paint(spot(4, 2), :pillar)
+  expect draft.cave.pillars().size == 10
+}
+
+test "every charted cave, and each wild one that's tried, is within the limits" {
+  for number in 1..=levels.count {
+    expect charted(number).cave == levels.load(number).start.cave
+  }
+
+  for seed in 0..12 {
+    level = wild.attempt(seed) else continue
+    expect Draft.of(level.name, level.start.strikes, level.start.cave) is not none
+  }
+}
+
+test "a name has up to 24 characters, whatever their size, and a blank one has a stand-in" {
+  rock = Cave.solid_rock()
+  expect Draft.of("🦇".repeat(24), 1, rock)?.title() == "🦇".repeat(24)
+  expect Draft.of("a".repeat(25), 1, rock) is none
+  expect Draft.of(each("", "  ", "\u{a0}\u{3000}"), 1, rock)?.title() == "A nameless cave"
+}

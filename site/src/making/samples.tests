@@ -1,0 +1,28 @@
+// Drafts for the tests.
+import ../caves/levels
+import ../rules/grid { Spot }
+import ../rules/samples { spot }
+import ./draft { Draft, Paint }
+
+pub fn charted(number: levels.Number) -> Draft {
+  level = levels.load(number)
+  Draft.of(level.name, level.start.strikes, level.start.cave) else panic("over a limit")
+}
+
+pub fn pillar(draft: Draft, letter: u8) -> Spot { draft.cave.pillars()[letter - 'A'] }
+
+// A charted cave after any painting, without the touches that are refused.
+pub fn scribbled(number: levels.Number, touches: [(Spot, Paint)]) -> Draft {
+  var draft = charted(number)
+  for (at, paint) in touches { draft.paint(at, paint) catch _ {} }
+  draft
+}
+
+// First Light with four strikes, and eight more pillars that hold nothing up.
+pub fn crowded() -> Draft {
+  var draft = charted(1)
+  draft.strikes = 4
+  draft.paint(spot(4, 2), :pillar)
+  for column in 3..=15 by 2 { draft.paint(spot(column, 3), :pillar) }
+  draft
+}
