@@ -7,10 +7,7 @@ import ../rules/grid { Spot }
 pub data Level { number: Number?, name: Text, advice: Text, start: Game }
 
 // A pillar keeps the letter that it started with, as the others go.
-pub fn Level.letter_of(self, pillar: Spot) -> Text {
-  position = @start.cave.pillars().find(pillar) else panic("there never was a pillar here")
-  "{Char(u8(Int('A') + position))}"
-}
+pub fn Level.letter_of(self, pillar: Spot) -> Text { @start.cave.letter_of(pillar) }
 
 data Entry { name: Str, strikes: Size, advice: Str, chart: Str }
 

@@ -64,8 +64,15 @@ pub fn Cave.spots_where(self, passes: fn(Tile) -> Bool) -> List<Spot> {
 
 pub fn Cave.pillars(self) -> List<Spot> {
   claim every spot: Spot { result.has(spot) == @tiles[spot].is_pillar() }
+  claim is_in_order(result)
 
   @spots_where(tile => tile.is_pillar())
+}
+
+// Pillars are lettered in reading order.
+pub fn Cave.letter_of(self, pillar: Spot) -> Text {
+  position = @pillars().find(pillar) else panic("there's no pillar here")
+  "{Char(u8(Int('A') + position))}"
 }
 
 pub fn Cave.ferns(self) -> List<Spot> {

@@ -79,6 +79,7 @@ proof fn a_wave_keeps_wall_roof(before: Cave, after: Cave) {
 
 pub fn loose_spots(cave: Cave) -> List<Spot> {
   claim every spot: Spot { result.has(spot) == is_loose(cave, spot) }
+  claim is_in_order(result)
 
   var loose = List<Spot>()
   for spot in 0..grid.spot_count {

@@ -84,9 +84,16 @@ fn solve_within(game: Game, depth: Size) -> List<Spot>? {
   none
 }
 
-// Every answer that there is.
+pub spec fn has_no_repeats(lines: [List<Spot>]) -> Bool {
+  every later in 0..lines.size {
+    every earlier in 0..later { lines[earlier] != lines[later] }
+  }
+}
+
+// Every answer that there is, once each.
 pub fn answers(game: Game) -> List<List<Spot>> {
   claim every line: List<Spot> { result.has(line) == is_answer(game, line) }
+  claim has_no_repeats(result)
   decreases game.strikes_left
 
   if game.outcome() == :won { return [[]] }
