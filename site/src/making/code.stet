@@ -1,0 +1,80 @@
+// A draft as text, for a link or a save. Links that have been sent have to go on working, so a new
+// format needs a new beginning.
+//
+//     cave1-   the strikes   a letter for each tile   the name in hex   z
+//
+// The z is nowhere else, so a code that's cut short is never the code of another draft.
+import codec
+import ../caves/chart { old_skylight }
+import ../rules/cave { Cave, Thickness, Tile }
+import ../rules/grid
+import ./draft { Draft, is_paintable }
+
+const beginning = "cave1-"
+const tiles_at = beginning.size + 1
+const name_at = tiles_at + grid.spot_count
+
+pub fn write(draft: Draft) -> Text {
+  claim result.size < 900
+
+  letters = draft.cave.tiles.map(tile => letter_of(tile)).utf8_lossy()
+  "{beginning}{draft.strikes}{letters}{codec.hex(draft.name)}z"
+}
+
+// Returns none if the text is anything but the code of a draft.
+pub fn read(code: Str) -> Draft? {
+  if code.size <= name_at or not code.starts_with(beginning) or not code.ends_with("z") {
+    return none
+  }
+
+  tiles = code.bytes[tiles_at..name_at].filter_map(letter => tile_of(letter))
+  if tiles.size != grid.spot_count { return none }
+  name = try codec.from_hex(code.bytes[name_at..code.size - 1])
+  Draft.of(try name.utf8(), Int(code[beginning.size]) - Int('0'), Cave { tiles })
+}
+
+// What a maker counts on: a code gives back every tile, the name and the strikes, or else nothing.
+pub proof fn reads_back(draft: Draft, cut_short: Str) {
+  claim read(write(draft)) == draft
+  claim if write(draft).starts_with(cut_short) and cut_short != write(draft) {
+    read(cut_short) is none
+  }
+}
+
+// Rock is a and a skylight is b. Slabs are from c to w, with three thicknesses for each thing.
+fn letter_of(tile: Tile) -> u8 {
+  claim 'a' <= result <= 'w'
+  claim if is_paintable(tile) { tile_of(result) == tile }
+
+  if not tile.has_roof() {
+    return if tile.has_fallen { 'b' } else { 'a' }
+  }
+
+  thin = match (tile.ground, tile.life, tile.rubble) {
+    (:pillar, _, _) => 'f'
+    (:cracked_pillar, _, _) => 'i'
+    (_, :fern, _) => 'l'
+    (_, :roost, _) => 'o'
+    (_, _, 1) => 'r'
+    (_, _, 2) => 'u'
+    else => 'c'
+  }
+
+  u8(Int(thin) + tile.thickness - 1)
+}
+
+fn tile_of(letter: u8) -> Tile? {
+  if letter == 'a' { return Tile {} }
+  if letter == 'b' { return old_skylight }
+  slab = Tile { ground: :floor, thickness: Thickness((Int(letter) - Int('c')).floor_mod(3) + 1) }
+  match letter {
+    'c'..='e' => slab
+    'f'..='h' => Tile { ..slab, ground: :pillar }
+    'i'..='k' => Tile { ..slab, ground: :cracked_pillar }
+    'l'..='n' => Tile { ..slab, life: :fern }
+    'o'..='q' => Tile { ..slab, life: :roost }
+    'r'..='t' => Tile { ..slab, rubble: 1 }
+    'u'..='w' => Tile { ..slab, rubble: 2 }
+    else => none
+  }
+}
