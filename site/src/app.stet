@@ -1,11 +1,14 @@
 import icons { Icon }
+import router
 import widgets/shortcuts { Command }
+import widgets/toasts
 import ./atlas { Atlas }
 import ./attempt { Attempt }
 import ./board { Board }
 import ./ending { Ending }
 import ./help { Help }
 import ./hint
+import ./link
 import ./panel { Panel }
 import ./play
 import ./progress
@@ -28,6 +31,14 @@ const commands: List<Command<Tool>> = [
 var listener = shortcuts.Listener()
 var is_choosing = false
 var is_helping = false
+
+task open_link {
+  restart on router.fragment()
+
+  play.enter(link.take_from_address() else return)
+  @is_choosing = false
+  @is_helping = false
+}
 
 fn run(tool: Tool) {
   match tool {
@@ -89,6 +100,7 @@ view Page() {
     if @is_helping {
       <Help on.close={@is_helping = false}><shortcuts.Sheet commands={commands}/></Help>
     }
+    <toasts.ToastList/>
   </div>
 }
 

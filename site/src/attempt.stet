@@ -1,6 +1,7 @@
 // A cave and the strikes that have been made in it, which is all that it takes to come back to it.
 import json { Json }
 import ./caves/levels { Level }
+import ./caves/made
 import ./caves/wild
 import ./rules/game { Game }
 import ./rules/grid { Spot }
@@ -8,8 +9,8 @@ import ./rules/solver { after_strike }
 import ./scene { Replay, strike_and_replay }
 
 // What a cave can be made again from. The number is a plain Int, so that the saved type doesn't
-// depend on the list of caves.
-pub type Origin = charted(Int) | wild(wild.Seed)
+// depend on the list of caves. The player's own cave and one from a link are each their code.
+pub type Origin = charted(Int) | wild(wild.Seed) | made(Text) | shared(Text)
 Origin is Json
 
 // An attempt as it's saved. One that's read back may have been changed by hand.
@@ -22,7 +23,7 @@ pub type Attempt {
   pub readonly strikes: List<Spot>,
   pub readonly game: Game,
 }
-  // Every attempt is in one of the game's own caves, at the position that its strikes lead to.
+  // Every attempt is in a cave that the game would offer, at the position that its strikes lead to.
   claim level_of(@origin) == @level
   claim after_strikes(@level.start, @strikes) == @game
 
@@ -30,6 +31,7 @@ fn level_of(origin: Origin) -> Level? {
   match origin {
     :charted(number) => levels.load(try levels.Number.of(number))
     :wild(seed) => wild.attempt(seed)
+    :made(code) | :shared(code) => made.load(code)
   }
 }
 

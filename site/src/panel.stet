@@ -9,10 +9,11 @@ pub view Panel() {
   <aside>
     <section class="intro">
       <h3>
-        if play.level.number is some(number) {
-          "Cave {number} of {levels.count}"
-        } else {
-          "A wild cave"
+        match play.origin {
+          :charted(number) => "Cave {number} of {levels.count}"
+          :wild(_) => "A wild cave"
+          :made(_) => "Your own cave"
+          :shared(_) => "A shared cave"
         }
       </h3>
       <h2>{play.level.name}</h2>

@@ -3,7 +3,7 @@ import ./chart
 import ../rules/game { Game }
 import ../rules/grid { Spot }
 
-// A wild cave has no number.
+// Only a charted cave has a number.
 pub data Level { number: Number?, name: Text, advice: Text, start: Game }
 
 // A pillar keeps the letter that it started with, as the others go.

@@ -26,7 +26,7 @@ pub fn start_of(draft: Draft) -> Game? {
   Game(draft.cave, draft.strikes) catch _ { return none }
 }
 
-fn has_life(cave: Cave) -> Bool {
+pub fn has_life(cave: Cave) -> Bool {
   claim result
     == ((any spot: Spot { cave.tiles[spot].life == :fern })
       and any spot: Spot { cave.tiles[spot].life == :roost })

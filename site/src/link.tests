@@ -1,0 +1,102 @@
+import json
+import test_tabs { BrowserTab, css, open_blank_tab, open_tab, wait }
+import ./attempt { Kept }
+import ./driver { cave_name, goals, knock_out, open_cave, open_game, reload }
+import ./making/code
+import ./making/samples { charted, pillar }
+
+with test_tabs
+
+const refusal = "That link isn't a cave that can be played."
+const odd_name = "Pele & <b>Hiʻiaka</b> #1"
+
+fn odd_code() -> Text {
+  var draft = charted(2)
+  draft.strikes = 3
+  draft.name = odd_name
+  code.write(draft)
+}
+
+// First Light with five strikes, with A cracked, without B, and without its roost.
+fn unplayable_codes() -> List<Text> {
+  var cracked = charted(1), unpropped = charted(1), batless = charted(1)
+  cracked.paint(pillar(cracked, 'A'), :cracked_pillar)
+  unpropped.paint(pillar(unpropped, 'B'), :floor)
+  batless.paint(batless.cave.roosts()[0], :floor)
+  [code.write(charted(1)).replace("cave1-1", "cave1-5")]
+    + [cracked, unpropped, batless].map(draft => code.write(draft))
+}
+
+fn open_link(tab: BrowserTab, text: Str) {
+  tab.visit("/#{text}")
+  wait(400ms)
+}
+
+test "a link starts its cave, and after that a reload keeps the player's place" {
+  set_time_limit(120s)
+  tab = open_tab("/#{odd_code()}")
+  tab.set_frame_rate(5)
+  expect cave_name(tab) == odd_name and goals(tab) == ["0/2", "1/1", "3"]
+  expect tab.is_visible("A shared cave") and tab.address() == "/"
+  knock_out(tab, "B")
+  reload(tab)
+  tab.click("Hint")
+  wait(200ms)
+  expect goals(tab)[2] == "2" and tab.texts(css(".hint")) == ["Try pillar A."]
+  tab.click("Caves")
+  tab.click("Hairline")
+  reload(tab)
+  expect cave_name(tab) == "Hairline"
+  for _ in 0..2 {
+    open_link(tab, odd_code())
+    expect cave_name(tab) == odd_name and goals(tab)[2] == "3"
+    knock_out(tab, "B")
+  }
+}
+
+test "a link that's cut short, unreadable or unplayable is refused, and changes nothing" {
+  set_time_limit(120s)
+  tab = open_cave("The Cathedral")
+  knock_out(tab, "A")
+  good = odd_code()
+  for text in [good[..good.size - 10], "cav", "%E0%A4%A"] + unplayable_codes() {
+    open_link(tab, text)
+    other = open_tab("/#{text}")
+    for it in [tab, other] {
+      expect it.is_visible(refusal) and it.address() == "/"
+      expect cave_name(it) == "The Cathedral" and goals(it) == ["3/5", "3/3", "3"]
+    }
+
+    other.close()
+    tab.click("OK")
+  }
+
+  open_link(tab, "cav")
+  open_link(tab, good)
+  expect cave_name(tab) == odd_name and not tab.is_visible(refusal)
+}
+
+test "a link closes any dialog, and leaves the latest wild cave and the finished ones alone" {
+  tab = open_game()
+  tab.store(:local, "skylights-wild", "1")
+  tab.click(each("Caves", "Help"))
+  open_link(tab, code.write(charted(1)))
+  expect tab.count(css("dialog")) == 0
+  knock_out(tab, "B")
+  expect tab.is_visible("Daylight!") and not tab.is_visible("Next cave")
+  tab.click("Caves")
+  expect tab.count(css(".finished")) == 0 and tab.texts(css(".wild")) == ["The Lost Throat"]
+}
+
+test "a kept attempt in a cave that the maker wouldn't offer is ignored" {
+  set_time_limit(120s)
+  is_own = each(true, false)
+  tab = open_blank_tab()
+  tab.store(:local, "skylights", `{"finished":[1,2]}`)
+  for text in [odd_code(), ""] + unplayable_codes() {
+    kept = Kept { origin: if is_own { :made(text) } else { :shared(text) }, strikes: [] }
+    tab.store(:local, "skylights-attempt", json.encode(kept))
+    tab.visit("/")
+    expect cave_name(tab) == if text == odd_code() { odd_name } else { "The Prop" }
+  }
+}
