@@ -6,26 +6,15 @@ import ./paint/brush { Brush }
 import ./paint/frame { Timing }
 import ./paint/marks
 import ./paint/rockfall
+import ./paint/surface { Viewport, viewport_of }
 import ./paint/terrain
 import ./play
 import ./rules/grid { Spot }
 
 var is_turned = false
 
-data Viewport { width: F64, height: F64, pixel_ratio: F64 }
-
-fn viewport_of(canvas: HTMLCanvasElement) -> Viewport {
-  Viewport {
-    width: F64(max(canvas.client_width, 1)),
-    height: F64(max(canvas.client_height, 1)),
-    pixel_ratio: min(window.device_pixel_ratio, 2.0),
-  }
-}
-
 fn animate(canvas: HTMLCanvasElement) {
   pen = canvas.get_context("2d") else return
-
-  // The terrain has hundreds of shapes and seldom changes, so it's kept on a canvas of its own.
   backdrop = document.create_element("canvas")
   var viewport = viewport_of(canvas), scene = play.scene, scene_began = 0.0
   var fitted = repaint_terrain(canvas, backdrop, viewport)
@@ -44,25 +33,16 @@ fn animate(canvas: HTMLCanvasElement) {
   }
 }
 
-// Sizes both canvases, paints the terrain on the hidden one, and returns where the tiles went.
+// Paints the terrain on the backdrop, and returns where the tiles went.
 fn repaint_terrain(
   canvas: HTMLCanvasElement,
   backdrop: HTMLCanvasElement,
   viewport: Viewport,
 ) -> Layout {
-  for surface in [canvas, backdrop] {
-    surface.width = (viewport.width * viewport.pixel_ratio).ceil()
-    surface.height = (viewport.height * viewport.pixel_ratio).ceil()
-  }
-
   fitted = layout.fit(play.scene.cave, viewport.width, viewport.height)
   @is_turned = fitted.is_turned
-  pen = backdrop.get_context("2d") else return fitted
-  pen.fill_style = terrain.bedrock
-  pen.fill_rect(0, 0, backdrop.width, backdrop.height)
-  brush = Brush { pen, layout: fitted }
-  brush.use_map_units(viewport.pixel_ratio)
-  terrain.paint(brush, play.level, play.scene.cave)
+  brush = surface.prime(canvas, backdrop, viewport, fitted) else return fitted
+  terrain.paint(brush, play.level.start.cave, play.scene.cave)
   fitted
 }
 

@@ -16,7 +16,7 @@ pub view Inspector() {
     <h3>"Survey"</h3>
     if aim.findings is some(found) {
       <Profile survey={found}/>
-      <p class="finding">{wording.finding(play.level, play.game.cave, found)}</p>
+      <p class="finding">{wording.finding(play.level.start.cave, play.game.cave, found)}</p>
       if found.forecast is some(change) {
         <p class="forecast">{wording.forecast(play.level, change)}</p>
       }

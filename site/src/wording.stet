@@ -20,11 +20,11 @@ pub fn report(letter: Str, replay: Replay) -> Text {
   text + "."
 }
 
-// What a tile is, and what holds it up.
-pub fn finding(level: Level, cave: Cave, survey: Survey) -> Text {
+// What a tile is, and what holds it up. The pillars have the letters that they had in `start`.
+pub fn finding(start: Cave, cave: Cave, survey: Survey) -> Text {
   tile = cave.tiles[survey.spot]
   path = survey.path else return skylight(tile)
-  support = support_name(level, cave, path[path.size - 1])
+  support = support_name(start, cave, path[path.size - 1])
   slab = "Roof {tile.thickness} thick{what_is_under(tile)}"
   if path.size == 1 { return "{slab}, resting on {support}." }
   "{slab}. Held by {support}, {(path.size - 1).with_noun("tile", "tiles")} away."
@@ -47,12 +47,12 @@ fn what_is_under(tile: Tile) -> Text {
   }
 }
 
-fn support_name(level: Level, cave: Cave, spot: Spot) -> Text {
+fn support_name(start: Cave, cave: Cave, spot: Spot) -> Text {
   match cave.tiles[spot].ground {
     :wall => "the wall"
     :floor => "a tall heap"
-    :pillar => "pillar {level.letter_of(spot)}"
-    :cracked_pillar => "cracked pillar {level.letter_of(spot)}"
+    :pillar => "pillar {start.letter_of(spot)}"
+    :cracked_pillar => "cracked pillar {start.letter_of(spot)}"
   }
 }
 

@@ -38,8 +38,7 @@ fn finding_for(tile: Tile) -> Text {
   cave.tiles[spot(11, 5)].ground = :cracked_pillar
   cave.tiles[spot(9, 5)] = tile
   cave.tiles[spot(7, 5)].has_fallen = true
-  level = Level { number: none, name: "", advice: "", start: Game(cave, 1) }
-  finding(level, cave, survey.of(level.start, spot(9, 5)))
+  finding(cave, cave, survey.of(Game(cave, 1), spot(9, 5)))
 }
 
 test "a finding gives a slab's thickness, the rubble's height, and whether that holds roof" {

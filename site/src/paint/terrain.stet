@@ -4,7 +4,6 @@ import math { tau }
 import ../rules/cave { Cave, Tile, tall_heap }
 import ../rules/grid { Spot }
 import ../layout { Point }
-import ../caves/levels { Level }
 import ../rules/support
 import ./brush { Brush, noise, tile_radius }
 
@@ -21,7 +20,8 @@ const linings = [
   (0.66, "#090a11"),
 ]
 
-pub fn paint(brush: Brush, level: Level, cave: Cave) {
+// The pillars have the letters that they had in `start`.
+pub fn paint(brush: Brush, start: Cave, cave: Cave) {
   hollow = cave.spots_where(tile => tile.ground != :wall)
   paint_linings(brush, hollow)
   for spot in hollow {
@@ -41,7 +41,7 @@ pub fn paint(brush: Brush, level: Level, cave: Cave) {
   }
 
   for spot in cave.pillars() {
-    paint_pillar(brush, spot, level.letter_of(spot), cave.tiles[spot].ground == :cracked_pillar)
+    paint_pillar(brush, spot, start.letter_of(spot), cave.tiles[spot].ground == :cracked_pillar)
   }
 }
 
