@@ -217,6 +217,42 @@ dialog.help { width: min(38rem, 100vw - 2rem); max-width: none; font-size: 0.92r
 .slab .mark { background: #3f4a69 }
 .heap .mark { background: #8a4a32 }
 
+/* The maker */
+
+.easel, .easel canvas { cursor: crosshair; touch-action: none; user-select: none }
+.bench .row { gap: 0.4rem }
+.bench .row button { flex: auto }
+
+/* This has a fixed height, so that the brushes stay put as the pointer moves. */
+.remark { flex: none; height: 2lh; overflow-y: auto; color: #c6c3d2 }
+.remark strong, .unsaved { color: #ff7b87 }
+
+.brushes { display: grid; grid-template-columns: 1fr 1fr; gap: 0.15rem }
+
+.brushes label {
+  position: relative;
+  display: flex;
+  align-items: center;
+  gap: 0.4rem;
+  padding: 0.2rem 0.3rem;
+  border-radius: 0.5rem;
+  font-size: 0.75rem;
+  white-space: nowrap;
+}
+
+.brushes label:has(:checked) { background: var(--line); box-shadow: inset 0 0 0 2px var(--sun) }
+.brushes label:has(:focus-visible) { outline: 2px solid #fff }
+.brushes input { position: absolute; z-index: 1; inset: 0; width: 100%; height: 100%; opacity: 0 }
+.brushes .mark { width: 1.6rem; height: 1.85rem; background: #3f4a69 }
+.paint-rock .mark { background: #4d2724 }
+.paint-thick .mark { background: #8a4a32 }
+.paint-skylight .mark { background: #d7ae5a; color: #1b1d2c }
+.paint-pillar .mark { background: #e4e9f3; color: #1b1d2c; clip-path: circle(0.8rem) }
+.paint-cracked_pillar .mark { background: #f3e5b5; color: #1b1d2c; clip-path: circle(0.8rem) }
+.paint-fern .mark { background: #0e3028; color: #8fe0a4 }
+.paint-roost .mark { background: #2d1c4f; color: #d9a8ff }
+.paint-none .mark { background: none; color: #5ff0ff }
+
 /* On a small screen, the survey is compact and has a fixed height. If it grew, a touch on a lettered
    button would move that button from under the finger, and a mouse couldn't scroll to the rest. */
 

@@ -4,12 +4,18 @@ import widgets/dialog
 import ./attempt { Attempt }
 import ./caves/levels
 import ./layout
+import ./maker
 import ./play
 import ./progress
 import ./rules/cave { Cave }
 import ./rules/grid { Spot }
 
 pub view Atlas(on.close) {
+  fn go_and_play() {
+    maker.close()
+    on.close()
+  }
+
   <dialog.Dialog class="atlas" aria-label="Caves" on.close={on.close()}>
     <header>
       <h2>"Caves"</h2>
@@ -28,7 +34,7 @@ pub view Atlas(on.close) {
           aria-current={if play.level.number == number { "true" } else { "false" }}
           on.click={
             play.enter(Attempt.charted(number))
-            on.close()
+            go_and_play()
           }
         >
           <Sketch cave={level.start.cave}/>
@@ -51,7 +57,7 @@ pub view Atlas(on.close) {
           aria-current={if play.level == fresh.level { "true" } else { "false" }}
           on.click={
             play.enter(fresh)
-            on.close()
+            go_and_play()
           }
         >
           {fresh.level.name}
@@ -60,10 +66,18 @@ pub view Atlas(on.close) {
       <button
         on.click={
           play.explore()
-          on.close()
+          go_and_play()
         }
       >
         <Icon name={icons.compass}/>"Find a wild cave"
+      </button>
+      <button
+        on.click={
+          maker.open()
+          on.close()
+        }
+      >
+        <Icon name={icons.pickaxe}/>"Make a cave"
       </button>
     </footer>
   </dialog.Dialog>

@@ -1,5 +1,8 @@
 // Helpers for the page tests.
+import json
 import test_tabs { BrowserTab, TestColor, css, open_blank_tab, open_tab, wait }
+import ./making/code
+import ./making/draft { Draft, whole_grid }
 import ./rules/cave { Cave }
 import ./layout { Point }
 import ./rules/grid { Spot }
@@ -104,3 +107,40 @@ pub fn ground_color(tab: BrowserTab, cave: Cave, column: Int, row: Int) -> TestC
 }
 
 pub fn is_rust(color: TestColor) -> Bool { color.r > color.b + 30 and color.g < 120 }
+
+pub fn open_maker(tab: BrowserTab) {
+  tab.click("Caves")
+  tab.click("Make a cave")
+  wait(400ms)
+}
+
+// Opens the maker for the first time, while this cave is in play.
+pub fn make_from(name: Str) -> BrowserTab {
+  tab = open_cave(name)
+  open_maker(tab)
+  tab
+}
+
+pub fn draft_pixel(tab: BrowserTab, spot: Spot) -> Point {
+  pixel_of(tab, whole_grid, grid.column_of(spot), grid.row_of(spot))
+}
+
+pub fn point_at_draft(tab: BrowserTab, spot: Spot) {
+  point_at(tab, whole_grid, grid.column_of(spot), grid.row_of(spot))
+}
+
+// Chooses a brush, and makes one stroke by mouse from each of these tiles to the next.
+pub fn paint(tab: BrowserTab, brush: Str, spots: [Spot]) {
+  tab.click(brush)
+  point_at_draft(tab, spots[0])
+  tab.pointer_down()
+  for spot in spots[1..] { point_at_draft(tab, spot) }
+  tab.pointer_up()
+}
+
+pub fn saved_draft(tab: BrowserTab) -> Draft? {
+  code.read(try json.try_decode<Text>(try tab.stored(:local, "skylights-draft")))
+}
+
+// What the maker says of the tile that's picked out, or of a stroke that it refused.
+pub fn remark(tab: BrowserTab) -> Text { tab.texts(css(".remark")).join("") }

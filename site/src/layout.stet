@@ -73,3 +73,16 @@ pub fn Layout.spot_under(self, pixel: Point) -> Spot? {
 
   nearest
 }
+
+// The tiles that a line crosses, in order. A quick drag is reported only every few tiles.
+pub fn Layout.spots_along(self, from: Point, to: Point) -> List<Spot> {
+  var spots = List<Spot>()
+  samples = (4.0 * from.distance_to(to) / @scale).ceil().to_int() else return spots
+  for i in 0..=samples {
+    part = F64(i) / F64(max(samples, 1))
+    spot = @spot_under(from.moved(part * (to.x - from.x), part * (to.y - from.y))) else continue
+    if not spots.has(spot) { spots.push(spot) }
+  }
+
+  spots
+}

@@ -1,12 +1,13 @@
 // What can be learned about one tile without touching it.
-import ./rules/cave { Cave }
+import ./rules/cave { Cave, span }
 import ./rules/collapse { Change, is_next_wave }
 import ./rules/game { Game, lacks_only }
 import ./rules/grid { Spot }
+import ./rules/support { has_path_within, is_path }
 
 pub data Survey {
   spot: Spot,
-  // The path to the tile's support, or none for a skylight.
+  // The path to the tile's support, or none for a skylight, or for a draft's roof that has none.
   path: List<Spot>?,
   // For a pillar that can be struck, the first wave. Later waves are left for the player to
   // foresee.
@@ -24,6 +25,14 @@ pub fn of(game: Game, spot: Spot) -> Survey {
   }
 
   Survey { spot, path: game.inspect(spot), forecast: forecast(game, spot) }
+}
+
+pub fn of_draft(cave: Cave, spot: Spot) -> Survey {
+  claim result.spot == spot and result.forecast is none
+  claim (result.path is none) == not has_path_within(cave, spot, span)
+  claim if result.path is some(path) { is_path(cave, spot, path) and path.size <= span + 1 }
+
+  Survey { spot, path: support.path_to_support(cave, spot), forecast: none }
 }
 
 fn forecast(game: Game, pillar: Spot) -> Change? {

@@ -23,9 +23,11 @@ pub fn report(letter: Str, replay: Replay) -> Text {
 // What a tile is, and what holds it up. The pillars have the letters that they had in `start`.
 pub fn finding(start: Cave, cave: Cave, survey: Survey) -> Text {
   tile = cave.tiles[survey.spot]
-  path = survey.path else return skylight(tile)
-  support = support_name(start, cave, path[path.size - 1])
+  if tile.ground == :wall { return "Solid rock." }
+  if tile.has_fallen { return skylight(tile) }
   slab = "Roof {tile.thickness} thick{what_is_under(tile)}"
+  path = survey.path else return "{slab}. It has no path to a support."
+  support = support_name(start, cave, path[path.size - 1])
   if path.size == 1 { return "{slab}, resting on {support}." }
   "{slab}. Held by {support}, {(path.size - 1).with_noun("tile", "tiles")} away."
 }

@@ -28,6 +28,14 @@ pub table Paint  | label: Str {
 
 pub type Refusal = at_the_edge | too_many_pillars
 
+// All that can be dug.
+pub const whole_grid = Cave {
+  tiles: List.filled_by(
+    grid.spot_count,
+    spot => if grid.is_inland(spot) { Tile { ground: :floor } } else { Tile {} },
+  ),
+}
+
 // Rock, an old skylight, or a slab with one thing under it at most.
 pub fn is_paintable(tile: Tile) -> Bool {
   if not tile.has_roof() { return tile == Tile {} or tile == old_skylight }

@@ -1,0 +1,76 @@
+// The canvas on which the draft is painted. It shows the whole grid, so that nothing moves as the
+// cave grows.
+import browser
+import ./aim
+import ./layout { Layout, Point }
+import ./maker
+import ./making/draft { whole_grid }
+import ./paint/brush { Brush }
+import ./paint/marks
+import ./paint/plan
+import ./paint/surface { viewport_of }
+import ./rules/cave { Cave }
+import ./rules/grid { Spot }
+
+fn fit(width: F64, height: F64) -> Layout { layout.fit(whole_grid, width, height) }
+
+// Nothing moves here, so a frame is painted only when there's something new to show.
+fn keep_painted(canvas: HTMLCanvasElement) {
+  pen = canvas.get_context("2d") else return
+  backdrop = document.create_element("canvas")
+  var shown: (Cave, surface.Viewport)? = none, marked: Spot? = none
+  loop {
+    _ = await Window.next_frame()
+    (cave, viewport) = (maker.draft.cave, viewport_of(canvas))
+    is_new = shown != (cave, viewport)
+    if not is_new and marked == maker.spot { continue }
+    (shown, marked) = ((cave, viewport), maker.spot)
+    brush = Brush { pen, layout: fit(viewport.width, viewport.height) }
+    if is_new { plan.paint(surface.prime(canvas, backdrop, viewport, brush.layout) else return, cave) }
+    pen.reset_transform()
+    pen.draw_image(backdrop, 0, 0)
+    brush.use_map_units(viewport.pixel_ratio)
+    if maker.findings is some(found) { marks.paint(brush, cave, found) }
+  }
+}
+
+// The pointer that's painting, and where it last was.
+data Drag { pointer: Int, at: Point }
+
+pub view Easel() {
+  var drag: Drag? = none
+
+  fn press(event: PointerEvent) {
+    if event.button != 0 or (@drag is some(held) and held.pointer != event.id) { return }
+    @drag = Drag { pointer: event.id, at: Point { x: event.x, y: event.y } }
+    maker.begin_stroke()
+    move(event)
+  }
+
+  fn move(event: PointerEvent) {
+    (fitted, at) = (fit(event.width, event.height), Point { x: event.x, y: event.y })
+    if @drag is some(held) {
+      if held.pointer != event.id { return }
+      maker.extend_stroke(fitted.spots_along(held.at, at))
+      @drag = Drag { pointer: event.id, at }
+    }
+
+    maker.point_at(fitted.spot_under(at))
+  }
+
+  fn lift(event: PointerEvent) {
+    if @drag?.pointer == event.id { @drag = none }
+  }
+
+  <div
+    class="board easel"
+    role="presentation"
+    on.pointerdown={press(event)}
+    on.pointermove={move(event)}
+    on.pointerup={lift(event)}
+    on.pointercancel={lift(event)}
+    on.pointerleave={if not aim.is_finger_or_pen(event) { maker.point_at(none) }}
+  >
+    <canvas role="img" aria-label="The draft from above" on.mount={await keep_painted(element)}></canvas>
+  </div>
+}

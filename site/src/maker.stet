@@ -1,0 +1,107 @@
+// The draft, and what the player can do to it. Nothing here changes the attempt.
+import storage
+import ./making/code
+import ./making/draft { Draft, Paint }
+import ./play
+import ./rules/grid { Spot }
+import ./survey
+
+// What Undo goes back to. Only a Copy changes the name and the strikes, so only its Undo does.
+type Step = tiles(Draft) | everything(Draft)
+
+live saved = storage.slot("skylights-draft", "", shows_notice: false, on.outside_change: forget())
+pub live draft = code.read(@saved.value) else cave_in_play()
+pub live is_unsaved = @saved.has_failed
+
+pub var is_open = false
+
+// With no paint, a press only looks.
+pub var paint: Paint? = :floor
+pub var spot: Spot? = none
+pub live findings = @spot.map(it => survey.of_draft(@draft.cave, it))
+
+// Why the last stroke left something out.
+pub var refusal = ""
+
+var steps: List<Step> = []
+var has_stroke_a_step = false
+pub live can_undo = not @steps.is_empty()
+
+fn cave_in_play() -> Draft {
+  start = play.level.start
+  Draft.of(play.level.name, start.strikes, start.cave) else panic("every cave keeps the limits")
+}
+
+pub fn open() {
+  if code.read(@saved.value) is none { keep(cave_in_play()) }
+  @is_open = true
+}
+
+pub fn close() {
+  @is_open = false
+  @spot = none
+}
+
+pub fn choose(paint: Paint?) { @paint = paint }
+
+pub fn point_at(target: Spot?) {
+  @spot = if target is some(it) and grid.is_inland(it) { it } else { none }
+}
+
+pub fn begin_stroke() {
+  @has_stroke_a_step = false
+  @refusal = ""
+}
+
+pub fn extend_stroke(spots: [Spot]) {
+  chosen = @paint else return
+  var next = copy @draft
+  for at in spots {
+    next.paint(at, chosen) catch refused {
+      if refused == :too_many_pillars { @refusal = "A cave can have ten pillars at most." }
+    }
+  }
+
+  if next == @draft { return }
+  if not @has_stroke_a_step { @steps.push(:tiles(@draft)) }
+  @has_stroke_a_step = true
+  keep(next)
+}
+
+pub fn copy_cave_in_play() { take_step(:everything(@draft), cave_in_play()) }
+
+pub fn clear() {
+  var next = copy @draft
+  next.clear()
+  take_step(:tiles(@draft), next)
+}
+
+fn take_step(take step: Step, next: Draft) {
+  if next == @draft { return }
+  @steps.push(step)
+  change(next)
+}
+
+pub fn undo() {
+  var next = copy @draft
+  match @steps.pop() else return {
+    :tiles(earlier) => next.take_tiles(earlier)
+    :everything(earlier) => next = earlier
+  }
+
+  change(next)
+}
+
+// Makes any change but a stroke's. If a stroke goes on after it, that's a new one.
+fn change(next: Draft) {
+  begin_stroke()
+  keep(next)
+}
+
+fn keep(next: Draft) { @saved.set(code.write(next)) }
+
+// Another tab has changed the draft, and Undo mustn't erase its work.
+fn forget() {
+  @steps.clear()
+  begin_stroke()
+}
