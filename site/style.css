@@ -223,6 +223,15 @@ dialog.help { width: min(38rem, 100vw - 2rem); max-width: none; font-size: 0.92r
 .bench .row { gap: 0.4rem }
 .bench .row button { flex: auto }
 
+.particulars { display: grid; grid-template-columns: minmax(0, 1fr) 4.5rem; gap: 0.4rem }
+
+.judgment { display: flex; align-items: baseline; justify-content: space-between }
+.judgment p { font-size: 1.1rem; font-weight: 650 }
+.verdict { color: #ff7b87 }
+.verdict.good { color: #8fe0a4 }
+.verdict.pending { color: var(--muted-foreground) }
+.answer { color: var(--sun) }
+
 /* This has a fixed height, so that the brushes stay put as the pointer moves. */
 .remark { flex: none; height: 2lh; overflow-y: auto; color: #c6c3d2 }
 .remark strong, .unsaved { color: #ff7b87 }

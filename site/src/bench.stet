@@ -1,11 +1,12 @@
-// The column beside the draft, with the brushes.
+// The column beside the draft, with the verdict and the brushes.
 import icons { Icon }
 import ./maker
-import ./making/draft { Paint }
+import ./making/draft { Paint, longest_name, most_strikes, nameless }
 import ./wording
 
 pub view Bench() {
   <aside class="bench">
+    <Verdict/>
     <p class="remark" aria-live="polite">
       if not maker.refusal.is_empty() {
         <strong>{maker.refusal}</strong>
@@ -16,14 +17,55 @@ pub view Bench() {
       }
     </p>
     <Brushes/>
+    <div class="row offers">
+      <button disabled={not maker.has_answer} on.click={maker.show_answer()}>"Show answer"</button>
+    </div>
+    <Particulars/>
     <div class="row">
       <button on.click={maker.copy_cave_in_play()}>"Copy the cave in play"</button>
       <button on.click={maker.clear()}>"Clear"</button>
     </div>
     if maker.is_unsaved {
-      <p class="unsaved" role="alert">"The draft couldn't be saved, so a reload would lose this."</p>
+      <p class="unsaved" role="alert">
+        "The draft couldn't be saved, so a reload would lose this."
+      </p>
     }
   </aside>
+}
+
+view Verdict() {
+  <div class="judgment" role="status">
+    <p class="verdict" class.good={maker.has_answer} class.pending={maker.verdict is none}>
+      {maker.verdict?.sentence() else "Searching for answers…"}
+    </p>
+    if maker.answer is some(pillars) {
+      <p class="answer">{pillars.map(spot => maker.draft.cave.letter_of(spot)).join(", ")}</p>
+    }
+  </div>
+}
+
+// The name goes to the field as plain text, so that the handler hears one that's too long and cuts
+// it. The field's own maxlength would count an emoji as two characters.
+view Particulars() {
+  name: Text = maker.draft.name
+
+  <div class="particulars">
+    <label>
+      "Name"
+      <input
+        autocomplete="off"
+        placeholder={nameless}
+        value={name}
+        on.input={maker.rename(value.first_chars(longest_name))}
+      />
+    </label>
+    <label>
+      "Strikes"
+      <select value={maker.draft.strikes} on.change={maker.set_strikes(value)}>
+        for count in 1..=most_strikes { <option value={count}>"{count}"</option> }
+      </select>
+    </label>
+  </div>
 }
 
 fn label_of(paint: Paint?) -> Str { paint?.label else "Just look" }
@@ -37,7 +79,12 @@ view Brushes() {
 
 view Choice(paint: Paint?) {
   <label class="paint-{paint?.name else "none"}" title={label_of(paint)}>
-    <input type="radio" name="brush" checked={maker.paint == paint} on.change={maker.choose(paint)}/>
+    <input
+      type="radio"
+      name="brush"
+      checked={maker.paint == paint}
+      on.change={maker.choose(paint)}
+    />
     <span class="mark" aria-hidden="true">
       match paint {
         none => <Icon name={icons.eye}/>

@@ -144,3 +144,14 @@ pub fn saved_draft(tab: BrowserTab) -> Draft? {
 
 // What the maker says of the tile that's picked out, or of a stroke that it refused.
 pub fn remark(tab: BrowserTab) -> Text { tab.texts(css(".remark")).join("") }
+
+// The verdict once any search has ended.
+pub fn verdict(tab: BrowserTab) -> Text {
+  wait(400ms)
+  tab.texts(css(".verdict")).join("")
+}
+
+pub fn shown_answer(tab: BrowserTab) -> Text {
+  tab.click("Show answer")
+  tab.texts(css(".answer")).join("")
+}

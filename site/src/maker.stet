@@ -1,7 +1,9 @@
 // The draft, and what the player can do to it. Nothing here changes the attempt.
 import storage
+import worker
 import ./making/code
-import ./making/draft { Draft, Paint }
+import ./making/draft { Draft, Paint, Name, Strikes }
+import ./making/verdict as verdicts { Search }
 import ./play
 import ./rules/grid { Spot }
 import ./survey
@@ -26,6 +28,33 @@ pub var refusal = ""
 var steps: List<Step> = []
 var has_stroke_a_step = false
 pub live can_undo = not @steps.is_empty()
+
+var searched: Search? = none
+var wants_answer = false
+
+// There's no verdict while a search runs.
+pub live verdict = verdicts.known(@draft, @searched)
+pub live has_answer = @verdict is some(:winnable(_, _))
+
+pub live answer = if @wants_answer and @verdict is some(:winnable(_, shortest)) {
+  some(shortest)
+} else {
+  none
+}
+
+// A search can take a second or more, so it runs in a worker, and waits for a pause in a drag.
+task search {
+  run while @is_open and @verdict is none
+  restart on @draft.cave, @draft.strikes
+
+  await sleep(100ms)
+  subject = @draft
+
+  // A worker can't start if the page has gone offline.
+  @searched = await worker.run(() => verdicts.search(subject)) else verdicts.search(subject)
+}
+
+pub fn show_answer() { @wants_answer = true }
 
 fn cave_in_play() -> Draft {
   start = play.level.start
@@ -68,6 +97,18 @@ pub fn extend_stroke(spots: [Spot]) {
   keep(next)
 }
 
+pub fn rename(name: Name) {
+  var next = copy @draft
+  next.name = name
+  change(next)
+}
+
+pub fn set_strikes(strikes: Strikes) {
+  var next = copy @draft
+  next.strikes = strikes
+  change(next)
+}
+
 pub fn copy_cave_in_play() { take_step(:everything(@draft), cave_in_play()) }
 
 pub fn clear() {
@@ -98,10 +139,14 @@ fn change(next: Draft) {
   keep(next)
 }
 
-fn keep(next: Draft) { @saved.set(code.write(next)) }
+fn keep(next: Draft) {
+  @saved.set(code.write(next))
+  @wants_answer = false
+}
 
 // Another tab has changed the draft, and Undo mustn't erase its work.
 fn forget() {
   @steps.clear()
+  @wants_answer = false
   begin_stroke()
 }

@@ -38,6 +38,32 @@ test "Undo takes back one stroke or Clear at a time, and skips any that changed 
   expect saved_draft(tab) == charted(1) and tab.is_disabled("Undo")
 }
 
+test "the Undo of a stroke or a Clear keeps a later name and strikes, and that of a Copy doesn't" {
+  tab = make_from("First Light")
+  paint(tab, "Fern", [spot(5, 17)])
+  tab.click("Clear")
+  tab.type("Name", "Mine")
+  tab.type("Strikes", "4")
+  tab.click("Copy the cave in play")
+  expect tab.value("Name") == "First Light" and tab.value("Strikes") == "1"
+  for _ in 0..3 {
+    tab.click("Undo")
+    expect tab.value("Name") == "Mine" and tab.value("Strikes") == "4"
+  }
+
+  expect saved_draft(tab)?.cave == charted(1).cave and tab.is_disabled("Undo")
+}
+
+test "a name stops at 24 characters, and typing it runs no shortcut" {
+  tab = make_from("First Light")
+  paint(tab, "Fern", [spot(5, 17)])
+  tab.type("Name", "🦇".repeat(30))
+  expect tab.value("Name") == "🦇".repeat(24)
+  for key in ["z", "c", "m"] { tab.press_in("Name", key) }
+  expect tab.value("Name") == "🦇".repeat(24) and saved_draft(tab)?.name == "🦇".repeat(24)
+  expect tab.is_enabled("Undo") and tab.is_visible("Mute") and tab.count(css("dialog")) == 0
+}
+
 test "a drag of pillars stops at ten, and says why" {
   tab = make_from("First Light")
   paint(tab, "Pillar", [spot(5, 17), spot(41, 17)])
@@ -65,6 +91,12 @@ test "two tabs share the draft, and neither's Undo erases the other's work" {
   point_at_draft(first, spot(7, 17))
   expect remark(first).starts_with("Roof 1 thick, over a roost.") and first.is_disabled("Undo")
   second.click("Undo")
+  expect saved_draft(first) == scribbled(1, [(spot(5, 17), :fern)])
+
+  // A field follows even while it has the focus.
+  first.type("Name", "Mine")
+  second.type("Name", "First Light")
+  expect first.value("Name") == "First Light"
   expect saved_draft(first) == scribbled(1, [(spot(5, 17), :fern)])
 }
 

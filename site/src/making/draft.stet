@@ -4,6 +4,7 @@ import ../caves/chart { old_skylight }
 import ../rules/cave { Cave, Tile }
 import ../rules/grid { Spot }
 
+pub const nameless = "A nameless cave"
 pub const longest_name = 24
 pub const most_strikes = 4
 pub const most_pillars = 10
@@ -65,7 +66,7 @@ pub fn Draft.of(name: Str, strikes: Int, cave: Cave) -> Draft? {
 }
 
 pub fn Draft.title(self) -> Text {
-  if unicode.trim(@name).is_empty() { "A nameless cave" } else { @name }
+  if unicode.trim(@name).is_empty() { nameless } else { @name }
 }
 
 pub fn Draft.clear(edit self) { @cave = Cave.solid_rock() }

@@ -2,6 +2,7 @@
 import ../rules/cave { Cave }
 import ../rules/collapse
 import ../rules/grid
+import ../rules/support
 import ../scene { Scene }
 import ./brush { Brush, tile_radius }
 import ./frame
@@ -12,6 +13,12 @@ pub fn paint(brush: Brush, cave: Cave) {
   for spot in cave.spots_where(tile => tile.ground == :wall).filter(it => grid.is_inland(it)) {
     brush.hexagon(brush.layout.center_of(spot), tile_radius)
     brush.stroke("rgb(190 120 100 / 0.16)", 0.04)
+  }
+
+  // In play these don't matter, but here a stroke has to be seen.
+  for spot in cave.spots_where(tile => tile.has_roof()) {
+    if not support.is_held_by_a_wall(cave, spot) { continue }
+    terrain.paint_figures(brush, brush.layout.center_of(spot), cave.tiles[spot], "#737d9c")
   }
 
   frame.paint(brush, Scene { cave }, frame.standstill)

@@ -86,9 +86,12 @@ fn paint_slab(brush: Brush, center: Point, spot: Spot, tile: Tile) {
   brush.hexagon(center.moved(0.0, -edge / 2.0), tile_radius - 0.03 - edge * 0.7)
   brush.fill("hsl({tint} {lightness.to_fixed(1)}%)")
   brush.stroke("hsl({tint} {(lightness + 7.0).to_fixed(1)}%)", 0.015)
-  if tile.life != :nothing or tile.is_pillar() { return }
+  paint_figures(brush, center, tile, if makes_heap { "#ffd9bd" } else { "#97a3c4" })
+}
 
-  ink = if makes_heap { "#ffd9bd" } else { "#97a3c4" }
+// A slab's thickness and any rubble under it, unless it's plain or something else is drawn there.
+pub fn paint_figures(brush: Brush, center: Point, tile: Tile, ink: Str) {
+  if tile.life != :nothing or tile.is_pillar() { return }
   if tile.rubble > 0 {
     brush.label("{tile.thickness}+{tile.rubble}", center.moved(0.0, -0.03), 0.36, ink)
   } else if tile.thickness > 1 {
