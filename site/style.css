@@ -65,6 +65,8 @@ aside {
 aside section { display: grid; gap: 0.45rem }
 aside :is(h2, h3, p, dl), .ending :is(h2, p) { margin: 0 }
 aside h2 { font-size: 1.55rem; line-height: 1.15 }
+.intro h2 { overflow-wrap: anywhere }
+.intro button { justify-self: start }
 aside p { font-size: 0.9rem; line-height: 1.45 }
 aside p:is(.advice, .report) { flex: none; margin-top: calc(0.45rem - var(--gap)) }
 .advice { color: #c6c3d2 }

@@ -1,7 +1,14 @@
 // The column beside the draft, with the verdict and the brushes.
+import browser
 import icons { Icon }
+import widgets/dialog
+import widgets/toasts
+import ./attempt { Attempt }
+import ./link
 import ./maker
+import ./making/code
 import ./making/draft { Paint, longest_name, most_strikes, nameless }
+import ./play
 import ./wording
 
 pub view Bench() {
@@ -17,9 +24,7 @@ pub view Bench() {
       }
     </p>
     <Brushes/>
-    <div class="row offers">
-      <button disabled={not maker.has_answer} on.click={maker.show_answer()}>"Show answer"</button>
-    </div>
+    <Offers/>
     <Particulars/>
     <div class="row">
       <button on.click={maker.copy_cave_in_play()}>"Copy the cave in play"</button>
@@ -42,6 +47,45 @@ view Verdict() {
       <p class="answer">{pillars.map(spot => maker.draft.cave.letter_of(spot)).join(", ")}</p>
     }
   </div>
+}
+
+fn play_draft() {
+  play.enter(Attempt.begin(:made(code.write(maker.draft))) else panic("the draft has an answer"))
+  maker.close()
+}
+
+view Offers() {
+  var uncopied: Text? = none
+
+  fn copy_link() {
+    address = link.to(maker.draft)
+    if await Clipboard.write(address) {
+      toasts.show("Link copied.", kind: :success)
+    } else {
+      @uncopied = address
+    }
+  }
+
+  <div class="row offers">
+    <button disabled={not maker.has_answer} on.click={maker.show_answer()}>"Show answer"</button>
+    <button class="primary" disabled={not maker.has_answer} on.click={play_draft()}>
+      "Play it"
+    </button>
+    <button disabled={not maker.has_answer} on.click={await copy_link()}>"Copy link"</button>
+  </div>
+  if @uncopied is some(address) {
+    <LinkToCopy address={address} on.close={@uncopied = none}/>
+  }
+}
+
+view LinkToCopy(address: Str, on.close) {
+  <dialog.Dialog class="uncopied" aria-label="Copy the link by hand" on.close={on.close()}>
+    <label>
+      "The browser wouldn't copy the link, so here it is."
+      <input readonly autofocus value={address} on.mount={element.select()}/>
+    </label>
+    <footer><button on.click={on.close()}>"Close"</button></footer>
+  </dialog.Dialog>
 }
 
 // The name goes to the field as plain text, so that the handler hears one that's too long and cuts

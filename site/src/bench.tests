@@ -1,13 +1,16 @@
-import test_tabs { BrowserTab, css, wait }
+import test_tabs { BrowserTab, css, open_tab, wait }
 import ./driver { cave_name, goals, knock_out, make_from, open_cave, open_game, open_maker, paint }
 import ./driver { reload, remark, saved_draft, shown_answer, verdict }
 import ./layout
 import ./making/samples { charted, crowded, pillar }
 import ./rules/grid { Spot }
 import ./rules/samples as halls { spot }
+import ./rules/cave
 import ./rules/collapse
 
 with test_tabs
+
+fn offers(tab: BrowserTab) -> List<Text> { tab.texts(css(".offers button:enabled")) }
 
 test "the verdict follows each change to First Light, and each Undo" {
   tab = open_game()
@@ -15,11 +18,12 @@ test "the verdict follows each change to First Light, and each Undo" {
   first = charted(1)
   expect tab.value("Name") == "First Light" and tab.value("Strikes") == "1"
   expect verdict(tab) == "1 answer." and shown_answer(tab) == "B"
+  expect offers(tab) == ["Show answer", "Play it", "Copy link"]
   paint(tab, "Cracked pillar", [pillar(first, 'A')])
-  expect verdict(tab) == "It can't be won." and tab.is_disabled("Show answer")
+  expect verdict(tab) == "It can't be won." and offers(tab) == []
   tab.click("Undo")
   paint(tab, "Bare floor", first.cave.roosts())
-  expect verdict(tab) == "It needs a fern and a roost."
+  expect verdict(tab) == "It needs a fern and a roost." and offers(tab) == []
   tab.click("Undo")
   expect verdict(tab) == "1 answer." and tab.count(css(".answer")) == 0
   tab.click("Clear")
@@ -57,7 +61,7 @@ test "roof that loses its pillar is marked but stands, and outlasts a reload bes
   expect verdict(tab) == "4 answers." and shown_answer(tab) == "A, C, E, G"
   expect marked_near(tab, a) == []
   paint(tab, "Bare floor", [a])
-  expect verdict(tab) == "6 tiles have no support."
+  expect verdict(tab) == "6 tiles have no support." and offers(tab) == []
 
   expected.paint(h, :pillar)
   expected.paint(a, :floor)
@@ -96,7 +100,7 @@ test "the maker says when it's searching, and no count shows beside the wrong st
   paint(tab, "Pillar", [spot(4, 2)])
   paint(tab, "Pillar", [spot(3, 3), spot(15, 3)])
   expect saved_draft(tab) == crowded()
-  expect tab.texts(css(".verdict")) == ["Searching for answers…"] and tab.is_disabled("Show answer")
+  expect tab.texts(css(".verdict")) == ["Searching for answers…"] and offers(tab) == []
   expect verdict(tab) == "401 answers." and shown_answer(tab) == "J"
 
   // The search for three strikes is waiting, running or over when the next change comes.
@@ -108,4 +112,69 @@ test "the maker says when it's searching, and no count shows beside the wrong st
     () => wait(1s),
   )
   expect verdict(tab) == "1 answer."
+}
+
+test "a made cave is played and won, and finishes no charted cave" {
+  set_time_limit(120s)
+  tab = make_from("The Prop")
+  paint(tab, "Slab 2 thick", [spot(21, 5)])
+  expect verdict(tab) == "It can't be won."
+  paint(tab, "Old rubble 1 high", [spot(21, 5)])
+  expect verdict(tab) == "1 answer." and shown_answer(tab) == "A, B"
+  tab.type("Name", " ")
+  tab.click("Play it")
+  expect cave_name(tab) == "A nameless cave" and tab.is_visible("Your own cave")
+  tab.hover("Knock out pillar A")
+  expect tab.texts(css(".forecast")) == ["Knock it out now, and 5 tiles fall."]
+  knock_out(tab, "B")
+  tab.click("Take it back")
+  knock_out(tab, "AB")
+  expect tab.is_visible("Daylight!")
+  tab.click("Caves")
+  expect tab.count(css(".caves button")) == 12 and tab.count(css(".finished")) == 0
+}
+
+test "later painting changes no attempt, and a link changes no draft" {
+  set_time_limit(120s)
+  tab = make_from("The Prop")
+  expect verdict(tab) == "1 answer."
+  tab.click("Play it")
+  knock_out(tab, "A")
+  tab.click("Back to the maker")
+  tab.click("Clear")
+  reload(tab)
+  expect tab.texts(css(".pillars .gone")) == ["A"] and goals(tab) == ["1/2", "2/2", "1"]
+  knock_out(tab, "B")
+  expect tab.is_visible("Daylight!")
+
+  tab.click("Back to the maker")
+  tab.visit("/#{code.write(charted(2))}")
+  wait(400ms)
+  expect cave_name(tab) == "A Shared Load" and not tab.is_visible("Back to the maker")
+  open_maker(tab)
+  expect saved_draft(tab)?.cave == cave.Cave.solid_rock() and tab.value("Name") == "The Prop"
+}
+
+test "a copied link opens just that cave in another browser, even if nothing can be saved" {
+  set_time_limit(120s)
+  name = "Pele & <b>Hiʻiaka</b> #1"
+  tab = open_cave("A Shared Load")
+  tab.set_storage_full(each(false, true))
+  open_maker(tab)
+  expect verdict(tab) == "2 answers." and shown_answer(tab) == "A, B"
+  tab.type("Strikes", "3")
+  tab.type("Name", name)
+  expect verdict(tab) == "10 answers."
+  tab.click("Copy link")
+  wait(100ms)
+  expect tab.is_visible("Link copied.")
+  address = tab.copied() else panic("nothing was copied")
+  tab.click("Clear")
+  expect address.size < 2000
+
+  friend = open_tab("/#{address.cut('#').1 else ""}", browser: "friend")
+  friend.set_frame_rate(5)
+  expect cave_name(friend) == name and goals(friend) == ["0/2", "1/1", "3"]
+  open_maker(friend)
+  expect saved_draft(friend) == draft.Draft.of(name, 3, charted(2).cave)
 }

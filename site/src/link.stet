@@ -3,6 +3,12 @@ import browser
 import router
 import widgets/toasts
 import ./attempt { Attempt }
+import ./making/code
+import ./making/draft { Draft }
+
+pub fn to(draft: Draft) -> Text {
+  "{window.origin}{window.location.pathname}#{code.write(draft)}"
+}
 
 // The attempt that the page's address asks for, if it has a link that can be played. The link is
 // then taken out of the address, or a reload would start its cave again.

@@ -3,6 +3,7 @@ import icons { Icon }
 import ./aim
 import ./caves/levels
 import ./inspector { Inspector }
+import ./maker
 import ./play
 
 pub view Panel() {
@@ -17,6 +18,11 @@ pub view Panel() {
         }
       </h3>
       <h2>{play.level.name}</h2>
+      if play.origin is :made(_) {
+        <button class="small" aria-label="Back to the maker" on.click={maker.open()}>
+          <Icon name={icons.pickaxe}/><span>"Back to the maker"</span>
+        </button>
+      }
     </section>
     <p class="advice">{play.level.advice}</p>
     <Goals/>
