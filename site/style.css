@@ -235,8 +235,8 @@ dialog.help { width: min(38rem, 100vw - 2rem); max-width: none; font-size: 0.92r
 .answer { color: var(--sun) }
 
 /* This has a fixed height, so that the brushes stay put as the pointer moves. */
-.remark { flex: none; height: 2lh; overflow-y: auto; color: #c6c3d2 }
-.remark strong, .unsaved { color: #ff7b87 }
+.remarks { flex: none; height: 4rem; overflow-y: auto; color: #c6c3d2 }
+.refusal, .unsaved { color: #ff7b87 }
 
 .brushes { display: grid; grid-template-columns: 1fr 1fr; gap: 0.15rem }
 

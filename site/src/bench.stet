@@ -14,15 +14,16 @@ import ./wording
 pub view Bench() {
   <aside class="bench">
     <Verdict/>
-    <p class="remark" aria-live="polite">
-      if not maker.refusal.is_empty() {
-        <strong>{maker.refusal}</strong>
-      } else if maker.findings is some(found) {
-        {wording.finding(maker.draft.cave, maker.draft.cave, found)}
-      } else {
-        "Click or drag to paint. Point at roof to see what holds it up."
-      }
-    </p>
+    <div class="remarks" aria-live="polite">
+      <p class="refusal">{maker.refusal}</p>
+      <p class="remark">
+        if maker.findings is some(found) {
+          {wording.finding(maker.draft.cave, maker.draft.cave, found)}
+        } else {
+          "Click or drag to paint. Point at roof to see what holds it up."
+        }
+      </p>
+    </div>
     <Brushes/>
     <Offers/>
     <Particulars/>

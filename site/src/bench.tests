@@ -56,7 +56,7 @@ test "roof that loses its pillar is marked but stands, and outlasts a reload bes
   expect tab.value("Strikes") == "4" and verdict(tab) == "1 answer."
   expect shown_answer(tab) == "A, C, G, E"
   paint(tab, "Pillar", [spot(24, 6)])
-  expect remark(tab) == "A cave can have ten pillars at most." and tab.is_visible("A, C, G, E")
+  expect tab.is_visible("A cave can have ten pillars at most.") and tab.is_visible("A, C, G, E")
   paint(tab, "Pillar", [h])
   expect verdict(tab) == "4 answers." and shown_answer(tab) == "A, C, E, G"
   expect marked_near(tab, a) == []

@@ -1,6 +1,7 @@
 // The canvas that shows the cave.
 import browser
 import ./aim
+import ./cursor
 import ./layout { Layout, Point }
 import ./paint/brush { Brush }
 import ./paint/frame { Timing }
@@ -61,14 +62,13 @@ fn spot_under(event: PointerEvent) -> Spot? {
 }
 
 fn press_key(event: KeyEvent) {
-  match event.key {
-    "ArrowLeft" => aim.nudge(:left, @is_turned)
-    "ArrowRight" => aim.nudge(:right, @is_turned)
-    "ArrowUp" => aim.nudge(:up, @is_turned)
-    "ArrowDown" => aim.nudge(:down, @is_turned)
+  if cursor.arrow_of(event.key) is some(arrow) {
+    aim.nudge(arrow, @is_turned)
+  } else if event.key is "Enter" | " " {
     // A key that's held on the ending's card goes on repeating here.
-    "Enter" | " " => if not event.repeat and aim.spot is some(spot) { play.strike(spot) }
-    else => return
+    if not event.repeat and aim.spot is some(spot) { play.strike(spot) }
+  } else {
+    return
   }
 
   event.prevent_default()

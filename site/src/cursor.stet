@@ -4,6 +4,14 @@ import ./rules/grid { Spot }
 
 pub type Arrow = left | right | up | down
 
+pub table arrow_of(key: Str) -> Arrow? {
+  "ArrowLeft"  => :left
+  "ArrowRight" => :right
+  "ArrowUp"    => :up
+  "ArrowDown"  => :down
+  else         => none
+}
+
 // The tile that an arrow leads to. It stays put if there's only rock that way.
 pub fn step(cave: Cave, from: Spot, arrow: Arrow, is_turned: Bool) -> Spot {
   (column, row) = (grid.column_of(from), grid.row_of(from))

@@ -142,7 +142,7 @@ pub fn saved_draft(tab: BrowserTab) -> Draft? {
   code.read(try json.try_decode<Text>(try tab.stored(:local, "skylights-draft")))
 }
 
-// What the maker says of the tile that's picked out, or of a stroke that it refused.
+// What the maker says of the tile that's picked out.
 pub fn remark(tab: BrowserTab) -> Text { tab.texts(css(".remark")).join("") }
 
 // The verdict once any search has ended.

@@ -2,6 +2,7 @@
 // cave grows.
 import browser
 import ./aim
+import ./cursor
 import ./layout { Layout, Point }
 import ./maker
 import ./making/draft { whole_grid }
@@ -26,12 +27,31 @@ fn keep_painted(canvas: HTMLCanvasElement) {
     if not is_new and marked == maker.spot { continue }
     (shown, marked) = ((cave, viewport), maker.spot)
     brush = Brush { pen, layout: fit(viewport.width, viewport.height) }
-    if is_new { plan.paint(surface.prime(canvas, backdrop, viewport, brush.layout) else return, cave) }
+    if is_new {
+      plan.paint(surface.prime(canvas, backdrop, viewport, brush.layout) else return, cave)
+    }
+
     pen.reset_transform()
     pen.draw_image(backdrop, 0, 0)
     brush.use_map_units(viewport.pixel_ratio)
     if maker.findings is some(found) { marks.paint(brush, cave, found) }
   }
+}
+
+fn press_key(event: KeyEvent) {
+  if cursor.arrow_of(event.key) is some(arrow) {
+    viewport = viewport_of(document.element("canvas#draft"))
+    maker.nudge(arrow, fit(viewport.width, viewport.height).is_turned)
+  } else if event.key is "Enter" | " " {
+    if maker.spot is some(spot) {
+      maker.begin_stroke()
+      maker.extend_stroke([spot])
+    }
+  } else {
+    return
+  }
+
+  event.prevent_default()
 }
 
 // The pointer that's painting, and where it last was.
@@ -71,6 +91,14 @@ pub view Easel() {
     on.pointercancel={lift(event)}
     on.pointerleave={if not aim.is_finger_or_pen(event) { maker.point_at(none) }}
   >
-    <canvas role="img" aria-label="The draft from above" on.mount={await keep_painted(element)}></canvas>
+    <canvas
+      id="draft"
+      role="application"
+      aria-label="The draft from above"
+      aria-description="Use the arrow keys to move over tiles, and Enter to paint."
+      tabindex="0"
+      on.keydown={press_key(event)}
+      on.mount={await keep_painted(element)}
+    ></canvas>
   </div>
 }

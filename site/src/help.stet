@@ -35,6 +35,16 @@ pub view Help(on.close, children: view()) {
       "On a touch screen, tap a pillar to see its first wave, and tap again to strike. On a "
       "keyboard, Tab to the cave, move with the arrows, and strike with Enter."
     </p>
+    <h3>"Making a cave"</h3>
+    <p>
+      "Choose “Make a cave” in Caves to open your draft. Pick a brush, and click or drag to paint, "
+      "or move with the arrows and paint with Enter. “Just look” traces a tile's support without "
+      "painting. Nothing falls while you paint, and Undo takes back a stroke, a Copy or a Clear."
+    </p>
+    <p>
+      "A cave can have ten pillars and four strikes. It has to stand by itself, and have a fern, a "
+      "roost and an answer. Then you can play it, or copy a link that holds all of it for a friend."
+    </p>
     children()
   </dialog.Dialog>
 }

@@ -1,8 +1,9 @@
 // The draft, and what the player can do to it. Nothing here changes the attempt.
 import storage
 import worker
+import ./cursor { Arrow }
 import ./making/code
-import ./making/draft { Draft, Paint, Name, Strikes }
+import ./making/draft { Draft, Paint, Name, Strikes, whole_grid }
 import ./making/verdict as verdicts { Search }
 import ./play
 import ./rules/grid { Spot }
@@ -64,17 +65,28 @@ fn cave_in_play() -> Draft {
 pub fn open() {
   if code.read(@saved.value) is none { keep(cave_in_play()) }
   @is_open = true
+  Window.focus("draft")
 }
 
 pub fn close() {
+  if not @is_open { return }
   @is_open = false
   @spot = none
+  Window.focus("cave")
 }
 
 pub fn choose(paint: Paint?) { @paint = paint }
 
 pub fn point_at(target: Spot?) {
   @spot = if target is some(it) and grid.is_inland(it) { it } else { none }
+}
+
+// The first press of an arrow picks the first pillar, or else the middle of the grid.
+pub fn nudge(arrow: Arrow, is_turned: Bool) {
+  @spot = match @spot {
+    some(from) => cursor.step(whole_grid, from, arrow, is_turned)
+    none => @draft.cave.pillars().first() else grid.spot_count / 2
+  }
 }
 
 pub fn begin_stroke() {

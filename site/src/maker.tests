@@ -68,9 +68,9 @@ test "a drag of pillars stops at ten, and says why" {
   tab = make_from("First Light")
   paint(tab, "Pillar", [spot(5, 17), spot(41, 17)])
   expect saved_draft(tab)?.cave.pillars()[2..] == List.filled_by(8, i => spot(5 + 2 * i, 17))
-  expect remark(tab) == "A cave can have ten pillars at most."
+  expect tab.texts(css(".refusal")) == ["A cave can have ten pillars at most."]
   tab.click("Undo")
-  expect saved_draft(tab) == charted(1) and remark(tab).starts_with("Click or drag")
+  expect saved_draft(tab) == charted(1) and tab.texts(css(".refusal")) == [""]
 }
 
 test "no key in the maker changes the attempt" {

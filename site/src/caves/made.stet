@@ -23,7 +23,9 @@ pub fn load(text: Str) -> Level? {
   claim (result is not none)
     == (code.read(text) is some(draft) and start_of(draft) is some(start) and can_be_won(start))
   claim if result is some(level) {
-    code.read(text) is some(draft) and level.name == draft.title() and start_of(draft) == level.start
+    code.read(text) is some(draft)
+      and level.name == draft.title()
+      and start_of(draft) == level.start
   }
 
   draft = try code.read(text)

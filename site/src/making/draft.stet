@@ -31,10 +31,11 @@ pub type Refusal = at_the_edge | too_many_pillars
 
 // All that can be dug.
 pub const whole_grid = Cave {
-  tiles: List.filled_by(
-    grid.spot_count,
-    spot => if grid.is_inland(spot) { Tile { ground: :floor } } else { Tile {} },
-  ),
+  tiles: List.filled_by(grid.spot_count, spot => if grid.is_inland(spot) {
+    Tile { ground: :floor }
+  } else {
+    Tile {}
+  }),
 }
 
 // Rock, an old skylight, or a slab with one thing under it at most.

@@ -14,7 +14,10 @@ pub fn pillar(draft: Draft, letter: u8) -> Spot { draft.cave.pillars()[letter - 
 // A charted cave after any painting, without the touches that are refused.
 pub fn scribbled(number: levels.Number, touches: [(Spot, Paint)]) -> Draft {
   var draft = charted(number)
-  for (at, paint) in touches { draft.paint(at, paint) catch _ {} }
+  for (at, paint) in touches {
+    draft.paint(at, paint) catch _ {}
+  }
+
   draft
 }
 
