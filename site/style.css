@@ -65,12 +65,15 @@ aside {
 aside section { display: grid; gap: 0.45rem }
 aside :is(h2, h3, p, dl), .ending :is(h2, p) { margin: 0 }
 aside h2 { font-size: 1.55rem; line-height: 1.15 }
-.intro h2 { overflow-wrap: anywhere }
-.intro button { justify-self: start }
 aside p { font-size: 0.9rem; line-height: 1.45 }
 aside p:is(.advice, .report) { flex: none; margin-top: calc(0.45rem - var(--gap)) }
 .advice { color: #c6c3d2 }
 .report { min-height: 2lh; color: var(--muted-foreground) }
+
+/* A made cave's name and its button mustn't push the survey out of sight. */
+.intro { position: relative }
+.intro.made h2 { font-size: 1.1rem; overflow-wrap: anywhere }
+.intro button { position: absolute; top: -0.45rem; right: 0; min-height: 0; height: 1.65rem }
 
 aside h3, .goals dt {
   color: var(--muted-foreground);
@@ -299,6 +302,21 @@ dialog.help { width: min(38rem, 100vw - 2rem); max-width: none; font-size: 0.92r
   aside .inspector { height: 6.5rem }
   .report { order: 1 }
   .advice, .strikes { order: 2 }
+  .intro.made h2 { overflow: hidden; text-overflow: ellipsis; white-space: nowrap }
+  .intro:has(button) h2 { margin-right: 2.6rem }
+  .intro button { inset: auto 0.4rem 0 auto }
+  .intro button span { display: none }
+
+  /* The whole maker is in sight, since a finger on the draft doesn't scroll. */
+  aside.bench { --gap: 0.2rem; padding: 0.3rem 0.5rem }
+  .bench :is(button, select, .particulars input) { min-height: 0; height: 2rem; padding-block: 0 }
+  .remarks { height: 2.25rem }
+  .brushes { grid-template-columns: repeat(7, minmax(0, 1fr)); gap: 0 }
+  .brushes label { flex-direction: column; gap: 0; padding: 0.15rem 0; white-space: normal }
+  .brushes .name { padding-inline: 0.15rem; font-size: 0.6rem; line-height: 1.05; text-align: center }
+  .particulars { grid-template-columns: minmax(0, 1fr) 7.5rem }
+  .particulars label { display: flex; align-items: center; gap: 0.4rem }
+  .particulars :is(input, select) { flex: 1; min-width: 0 }
 }
 
 /* On a narrow screen, the panel's parts go above and below the cave, and the page scrolls. */
@@ -319,6 +337,19 @@ dialog.help { width: min(38rem, 100vw - 2rem); max-width: none; font-size: 0.92r
   .stage { height: max(24rem, 100svh - 18.5rem) }
   .advice, .strikes { padding-block: 0.5rem }
   .ending { inset: auto 0.5rem 0.5rem; justify-content: center; text-align: center }
+
+  /* The grid is tall and thin here, so the brushes go beside it. */
+  .app.making {
+    display: grid;
+    grid-template: auto minmax(21rem, 1fr) / minmax(0, 1fr) 6.5rem;
+    gap: 0.2rem 0;
+    min-height: 100svh;
+    padding-bottom: 0.3rem;
+  }
+
+  .making .stage { grid-area: 2 / 1; height: auto }
+  .brushes { grid-area: 2 / 2; grid-template-columns: 1fr 1fr; align-content: space-evenly; padding: 0.2rem }
+  .bench > :is(.judgment, .remarks, .row, .particulars) { grid-column: 1 / -1; padding-inline: 0.6rem }
 }
 
 /* Upright, and from 360 pixels wide, a survey takes four lines at most. */

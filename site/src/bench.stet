@@ -16,11 +16,12 @@ pub view Bench() {
     <Verdict/>
     <div class="remarks" aria-live="polite">
       <p class="refusal">{maker.refusal}</p>
+      if maker.is_unsaved { <p class="unsaved">"The draft couldn't be saved."</p> }
       <p class="remark">
         if maker.findings is some(found) {
           {wording.finding(maker.draft.cave, maker.draft.cave, found)}
         } else {
-          "Click or drag to paint. Point at roof to see what holds it up."
+          "Drag to paint, or point at roof to see what holds it up."
         }
       </p>
     </div>
@@ -31,11 +32,6 @@ pub view Bench() {
       <button on.click={maker.copy_cave_in_play()}>"Copy the cave in play"</button>
       <button on.click={maker.clear()}>"Clear"</button>
     </div>
-    if maker.is_unsaved {
-      <p class="unsaved" role="alert">
-        "The draft couldn't be saved, so a reload would lose this."
-      </p>
-    }
   </aside>
 }
 

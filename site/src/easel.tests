@@ -1,5 +1,7 @@
 import test_tabs { BrowserTab, css, wait }
-import ./driver { goals, make_from, open_game, remark, saved_draft, verdict }
+import ./driver { draft_pixel, is_on_screen, make_from, open_game, open_on_touch_screen }
+import ./driver { remark, saved_draft, verdict }
+import ./rules/grid { Spot }
 import ./making/samples { scribbled }
 import ./rules/samples as halls { spot }
 
@@ -73,4 +75,83 @@ test "Help explains the maker, and lists only the keys that work there" {
   tab.press("?")
   expect tab.is_visible("Making a cave")
   expect tab.texts(css(".shortcuts dt")) == ["Undo", "Caves", "Sound on or off", "Help"]
+}
+
+fn make_by_touch(width: Int, height: Int) -> BrowserTab {
+  tab = open_on_touch_screen("The Prop", width, height)
+  tab.tap("Caves")
+  tab.tap("Make a cave")
+  wait(400ms)
+  tab
+}
+
+fn touch(tab: BrowserTab, at: Spot, finger: Int = 1) {
+  pixel = draft_pixel(tab, at)
+  tab.finger_down(css("canvas"), pixel.x, pixel.y, finger: finger)
+}
+
+fn slide(tab: BrowserTab, to: Spot, finger: Int = 1) {
+  pixel = draft_pixel(tab, to)
+  tab.finger_move(css("canvas"), pixel.x, pixel.y, finger: finger)
+}
+
+fn expect_all_in_sight(tab: BrowserTab, width: Int, height: Int) {
+  for part in ["canvas", ".brushes", ".judgment", ".remarks", ".offers"] {
+    expect is_on_screen(tab, css(part), width, height)
+  }
+
+  expect not tab.overflows_horizontally(css("html"))
+}
+
+test "on a phone, a cave is made and won by touch, with the draft, brush and verdict in sight" {
+  set_time_limit(120s)
+  (width, height) = each((360, 640), (800, 380))
+  tab = make_by_touch(width, height)
+  tab.tap("Copy the cave in play")
+  for (brush, expected, slab) in [
+    ("Slab 2 thick", "It can't be won.", "Roof 2 thick."),
+    ("Just look", "It can't be won.", "Roof 2 thick."),
+    ("Old rubble 1 high", "1 answer.", "Roof 2 thick, over old rubble 1 high."),
+  ] {
+    tab.tap(brush)
+    touch(tab, spot(21, 5))
+    tab.finger_up()
+    expect verdict(tab) == expected and remark(tab) == "{slab} Held by pillar A, 1 tile away."
+    expect_all_in_sight(tab, width, height)
+  }
+
+  tab.tap("Show answer")
+  expect tab.texts(css(".answer")) == ["A, B"]
+  expect_all_in_sight(tab, width, height)
+  tab.tap("Play it")
+  for letter in ["A", "B"] {
+    tab.tap("Knock out pillar {letter}")
+    wait(5s)
+  }
+
+  expect tab.is_visible("Daylight!")
+  tab.tap("Caves")
+  expect tab.count(css(".caves button")) == 12 and tab.count(css(".finished")) == 0
+}
+
+// The last two screens are too low for the whole maker, so there's something to scroll.
+test "a finger's drag paints without scrolling, ignores a second finger, and is one Undo" {
+  set_time_limit(120s)
+  (width, height, is_lifted) =
+    each((360, 640, true), (800, 380, true), (320, 520, false), (844, 340, false))
+  tab = make_by_touch(width, height)
+  box = tab.bounding_box(css("canvas"))
+  touch(tab, spot(59, 17))
+  slide(tab, spot(31, 17))
+  touch(tab, spot(59, 3), finger: 2)
+  slide(tab, spot(55, 3), finger: 2)
+  tab.finger_up(finger: 2)
+  slide(tab, spot(3, 17))
+  if is_lifted { tab.finger_up() } else { tab.cancel_touch() }
+  expect saved_draft(tab) == scribbled(3, List.filled_by(29, i => (spot(3 + 2 * i, 17), :floor)))
+  expect tab.bounding_box(css("canvas")) == box
+  tab.tap("Undo")
+  expect saved_draft(tab) == scribbled(3, []) and tab.is_disabled("Undo")
+  touch(tab, spot(59, 3))
+  expect saved_draft(tab) == scribbled(3, [(spot(59, 3), :floor)])
 }

@@ -3,8 +3,11 @@ import test_tabs { BrowserTab, css, wait }
 import ./attempt { Attempt, Origin }
 import ./caves/levels
 import ./driver { is_on_screen, open_cave, open_on_touch_screen, pixel_of, point_at }
+import ./making/code
+import ./making/samples { charted }
 import ./rules/cave { Cave }
 import ./rules/grid { Spot }
+import ./rules/samples as halls { spot }
 
 with test_tabs
 
@@ -144,4 +147,40 @@ test "on a short phone, the room for the survey isn't taken from the cave" {
     each((360, 640, (360.0, 384.0)), (390, 664, (390.0, 384.0)), (800, 380, (480.0, 315.8)))
   box = open_on_touch_screen("The Cathedral", width, height).bounding_box(css("canvas"))
   expect box.width >= least.0 and box.height >= least.1
+}
+
+// The widest name, and a pillar J that snaps all nine others.
+fn wordiest_cave() -> Attempt {
+  var draft = charted(1)
+  draft.clear()
+  draft.name = "W".repeat(24)
+  for at in 0..grid.spot_count {
+    if grid.distance(at, spot(20, 10)) <= 4 { draft.paint(at, :floor) }
+  }
+
+  draft.paint(spot(20, 10), :pillar)
+  draft.paint(spot(20, 12), :fern)
+  draft.paint(spot(20, 14), :roost)
+  for column in 16..=24 by 2 { draft.paint(spot(column, 6), :cracked_pillar) }
+  for (column, row) in [(15, 7), (25, 7), (14, 8), (26, 8)] {
+    draft.paint(spot(column, row), :cracked_pillar)
+  }
+
+  Attempt.begin(:made(code.write(draft))) else panic("no cave")
+}
+
+test "a made cave's name, button and longest survey are all in sight" {
+  set_time_limit(120s)
+  fresh = wordiest_cave()
+  tab = open_on_touch_screen("First Light", 360, 640)
+  tab.store(:local, "skylights-attempt", json.encode(fresh.kept()))
+  tab.reload()
+  tap_tile(tab, fresh.game.cave, spot(20, 10))
+  expect tab.texts(css(".forecast"))[0]
+    .ends_with("That snaps A, B, C, D, E, F, G, H and I, so more may follow.")
+  for (width, height) in [(360, 640), (390, 664), (800, 380), (1280, 576), (1280, 672)] {
+    tab.resize(width, height)
+    expect is_on_screen(tab, "Back to the maker", width, height)
+    expect_all_in_sight(tab, width, height)
+  }
 }

@@ -64,5 +64,9 @@ pub fn forecast(level: Level, change: Change) -> Text {
   fall = "Knock it out now, and {change.fallen.size.with_noun("tile falls", "tiles fall")}."
   if change.snapped.is_empty() { return fall }
   letters = change.snapped.map(spot => level.letter_of(spot))
-  "{fall} That snaps {letters.join(" and ")}, so more may follow."
+
+  // A made cave can snap nine, which have to fit a phone's survey.
+  others = letters[..letters.size - 1].join(if letters.size > 4 { ", " } else { " and " })
+  listed = if others.is_empty() { letters[0] } else { "{others} and {letters[letters.size - 1]}" }
+  "{fall} That snaps {listed}, so more may follow."
 }

@@ -31,6 +31,6 @@ pub fn load(text: Str) -> Level? {
   draft = try code.read(text)
   start = try start_of(draft)
   if solver.solve(start) is none { return none }
-  advice = "This one was made by hand, and it can be won."
+  advice = "Made by hand, and it can be won."
   Level { number: none, name: draft.title(), advice, start }
 }
