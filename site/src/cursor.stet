@@ -29,6 +29,21 @@ pub fn step(cave: Cave, from: Spot, arrow: Arrow, is_turned: Bool) -> Spot {
   spots.first_where(spot => cave.tiles[spot].ground != :wall) else from
 }
 
+// The nearest tile that way, across any rock, for a made cave whose chambers don't join. It stays
+// in its row, or goes to the nearest row that has any tiles.
+pub fn leap(cave: Cave, from: Spot, arrow: Arrow, is_turned: Bool) -> Spot {
+  row = grid.row_of(from)
+  way = if is_turned { turned(arrow) } else { arrow }
+  ahead = cave.spots_where(tile => tile.ground != :wall).filter(spot => match way {
+    :left => grid.row_of(spot) == row and spot < from
+    :right => grid.row_of(spot) == row and spot > from
+    :up => grid.row_of(spot) < row
+    :down => grid.row_of(spot) > row
+  })
+
+  ahead.min_by(spot => ((grid.row_of(spot) - row).abs(), grid.distance(from, spot))) else from
+}
+
 table turned(arrow: Arrow) -> Arrow {
   :left  => :up
   :right => :down

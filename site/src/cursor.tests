@@ -22,3 +22,19 @@ test "the arrows reach every tile of every cave" {
 
   expect reached.sorted() == cave.spots_where(tile => tile.ground != :wall)
 }
+
+test "leaps reach every tile of a cave that's in pieces" (dug: List<Spot>, is_turned: Bool) {
+  var cave = Cave.solid_rock()
+  for at in dug { cave.tiles[at].ground = :floor }
+  var reached: List<Spot> = [dug.first() else return], explored = 0
+  while explored < reached.size {
+    for arrow in Arrow.all {
+      next = leap(cave, reached[explored], arrow, is_turned)
+      if not reached.has(next) { reached.push(next) }
+    }
+
+    explored += 1
+  }
+
+  expect reached.sorted() == cave.spots_where(tile => tile.ground != :wall)
+}

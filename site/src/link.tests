@@ -4,6 +4,7 @@ import ./attempt { Kept }
 import ./driver { cave_name, goals, knock_out, open_cave, open_game, reload }
 import ./making/code
 import ./making/samples { charted, pillar }
+import ./rules/samples as halls { spot }
 
 with test_tabs
 
@@ -86,6 +87,16 @@ test "a link closes any dialog, and leaves the latest wild cave and the finished
   expect tab.is_visible("Daylight!") and not tab.is_visible("Next cave")
   tab.click("Caves")
   expect tab.count(css(".finished")) == 0 and tab.texts(css(".wild")) == ["The Lost Throat"]
+}
+
+test "the arrows cross rock to another chamber of a made cave" {
+  var draft = charted(1)
+  draft.paint(spot(55, 7), :thick)
+  tab = open_tab("/#{code.write(draft)}")
+  tab.set_frame_rate(5)
+  tab.focus(css("canvas"))
+  for _ in 0..14 { tab.press("right") }
+  expect tab.texts(css(".finding")) == ["Roof 3 thick. Held by the wall, 1 tile away."]
 }
 
 test "a kept attempt in a cave that the maker wouldn't offer is ignored" {

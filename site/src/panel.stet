@@ -8,7 +8,7 @@ import ./play
 
 pub view Panel() {
   <aside>
-    <section class="intro" class.made={play.origin is :made(_) | :shared(_)}>
+    <section class="intro" class.made={play.is_made}>
       <h3>
         match play.origin {
           :charted(number) => "Cave {number} of {levels.count}"

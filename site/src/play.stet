@@ -14,6 +14,7 @@ const wave_time = 1200ms
 // What's kept is read only as the page opens, so play in another tab never changes this.
 var current = progress.place_to_resume()
 pub live origin = @current.origin
+pub live is_made = @origin is :made(_) | :shared(_)
 pub live level = @current.level
 pub live game = @current.game
 
