@@ -97,3 +97,9 @@ pub proof fn comes_back_as_it_was_left(left: Attempt) {
     back == if left.game.outcome() == :won { none } else { some(left) }
   }
 }
+
+// However an attempt at a made cave came about, that cave is one that the maker would offer.
+pub proof fn a_made_cave_is_sound(attempt: Attempt) {
+  require attempt.origin is :made(_) | :shared(_)
+  claim made.is_as_promised(attempt.level) and attempt.level.number is none
+}

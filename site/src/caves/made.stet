@@ -1,7 +1,7 @@
 // The caves that players make.
 import ../making/code
 import ../making/draft { Draft, keeps_the_limits }
-import ../making/verdict { start_of }
+import ../making/verdict { Verdict, start_of }
 import ../rules/game { Game }
 import ../rules/solver { can_be_won }
 import ../rules/support { is_stable }
@@ -33,4 +33,27 @@ pub fn load(text: Str) -> Level? {
   if solver.solve(start) is none { return none }
   advice = "Made by hand, and it can be won."
   Level { number: none, name: draft.title(), advice, start }
+}
+
+// What a maker counts on: a draft's code plays as just that draft, exactly when the maker offers
+// it.
+pub proof fn plays_as_it_was_made(made: Draft, shown: Verdict) {
+  require verdict.is_true_of(shown, made)
+  claim if load(code.write(made)) returns loaded {
+    (loaded is not none) == (shown is :winnable(_, _))
+      and if loaded is some(level) {
+        level.name == made.title()
+          and level.start.cave == made.cave
+          and level.start.strikes_left == made.strikes
+      }
+  }
+
+  code.reads_back(made, "")
+  if shown is :unsupported(spots) {
+    prove spots.has(spots[0])
+    prove not is_stable(made.cave)
+  }
+
+  prove (shown is :winnable(_, _)) == (start_of(made) is some(start) and can_be_won(start))
+  prove code.read(code.write(made)) is some(back) and identical(back, made)
 }

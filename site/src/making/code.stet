@@ -27,10 +27,20 @@ pub fn read(code: Str) -> Draft? {
     return none
   }
 
-  tiles = code.bytes[tiles_at..name_at].filter_map(letter => tile_of(letter))
-  if tiles.size != grid.spot_count { return none }
+  tiles = try read_tiles(code.bytes[tiles_at..name_at])
   name = try codec.from_hex(code.bytes[name_at..code.size - 1])
   Draft.of(try name.utf8(), Int(code[beginning.size]) - Int('0'), Cave { tiles })
+}
+
+fn read_tiles(letters: [u8]) -> List<Tile>? {
+  claim (result is none) == any letter in letters { tile_of(letter) is none }
+  claim if result is some(tiles) {
+    tiles.size == letters.size and every i, letter in letters { tile_of(letter) == tiles[i] }
+  }
+
+  var tiles = List<Tile>()
+  for letter in letters { tiles.push(try tile_of(letter)) }
+  tiles
 }
 
 // What a maker counts on: a code gives back every tile, the name and the strikes, or else nothing.
@@ -39,6 +49,12 @@ pub proof fn reads_back(draft: Draft, cut_short: Str) {
   claim if write(draft).starts_with(cut_short) and cut_short != write(draft) {
     read(cut_short) is none
   }
+
+  code = write(draft).bytes
+  prove code[tiles_at..name_at] == draft.cave.tiles.map(tile => letter_of(tile))
+  prove code[name_at..code.size - 1] == codec.hex(draft.name).bytes
+  prove code[beginning.size] == Int('0') + draft.strikes
+  codec.hex_round_trip(draft.name.bytes)
 }
 
 // Rock is a and a skylight is b. Slabs are from c to w, with three thicknesses for each thing.

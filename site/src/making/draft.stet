@@ -46,6 +46,8 @@ pub fn is_paintable(tile: Tile) -> Bool {
 }
 
 pub fn keeps_the_limits(cave: Cave) -> Bool {
+  claim if result { cave.tiles.count(tile => tile.is_pillar()) <= 10 }
+
   cave.keeps_off_the_edge()
     and cave.tiles.all(tile => is_paintable(tile))
     and cave.tiles.count(tile => tile.is_pillar()) <= most_pillars
