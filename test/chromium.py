@@ -19,13 +19,27 @@ PILLAR_B = {"x": 563, "y": 444}
 HELPERS = """
 const shown = selector => new Promise(resolve => {
   const look = () => document.querySelector(selector) && resolve(true)
-  new MutationObserver(look).observe(document, { childList: true, subtree: true })
+  new MutationObserver(look)
+    .observe(document, { childList: true, attributes: true, subtree: true })
   look()
 })
 const frame = () => new Promise(requestAnimationFrame)
 const drawn = () => frame().then(frame)
 const texts = selector => [...document.querySelectorAll(selector)].map(it => it.textContent)
 const press = label => document.querySelector(`[aria-label="${label}"]`).click()
+const choose = text => [...document.querySelectorAll("button")]
+  .find(it => it.textContent == text).click()
+const verdict = async () => {
+  await drawn()
+  await shown(".verdict:not(.pending)")
+  return texts(".verdict")[0]
+}
+"""
+
+BLOCKED_STORAGE = """
+Object.defineProperty(window, "localStorage", {
+  get() { throw new DOMException("Access is denied", "SecurityError") },
+})
 """
 
 
@@ -96,7 +110,7 @@ def give_up(*_):
     raise TimeoutError("the page never got there")
 
 
-class FirstLight(unittest.TestCase):
+class BrowserTest(unittest.TestCase):
     def setUp(self):
         signal.signal(signal.SIGALRM, give_up)
         signal.alarm(120)
@@ -104,6 +118,8 @@ class FirstLight(unittest.TestCase):
         self.addCleanup(cleanups.close)
         self.browser = Browser(cleanups)
 
+
+class FirstLight(BrowserTest):
     def test_a_pens_first_tap_only_looks_and_its_second_strikes(self):
         self.browser.open_game()
         self.browser.tap("pen")
@@ -163,17 +179,103 @@ class FirstLight(unittest.TestCase):
         self.assertEqual(self.animated_during_a_win("reduce"), [])
 
     def test_with_blocked_storage_play_goes_on(self):
-        self.browser.open_game("""
-          Object.defineProperty(window, "localStorage", {
-            get() { throw new DOMException("Access is denied", "SecurityError") },
-          })
-        """)
+        self.browser.open_game(BLOCKED_STORAGE)
         self.browser.tap("mouse")
         self.browser.run("await shown('.ending.won'); press('Undo'); await drawn()")
         self.assertEqual(self.browser.strikes_left(), "1")
 
 
+def largest_code():
+    """Four strikes and ten pillars, in a grid that's all dug but for the rock that has to hold it.
+    Each of the last four pillars has a fern beside it, so a search finds its answers late."""
+    pillars = [(column, row) for row in (6, 14) for column in (12, 20, 28, 36, 44)]
+    rock = [(column, row) for row in (2, 10, 18) for column in range(4, 60, 4)]
+    rock += [(column, row) for row in (6, 14) for column in (6, 50, 56)]
+    tiles = {(column, row): "c" for row in range(1, 20) for column in range(2, 61)}
+    tiles |= {it: "a" for it in rock} | {it: "f" for it in pillars} | {(3, 1): "o"}
+    tiles |= {(column - 2, row): "l" for column, row in pillars[6:]}
+    letters = [tiles.get((2 * spot % 63, 2 * spot // 63), "a") for spot in range(662)]
+    return "cave1-4" + "".join(letters) + ("🦇" * 24).encode().hex() + "z"
+
+
+class Maker(BrowserTest):
+    def open_maker(self):
+        self.browser.run("press('Caves'); await drawn(); choose('Make a cave'); await drawn()")
+
+    def test_the_largest_cave_opens_from_a_pasted_link_and_is_searched_as_the_page_goes_on(self):
+        self.browser.open_game()
+        self.browser.run(f"location.hash = '{largest_code()}'; await shown('.intro.made')")
+        self.assertEqual(self.browser.run("return [texts('aside h2')[0], location.hash]"),
+                         ["🦇" * 24, ""])
+        search = self.browser.run("""
+          press("Caves")
+          await drawn()
+          choose("Make a cave")
+          await shown(".verdict.pending")
+          const times = [performance.now()]
+          while (document.querySelector(".pending")) {
+            await frame()
+            times.push(performance.now())
+          }
+          const pause = Math.max(...times.slice(1).map((time, i) => time - times[i]))
+          return { pause, length: times.at(-1) - times[0], verdict: await verdict() }
+        """)
+        self.assertEqual(search["verdict"], "24 answers.")
+        self.assertLess(search["pause"], search["length"] / 2)
+
+    def test_first_light_with_ten_pillars_has_its_verdict_within_five_seconds(self):
+        self.browser.open_game()
+        self.open_maker()
+        code = list(json.loads(self.browser.run("return localStorage['skylights-draft']")))
+        code[6] = "4"
+        for column, row in [(4, 2)] + [(column, 3) for column in range(3, 17, 2)]:
+            code[7 + (63 * row + column) // 2] = "f"
+        text = json.dumps("".join(code))
+        verdict, milliseconds = self.browser.run(f"""
+          const key = "skylights-draft", began = performance.now()
+          localStorage[key] = '{text}'
+          dispatchEvent(new StorageEvent("storage", {{ key, storageArea: localStorage }}))
+          return [await verdict(), performance.now() - began]
+        """)
+        self.assertEqual(verdict, "401 answers.")
+        self.assertLess(milliseconds, 5000)
+
+    def test_offline_there_is_still_a_verdict(self):
+        self.browser.open_game()
+        server.is_offline = True
+        self.addCleanup(setattr, server, "is_offline", False)
+        self.open_maker()
+        self.assertEqual(self.browser.run("return verdict()"), "1 answer.")
+
+    def test_with_no_storage_or_clipboard_the_link_is_shown_and_works(self):
+        self.browser.open_game(BLOCKED_STORAGE + """
+          Object.defineProperty(navigator, "clipboard", { value: undefined })
+          document.execCommand = () => false
+        """)
+        self.open_maker()
+        link, selected = self.browser.run("""
+          const name = document.querySelector(".particulars input")
+          name.value = "Mine"
+          name.dispatchEvent(new InputEvent("input", { bubbles: true }))
+          await verdict()
+          choose("Copy link")
+          await shown(".uncopied")
+          await drawn()
+          const { value, selectionStart, selectionEnd } = document.activeElement
+          return [value, value.slice(selectionStart, selectionEnd)]
+        """)
+        self.assertEqual(selected, link)
+        self.browser.call("Page.navigate", url="about:blank")
+        self.browser.call("Page.navigate", url=link)
+        self.assertEqual(self.browser.run("await shown('.intro.made'); return texts('aside h2')"),
+                         ["Mine"])
+
+
 class Site(http.server.SimpleHTTPRequestHandler):
+    def do_GET(self):
+        if not server.is_offline:
+            super().do_GET()
+
     def log_message(self, *_):
         pass
 
@@ -181,5 +283,6 @@ class Site(http.server.SimpleHTTPRequestHandler):
 if __name__ == "__main__":
     site = functools.partial(Site, directory=os.environ["SITE"])
     server = http.server.ThreadingHTTPServer(("127.0.0.1", 0), site)
+    server.is_offline = False
     threading.Thread(target=server.serve_forever, daemon=True).start()
     unittest.main()
