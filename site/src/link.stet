@@ -29,5 +29,6 @@ action refuse() {
     "That link isn't a cave that can be played.",
     "OK",
     kind: :error,
+    duration: 0s,
   )
 }

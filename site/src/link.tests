@@ -77,6 +77,14 @@ test "a link that's cut short, unreadable or unplayable is refused, and changes 
   expect cave_name(tab) == odd_name and not tab.is_visible(refusal)
 }
 
+test "the refusal waits for someone who opened the link in the background" {
+  tab = open_tab("/#cav")
+  tab.hide()
+  wait(1m)
+  tab.show()
+  expect tab.is_visible(refusal)
+}
+
 test "a link closes any dialog, and leaves the latest wild cave and the finished ones alone" {
   tab = open_game()
   tab.store(:local, "skylights-wild", "1")
