@@ -1,4 +1,4 @@
-import test_tabs { BrowserTab, css, wait }
+import test_tabs { BrowserTab, TestColor, css, wait }
 import ./driver { draft_pixel, is_on_screen, make_from, open_game, open_on_touch_screen }
 import ./driver { remark, saved_draft, verdict }
 import ./rules/grid { Spot }
@@ -75,6 +75,44 @@ test "Help explains the maker, and lists only the keys that work there" {
   tab.press("?")
   expect tab.is_visible("Making a cave")
   expect tab.texts(css(".shortcuts dt")) == ["Undo", "Caves", "Sound on or off", "Help"]
+}
+
+fn color_of(tab: BrowserTab, at: Spot) -> TestColor {
+  wait(400ms)
+  pixel = draft_pixel(tab, at)
+  tab.color_at(css("canvas"), pixel.x, pixel.y)
+}
+
+test "pointing at roof traces its path, and paints nothing once the button is up" {
+  tab = make_from("First Light")
+  expect color_of(tab, spot(32, 8)).b < 150
+  driver.paint(tab, "Fern", [spot(5, 17)])
+  driver.point_at_draft(tab, spot(32, 8))
+  expect remark(tab) == "Roof 1 thick. Held by pillar B, 2 tiles away."
+  traced = color_of(tab, spot(32, 8))
+  expect traced.g > 220 and traced.b > 220 and traced.r < 120
+  expect saved_draft(tab) == scribbled(1, [(spot(5, 17), :fern)])
+}
+
+fn has_a_figure(tab: BrowserTab, at: Spot) -> Bool {
+  wait(400ms)
+  pixel = draft_pixel(tab, at)
+  List
+    .filled_by(9, i => F64(i - 4))
+    .any(dy => { tab.color_at(css("canvas"), pixel.x, pixel.y + dy).b > 100 })
+}
+
+test "a thickness shows even on a tile that the wall holds" {
+  tab = make_from("First Light")
+  expect not has_a_figure(tab, spot(4, 6))
+  driver.paint(tab, "Slab 3 thick", [spot(4, 6)])
+  tab.hover("Clear")
+  expect has_a_figure(tab, spot(4, 6))
+}
+
+test "random clicking in the maker doesn't break the page" {
+  set_time_limit(120s)
+  make_from("The Prop").run_random_steps(60)
 }
 
 fn make_by_touch(width: Int, height: Int) -> BrowserTab {
