@@ -173,7 +173,7 @@ aside h3, .goals dt {
 dialog { border: 1px solid var(--line); background: var(--panel) }
 dialog > header { display: flex; align-items: center; justify-content: space-between }
 dialog > footer { display: flex; flex-wrap: wrap; align-items: center; gap: 0.6rem }
-dialog > footer p { margin: 0 auto 0 0 }
+dialog > footer p { flex: 1 1 14rem; margin: 0 }
 dialog h2 { margin: 0; font-size: 1.55rem }
 dialog.atlas { width: min(56rem, 100vw - 2rem); max-width: none }
 

@@ -61,7 +61,9 @@ pub view Easel() {
   var drag: Drag? = none
 
   fn press(event: PointerEvent) {
-    if event.button != 0 or (@drag is some(held) and held.pointer != event.id) { return }
+    // On a Mac, Ctrl and a click open a menu, and the release is never reported.
+    if event.button != 0 or event.ctrl { return }
+    if @drag is some(held) and held.pointer != event.id { return }
     @drag = Drag { pointer: event.id, at: Point { x: event.x, y: event.y } }
     maker.begin_stroke()
     move(event)

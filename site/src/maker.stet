@@ -3,7 +3,7 @@ import storage
 import worker
 import ./cursor { Arrow }
 import ./making/code
-import ./making/draft { Draft, Paint, Name, Strikes, whole_grid }
+import ./making/draft { Draft, Name, Paint, Strikes, whole_grid }
 import ./making/verdict as verdicts { Search }
 import ./play
 import ./rules/grid { Spot }

@@ -113,6 +113,8 @@ test "with a full store painting goes on, and the last draft that was saved isn'
   tab.set_storage_full(true)
   for column in [5, 7] { paint(tab, "Fern", [spot(column, 17)]) }
   tab.store(:local, "skylights-muted", "true")
+  tab.click("Back to the game")
+  open_maker(tab)
   point_at_draft(tab, spot(5, 17))
   expect remark(tab).starts_with("Roof 1 thick, over a fern.") and tab.is_enabled("Undo")
   expect tab.count(css(".unsaved")) == 1 and saved_draft(tab) == charted(1)
