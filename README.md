@@ -2,8 +2,8 @@
 
 A puzzle on a 2D canvas. You look down through the roof of a branching lava cave, and knock out a
 few pillars, in the right order, so that the roof falls over every fern and stays up over every
-roost of bats. There are twelve charted caves, which teach one idea at a time, and endless wild ones.
-You can also make a cave, and send it to a friend as a link.
+roost of bats. There are twelve charted caves, which teach one idea at a time, and endless wild
+ones. You can also make a cave, and send it to a friend as a link.
 
 It's written in Stet, whose pages are experimental. It has only been tried in Chromium.
 
@@ -19,36 +19,40 @@ It's written in Stet, whose pages are experimental. It has only been tried in Ch
 - **Point at a pillar** to see the first wave that would fall, and click to knock it out. On a touch
   screen, with a finger or a pen, tap once to look and again to strike. The lettered buttons strike
   at once.
-- **On a phone,** the cave, its goals, the survey and the last strike's report are in sight together,
-  from 360x640 upright, and at 800x380 on its side. The advice and the lettered buttons come
-  after them, and may need scrolling.
-- **By keyboard,** Tab to the cave, move with the arrows and strike with Enter. Z undoes, R restarts,
-  H gives a hint, C lists the caves, M mutes and ? explains. If the ending's card goes while it has
-  the focus, the cave gets the focus. A key that's held down doesn't strike again.
+- **On a phone,** the cave, its goals, the survey and the last strike's report are in sight
+  together, from 360x640 upright, and at 800x380 on its side. The advice and the lettered buttons
+  come after them, and may need scrolling.
+- **By keyboard,** Tab to the cave, move with the arrows and strike with Enter. Z undoes, R
+  restarts, H gives a hint, C lists the caves, M mutes and ? explains. If the ending's card goes
+  while it has the focus, the cave gets the focus. A key that's held down doesn't strike again.
 
 ## Making a cave
 
 "Make a cave", in Caves, opens your one draft. The first time, that's a copy of the cave in play, as
 it started. Making never changes your attempt.
 
-- **Paint** any tile but the grid's edge, by a click, a drag, or the arrows and Enter. A slab has one
-  thing under it at most. Painting a thing keeps the thickness, and painting a thickness keeps the
-  thing. Over rock or an old skylight, the roof is new: 1 thick, with nothing under it.
+- **Paint** any tile but the grid's edge, by a click, a drag, or the arrows and Enter. A slab has
+  one thing under it at most. Painting a thing keeps the thickness, and painting a thickness keeps
+  the thing. Over rock or an old skylight, the roof is new: 1 thick, with nothing under it.
 - **Point at roof** to see its path to a support, or that it has none. Nothing falls or snaps. A
   finger can't point without pressing, so "Just look" is a brush that paints nothing.
 - **The limits** are ten pillars, 1 to 4 strikes, and a name of 24 characters, which are counted as
   Unicode code points. A blank name plays as "A nameless cave".
 - **Undo** takes back one stroke, Copy or Clear, unless that changed nothing. Only Copy and its Undo
   touch the name and the strikes.
-- **The verdict** is the first that applies: some tiles have no support, it needs a fern and a roost,
-  it can't be won, or it has so many answers. Each winning list of strikes counts, in each order.
-  "Show answer" names the shortest, alphabetically first in a tie, until the draft next changes.
+- **The verdict** is the first that applies: some tiles have no support, it needs a fern and a
+  roost, it can't be won, or it has so many answers. Each winning list of strikes counts, in each
+  order. "Show answer" names the shortest, alphabetically first in a tie, until the draft next
+  changes.
 - **"Play it" and "Copy link"** are offered only when the draft has an answer. Each takes a copy, so
   later painting changes neither. Winning a made cave finishes no charted one. A cave that came from
   "Play it" has a button back to the maker.
 - **A link** holds the whole cave after its `#`, and needs no server. Opening it starts that cave in
   place of the attempt, and takes it out of the address, so that a reload keeps your place. Anything
-  else after a `#` is refused, and changes nothing.
+  else after a `#` is refused, and changes nothing. That notice stays until it's dismissed.
+- **A made cave is checked again** whenever it's started or comes back. For the largest, that holds
+  up the page for about a second, as a hint does. In play, the arrows cross rock between its
+  chambers.
 
 Three things must always hold:
 
@@ -68,7 +72,8 @@ wild cave and your draft.
 - A strike is kept at once, even if its collapse is still showing. So are Undo, Restart and choosing
   a cave. Restart and choosing a cave drop the strikes without asking.
 - Caves offers the latest wild cave by name, until another is found. Choosing it starts it afresh.
-- Play in one tab never changes the cave in another. The page opens at whichever attempt changed last.
+- Play in one tab never changes the cave in another. The page opens at whichever attempt changed
+  last.
 - A kept attempt that's damaged, or that has a strike which the rules refuse, is ignored whole.
   So is one in a made cave that the maker wouldn't offer.
 - The draft is kept at each change, however faulty its cave, and is the same in every tab. Its Undo
@@ -109,20 +114,21 @@ Two things must always hold:
 
 These hold for every cave that a game accepts, which is just those that stand by themselves and have
 only rock at the grid's edge. The claims are in rules/, attempt.stet, scene.stet, survey.stet,
-caves/wild.stet and app.stet.
+caves/wild.stet, caves/made.stet, making/ and app.stet.
 
 **The roof**
 
 - A wave drops exactly the tiles that had no path to a support before it began, and snaps exactly
   the cracked pillars that are near one of them.
-- Each tile's rubble is what it started with, plus its thickness if it has fallen since, over a whole
-  attempt. Fallen roof stays down.
+- Each tile's rubble is what it started with, plus its thickness if it has fallen since, over a
+  whole attempt. Fallen roof stays down.
 - A collapse always ends, none of its waves is empty, and then every standing tile has a support.
 - A wall or a tall heap is never lost in a wave, and nor is the roof that touches it.
 - The tiles that are picked to be darker are exactly those with a path to a wall, and no strike or
   list of strikes brings one down.
 - Inspection finds a real path for every standing tile. It's a shortest one, of two steps at most.
-- The steps from a roof tile lead to exactly the tiles that touch it, so no path wraps round the grid.
+- The steps from a roof tile lead to exactly the tiles that touch it, so no path wraps round the
+  grid.
 
 **An attempt**
 
@@ -130,8 +136,9 @@ caves/wild.stet and app.stet.
   just when there's no pillar there or the attempt is over.
 - The bats are awake exactly when a roost's roof is down. Otherwise the attempt is won exactly when
   every fern's roof is down, and failing that, it ends exactly when no strikes are left.
-- An attempt is always at the position that its list of strikes leads to, from the start of a charted
-  or a wild cave. A strike adds one to that list, and going back keeps just the first ones.
+- An attempt is always at the position that its list of strikes leads to, from the start of a
+  charted, wild or made cave. A strike adds one to that list, and going back keeps just the first
+  ones.
 
 **Coming back**
 
@@ -146,10 +153,27 @@ caves/wild.stet and app.stet.
 
 - After the strike that a hint names, the bats are still asleep and the cave can still be won. Until
   the cave is won, there's no pillar to name exactly when no list of strikes wins.
-- The solver's answer wins, and none is shorter. Its list of all the answers is exact.
-- Every wild cave that's offered keeps rule 9, and has a roost and at least two ferns. Each candidate
-  is checked as it's made, and what's proved is that this check is right. That any candidate passes
-  is only tested.
+- The solver's answer wins, and none is shorter. Its list of all the answers is exact, and has each
+  once.
+- Every wild cave that's offered keeps rule 9, and has a roost and at least two ferns. Each
+  candidate is checked as it's made, and what's proved is that this check is right. That any
+  candidate passes is only tested.
+
+**Making and sharing**
+
+- A draft always keeps the limits, and has rock at its edge. Painting a tile changes no other, and
+  is refused just at the edge or for an eleventh pillar. What each brush paints is only tested.
+- Any verdict that the page is given is true of the draft that it's given with, however old the last
+  search is. The unsupported tiles and the count of answers are exact, and the answer to show is the
+  shortest, and the first in reading order in a tie.
+- A draft's code, which is what a link holds after its `#`, is under 900 characters. It gives back
+  every tile, the name and the strikes, and no code that's cut short gives any draft.
+- A draft's code can be played exactly when its verdict is that it has answers, and then plays as
+  that very cave, with its name and strikes.
+- In every attempt at a made cave, whether from the maker, a link or a save, the cave stands by
+  itself, keeps the limits, has a fern and a roost, and can be won from its start. It has no charted
+  cave's number. That only a cave with a number is ever marked finished is only tested.
+- Pointing at a draft's roof finds a real path to a support, exactly when there is one.
 
 **What the page is given to show**
 
@@ -163,22 +187,23 @@ caves/wild.stet and app.stet.
 **Where the proofs stop**
 
 - They end at those values. Turning them into words and pictures is only tested, and so is when the
-  page asks for a strike or a hint, and when it saves an attempt or reads one back.
+  page asks for a strike or a hint, and when it saves an attempt or reads one back. So is the
+  maker's Undo, and getting a code into a link and out of the page's address.
 - The claims share a few short definitions with the code: a support, roof and the three limits of
-  rules 1, 3 and 4, and a tile's place and distance in grid.stet. Worked examples test those, and
-  distance is compared with a walk over the grid.
+  rules 1, 3 and 4, a tile's place and distance in grid.stet, and which tiles can be painted. Worked
+  examples test those, and distance is compared with a walk over the grid.
 - They're about calls that return, and don't rule out a panic or say how long a search takes.
 
 ## What's only tested
 
 - Waves match a second, plain model of support, on generated caves.
-- Each charted cave is accepted by the game, and has just one answer (two orders of it, in the second
-  cave). A wild cave turns up within a few tries.
+- Each charted cave is accepted by the game, and has just one answer (two orders of it, in the
+  second cave). A wild cave turns up within a few tries.
 - Everything that's drawn or said. Page tests read back the goals, reports, hints and surveys. They
-  sample the canvas for daylight, darker tiles, heaps, ferns, bats, paths, forecasts, tremors and the
-  ring round a cracked pillar. They cover mouse, touch, keys and a phone's screen.
-- On screens from 320 pixels wide, a hint is in sight and a survey moves no control. A mouse can read
-  a whole survey without scrolling. A tap on the cave strikes only a pillar whose forecast was
+  sample the canvas for daylight, darker tiles, heaps, ferns, bats, paths, forecasts, tremors and
+  the ring round a cracked pillar. They cover mouse, touch, keys and a phone's screen.
+- On screens from 320 pixels wide, a hint is in sight and a survey moves no control. A mouse can
+  read a whole survey without scrolling. A tap on the cave strikes only a pillar whose forecast was
   showing. On six phone screens, the cave, the survey and the report are in sight together.
 - The cave gets the focus, however the ending's card goes while it has it.
 - Undo, Restart, hints and reloads during a collapse, against a plain stack of games. Four `tested
@@ -188,26 +213,37 @@ caves/wild.stet and app.stet.
 - Saved progress, the kept attempt and the latest wild cave, including two tabs, a full store, and
   text that's damaged or out of range. Only a win finishes a cave. Checksums pin the twelve charts
   and five wild caves, since a kept attempt has only its cave's number or seed.
+- The maker, by mouse, keys and touch: its words and marks, Undo, two tabs, a full store, and that
+  it leaves the attempt alone. At 360x640 and 800x380, the draft, the brushes and the verdict are in
+  sight together. Every charted cave, and the wild ones that were tried, can be copied to a draft.
+- Links that are opened, pasted into an open tab, or refused. One code is written out in a test, so
+  that a link that has been sent goes on meaning the same cave.
 - With reduced motion the canvas keeps still, and shows each wave as it ends up.
 
 A page test has no pen, can't listen or block storage, and doesn't control a slide's clock. So
 test/chromium.py plays the built site in Chromium. It checks that a pen's first tap only looks, that
 Mute closes the audio of a crash that's on its way, that nothing slides in with reduced motion, and
-that play goes on with storage blocked. That sound comes out was measured by hand, but nobody has
-listened to it.
+that play goes on with storage blocked. For the maker, it checks that the page goes on drawing while
+the largest cave is searched, that 401 answers are counted within five seconds, that there's a
+verdict offline, and that a link is shown when it can't be copied. That sound comes out was measured
+by hand, but nobody has listened to it.
 
 ## The code
 
 | In site/src/ | |
 |-|-|
 | rules/ | The grid, support, collapses, a game and its solver, with no vars or views |
-| caves/ | The charted caves, and the generator of wild ones |
+| caves/ | The charted caves, the generator of wild ones, and the check of made ones |
+| making/ | A draft, its verdict and its code, with no vars or views |
 | paint/ | The canvas painters |
-| play, aim, hint, progress, sound | The page's state |
+| play, aim, hint, progress, sound, maker, link | The page's state |
 | attempt | A cave and the strikes that have been made in it |
 | scene, survey, wording, layout, cursor | Plain functions that work out what to show |
 | app, board, panel, inspector, ending, atlas, help | The views |
+| easel, bench | The maker's views |
 
-It uses Stet's look, icons, dialog and shortcuts. It leaves out zoomable, since a cave always fits
-the screen and the arrow keys move over tiles, tooltips, since the buttons have labels wherever
-there's room for them, and undo, since an attempt's list of strikes is already its history.
+It uses Stet's look, icons, dialog, toasts and shortcuts. It leaves out zoomable, since a cave
+always fits the screen, the arrow keys move over tiles and a drag on the draft paints. It leaves out
+tooltips, since the buttons have labels wherever there's room for them. It leaves out undo, since an
+attempt's list of strikes is already its history, and that part restores a whole value, where
+undoing a stroke has to keep a name or strikes that were changed since.
