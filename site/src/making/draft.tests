@@ -74,3 +74,17 @@ test "a name has up to 24 characters, whatever their size, and a blank one has a
   expect Draft.of("a".repeat(25), 1, rock) is none
   expect Draft.of(each("", "  ", "\u{a0}\u{3000}"), 1, rock)?.title() == "A nameless cave"
 }
+
+test "a cave is no draft if a slab has two things under it, or a tile is one that no brush gives" {
+  var odd = Cave.solid_rock()
+  odd.tiles[spot(3, 1)] = each(
+    Tile { ground: :pillar, life: :fern },
+    Tile { ground: :cracked_pillar, rubble: 1 },
+    Tile { ground: :floor, life: :roost, rubble: 2 },
+    Tile { ground: :floor, rubble: 3 },
+    Tile { ..old_skylight, life: :fern },
+    Tile { ..old_skylight, rubble: 2 },
+    Tile { life: :roost },
+  )
+  expect Draft.of("", 1, odd) is none
+}
