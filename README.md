@@ -33,17 +33,23 @@ it started. Making never changes your attempt.
 
 - **Paint** any tile but the grid's edge, by a click, a drag, or the arrows and Enter. A slab has
   one thing under it at most. Painting a thing keeps the thickness, and painting a thickness keeps
-  the thing. Over rock or an old skylight, the roof is new: 1 thick, with nothing under it.
+  the thing. Over rock or any skylight, the roof is new: 1 thick, with nothing under it.
 - **Point at roof** to see its path to a support, or that it has none. Nothing falls or snaps. A
   finger can't point without pressing, so "Just look" is a brush that paints nothing.
+- **"Let them fall"** is beside the verdict, just while some tiles have no support. They fall as in
+  play, but at once: cracked pillars snap, and waves follow until the roof is at rest. The name and
+  the strikes stay. If the button goes while it has the focus, the draft gets the focus.
+- **What has fallen stays as play would leave it,** in the draft and in its link. Each slab adds its
+  thickness to the rubble, and a tall heap holds roof. A fern under it is lit from the start. A
+  roost under it is woken, so the cave can't be won until that tile is painted over.
 - **The limits** are ten pillars, 1 to 4 strikes, and a name of 24 characters, which are counted as
   Unicode code points. A blank name plays as "A nameless cave".
-- **Undo** takes back one stroke, Copy or Clear, unless that changed nothing. Only Copy and its Undo
-  touch the name and the strikes.
+- **Undo** takes back one stroke, fall, Copy or Clear, unless that changed nothing. Only Copy and
+  its Undo touch the name and the strikes.
 - **The verdict** is the first that applies: some tiles have no support, it needs a fern and a
-  roost, it can't be won, or it has so many answers. Each winning list of strikes counts, in each
-  order. "Show answer" names the shortest, alphabetically first in a tie, until the draft next
-  changes.
+  roost, every fern is already lit, it can't be won, or it has so many answers. Each winning list of
+  strikes counts, in each order. "Show answer" names the shortest, alphabetically first in a tie,
+  until the draft next changes.
 - **"Play it" and "Copy link"** are offered only when the draft has an answer. Each takes a copy, so
   later painting changes neither. Winning a made cave finishes no charted one. A cave that came from
   "Play it" has a button back to the maker.
@@ -54,12 +60,15 @@ it started. Making never changes your attempt.
   up the page for about a second, as a hint does. In play, the arrows cross rock between its
   chambers.
 
-Three things must always hold:
+Five things must always hold:
 
 - Every made cave that can be played, whether from the maker, a link or a save, stands by itself,
   keeps the limits, and can be won from its start.
 - A link gives exactly the cave that was shared: every tile, its name and its strikes.
 - A verdict that shows is true of the draft that shows.
+- When a draft's roof is let fall, the same tiles fall, and the same pillars snap, as would in play.
+- One Undo gives back the draft exactly as it was before the fall. As with a stroke, a name or
+  strikes that were changed since are kept.
 
 ## What the browser keeps
 
