@@ -1,5 +1,5 @@
-// A draft as text, for a link or a save. Links that have been sent have to go on working, so a new
-// format needs a new beginning.
+// A draft as text, for a link or a save. Links that have been sent have to go on working, so a
+// letter never changes its meaning, and a new layout needs a new beginning.
 //
 //     cave1-   the strikes   a letter for each tile   the name in hex   z
 //
@@ -8,11 +8,12 @@ import codec
 import ../caves/chart { old_skylight }
 import ../rules/cave { Cave, Thickness, Tile }
 import ../rules/grid
-import ./draft { Draft, is_paintable }
+import ./draft { Draft, is_draft_tile }
 
 const beginning = "cave1-"
 const tiles_at = beginning.size + 1
 const name_at = tiles_at + grid.spot_count
+const to_capital: u8 = 'a' - 'A'
 
 pub fn write(draft: Draft) -> Text {
   claim result.size < 900
@@ -57,16 +58,16 @@ pub proof fn reads_back(draft: Draft, cut_short: Str) {
   codec.hex_round_trip(draft.name.bytes)
 }
 
-// Rock is a and a skylight is b. Slabs are from c to w, with three thicknesses for each thing.
+// Rock is a and an old skylight is b. Slabs are from c to w, with three thicknesses for each thing.
+// Any other fallen slab has the capital of the letter that it had while it stood.
 fn letter_of(tile: Tile) -> u8 {
-  claim 'a' <= result <= 'w'
-  claim if is_paintable(tile) { tile_of(result) == tile }
+  claim 'a' <= result <= 'w' or 'C' <= result <= 'W'
+  claim if is_draft_tile(tile) { tile_of(result) == tile }
 
-  if not tile.has_roof() {
-    return if tile.has_fallen { 'b' } else { 'a' }
-  }
-
-  thin = match (tile.ground, tile.life, tile.rubble) {
+  if tile.ground == :wall { return 'a' }
+  if tile == old_skylight { return 'b' }
+  old_rubble = if tile.has_fallen { tile.rubble - tile.thickness } else { tile.rubble }
+  thin = match (tile.ground, tile.life, old_rubble) {
     (:pillar, _, _) => 'f'
     (:cracked_pillar, _, _) => 'i'
     (_, :fern, _) => 'l'
@@ -76,12 +77,23 @@ fn letter_of(tile: Tile) -> u8 {
     else => 'c'
   }
 
-  u8(Int(thin) + tile.thickness - 1)
+  letter = u8(Int(thin) + tile.thickness - 1)
+  if tile.has_fallen { letter - to_capital } else { letter }
 }
 
 fn tile_of(letter: u8) -> Tile? {
-  if letter == 'a' { return Tile {} }
-  if letter == 'b' { return old_skylight }
+  match letter {
+    'a' => Tile {}
+    'b' => old_skylight
+    'D' | 'E' | 'L'..='W' => {
+      slab = try slab_of(letter + to_capital)
+      Tile { ..slab, has_fallen: true, rubble: slab.rubble + slab.thickness }
+    }
+    else => slab_of(letter)
+  }
+}
+
+fn slab_of(letter: u8) -> Tile? {
   slab = Tile { ground: :floor, thickness: Thickness((Int(letter) - Int('c')).floor_mod(3) + 1) }
   match letter {
     'c'..='e' => slab

@@ -1,4 +1,5 @@
 import ../caves/levels
+import ../rules/cave { Life }
 import ../rules/grid { Spot }
 import ./draft { Name, Paint, Strikes }
 import ./samples { charted, scribbled }
@@ -22,6 +23,23 @@ test "each letter stands for the tile that it did when a link was sent" {
   expect write(draft) == code and read(code) == draft
 }
 
+test "each capital stands for the fallen slab that it did when a link was sent" {
+  var cave = Cave.solid_rock()
+  for i, (life, thickness, rubble) in [
+    (Life.nothing, 2, 2), (:nothing, 3, 3),
+    (:fern, 1, 1), (:fern, 2, 2), (:fern, 3, 3),
+    (:roost, 1, 1), (:roost, 2, 2), (:roost, 3, 3),
+    (:nothing, 1, 2), (:nothing, 2, 3), (:nothing, 3, 4),
+    (:nothing, 1, 3), (:nothing, 2, 4), (:nothing, 3, 5),
+  ] {
+    cave.tiles[33 + i] = Tile { ..old_skylight, life, thickness: Thickness(thickness), rubble }
+  }
+
+  draft = Draft.of("", 1, cave) else panic("refused")
+  code = "cave1-1{"a".repeat(33)}DELMNOPQRSTUVW{"a".repeat(615)}z"
+  expect write(draft) == code and read(code) == draft
+}
+
 test "the longest code is short enough, and no part of it is a code" {
   var draft = charted(12)
   draft.name = "🦇".repeat(24)
@@ -38,6 +56,9 @@ test "a code is refused if it's garbled or breaks a limit" {
   for code in [
     with_tiles.replace("TILES", "fffffiiiiif"),
     with_tiles.replace("TILES", "aaaaaxaaaaa"),
+    with_tiles.replace("TILES", "aaaaaCaaaaa"),
+    with_tiles.replace("TILES", "aaaaaFaaaaa"),
+    with_tiles.replace("TILES", "aaaaaXaaaaa"),
     with_tiles.replace("TILES", "aaaaaaaaaé"),
     "cave1-1c{rock[1..]}z",
     "cave1-1{rock[1..]}éz",

@@ -38,18 +38,22 @@ pub const whole_grid = Cave {
   }),
 }
 
-// Rock, an old skylight, or a slab with one thing under it at most.
-pub fn is_paintable(tile: Tile) -> Bool {
-  if not tile.has_roof() { return tile == Tile {} or tile == old_skylight }
-  if tile.is_pillar() { return tile.life == :nothing and tile.rubble == 0 }
-  tile.rubble == 0 or (tile.life == :nothing and 1 <= tile.rubble <= 2)
+// Rock, or a slab with one thing under it at most. The slab may have fallen, but not on a pillar.
+pub fn is_draft_tile(tile: Tile) -> Bool {
+  if tile.ground == :wall { return tile == Tile {} }
+  if tile.is_pillar() {
+    return tile.has_roof() and tile.life == :nothing and tile.rubble == 0
+  }
+
+  landed = if tile.has_fallen { tile.thickness } else { 0 }
+  tile.rubble == landed or (tile.life == :nothing and landed + 1 <= tile.rubble <= landed + 2)
 }
 
 pub fn keeps_the_limits(cave: Cave) -> Bool {
   claim if result { cave.tiles.count(tile => tile.is_pillar()) <= 10 }
 
   cave.keeps_off_the_edge()
-    and cave.tiles.all(tile => is_paintable(tile))
+    and cave.tiles.all(tile => is_draft_tile(tile))
     and cave.tiles.count(tile => tile.is_pillar()) <= most_pillars
 }
 

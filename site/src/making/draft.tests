@@ -39,6 +39,15 @@ test "a pillar keeps through a change of thickness, and gives way to any other t
   expect painted(tile_of("2P"), :floor) == tile_of("2 ")
 }
 
+test "painting over any fallen slab is like painting over an old skylight" (paint: Paint) {
+  fallen = each(
+    Tile { ..old_skylight, thickness: 3, rubble: 5 },
+    Tile { ..old_skylight, life: :fern },
+    Tile { ..old_skylight, life: :roost, thickness: 2, rubble: 2 },
+  )
+  expect is_draft_tile(fallen) and painted(fallen, paint) == painted(old_skylight, paint)
+}
+
 test "the whole grid can be dug, but for its edge" {
   draft = drafts.scribbled(1, List.filled_by(grid.spot_count, at => (at, Paint.floor)))
 
@@ -75,15 +84,19 @@ test "a name has up to 24 characters, whatever their size, and a blank one has a
   expect Draft.of(each("", "  ", "\u{a0}\u{3000}"), 1, rock)?.title() == "A nameless cave"
 }
 
-test "a cave is no draft if a slab has two things under it, or a tile is one that no brush gives" {
+test "a cave is no draft if a slab has two things under it, or no brush or fall gives a tile" {
   var odd = Cave.solid_rock()
   odd.tiles[spot(3, 1)] = each(
     Tile { ground: :pillar, life: :fern },
     Tile { ground: :cracked_pillar, rubble: 1 },
     Tile { ground: :floor, life: :roost, rubble: 2 },
     Tile { ground: :floor, rubble: 3 },
-    Tile { ..old_skylight, life: :fern },
-    Tile { ..old_skylight, rubble: 2 },
+    Tile { ..old_skylight, life: :fern, rubble: 2 },
+    Tile { ..old_skylight, rubble: 4 },
+    Tile { ..old_skylight, thickness: 2 },
+    Tile { ..old_skylight, ground: :pillar },
+    Tile { ..old_skylight, ground: :cracked_pillar, rubble: 0 },
+    Tile { has_fallen: true, rubble: 1 },
     Tile { life: :roost },
   )
   expect Draft.of("", 1, odd) is none
