@@ -3,7 +3,7 @@ import test_tabs { BrowserTab, css, open_blank_tab, open_tab, wait }
 import ./attempt { Kept }
 import ./driver { cave_name, goals, knock_out, open_cave, open_game, reload }
 import ./making/code
-import ./making/samples { charted, pillar }
+import ./making/samples { charted, pillar, struck }
 import ./rules/samples as halls { spot }
 
 with test_tabs
@@ -18,14 +18,15 @@ fn odd_code() -> Text {
   code.write(draft)
 }
 
-// First Light with five strikes, with A cracked, without B, and without its roost.
+// First Light with five strikes, with A cracked, without B, without its roost, and as it's left
+// once it has been lost or won.
 fn unplayable_codes() -> List<Text> {
   var cracked = charted(1), unpropped = charted(1), batless = charted(1)
   cracked.paint(pillar(cracked, 'A'), :cracked_pillar)
   unpropped.paint(pillar(unpropped, 'B'), :floor)
   batless.paint(batless.cave.roosts()[0], :floor)
   [code.write(charted(1)).replace("cave1-1", "cave1-5")]
-    + [cracked, unpropped, batless].map(draft => code.write(draft))
+    + [cracked, unpropped, batless, struck(1, 'A'), struck(1, 'B')].map(draft => code.write(draft))
 }
 
 fn open_link(tab: BrowserTab, text: Str) {

@@ -7,7 +7,8 @@ import ../rules/solver { can_be_won }
 import ../rules/support { is_stable }
 import ./levels { Level }
 
-// A made cave stands by itself, keeps the limits, has ferns and bats, and can be won.
+// A made cave stands by itself, keeps the limits, has ferns and bats, and can be won. It isn't over
+// before the first strike.
 pub spec fn is_as_promised(level: Level) -> Bool {
   is_stable(level.start.cave)
     and keeps_the_limits(level.start.cave)
@@ -15,6 +16,7 @@ pub spec fn is_as_promised(level: Level) -> Bool {
     and 1 <= level.start.strikes_left <= 4
     and verdict.has_life(level.start.cave)
     and can_be_won(level.start)
+    and level.start.outcome() == :playing
 }
 
 // Returns none unless the text is the code of a draft that has an answer. It may come from anyone.

@@ -29,3 +29,11 @@ pub fn crowded() -> Draft {
   for column in 3..=15 by 2 { draft.paint(spot(column, 3), :pillar) }
   draft
 }
+
+// A charted cave as play leaves it after one strike, with all of its strikes still to make.
+pub fn struck(number: levels.Number, letter: u8) -> Draft {
+  draft = charted(number)
+  var game = levels.load(number).start
+  _ = game.strike(pillar(draft, letter)) catch _ { panic("a first strike is never refused") }
+  Draft.of(draft.name, draft.strikes, game.cave) else panic("over a limit")
+}

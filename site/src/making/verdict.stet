@@ -10,19 +10,21 @@ import ./draft { Draft }
 pub type Verdict =
   | unsupported(List<Spot>)
   | lifeless
+  | all_lit
   | unwinnable
   | winnable(count: Int, shortest: List<Spot>)
 
-// A draft's game, if it stands by itself and has a fern and a roost.
+// A draft's game, if it stands by itself and has a roost, and a fern that's still to be lit.
 pub fn start_of(draft: Draft) -> Game? {
-  claim (result is not none) == (is_stable(draft.cave) and has_life(draft.cave))
+  claim (result is not none)
+    == (is_stable(draft.cave) and has_life(draft.cave) and has_dark_fern(draft.cave))
   claim if result is some(start) {
     identical(start.cave, draft.cave)
       and start.strikes == draft.strikes
       and start.strikes_left == draft.strikes
   }
 
-  if not has_life(draft.cave) { return none }
+  if not has_life(draft.cave) or not has_dark_fern(draft.cave) { return none }
   Game(draft.cave, draft.strikes) catch _ { return none }
 }
 
@@ -34,6 +36,15 @@ pub fn has_life(cave: Cave) -> Bool {
   cave.tiles.any(tile => tile.life == :fern) and cave.tiles.any(tile => tile.life == :roost)
 }
 
+// A fall can light every fern, and that cave would be over before its first strike.
+fn has_dark_fern(cave: Cave) -> Bool {
+  claim result == any spot: Spot {
+    cave.tiles[spot].life == :fern and not cave.tiles[spot].has_fallen
+  }
+
+  cave.tiles.any(tile => tile.life == :fern and not tile.has_fallen)
+}
+
 // The verdict is the first of its cases that applies.
 pub spec fn is_true_of(verdict: Verdict, draft: Draft) -> Bool {
   match verdict {
@@ -41,6 +52,7 @@ pub spec fn is_true_of(verdict: Verdict, draft: Draft) -> Bool {
       and cave.is_in_order(spots)
       and every spot: Spot { spots.has(spot) == is_unsupported(draft.cave, spot) }
     :lifeless => is_stable(draft.cave) and not has_life(draft.cave)
+    :all_lit => is_stable(draft.cave) and has_life(draft.cave) and not has_dark_fern(draft.cave)
     :unwinnable => start_of(draft) is some(start) and not can_be_won(start)
     :winnable(count, shortest) => start_of(draft) is some(start)
       and has_answers(start, count)
@@ -69,7 +81,8 @@ spec fn is_first_answer(start: Game, first: List<Spot>) -> Bool {
 fn at_a_glance(draft: Draft) -> Verdict? {
   loose = collapse.loose_spots(draft.cave)
   if not loose.is_empty() { return :unsupported(loose) }
-  if has_life(draft.cave) { none } else { :lifeless }
+  if not has_life(draft.cave) { return :lifeless }
+  if has_dark_fern(draft.cave) { none } else { :all_lit }
 }
 
 // A search's verdict stays with the draft that it's for, since that may have changed meanwhile.
@@ -103,6 +116,7 @@ pub fn Verdict.sentence(self) -> Text {
   match self {
     :unsupported(spots) => "{spots.size.with_noun("tile has", "tiles have")} no support."
     :lifeless => "It needs a fern and a roost."
+    :all_lit => "Every fern is already lit."
     :unwinnable => "It can't be won."
     :winnable(count, _) => "{count.with_noun("answer", "answers")}."
   }

@@ -1,5 +1,5 @@
 import ../rules/samples { spot }
-import ./samples as drafts { charted, crowded, pillar }
+import ./samples as drafts { charted, crowded, pillar, struck }
 
 // The verdict in words, and then any answer that it would show.
 fn said_of(draft: Draft) -> Text {
@@ -30,6 +30,15 @@ test "tiles with no support come first, and are counted" {
   }
 
   expect said_of(draft) == "1 tile has no support."
+}
+
+test "a tall heap holds roof, a woken roost spoils a draft, and a fern has to be left to light" {
+  expect said_of(struck(3, 'A')) == "1 answer. A"
+  expect said_of(struck(1, 'A')) == "It can't be won."
+  var lit = struck(1, 'B')
+  expect said_of(lit) == "Every fern is already lit." and start_of(lit) is none
+  lit.paint(lit.cave.roosts()[0], :floor)
+  expect said_of(lit) == "It needs a fern and a roost."
 }
 
 test "each order counts, and the answer that's shown is the shortest and then the first" {
