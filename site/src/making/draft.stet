@@ -2,6 +2,7 @@
 import unicode
 import ../caves/chart { old_skylight }
 import ../rules/cave { Cave, Tile }
+import ../rules/collapse
 import ../rules/grid { Spot }
 
 pub const nameless = "A nameless cave"
@@ -80,6 +81,12 @@ pub fn Draft.clear(edit self) { @cave = Cave.solid_rock() }
 
 // Takes another draft's tiles, and keeps its own name and strikes.
 pub fn Draft.take_tiles(edit self, other: Draft) { @cave = other.cave }
+
+// The draft once its loose roof has come down, and any later waves after it.
+pub fn Draft.after_fall(self) -> Draft {
+  stages = collapse.stages(@cave)
+  Draft { ..self, cave: stages[stages.size - 1] }
+}
 
 pub fn Draft.paint(edit self, spot: Spot, paint: Paint) {
   spec before = old @cave

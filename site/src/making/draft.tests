@@ -1,7 +1,9 @@
 import ../caves/levels
 import ../caves/wild
 import ../rules/samples { spot }
-import ./samples as drafts { charted, pillar }
+import ../rules/support
+import ./code
+import ./samples as drafts { charted, pillar, scribbled, struck }
 
 // The tile that a chart would write as these two characters.
 fn tile_of(text: Str) -> Tile { chart.read("##\n ##{text}").tiles[spot(3, 1)] }
@@ -49,7 +51,7 @@ test "painting over any fallen slab is like painting over an old skylight" (pain
 }
 
 test "the whole grid can be dug, but for its edge" {
-  draft = drafts.scribbled(1, List.filled_by(grid.spot_count, at => (at, Paint.floor)))
+  draft = scribbled(1, List.filled_by(grid.spot_count, at => (at, Paint.floor)))
 
   // Ten rows have 29 tiles, and the nine between them have 30.
   expect draft.cave.spots_where(tile => tile.has_roof()).size == 560
@@ -100,4 +102,51 @@ test "a cave is no draft if a slab has two things under it, or no brush or fall 
     Tile { life: :roost },
   )
   expect Draft.of("", 1, odd) is none
+}
+
+test "without any one pillar, a charted cave falls just as it does when that pillar is struck" {
+  number = each(1..=levels.count)
+  for i, at in charted(number).cave.pillars() {
+    fallen = scribbled(number, [(at, :floor)]).after_fall()
+    expect fallen == struck(number, u8(Int('A') + i)) and code.read(code.write(fallen)) == fallen
+  }
+}
+
+test "a slab lands on the old rubble under it, and its heap holds roof in the next wave" {
+  var draft = Draft.of("Hall", 3, samples.hall()) else panic("refused")
+  for (column, paint) in [
+    (21, Paint.cracked_pillar),
+    (15, :thick),
+    (15, :high_rubble),
+    (9, :fern),
+  ] {
+    draft.paint(spot(column, 5), paint)
+  }
+
+  fallen = draft.after_fall()
+  row = List.filled_by(10, i => fallen.cave.tiles[spot(7 + 2 * i, 5)])
+  expect row.map(tile => tile.rubble) == [1, 1, 1, 1, 5, 0, 0, 1, 1, 1]
+  expect row[1].life == :fern and fallen.cave.pillars() == []
+  expect fallen.name == "Hall" and fallen.strikes == 3
+}
+
+test "after any painting and falling, a draft stands, and its code and its Undo are exact" (
+  number: levels.Number,
+  rounds: [List<(Spot, Paint)>; 2],
+) {
+  var draft = charted(number)
+  for touches in rounds {
+    if draft.cave.pillars().first() is some(first) { draft.paint(first, :floor) }
+    for (at, paint) in touches {
+      draft.paint(at, paint) catch _ {}
+    }
+
+    fallen = draft.after_fall()
+    expect support.is_stable(fallen.cave) and fallen.after_fall() == fallen
+    expect code.read(code.write(fallen)) == fallen
+    var undone = copy fallen
+    undone.take_tiles(draft)
+    expect undone == draft
+    draft = fallen
+  }
 }
