@@ -230,7 +230,12 @@ dialog.help { width: min(38rem, 100vw - 2rem); max-width: none; font-size: 0.92r
 
 .particulars { display: grid; grid-template-columns: minmax(0, 1fr) 4.5rem; gap: 0.4rem }
 
-.judgment { display: flex; align-items: baseline; justify-content: space-between }
+/* This has a fixed height, so that the draft stays put as the button comes and goes in mid-stroke. */
+.ruling { display: flex; flex: none; align-items: center; height: 2rem }
+.ruling button { min-height: 0; height: 2rem; padding: 0 0.45rem; font-size: 0.8rem; white-space: nowrap }
+.ruling:has(button) .verdict { padding-right: 0.3rem; font-size: 0.95rem; line-height: 1rem }
+
+.judgment { display: flex; flex: 1; align-items: baseline; justify-content: space-between }
 .judgment p { font-size: 1.1rem; font-weight: 650 }
 .verdict { color: #ff7b87 }
 .verdict.good { color: #8fe0a4 }
@@ -349,7 +354,7 @@ dialog.help { width: min(38rem, 100vw - 2rem); max-width: none; font-size: 0.92r
 
   .making .stage { grid-area: 2 / 1; height: auto }
   .brushes { grid-area: 2 / 2; grid-template-columns: 1fr 1fr; align-content: space-evenly; padding: 0.2rem }
-  .bench > :is(.judgment, .remarks, .row, .particulars) { grid-column: 1 / -1; padding-inline: 0.6rem }
+  .bench > :is(.ruling, .remarks, .row, .particulars) { grid-column: 1 / -1; padding-inline: 0.6rem }
 }
 
 /* Upright, and from 360 pixels wide, a survey takes four lines at most. */

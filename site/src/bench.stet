@@ -13,7 +13,15 @@ import ./wording
 
 pub view Bench() {
   <aside class="bench">
-    <Verdict/>
+    <div class="ruling">
+      <Verdict/>
+      // If the button goes while it has the focus, that falls to this element, which hands it on.
+      <div tabindex="-1" on.focus={Window.focus("draft")}>
+        if maker.has_loose_roof {
+          <button on.click={maker.let_roof_fall()}>"Let them fall"</button>
+        }
+      </div>
+    </div>
     <div class="remarks" aria-live="polite">
       <p class="refusal">{maker.refusal}</p>
       if maker.is_unsaved { <p class="unsaved">"The draft couldn't be saved."</p> }

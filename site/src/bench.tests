@@ -1,8 +1,9 @@
 import test_tabs { BrowserTab, css, open_tab, wait }
+import ./caves/levels
 import ./driver { cave_name, goals, knock_out, make_from, open_cave, open_game, open_maker, paint }
 import ./driver { reload, remark, saved_draft, shown_answer, verdict }
 import ./layout
-import ./making/samples { charted, crowded, pillar }
+import ./making/samples { charted, crowded, held_by_b, opened_by_hand, pillar, scribbled, struck }
 import ./rules/grid { Spot }
 import ./rules/samples as halls { spot }
 import ./rules/cave
@@ -155,6 +156,17 @@ test "later painting changes no attempt, and a link changes no draft" {
   expect saved_draft(tab)?.cave == cave.Cave.solid_rock() and tab.value("Name") == "The Prop"
 }
 
+// Copies the draft's link, and opens it in another browser.
+fn send_link(tab: BrowserTab) -> BrowserTab {
+  tab.click("Copy link")
+  wait(100ms)
+  address = tab.copied() else panic("nothing was copied")
+  friend = open_tab("/#{address.cut('#').1 else ""}", browser: "friend")
+  friend.set_frame_rate(5)
+  wait(400ms)
+  friend
+}
+
 test "a copied link opens just that cave in another browser, even if nothing can be saved" {
   set_time_limit(120s)
   name = "Pele & <b>Hiʻiaka</b> #1"
@@ -177,4 +189,137 @@ test "a copied link opens just that cave in another browser, even if nothing can
   expect cave_name(friend) == name and goals(friend) == ["0/2", "1/1", "3"]
   open_maker(friend)
   expect saved_draft(friend) == draft.Draft.of(name, 3, charted(2).cave)
+}
+
+const fall = "Let them fall"
+
+// Opens the maker on a charted cave, paints bare floor on a pillar, and lets the roof fall.
+fn fall_without(number: levels.Number, letter: u8) -> BrowserTab {
+  tab = make_from(charted(number).name)
+  paint(tab, "Bare floor", [pillar(charted(number), letter)])
+  tab.click(fall)
+  tab
+}
+
+test "the marked tiles can be let fall, and one Undo puts them back" {
+  set_time_limit(120s)
+  tab = make_from("A Shared Load")
+  b = pillar(charted(2), 'B')
+  expect verdict(tab) == "2 answers." and not tab.is_visible(fall)
+  paint(tab, "Bare floor", [b])
+  expect verdict(tab) == "10 tiles have no support." and marked_near(tab, b) == held_by_b()
+  tab.click(fall)
+  expect saved_draft(tab) == opened_by_hand() and not tab.is_visible(fall)
+  expect verdict(tab) == "3 answers." and shown_answer(tab) == "A" and not tab.is_visible(fall)
+  expect tab.value("Name") == "A Shared Load" and tab.value("Strikes") == "2"
+  expect marked_near(tab, b) == []
+  for (at, text) in [
+    (b, "A skylight over rubble 1 high, which is too low to hold roof."),
+    (pillar(charted(2), 'D'), "Roof 1 thick, resting on pillar C."),
+  ] {
+    driver.point_at_draft(tab, at)
+    expect remark(tab) == text
+  }
+
+  tab.click("Undo")
+  expect verdict(tab) == "10 tiles have no support." and marked_near(tab, b) == held_by_b()
+  expect saved_draft(tab) == scribbled(2, [(b, :floor)]) and tab.is_visible(fall)
+  tab.click("Undo")
+  expect verdict(tab) == "2 answers." and saved_draft(tab) == charted(2)
+}
+
+test "a cracked pillar snaps in the fall, and comes back with all fourteen slabs" {
+  tab = make_from("A Shared Load")
+  (b, c) = (pillar(charted(2), 'B'), pillar(charted(2), 'C'))
+  paint(tab, "Cracked pillar", [c])
+  paint(tab, "Bare floor", [b])
+  expect verdict(tab) == "10 tiles have no support."
+  tab.click(fall)
+  fallen = saved_draft(tab) else panic("there's no draft")
+  change = collapse.change_between(charted(2).cave, fallen.cave)
+  expect change.fallen.size == 14 and change.snapped == [b, c] and fallen.cave.pillars().size == 2
+  expect verdict(tab) == "1 answer." and shown_answer(tab) == "A"
+  tab.click("Undo")
+  expect saved_draft(tab) == scribbled(2, [(c, :cracked_pillar), (b, :floor)])
+}
+
+test "painting goes on after a fall, and still makes nothing fall" {
+  tab = fall_without(2, 'B')
+  b = pillar(charted(2), 'B')
+  paint(tab, "Bare floor", [b])
+  expect verdict(tab) == "1 tile has no support." and tab.is_visible(fall)
+  paint(tab, "Pillar", [b])
+  expect verdict(tab) == "2 answers." and shown_answer(tab) == "A, B"
+}
+
+test "the Undo of a fall keeps a later name and strikes, as that of a stroke does" {
+  tab = fall_without(2, 'B')
+  tab.type("Name", "Mine")
+  tab.type("Strikes", "4")
+  tab.click("Undo")
+  before = scribbled(2, [(pillar(charted(2), 'B'), :floor)])
+  expect saved_draft(tab) == draft.Draft.of("Mine", 4, before.cave)
+}
+
+test "a fall outlasts a reload, and leaves the attempt alone" {
+  set_time_limit(120s)
+  tab = open_cave("The Cathedral")
+  knock_out(tab, "A")
+  open_maker(tab)
+  paint(tab, "Bare floor", [pillar(charted(12), 'B')])
+  expect verdict(tab) == "3 tiles have no support."
+  tab.click(fall)
+  expect verdict(tab) == "1 answer." and shown_answer(tab) == "A, B, F, D"
+  left = saved_draft(tab) else panic("there's no draft")
+  cracked = left.cave.spots_where(tile => tile.ground == :cracked_pillar)
+  expect left.cave.pillars().size == 9
+  expect cracked.map(at => left.cave.letter_of(at)) == ["E", "G", "I"]
+  reload(tab)
+  expect cave_name(tab) == "The Cathedral" and goals(tab) == ["3/5", "3/3", "3"]
+  open_maker(tab)
+  expect saved_draft(tab) == left and verdict(tab) == "1 answer."
+}
+
+test "a fall that spoils the cave, wakes its roost or lights all its ferns leaves nothing to play" {
+  (number, letter, before, after) = each(
+    (6, u8('A'), "1 tile has no support.", "It can't be won."),
+    (1, 'A', "6 tiles have no support.", "It can't be won."),
+    (1, 'B', "12 tiles have no support.", "Every fern is already lit."),
+  )
+  tab = fall_without(number, letter)
+  expect verdict(tab) == after and offers(tab) == [] and not tab.is_visible(fall)
+  expect saved_draft(tab) == struck(number, letter)
+  tab.click("Undo")
+  expect verdict(tab) == before
+}
+
+test "a fallen cave is played with its skylights open, and so is its link" {
+  set_time_limit(120s)
+  tab = fall_without(2, 'B')
+  expect verdict(tab) == "3 answers."
+  friend = send_link(tab)
+  tab.click("Play it")
+  for it in [tab, friend] {
+    expect driver.fallen_tiles(it, charted(2).cave) == held_by_b()
+    expect goals(it) == ["0/2", "1/1", "2"]
+    knock_out(it, "A")
+    expect it.is_visible("Daylight!") and goals(it) == ["2/2", "1/1", "1"]
+  }
+}
+
+test "a tall heap and a lit fern outlast a link, a reload and a Copy" {
+  set_time_limit(120s)
+  tab = fall_without(3, 'A')
+  expect verdict(tab) == "1 answer." and shown_answer(tab) == "A"
+  driver.point_at_draft(tab, spot(21, 5))
+  expect remark(tab) == "A skylight over a heap 3 high, which is tall enough to hold roof."
+  expect driver.is_sunlit(driver.color_of(tab, draft.whole_grid, 19, 5))
+
+  friend = send_link(tab)
+  reload(friend)
+  expect goals(friend) == ["1/2", "2/2", "2"]
+  knock_out(friend, "A")
+  expect friend.is_visible("Daylight!")
+  open_maker(friend)
+  expect saved_draft(friend) == struck(3, 'A')
 }

@@ -73,7 +73,7 @@ test "the arrows cross solid rock as the screen shows it, and stop at the edge" 
 test "Help explains the maker, and lists only the keys that work there" {
   tab = make_from("First Light")
   tab.press("?")
-  expect tab.is_visible("Making a cave")
+  expect tab.is_visible("Making a cave") and tab.has_text(css(".help"), "“Let them fall”")
   expect tab.texts(css(".shortcuts dt")) == ["Undo", "Caves", "Sound on or off", "Help"]
 }
 

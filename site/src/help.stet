@@ -42,6 +42,10 @@ pub view Help(on.close, children: view()) {
       "painting. Nothing falls while you paint, and Undo takes back a stroke, a Copy or a Clear."
     </p>
     <p>
+      "Roof with no support is marked in red. “Let them fall” brings it down at once, with all that "
+      "would follow in play, so it can light a fern or wake a roost. One Undo puts it all back."
+    </p>
+    <p>
       "A cave can have ten pillars and four strikes. It has to stand by itself, and have a fern, a "
       "roost and an answer. Then you can play it, or copy a link that holds all of it for a friend."
     </p>

@@ -35,6 +35,7 @@ var wants_answer = false
 
 // There's no verdict while a search runs.
 pub live verdict = verdicts.known(@draft, @searched)
+pub live has_loose_roof = @verdict is some(:unsupported(_))
 pub live has_answer = @verdict is some(:winnable(_, _))
 
 pub live answer = if @wants_answer and @verdict is some(:winnable(_, shortest)) {
@@ -128,6 +129,8 @@ pub fn clear() {
   next.clear()
   take_step(:tiles(@draft), next)
 }
+
+pub fn let_roof_fall() { take_step(:tiles(@draft), @draft.after_fall()) }
 
 fn take_step(take step: Step, next: Draft) {
   if next == @draft { return }

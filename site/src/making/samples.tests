@@ -37,3 +37,12 @@ pub fn struck(number: levels.Number, letter: u8) -> Draft {
   _ = game.strike(pillar(draft, letter)) catch _ { panic("a first strike is never refused") }
   Draft.of(draft.name, draft.strikes, game.cave) else panic("over a limit")
 }
+
+// The ten tiles of A Shared Load that only pillar B holds, in reading order.
+pub fn held_by_b() -> List<Spot> {
+  [(16, 6), (18, 6), (15, 7), (17, 7), (14, 8), (16, 8), (18, 8), (15, 9), (17, 9), (16, 10)]
+    .map(((column, row)) => spot(column, row))
+}
+
+// A Shared Load with those ten painted as skylights, as it had to be done by hand.
+pub fn opened_by_hand() -> Draft { scribbled(2, held_by_b().map(at => (at, Paint.skylight))) }
