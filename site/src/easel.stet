@@ -43,7 +43,8 @@ fn press_key(event: KeyEvent) {
     viewport = viewport_of(document.element("canvas#draft"))
     maker.nudge(arrow, fit(viewport.width, viewport.height).is_turned)
   } else if event.key is "Enter" | " " {
-    if maker.spot is some(spot) {
+    // A key that's held on "Let them fall" goes on repeating here.
+    if not event.repeat and maker.spot is some(spot) {
       maker.begin_stroke()
       maker.extend_stroke([spot])
     }

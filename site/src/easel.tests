@@ -1,9 +1,11 @@
+import json
 import test_tabs { BrowserTab, TestColor, css, wait }
 import ./driver { draft_pixel, is_on_screen, make_from, open_game, open_on_touch_screen }
 import ./driver { remark, saved_draft, verdict }
 import ./rules/grid { Spot }
-import ./making/samples { scribbled }
+import ./making/samples { charted, opened_by_hand, pillar, scribbled }
 import ./rules/samples as halls { spot }
+import ./making/code
 
 with test_tabs
 
@@ -58,6 +60,35 @@ test "a cave can be made, played and won by keyboard alone" {
   expect tab.is_focused(css("#draft"))
   tab.press("z")
   expect saved_draft(tab) == scribbled(3, [(spot(21, 5), :medium)])
+}
+
+test "the roof is let fall by keyboard alone, and an Enter that's held doesn't go on to paint" {
+  set_time_limit(120s)
+  tab = open_game()
+  for choice in ["A Shared Load", "Make a cave"] {
+    tab.press("c")
+    choose(tab, choice)
+  }
+
+  box = tab.bounding_box(css("canvas"))
+  press_each(tab, "left left left down")
+  expect remark(tab) == "Roof 1 thick, resting on pillar B."
+  press_each(tab, "enter tab")
+  expect verdict(tab) == "10 tiles have no support." and tab.is_focused("Let them fall")
+  expect tab.bounding_box(css("canvas")) == box
+  tab.key_down("enter")
+  tab.key_repeat("enter")
+  tab.key_up("enter")
+  expect saved_draft(tab) == opened_by_hand() and tab.is_focused(css("#draft"))
+  expect verdict(tab) == "3 answers." and tab.bounding_box(css("canvas")) == box
+  choose(tab, "Show answer")
+  expect tab.texts(css(".answer")) == ["A"]
+
+  // Undo can take the button away too.
+  tab.press("z")
+  tab_to(tab, "Let them fall")
+  tab.press("z")
+  expect saved_draft(tab) == charted(2) and tab.is_focused(css("#draft"))
 }
 
 test "the arrows cross solid rock as the screen shows it, and stop at the edge" {
@@ -115,8 +146,8 @@ test "random clicking in the maker doesn't break the page" {
   make_from("The Prop").run_random_steps(60)
 }
 
-fn make_by_touch(width: Int, height: Int) -> BrowserTab {
-  tab = open_on_touch_screen("The Prop", width, height)
+fn make_by_touch(width: Int, height: Int, from: Str = "The Prop") -> BrowserTab {
+  tab = open_on_touch_screen(from, width, height)
   tab.tap("Caves")
   tab.tap("Make a cave")
   wait(400ms)
@@ -170,6 +201,43 @@ test "on a phone, a cave is made and won by touch, with the draft, brush and ver
   expect tab.is_visible("Daylight!")
   tab.tap("Caves")
   expect tab.count(css(".caves button")) == 12 and tab.count(css(".finished")) == 0
+}
+
+test "on a phone, the roof is let fall by touch, and the draft keeps its place throughout" {
+  set_time_limit(120s)
+  (width, height) = each((360, 640), (800, 380))
+  tab = make_by_touch(width, height, from: "A Shared Load")
+  box = tab.bounding_box(css("canvas"))
+  expect verdict(tab) == "2 answers." and not tab.is_visible("Let them fall")
+
+  // The offer comes while the finger is still down.
+  touch(tab, pillar(charted(2), 'B'))
+  expect verdict(tab) == "10 tiles have no support." and tab.bounding_box(css("canvas")) == box
+  tab.finger_up()
+  expect_all_in_sight(tab, width, height)
+  expect is_on_screen(tab, "Let them fall", width, height)
+  tab.tap("Let them fall")
+  expect saved_draft(tab) == opened_by_hand() and tab.bounding_box(css("canvas")) == box
+  expect verdict(tab) == "3 answers." and not tab.is_visible("Let them fall")
+  tab.tap("Show answer")
+  expect tab.texts(css(".answer")) == ["A"] and tab.bounding_box(css("canvas")) == box
+}
+
+test "the longest verdict fits beside the offer, and moves neither the draft nor the brushes" {
+  set_time_limit(120s)
+  (width, height) = each((320, 568), (360, 640), (800, 380), (1280, 800))
+  tab = make_by_touch(width, height)
+  parts = [css("canvas"), css(".brushes")]
+  boxes = parts.map(part => tab.bounding_box(part))
+  dug = scribbled(3, List.filled_by(grid.spot_count, at => (at, draft.Paint.floor)))
+  tab.store(:local, "skylights-draft", json.encode(code.write(dug)))
+
+  // Eight rows of 25 and seven of 26 are three steps or more from the edge.
+  expect verdict(tab) == "382 tiles have no support."
+  (words, button) = (tab.bounding_box(css(".verdict")), tab.bounding_box("Let them fall"))
+  expect words.x + words.width <= button.x and words.height <= button.height
+  expect is_on_screen(tab, "Let them fall", width, height)
+  expect parts.map(part => tab.bounding_box(part)) == boxes
 }
 
 // The last two screens are too low for the whole maker, so there's something to scroll.
