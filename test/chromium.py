@@ -185,6 +185,10 @@ class FirstLight(BrowserTest):
         self.assertEqual(self.browser.strikes_left(), "1")
 
 
+def letters_of(tiles):
+    return "".join(tiles.get((2 * spot % 63, 2 * spot // 63), "a") for spot in range(662))
+
+
 def largest_code():
     """Four strikes and ten pillars, in a grid that's all dug but for the rock that has to hold it.
     Each of the last four pillars has a fern beside it, so a search finds its answers late."""
@@ -194,8 +198,7 @@ def largest_code():
     tiles = {(column, row): "c" for row in range(1, 20) for column in range(2, 61)}
     tiles |= {it: "a" for it in rock} | {it: "f" for it in pillars} | {(3, 1): "o"}
     tiles |= {(column - 2, row): "l" for column, row in pillars[6:]}
-    letters = [tiles.get((2 * spot % 63, 2 * spot // 63), "a") for spot in range(662)]
-    return "cave1-4" + "".join(letters) + ("🦇" * 24).encode().hex() + "z"
+    return "cave1-4" + letters_of(tiles) + ("🦇" * 24).encode().hex() + "z"
 
 
 class Maker(BrowserTest):
@@ -239,6 +242,27 @@ class Maker(BrowserTest):
         """)
         self.assertEqual(verdict, "401 answers.")
         self.assertLess(milliseconds, 5000)
+
+    def test_the_whole_grid_falls_in_two_waves_and_one_undo_puts_it_back(self):
+        # Slabs 2 thick, over ten cracked pillars, and a fern and a roost that the wall holds.
+        tiles = {(column, row): "d" for row in range(1, 20) for column in range(2, 61)}
+        tiles |= {(column, row): "j" for row in (6, 14) for column in range(10, 60, 10)}
+        tiles |= {(3, 1): "l", (5, 1): "o"}
+        code = f"cave1-4{letters_of(tiles)}z"
+        self.browser.open_game(f"localStorage['skylights-draft'] = '{json.dumps(code)}'")
+        self.open_maker()
+        fall = self.browser.run("""
+          const saved = () => JSON.parse(localStorage["skylights-draft"])
+          const began = performance.now()
+          choose("Let them fall")
+          const said = await verdict(), milliseconds = performance.now() - began, fallen = saved()
+          press("Undo")
+          await drawn()
+          return { said, milliseconds, fallen, undone: saved() }
+        """)
+        self.assertEqual((fall["fallen"].count("D"), fall["fallen"].count("j")), (382, 0))
+        self.assertEqual((fall["said"], fall["undone"]), ("It can't be won.", code))
+        self.assertLess(fall["milliseconds"], 5000)
 
     def test_offline_there_is_still_a_verdict(self):
         self.browser.open_game()
