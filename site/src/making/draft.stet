@@ -1,9 +1,12 @@
 // A cave that's being made. It keeps the maker's limits, but needn't stand or have an answer.
 import unicode
 import ../caves/chart { old_skylight }
-import ../rules/cave { Cave, Tile }
-import ../rules/collapse
+import ../rules/cave { Cave, Tile, span }
+import ../rules/collapse { is_later, is_wave }
+import ../rules/game { Game, lacks_only }
 import ../rules/grid { Spot }
+import ../rules/solver { after_strike }
+import ../rules/support { is_stable }
 
 pub const nameless = "A nameless cave"
 pub const longest_name = 24
@@ -80,12 +83,75 @@ pub fn Draft.title(self) -> Text {
 pub fn Draft.clear(edit self) { @cave = Cave.solid_rock() }
 
 // Takes another draft's tiles, and keeps its own name and strikes.
-pub fn Draft.take_tiles(edit self, other: Draft) { @cave = other.cave }
+pub fn Draft.take_tiles(edit self, other: Draft) {
+  claim @cave == other.cave and @name == old @name and @strikes == old @strikes
+
+  @cave = other.cave
+}
 
 // The draft once its loose roof has come down, and any later waves after it.
 pub fn Draft.after_fall(self) -> Draft {
+  claim result.name == @name and result.strikes == @strikes
+  claim any stages: [Cave] { is_collapse(@cave, stages, result.cave) }
+
+  // Nothing is left hanging, and no rock, fern or roost is lost.
+  claim is_stable(result.cave) and is_later(@cave, result.cave)
+
   stages = collapse.stages(@cave)
+  proof waves_keep_the_limits(stages, stages.size - 1)
   Draft { ..self, cave: stages[stages.size - 1] }
+}
+
+// The stages go from one cave to the other by the waves of play, and none of those is empty.
+spec fn is_collapse(before: Cave, stages: [Cave], after: Cave) -> Bool {
+  stages.size >= 1
+    and stages[0] == before
+    and (every i in 1..stages.size {
+      is_wave(stages[i - 1], stages[i]) and not is_stable(stages[i - 1])
+    })
+    and stages[stages.size - 1] == after
+}
+
+proof fn waves_keep_the_limits(stages: [Cave], last: Size) {
+  require last < stages.size and keeps_the_limits(stages[0])
+  require every i in 1..stages.size { is_wave(stages[i - 1], stages[i]) }
+  claim keeps_the_limits(stages[last])
+  decreases last
+
+  if last > 0 {
+    waves_keep_the_limits(stages, last - 1)
+    a_wave_keeps_the_limits(stages[last - 1], stages[last])
+  }
+}
+
+proof fn a_wave_keeps_the_limits(before: Cave, after: Cave) {
+  require keeps_the_limits(before) and is_wave(before, after)
+  claim keeps_the_limits(after)
+
+  // A pillar holds its own slab, so no slab lands on one.
+  prove every spot: Spot { is_draft_tile(after.tiles[spot]) } by {
+    if before.tiles[spot].is_pillar() { support.one_path_is_enough(before, spot, [spot], span) }
+  }
+
+  no_pillar_is_gained(before.tiles, after.tiles)
+}
+
+proof fn no_pillar_is_gained(before: [Tile], after: [Tile]) {
+  require before.size == after.size
+  require every i, tile in after {
+    if tile.is_pillar() { before[i].is_pillar() }
+  }
+
+  claim after.count(tile => tile.is_pillar()) <= before.count(tile => tile.is_pillar())
+
+  if before.size > 0 { no_pillar_is_gained(before[1..], after[1..]) }
+}
+
+// What a maker counts on: a draft that lacks a game's pillar falls to the very cave that striking
+// it would leave.
+pub proof fn falls_as_in_play(draft: Draft, game: Game, pillar: Spot) {
+  require lacks_only(game.cave, draft.cave, pillar)
+  claim if after_strike(game, pillar) is some(next) { draft.after_fall().cave == next.cave }
 }
 
 pub fn Draft.paint(edit self, spot: Spot, paint: Paint) {

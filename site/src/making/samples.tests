@@ -40,8 +40,9 @@ pub fn struck(number: levels.Number, letter: u8) -> Draft {
 
 // The ten tiles of A Shared Load that only pillar B holds, in reading order.
 pub fn held_by_b() -> List<Spot> {
-  [(16, 6), (18, 6), (15, 7), (17, 7), (14, 8), (16, 8), (18, 8), (15, 9), (17, 9), (16, 10)]
-    .map(((column, row)) => spot(column, row))
+  [(16, 6), (18, 6), (15, 7), (17, 7), (14, 8), (16, 8), (18, 8), (15, 9), (17, 9), (16, 10)].map(
+    ((column, row)) => spot(column, row)
+  )
 }
 
 // A Shared Load with those ten painted as skylights, as it had to be done by hand.
