@@ -172,6 +172,11 @@ caves/wild.stet, caves/made.stet, making/ and app.stet.
 
 - A draft always keeps the limits, and has rock at its edge. Painting a tile changes no other, and
   is refused just at the edge or for an eleventh pillar. What each brush paints is only tested.
+- A draft's fall goes by the waves of play until every standing tile has a support, and keeps the
+  name and the strikes. If the draft is a game's cave without one pillar, it falls to the very cave
+  that striking that pillar leaves.
+- Taking back an earlier draft's tiles gives every one of them, and changes neither the name nor the
+  strikes. That Undo asks for the draft from just before the fall is only tested.
 - Any verdict that the page is given is true of the draft that it's given with, however old the last
   search is. The unsupported tiles and the count of answers are exact, and the answer to show is the
   shortest, and the first in reading order in a tie.
@@ -180,8 +185,9 @@ caves/wild.stet, caves/made.stet, making/ and app.stet.
 - A draft's code can be played exactly when its verdict is that it has answers, and then plays as
   that very cave, with its name and strikes.
 - In every attempt at a made cave, whether from the maker, a link or a save, the cave stands by
-  itself, keeps the limits, has a fern and a roost, and can be won from its start. It has no charted
-  cave's number. That only a cave with a number is ever marked finished is only tested.
+  itself, keeps the limits, has a fern and a roost, and can be won from its start. It isn't over
+  before the first strike, and has no charted cave's number. That only a cave with a number is ever
+  marked finished is only tested.
 - Pointing at a draft's roof finds a real path to a support, exactly when there is one.
 
 **What the page is given to show**
@@ -199,8 +205,8 @@ caves/wild.stet, caves/made.stet, making/ and app.stet.
   page asks for a strike or a hint, and when it saves an attempt or reads one back. So is the
   maker's Undo, and getting a code into a link and out of the page's address.
 - The claims share a few short definitions with the code: a support, roof and the three limits of
-  rules 1, 3 and 4, a tile's place and distance in grid.stet, and which tiles can be painted. Worked
-  examples test those, and distance is compared with a walk over the grid.
+  rules 1, 3 and 4, a tile's place and distance in grid.stet, and which tiles a draft can have.
+  Worked examples test those, and distance is compared with a walk over the grid.
 - They're about calls that return, and don't rule out a panic or say how long a search takes.
 
 ## What's only tested
@@ -225,7 +231,10 @@ caves/wild.stet, caves/made.stet, making/ and app.stet.
 - The maker, by mouse, keys and touch: its words and marks, Undo, two tabs, a full store, and that
   it leaves the attempt alone. At 360x640 and 800x380, the draft, the brushes and the verdict are in
   sight together. Every charted cave, and the wild ones that were tried, can be copied to a draft.
-- Links that are opened, pasted into an open tab, or refused. One code is written out in a test, so
+- "Let them fall", by mouse, keys and touch: when it's offered, its Undo, and that a tall heap and a
+  lit fern outlast a link. At 360x640 and 800x380 it's in sight with the rest, and the draft stays
+  put as it comes and goes. An Enter that's held on it doesn't go on to paint.
+- Links that are opened, pasted into an open tab, or refused. Two codes are written out in tests, so
   that a link that has been sent goes on meaning the same cave.
 - With reduced motion the canvas keeps still, and shows each wave as it ends up.
 
@@ -233,9 +242,9 @@ A page test has no pen, can't listen or block storage, and doesn't control a sli
 test/chromium.py plays the built site in Chromium. It checks that a pen's first tap only looks, that
 Mute closes the audio of a crash that's on its way, that nothing slides in with reduced motion, and
 that play goes on with storage blocked. For the maker, it checks that the page goes on drawing while
-the largest cave is searched, that 401 answers are counted within five seconds, that there's a
-verdict offline, and that a link is shown when it can't be copied. That sound comes out was measured
-by hand, but nobody has listened to it.
+the largest cave is searched, that 401 answers are counted within five seconds, that the whole grid
+can fall and be put back, that there's a verdict offline, and that a link is shown when it can't be
+copied. That sound comes out was measured by hand, but nobody has listened to it.
 
 ## The code
 
