@@ -16,7 +16,7 @@ pub view Bench() {
     <div class="ruling">
       <Verdict/>
       // If the button goes while it has the focus, that falls to this element, which hands it on.
-      <div tabindex="-1" on.focus={Window.focus("draft")}>
+      <div tabindex="-1" on.focus={document.element("canvas#draft").focus(prevent_scroll: true)}>
         if maker.has_loose_roof {
           <button on.click={maker.let_roof_fall()}>"Let them fall"</button>
         }

@@ -223,6 +223,17 @@ test "on a phone, the roof is let fall by touch, and the draft keeps its place t
   expect tab.texts(css(".answer")) == ["A"] and tab.bounding_box(css("canvas")) == box
 }
 
+test "on a screen that's too low for the maker, a fall doesn't scroll back to the draft" {
+  tab = make_by_touch(320, 480, from: "A Shared Load")
+  touch(tab, pillar(charted(2), 'B'))
+  tab.finger_up()
+  tab.scroll_by(css("html"), 0, 200)
+  box = tab.bounding_box(css("canvas"))
+  expect box.y < 0.0
+  tab.tap("Let them fall")
+  expect verdict(tab) == "3 answers." and tab.bounding_box(css("canvas")) == box
+}
+
 test "the longest verdict fits beside the offer, and moves neither the draft nor the brushes" {
   set_time_limit(120s)
   (width, height) = each((320, 568), (360, 640), (800, 380), (1280, 800))
