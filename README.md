@@ -121,9 +121,10 @@ Two things must always hold:
 
 ## What's proved
 
-These hold for every cave that a game accepts, which is just those that stand by themselves and have
-only rock at the grid's edge. The claims are in rules/, attempt.stet, scene.stet, survey.stet,
-caves/wild.stet, caves/made.stet, making/ and app.stet.
+These hold for every cave that stands by itself and has only rock at the grid's edge. No other can
+be played. Those about drafts hold for every draft, even one with loose roof. A path to a support is
+always one of two steps at most, as in rule 1. The claims are in rules/, attempt.stet, scene.stet,
+survey.stet, caves/wild.stet, caves/made.stet, making/ and app.stet.
 
 **The roof**
 
@@ -133,16 +134,15 @@ caves/wild.stet, caves/made.stet, making/ and app.stet.
   whole attempt. Fallen roof stays down.
 - A collapse always ends, none of its waves is empty, and then every standing tile has a support.
 - A wall or a tall heap is never lost in a wave, and nor is the roof that touches it.
-- The tiles that are picked to be darker are exactly those with a path to a wall, and no strike or
-  list of strikes brings one down.
-- Inspection finds a real path for every standing tile. It's a shortest one, of two steps at most.
-- The steps from a roof tile lead to exactly the tiles that touch it, so no path wraps round the
-  grid.
+- The darker tiles are exactly those with a path to a wall, and no strikes ever bring one down.
+- Inspection finds a real path for every standing tile, and it's a shortest one.
+- A path can step to any tile that touches the last, and to no other, so none wraps round the grid.
 
 **An attempt**
 
-- A strike removes only the chosen pillar, and uses one strike. It's refused, with nothing changed,
-  just when there's no pillar there or the attempt is over.
+- A strike removes the chosen pillar and uses one strike. Any other change comes from the waves that
+  follow. It's refused, with nothing changed, just when there's no pillar there or the attempt is
+  over.
 - The bats are awake exactly when a roost's roof is down. Otherwise the attempt is won exactly when
   every fern's roof is down, and failing that, it ends exactly when no strikes are left.
 - An attempt is always at the position that its list of strikes leads to, from the start of a
@@ -153,15 +153,15 @@ caves/wild.stet, caves/made.stet, making/ and app.stet.
 
 - The text that's saved for an attempt gives back the very same attempt, or none if it was won.
   That's within one version of the game. That later versions make the same caves is only tested.
-- Whatever has been stored, what comes back has that cave and all of those strikes, and the rules
-  allowed each of them. Otherwise nothing comes back.
+- A saved attempt comes back whole or not at all, even if it was tampered with. It never comes back
+  with a strike that the rules refuse.
 - A cave is marked finished only in answer to a strike that has just been made, so never by coming
   back. That the strike was a winning one is only tested.
 
 **Hints and wild caves**
 
-- After the strike that a hint names, the bats are still asleep and the cave can still be won. Until
-  the cave is won, there's no pillar to name exactly when no list of strikes wins.
+- After the strike that a hint names, the bats are still asleep and the cave can still be won. A
+  hint finds no strike only when there's really no way left to win.
 - The solver's answer wins, and none is shorter. Its list of all the answers is exact, and has each
   once.
 - Every wild cave that's offered keeps rule 9, and has a roost and at least two ferns. Each
@@ -175,19 +175,19 @@ caves/wild.stet, caves/made.stet, making/ and app.stet.
 - A draft's fall goes by the waves of play until every standing tile has a support, and keeps the
   name and the strikes. If the draft is a game's cave without one pillar, it falls to the very cave
   that striking that pillar leaves.
-- Taking back an earlier draft's tiles gives every one of them, and changes neither the name nor the
-  strikes. That Undo asks for the draft from just before the fall is only tested.
-- Any verdict that the page is given is true of the draft that it's given with, however old the last
-  search is. The unsupported tiles and the count of answers are exact, and the answer to show is the
-  shortest, and the first in reading order in a tie.
+- That one Undo takes back a fall is only tested. What's proved is its last step: putting earlier
+  tiles back restores them all, and leaves the name and the strikes alone.
+- A verdict is true of the draft as it is now, even if that changed during a search. The unsupported
+  tiles and the count of answers are exact. The answer to show is the shortest, and alphabetically
+  first in a tie.
 - A draft's code, which is what a link holds after its `#`, is under 900 characters. It gives back
   every tile, the name and the strikes, and no code that's cut short gives any draft.
 - A draft's code can be played exactly when its verdict is that it has answers, and then plays as
-  that very cave, with its name and strikes.
-- In every attempt at a made cave, whether from the maker, a link or a save, the cave stands by
-  itself, keeps the limits, has a fern and a roost, and can be won from its start. It isn't over
-  before the first strike, and has no charted cave's number. That only a cave with a number is ever
-  marked finished is only tested.
+  that very cave, with its strikes. That it plays under its own name, or as "A nameless cave" if
+  that's blank, is only tested.
+- Every made cave that's played, whether from the maker, a link or a save, stands by itself, keeps
+  the limits, has a fern and a roost, and can be won from its start. It isn't over before the first
+  strike. It has no charted cave's number, but that winning it finishes none is only tested.
 - Pointing at a draft's roof finds a real path to a support, exactly when there is one.
 
 **What the page is given to show**
@@ -196,14 +196,18 @@ caves/wild.stet, caves/made.stet, making/ and app.stet.
   first wave would drop, and the pillars that it would snap.
 - A strike has one scene for the blow and one for each wave, in order, ending at the game's cave.
   Each lists exactly what has just fallen, piled up or snapped, and the tiles that fall next.
-- A report's lists have each fallen tile and each new tall heap once, and nothing else.
-- The lists that the goals count have each fern and each roost once, and nothing else.
+- A strike's report counts each fallen tile and each new tall heap once, and nothing else.
+- The goals' totals count each fern and each roost once, and nothing else. How many of them show as
+  lit or dark is only tested.
 
 **Where the proofs stop**
 
-- They end at those values. Turning them into words and pictures is only tested, and so is when the
-  page asks for a strike or a hint, and when it saves an attempt or reads one back. So is the
-  maker's Undo, and getting a code into a link and out of the page's address.
+- They cover what's worked out, and not the page round it. These are only tested:
+  - the words and pictures, including each pillar's letter
+  - which tile a click, tap, drag or arrow picks, and what each button and key does, including "Let
+    them fall" and Undo
+  - saving an attempt or the draft in the browser, and reading it back
+  - getting a code into a link, and out of the page's address
 - The claims share a few short definitions with the code: a support, roof and the three limits of
   rules 1, 3 and 4, a tile's place and distance in grid.stet, and which tiles a draft can have.
   Worked examples test those, and distance is compared with a walk over the grid.
