@@ -39,3 +39,70 @@ Each of these was seen, and could be what's wanted. Those that lose the most wor
    Undo, and the new name is lost.
 6. **Should a full name refuse more typing?** With 24 characters, each one that's typed at the start
    drops one from the end, which a phone's field is too narrow to show.
+
+## 2027-01-09, again, at a2f05bc
+
+**Four bugs were found,** all in the canvas and the pointer. None loses saved work, and no rule of
+the roof was seen to fail. The built site was tried in Chromium alone, where the last review hadn't.
+
+- **Play in the twelve charted caves,** by mouse and by emulated touch, with Undo and a turned
+  screen. 96 random strikes, with their forecasts, reports, goals and endings, and 768 surveys
+  agreed with a separate model of the rules.
+- **The canvas:** page zoom, fractional pixel ratios, nearly square windows, a lost graphics
+  context, forced colors, and one cave in place of another that looks the same.
+- **Input:** double clicks on buttons that give way to something else, a held Enter on a lettered
+  button, shortcuts with modifiers, a name composed by an input method, and a drag that ends off the
+  draft or under a dialog.
+- **The search,** with its script missing, wrong or stalled. Opening and leaving the maker 120 times
+  left no extra drawing or elements behind.
+
+### Bugs, worst first
+
+1. **In a nearly square canvas, a click strikes the wrong pillar.** Zoom the browser to 150%, with a
+   window whose page is 1455x1053 screen pixels (970x702 CSS pixels). Open the Cathedral, and click
+   pillar D on the canvas.
+   - It should strike D, since README.md says "Point at a pillar … and click to knock it out". It
+     does at 968x702 and 972x702.
+   - The report is "Pillar J is out. 22 tiles fell in 2 waves." Pointing is wrong all over the cave:
+     E and F give no survey, and a click on plain roof can use a strike. In the maker, a fern that's
+     painted on A lands in the rock, two rows up.
+   - It takes one exact width for a given height, and was also seen at 110%, 125% and 175%. It
+     wasn't seen at 100% on a plain screen. It was seen with real page zoom, set by the profile's
+     `partition.default_zoom_level`.
+2. **A link's pillars can be drawn with the last cave's letters.** Do the ticket's case 1, copy the
+   link, and go back to the game. In A Shared Load, strike B and then C, and Undo once. Paste the
+   link into that tab.
+   - The pillars should be drawn as A, B and C, since the ticket has them "lettered afresh", and the
+     buttons and the survey call them that.
+   - They're drawn as A, C and D. Pointing at the one marked C says "resting on pillar B", and the
+     button C knocks out the one marked D.
+   - Striking B and reloading before the paste does the same. A new tab is right, and a reload
+     mends it.
+3. **After the browser resets its graphics, the cave is invisible.** Open any cave with an
+   accelerated canvas, and restart the GPU process, as a driver's reset would. Here that was
+   DevTools' `Browser.crashGpuProcess`, with `--enable-gpu --use-angle=swiftshader
+   --enable-unsafe-swiftshader --ignore-gpu-blocklist --enable-gpu-rasterization`.
+   - The cave should be drawn again once the browser has restored the canvas, which it did.
+   - The rock, the roof and the pillars were still missing 15 seconds later. Only ferns, bats, marks
+     and daylight show, on black. Pointing and a hint don't mend it, though a strike does. In the
+     maker, the whole draft goes.
+4. **A double click on "Make a cave" paints the draft.** At 1920x1080 or 1440x900, open Caves and
+   double-click "Make a cave".
+   - The draft should open as it was left, since nothing was done to it. A double click on a cave's
+     card doesn't strike the pillar that appears under it.
+   - The tile under the button is painted and saved. In a copy of A Shared Load, that digs a lone
+     tile in the rock, and the verdict stays "2 answers.", so it's easy to miss. At 1280x800 nothing
+     changes.
+
+### For the owner to decide
+
+These are in addition to the six above.
+
+7. **Should the chosen brush show in forced colors?** With those on, as in Windows' contrast themes,
+   all thirteen brushes look unchosen after a click on one.
+8. **Should the ending's card leave the cave in sight on a phone?** At 800x380, strike A in First
+   Light. The card covers nearly half of the cave, including the roost that woke, and can't be put
+   aside without taking the strike back or starting over.
+9. **Should the verdict wait on a stalled connection?** If the request for the search's script
+   hangs, "Searching for answers…" stays, with no "Play it" or "Copy link", until the request fails.
+   That was 40 seconds here. Offline, the verdict does come.
