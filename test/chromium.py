@@ -15,7 +15,13 @@ Object.defineProperty(window, "localStorage", {
 """
 
 
-class FirstLight(BrowserTest):
+class PlainBrowserTest(BrowserTest):
+    def setUp(self):
+        super().setUp()
+        self.launch()
+
+
+class FirstLight(PlainBrowserTest):
     def tap(self, pointer):
         for kind in ["mousePressed", "mouseReleased"]:
             self.browser.call("Input.dispatchMouseEvent", type=kind, pointerType=pointer,
@@ -106,7 +112,7 @@ def largest_code():
     return "cave1-4" + letters_of(tiles) + ("🦇" * 24).encode().hex() + "z"
 
 
-class Maker(BrowserTest):
+class Maker(PlainBrowserTest):
     def open_maker(self):
         self.browser.run("press('Caves'); await drawn(); choose('Make a cave'); await drawn()")
 

@@ -3,7 +3,9 @@ import contextlib
 import functools
 import http.server
 import json
+import math
 import os
+import pathlib
 import shutil
 import signal
 import subprocess
@@ -36,11 +38,17 @@ const verdict = async () => {
 class Browser:
     """A new Chromium with one tab, driven over its DevTools pipe."""
 
-    def __init__(self, cleanups):
+    def __init__(self, cleanups, zoom):
         names = [os.environ.get("CHROME_PATH"), os.environ.get("CHROME"), "chromium",
                  "chromium-browser", "google-chrome", "chrome-headless-shell"]
         program = next(filter(None, (shutil.which(name) for name in names if name)))
         profile = cleanups.enter_context(tempfile.TemporaryDirectory(ignore_cleanup_errors=True))
+
+        # Only the browser's own zoom gives an element a width that isn't a whole number of pixels.
+        preferences = pathlib.Path(profile, "Default", "Preferences")
+        preferences.parent.mkdir()
+        preferences.write_text(
+            json.dumps({"partition": {"default_zoom_level": {"x": math.log(zoom, 1.2)}}}))
         flags = ["--headless", "--remote-debugging-pipe", f"--user-data-dir={profile}",
                  "--no-sandbox", "--disable-background-networking"]
 
@@ -54,8 +62,12 @@ class Browser:
         tab = self.call("Target.createTarget", url="about:blank")
         self.session = self.call("Target.attachToTarget", flatten=True, **tab)
         self.call("Page.enable")
+        self.resize(1280, 800)
+
+    def resize(self, width, height):
+        """Sets the page's size in screen pixels, whatever the zoom."""
         self.call("Emulation.setDeviceMetricsOverride",
-                  width=1280, height=800, deviceScaleFactor=1, mobile=False)
+                  width=width, height=height, deviceScaleFactor=1, mobile=False)
 
     def receive(self):
         message = bytearray()
@@ -95,9 +107,13 @@ class BrowserTest(unittest.TestCase):
     def setUp(self):
         signal.signal(signal.SIGALRM, give_up)
         signal.alarm(120)
-        cleanups = contextlib.ExitStack()
-        self.addCleanup(cleanups.close)
-        self.browser = Browser(cleanups)
+        self.cleanups = contextlib.ExitStack()
+        self.addCleanup(self.cleanups.close)
+
+    def launch(self, zoom=1):
+        """Starts a browser in place of any that this test had."""
+        self.cleanups.close()
+        self.browser = Browser(self.cleanups, zoom)
 
 
 class Site(http.server.SimpleHTTPRequestHandler):

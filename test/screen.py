@@ -1,0 +1,87 @@
+#!/usr/bin/env python3
+"""Checks in Chromium that the canvas can be trusted. It goes by where the letters were really
+drawn, and knows nothing of how the page lays a cave out."""
+import json
+import unittest
+
+from harness import BrowserTest
+
+# `letters` gives the point of the window at which each pillar's letter is drawn.
+LETTERS = """
+let written = {}
+const { fillText } = CanvasRenderingContext2D.prototype
+CanvasRenderingContext2D.prototype.fillText = function (text, ...place) {
+  if (text == "A") written = {}
+  if (/^[A-J]$/.test(text)) written[text] = this.getTransform()
+  return fillText.call(this, text, ...place)
+}
+const letters = () => {
+  const canvas = document.querySelector("canvas"), box = canvas.getBoundingClientRect()
+  return Object.fromEntries(Object.entries(written).map(([letter, { e, f }]) => [letter, {
+    x: box.x + e * box.width / canvas.width,
+    y: box.y + f * box.height / canvas.height,
+  }]))
+}
+"""
+
+
+class ScreenTest(BrowserTest):
+    def open_cathedral(self):
+        # With reduced motion, the canvas keeps still.
+        self.browser.call("Emulation.setEmulatedMedia",
+                          features=[{"name": "prefers-reduced-motion", "value": "reduce"}])
+        self.browser.open_game(LETTERS)
+        self.browser.run("press('Caves'); await drawn(); press('The Cathedral'); await drawn()")
+
+    def open_maker(self):
+        self.browser.run("press('Caves'); await drawn(); choose('Make a cave'); await drawn()")
+
+    def texts(self, selector):
+        return self.browser.run(f"await drawn(); return texts('{selector}')")
+
+    def letters(self):
+        return self.browser.run("await drawn(); return letters()")
+
+    def draft(self):
+        return json.loads(self.browser.run("return localStorage['skylights-draft']"))
+
+    def point_at(self, point):
+        self.browser.call("Input.dispatchMouseEvent", type="mouseMoved", **point)
+
+    def click(self, point):
+        self.point_at(point)
+        for kind in ["mousePressed", "mouseReleased"]:
+            self.browser.call("Input.dispatchMouseEvent",
+                              type=kind, button="left", clickCount=1, **point)
+
+
+class Pointer(ScreenTest):
+    def test_in_a_nearly_square_canvas_a_click_strikes_the_pillar_under_it(self):
+        self.launch(zoom=1.5)
+        self.open_cathedral()
+        for width in range(1452, 1459):
+            self.browser.resize(width, 1053)
+            self.click(self.letters()["D"])
+            self.assertEqual(self.texts(".pillars .gone"), ["D"], width)
+            if width == 1455:
+                self.browser.run("await shown('.report:not(:empty)')")
+                self.assertEqual(self.texts(".goals dd, .report"), [
+                    "0/5", "3/3", "3",
+                    "Pillar D is out. 11 tiles fell in 2 waves, making 1 tall heap."])
+            self.browser.run("press('Undo')")
+
+    def test_in_a_nearly_square_canvas_a_fern_is_painted_on_the_pillar_under_it(self):
+        self.launch(zoom=1.5)
+        self.browser.resize(1455, 1053)
+        self.open_cathedral()
+        self.open_maker()
+        before = self.draft()
+        self.browser.run("document.querySelector('.paint-fern input').click()")
+        self.click(self.letters()["A"])
+        self.assertEqual(self.browser.run("return verdict()"), "6 tiles have no support.")
+        self.assertEqual(sum(old != new for old, new in zip(before, self.draft())), 1)
+        self.assertEqual("".join(self.letters()), "ABCDEFGHI")
+
+
+if __name__ == "__main__":
+    unittest.main()
