@@ -54,6 +54,13 @@ class ScreenTest(BrowserTest):
             self.browser.call("Input.dispatchMouseEvent",
                               type=kind, button="left", clickCount=1, **point)
 
+    def tap(self, point):
+        self.browser.call("Input.dispatchTouchEvent", type="touchStart", touchPoints=[point])
+        self.browser.call("Input.dispatchTouchEvent", type="touchEnd", touchPoints=[])
+
+    def is_surveyed(self, letter):
+        return f"pillar {letter}." in "".join(self.texts(".finding, .remark"))
+
 
 class Pointer(ScreenTest):
     def test_in_a_nearly_square_canvas_a_click_strikes_the_pillar_under_it(self):
@@ -81,6 +88,58 @@ class Pointer(ScreenTest):
         self.assertEqual(self.browser.run("return verdict()"), "6 tiles have no support.")
         self.assertEqual(sum(old != new for old, new in zip(before, self.draft())), 1)
         self.assertEqual("".join(self.letters()), "ABCDEFGHI")
+
+    def sizes_to_try(self, zoom):
+        """An upright page, and those whose canvas is within two screen pixels of square."""
+        height = round(702 * zoom)
+        self.browser.resize(2 * height, height)
+        box = self.browser.run("return document.querySelector('canvas').getBoundingClientRect()"
+                               ".toJSON()")
+        square = round(2 * height - (box["width"] - box["height"]) * zoom)
+        return [(round(413 * zoom), height)] + [(square + it, height) for it in range(-2, 3)]
+
+    def test_at_any_zoom_and_size_the_pointer_finds_a_pillar_where_its_drawn(self):
+        for zoom in [0.9, 1.1, 1.25, 1.75]:
+            self.launch(zoom)
+            self.open_cathedral()
+            for screen in ["game", "maker"]:
+                if screen == "maker":
+                    self.open_maker()
+                with self.subTest(zoom=zoom, screen=screen):
+                    for size in self.sizes_to_try(zoom):
+                        self.browser.resize(*size)
+                        letters = self.letters()
+                        for letter in "AJ":
+                            self.point_at(letters[letter])
+                            self.assertTrue(self.is_surveyed(letter), (size, letter))
+
+    def either_side_of_the_edge(self, letter, axis, step):
+        """The last point on a line at which a mouse surveys a pillar, and the next one."""
+        center = self.letters()[letter]
+        along = lambda steps: center | {axis: center[axis] + steps * step}
+        inside, outside = 0, 128
+        while outside - inside > 1:
+            middle = (inside + outside) // 2
+            self.point_at(along(middle))
+            inside, outside = (middle, outside) if self.is_surveyed(letter) else (inside, middle)
+        return along(inside), along(outside)
+
+    def test_at_a_pillars_very_edge_a_click_and_a_tap_pick_what_pointing_does(self):
+        self.launch(zoom=3)
+        self.browser.resize(2400, 1140)
+        self.open_cathedral()
+        for axis, step in [("x", 1 / 3), ("x", -1 / 3), ("y", 1 / 3), ("y", -1 / 3)]:
+            inside, outside = self.either_side_of_the_edge("D", axis, step)
+            for point, is_on_it in [(inside, True), (outside, False)]:
+                with self.subTest(axis=axis, step=step, is_on_it=is_on_it):
+                    self.point_at({"x": 1, "y": 1})
+                    self.tap(point)
+                    self.browser.run("await shown('.finding')")
+                    self.assertEqual(self.is_surveyed("D"), is_on_it)
+                with self.subTest(axis=axis, step=step, is_on_it=is_on_it):
+                    self.click(point)
+                    self.assertEqual(self.texts(".pillars .gone"), ["D"] if is_on_it else [])
+                self.browser.run("press('Undo')")
 
 
 if __name__ == "__main__":
