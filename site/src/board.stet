@@ -2,7 +2,7 @@
 import browser
 import ./aim
 import ./cursor
-import ./layout { Layout, Point }
+import ./layout { Layout }
 import ./paint/brush { Brush }
 import ./paint/frame { Timing }
 import ./paint/marks
@@ -40,7 +40,7 @@ fn repaint_terrain(
   backdrop: HTMLCanvasElement,
   viewport: Viewport,
 ) -> Layout {
-  fitted = layout.fit(play.scene.cave, viewport.width, viewport.height)
+  fitted = viewport.fit(play.scene.cave)
   @is_turned = fitted.is_turned
   brush = surface.prime(canvas, backdrop, viewport, fitted) else return fitted
   terrain.paint(brush, play.level.start.cave, play.scene.cave)
@@ -58,7 +58,8 @@ fn paint_frame(brush: Brush, backdrop: HTMLCanvasElement, pixel_ratio: F64, timi
 }
 
 fn spot_under(event: PointerEvent) -> Spot? {
-  layout.fit(play.game.cave, event.width, event.height).spot_under(Point { x: event.x, y: event.y })
+  viewport = viewport_of(document.element("canvas#cave"))
+  viewport.fit(play.scene.cave).spot_under(viewport.point_of(event))
 }
 
 fn press_key(event: KeyEvent) {
@@ -80,13 +81,17 @@ pub view Board() {
   var is_tap = false
   var picked_before_press: Spot? = none
 
+  // A click's own position is rounded, so this is where a finger landed or a button was let go.
+  var clicked: Spot? = none
+
   fn press(event: PointerEvent) {
     @is_tap = aim.is_finger_or_pen(event)
     @picked_before_press = aim.spot
+    @clicked = spot_under(event)
   }
 
-  fn choose(event: PointerEvent) {
-    aim.point_at(spot_under(event))
+  fn choose() {
+    aim.point_at(@clicked.take())
     spot = aim.spot else return
     if not @is_tap or @picked_before_press == spot { play.strike(spot) }
   }
@@ -98,7 +103,8 @@ pub view Board() {
     on.pointermove={if not event.touch { aim.point_at(spot_under(event)) }}
     on.pointerleave={aim.leave(event)}
     on.pointerdown={press(event)}
-    on.click={choose(event)}
+    on.pointerup={if not event.touch { @clicked = spot_under(event) }}
+    on.click={choose()}
   >
     <canvas
       id="cave"

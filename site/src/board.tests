@@ -5,7 +5,7 @@ import ./driver { goals, open_on_touch_screen, pixel_of }
 with test_tabs
 
 // Taps the first cave, and checks that this strikes only if a forecast was already showing.
-fn tap_and_check(tab: BrowserTab, pixel: Point) {
+fn tap_and_check(tab: BrowserTab, pixel: layout.Point) {
   had_forecast = tab.count(css(".forecast")) == 1
   tab.finger_down(css("canvas"), pixel.x, pixel.y)
   tab.finger_up()

@@ -3,30 +3,30 @@
 import browser
 import ./aim
 import ./cursor
-import ./layout { Layout, Point }
+import ./layout { Point }
 import ./maker
 import ./making/draft { whole_grid }
 import ./paint/brush { Brush }
 import ./paint/marks
 import ./paint/plan
-import ./paint/surface { viewport_of }
+import ./paint/surface { Viewport, viewport_of }
 import ./rules/cave { Cave }
 import ./rules/grid { Spot }
 
-fn fit(width: F64, height: F64) -> Layout { layout.fit(whole_grid, width, height) }
+fn measure() -> Viewport { viewport_of(document.element("canvas#draft")) }
 
 // Nothing moves here, so a frame is painted only when there's something new to show.
 fn keep_painted(canvas: HTMLCanvasElement) {
   pen = canvas.get_context("2d") else return
   backdrop = document.create_element("canvas")
-  var shown: (Cave, surface.Viewport)? = none, marked: Spot? = none
+  var shown: (Cave, Viewport)? = none, marked: Spot? = none
   loop {
     _ = await Window.next_frame()
     (cave, viewport) = (maker.draft.cave, viewport_of(canvas))
     is_new = shown != (cave, viewport)
     if not is_new and marked == maker.spot { continue }
     (shown, marked) = ((cave, viewport), maker.spot)
-    brush = Brush { pen, layout: fit(viewport.width, viewport.height) }
+    brush = Brush { pen, layout: viewport.fit(whole_grid) }
     if is_new {
       plan.paint(surface.prime(canvas, backdrop, viewport, brush.layout) else return, cave)
     }
@@ -40,8 +40,7 @@ fn keep_painted(canvas: HTMLCanvasElement) {
 
 fn press_key(event: KeyEvent) {
   if cursor.arrow_of(event.key) is some(arrow) {
-    viewport = viewport_of(document.element("canvas#draft"))
-    maker.nudge(arrow, fit(viewport.width, viewport.height).is_turned)
+    maker.nudge(arrow, measure().fit(whole_grid).is_turned)
   } else if event.key is "Enter" | " " {
     // A key that's held on "Let them fall" goes on repeating here.
     if not event.repeat and maker.spot is some(spot) {
@@ -65,13 +64,14 @@ pub view Easel() {
     // On a Mac, Ctrl and a click open a menu, and the release is never reported.
     if event.button != 0 or event.ctrl { return }
     if @drag is some(held) and held.pointer != event.id { return }
-    @drag = Drag { pointer: event.id, at: Point { x: event.x, y: event.y } }
+    @drag = Drag { pointer: event.id, at: measure().point_of(event) }
     maker.begin_stroke()
     move(event)
   }
 
   fn move(event: PointerEvent) {
-    (fitted, at) = (fit(event.width, event.height), Point { x: event.x, y: event.y })
+    viewport = measure()
+    (fitted, at) = (viewport.fit(whole_grid), viewport.point_of(event))
     if @drag is some(held) {
       if held.pointer != event.id { return }
       maker.extend_stroke(fitted.spots_along(held.at, at))

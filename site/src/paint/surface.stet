@@ -1,17 +1,33 @@
 // A canvas, and the hidden one behind it. The terrain has hundreds of shapes and seldom changes, so
 // it's kept on that backdrop.
 import browser
-import ../layout { Layout }
+import ../layout { Layout, Point }
+import ../rules/cave { Cave }
 import ./brush { Brush }
 import ./terrain
 
-pub data Viewport { width: F64, height: F64, pixel_ratio: F64 }
+// A canvas's size. The painters and the pointer both go by this, since any other measure is rounded
+// differently, and may turn a nearly square cave the other way.
+pub type Viewport { width: F64, height: F64, pub readonly pixel_ratio: F64 }
 
 pub fn viewport_of(canvas: HTMLCanvasElement) -> Viewport {
   Viewport {
     width: F64(max(canvas.client_width, 1)),
     height: F64(max(canvas.client_height, 1)),
     pixel_ratio: min(window.device_pixel_ratio, 2.0),
+  }
+}
+
+pub fn Viewport.fit(self, cave: Cave) -> Layout { layout.fit(cave, @width, @height) }
+
+// How many of a canvas's own pixels it takes to cover a length.
+fn Viewport.pixels(self, length: F64) -> F64 { (length * @pixel_ratio).ceil() }
+
+// Where the pointer is in the picture, whose whole pixels the browser stretches to fill the canvas.
+pub fn Viewport.point_of(self, event: PointerEvent) -> Point {
+  Point {
+    x: event.x / event.width * @pixels(@width) / @pixel_ratio,
+    y: event.y / event.height * @pixels(@height) / @pixel_ratio,
   }
 }
 
@@ -23,8 +39,8 @@ pub fn prime(
   fitted: Layout,
 ) -> Brush? {
   for surface in [canvas, backdrop] {
-    surface.width = (viewport.width * viewport.pixel_ratio).ceil()
-    surface.height = (viewport.height * viewport.pixel_ratio).ceil()
+    surface.width = viewport.pixels(viewport.width)
+    surface.height = viewport.pixels(viewport.height)
   }
 
   pen = try backdrop.get_context("2d")
