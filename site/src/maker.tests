@@ -123,3 +123,18 @@ test "with a full store painting goes on, and the last draft that was saved isn'
   expect tab.count(css(".unsaved")) == 0
     and saved_draft(tab) == scribbled(1, [(spot(5, 17), :fern)])
 }
+
+test "a double click on Make a cave only opens the maker" {
+  set_time_limit(120s)
+  (width, height) = each((1920, 1080), (1440, 900))
+  tab = make_from("A Shared Load")
+  tab.resize(width, height)
+  reload(tab)
+  tab.click("Caves")
+  tab.double_click("Make a cave")
+  expect saved_draft(tab) == charted(2) and tab.is_disabled("Undo")
+  expect driver.verdict(tab) == "2 answers."
+  wait(600ms)
+  paint(tab, "Bare floor", [pillar(charted(2), 'B')])
+  expect driver.verdict(tab) == "10 tiles have no support."
+}
