@@ -1,3 +1,4 @@
+import browser
 import icons { Icon }
 import router
 import widgets/shortcuts { Command }
@@ -6,6 +7,7 @@ import ./atlas { Atlas }
 import ./attempt { Attempt }
 import ./bench { Bench }
 import ./board { Board }
+import ./double_press
 import ./easel { Easel }
 import ./ending { Ending }
 import ./help { Help }
@@ -63,6 +65,8 @@ view Page() {
     class="app dark"
     class.making={maker.is_open}
     on.keydown={if @listener.press(event, @commands) is some(tool) { run(tool) }}
+    on.pointerdown={double_press.hear(event)}
+    on.mount={double_press.guard_clicks(element)}
   >
     <header>
       <h1>"Skylights " <span>"in the Lava Tube"</span></h1>

@@ -73,7 +73,7 @@ pub view Atlas(on.close) {
       </button>
       <button
         on.click={
-          maker.open()
+          maker.open(event)
           on.close()
         }
       >

@@ -10,14 +10,22 @@ with test_tabs
 type Way = from_the_game | from_the_maker | from_a_made_cave
 
 // Presses a point of the window, which has to be somewhere in the target.
-fn press_at(tab: BrowserTab, at: Point, is_finger: Bool, target: Str = css(".app")) {
+fn press_at(
+  tab: BrowserTab,
+  at: Point,
+  is_finger: Bool,
+  target: Str = css(".app"),
+  held: Duration = 0ms,
+) {
   box = tab.bounding_box(target)
   if is_finger {
     tab.finger_down(target, at.x - box.x, at.y - box.y)
+    wait(held)
     tab.finger_up()
   } else {
     tab.point_at(target, at.x - box.x, at.y - box.y)
     tab.pointer_down()
+    wait(held)
     tab.pointer_up()
   }
 }
@@ -50,10 +58,10 @@ test "however the maker is opened, a double click or a double tap does nothing e
   wait(1s)
   tab.click("Roost")
   for way in Way.all {
-    for (part, gap, slip) in [(0.1, 60ms, 0.0), (0.5, 200ms, -12.0), (0.9, 450ms, 6.0)] {
+    for (part, gap, slip) in [(0.1, 60ms, 0.0), (0.5, 200ms, -25.0), (0.9, 450ms, 20.0)] {
       at = reopen(tab, way, part, is_finger)
       wait(gap)
-      press_at(tab, at.moved(slip, slip), is_finger)
+      press_at(tab, at.moved(-slip.abs(), slip), is_finger, held: gap / 2)
       expect saved_draft(tab) == left and tab.is_disabled("Undo") and tab.is_checked("Roost")
       expect tab.is_focused(css("#draft")) and tab.count(css("dialog")) == 0
       wait(1s)
@@ -74,4 +82,14 @@ test "a later press on the same spot paints, and so do quick ones elsewhere" {
     press_at(tab, at.moved(-left, 0.0), is_finger)
     expect saved_draft(tab)?.cave.spots_where(tile => tile.ground != :wall).size == 143 + dug
   }
+}
+
+test "after a double click, keys and clicks work, also in a dialog that a key opens" {
+  tab = driver.open_game()
+  tab.click("Caves")
+  tab.double_click("Make a cave")
+  tab.press_in("Caves", "enter")
+  wait(1s)
+  tab.click("Hairline")
+  expect driver.cave_name(tab) == "Hairline"
 }

@@ -3,6 +3,7 @@
 import browser
 import ./aim
 import ./cursor
+import ./double_press
 import ./layout { Point }
 import ./maker
 import ./making/draft { whole_grid }
@@ -63,6 +64,7 @@ pub view Easel() {
   fn press(event: PointerEvent) {
     // On a Mac, Ctrl and a click open a menu, and the release is never reported.
     if event.button != 0 or event.ctrl { return }
+    if double_press.is_the_rest(event) { return }
     if @drag is some(held) and held.pointer != event.id { return }
     @drag = Drag { pointer: event.id, at: measure().point_of(event) }
     maker.begin_stroke()

@@ -19,7 +19,7 @@ pub view Panel() {
       </h3>
       <h2>{play.level.name}</h2>
       if play.origin is :made(_) {
-        <button class="small" aria-label="Back to the maker" on.click={maker.open()}>
+        <button class="small" aria-label="Back to the maker" on.click={maker.open(event)}>
           <Icon name={icons.pickaxe}/><span>"Back to the maker"</span>
         </button>
       }
