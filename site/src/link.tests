@@ -1,9 +1,11 @@
 import json
-import test_tabs { BrowserTab, css, open_blank_tab, open_tab, wait }
+import test_tabs { BrowserTab, TestColor, css, open_blank_tab, open_tab, wait }
 import ./attempt { Kept }
 import ./driver { cave_name, goals, knock_out, open_cave, open_game, reload }
 import ./making/code
 import ./making/samples { charted, pillar, struck }
+import ./rules/cave { Cave }
+import ./rules/grid
 import ./rules/samples as halls { spot }
 
 with test_tabs
@@ -119,4 +121,32 @@ test "a kept attempt in a cave that the maker wouldn't offer is ignored" {
     tab.visit("/")
     expect cave_name(tab) == if text == odd_code() { odd_name } else { "The Prop" }
   }
+}
+
+// The colors on and round the letter of each of a cave's pillars.
+fn lettering(tab: BrowserTab, cave: Cave) -> List<TestColor> {
+  cave.pillars().flat_map(at => {
+    center = driver.pixel_of(tab, cave, grid.column_of(at), grid.row_of(at))
+    List
+      .filled_by(12, i => center.toward(F64(i) * 2.4, F64(i)))
+      .map(it => tab.color_at(css("canvas"), it.x, it.y))
+  })
+}
+
+test "a link's pillars have their own letters, after an attempt with the very same tiles" {
+  set_time_limit(120s)
+  is_reloaded = each(false, true)
+  shared = struck(2, 'B')
+  fresh = open_tab("/#{code.write(shared)}", browser: "another")
+  fresh.set_frame_rate(5)
+  tab = open_cave("A Shared Load")
+  for it in [fresh, tab] { it.set_reduced_motion(true) }
+  knock_out(tab, if is_reloaded { "B" } else { "BC" })
+  if is_reloaded { reload(tab) } else { tab.click("Undo") }
+  wait(400ms)
+  open_link(tab, code.write(shared))
+  expect tab.texts(css(".pillars button")) == ["A", "B", "C"] and goals(tab) == ["0/2", "1/1", "2"]
+  expect lettering(tab, shared.cave) == lettering(fresh, shared.cave)
+  knock_out(tab, "C")
+  expect tab.texts(css(".report")) == ["Pillar C is out. 2 tiles fell."]
 }
