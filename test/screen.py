@@ -3,6 +3,7 @@
 drawn, and knows nothing of how the page lays a cave out."""
 import json
 import unittest
+import zlib
 
 from harness import BrowserTest
 
@@ -26,12 +27,35 @@ const letters = () => {
 
 
 class ScreenTest(BrowserTest):
-    def open_cathedral(self):
+    def open_cave(self, name):
         # With reduced motion, the canvas keeps still.
         self.browser.call("Emulation.setEmulatedMedia",
                           features=[{"name": "prefers-reduced-motion", "value": "reduce"}])
         self.browser.open_game(LETTERS)
-        self.browser.run("press('Caves'); await drawn(); press('The Cathedral'); await drawn()")
+        self.choose_cave(name)
+
+    def choose_cave(self, name):
+        self.browser.run(f"press('Caves'); await drawn(); press('{name}'); await drawn()")
+
+    def strike(self, letter):
+        self.browser.run(f"choose('{letter}'); await drawn()")
+
+    def let_it_settle(self):
+        self.browser.run("await shown('.report:not(:empty)'); await drawn()")
+
+    def reload(self):
+        self.browser.call("Page.navigate", url=self.browser.run("return location.href"))
+        self.browser.run("await shown('canvas'); await drawn()")
+
+    def picture(self):
+        """A checksum of what the screen shows inside the canvas's focus ring."""
+        clip = self.browser.run("""
+          await drawn()
+          const { x, y, width, height } = document.querySelector("canvas").getBoundingClientRect()
+          return { x: x + 8, y: y + 8, width: width - 16, height: height - 16, scale: 1 }
+        """)
+        shot = self.browser.call("Page.captureScreenshot", clip=clip, optimizeForSpeed=True)
+        return zlib.crc32(shot["data"].encode())
 
     def open_maker(self):
         self.browser.run("press('Caves'); await drawn(); choose('Make a cave'); await drawn()")
@@ -65,13 +89,13 @@ class ScreenTest(BrowserTest):
 class Pointer(ScreenTest):
     def test_in_a_nearly_square_canvas_a_click_strikes_the_pillar_under_it(self):
         self.launch(zoom=1.5)
-        self.open_cathedral()
+        self.open_cave("The Cathedral")
         for width in range(1452, 1459):
             self.browser.resize(width, 1053)
             self.click(self.letters()["D"])
             self.assertEqual(self.texts(".pillars .gone"), ["D"], width)
             if width == 1455:
-                self.browser.run("await shown('.report:not(:empty)')")
+                self.let_it_settle()
                 self.assertEqual(self.texts(".goals dd, .report"), [
                     "0/5", "3/3", "3",
                     "Pillar D is out. 11 tiles fell in 2 waves, making 1 tall heap."])
@@ -80,7 +104,7 @@ class Pointer(ScreenTest):
     def test_in_a_nearly_square_canvas_a_fern_is_painted_on_the_pillar_under_it(self):
         self.launch(zoom=1.5)
         self.browser.resize(1455, 1053)
-        self.open_cathedral()
+        self.open_cave("The Cathedral")
         self.open_maker()
         before = self.draft()
         self.browser.run("document.querySelector('.paint-fern input').click()")
@@ -101,7 +125,7 @@ class Pointer(ScreenTest):
     def test_at_any_zoom_and_size_the_pointer_finds_a_pillar_where_its_drawn(self):
         for zoom in [0.9, 1.1, 1.25, 1.75]:
             self.launch(zoom)
-            self.open_cathedral()
+            self.open_cave("The Cathedral")
             for screen in ["game", "maker"]:
                 if screen == "maker":
                     self.open_maker()
@@ -127,7 +151,7 @@ class Pointer(ScreenTest):
     def test_at_a_pillars_very_edge_a_click_and_a_tap_pick_what_pointing_does(self):
         self.launch(zoom=3)
         self.browser.resize(2400, 1140)
-        self.open_cathedral()
+        self.open_cave("The Cathedral")
         for axis, step in [("x", 1 / 3), ("x", -1 / 3), ("y", 1 / 3), ("y", -1 / 3)]:
             inside, outside = self.either_side_of_the_edge("D", axis, step)
             for point, is_on_it in [(inside, True), (outside, False)]:
@@ -140,6 +164,46 @@ class Pointer(ScreenTest):
                     self.click(point)
                     self.assertEqual(self.texts(".pillars .gone"), ["D"] if is_on_it else [])
                 self.browser.run("press('Undo')")
+
+
+class Picture(ScreenTest):
+    def link_without(self, letter):
+        """The code of the cave in play, with the tiles that striking a pillar would leave."""
+        self.open_maker()
+        self.click(self.letters()[letter])
+        self.point_at({"x": 1, "y": 1})
+        self.browser.run("await drawn(); choose('Let them fall')")
+        return self.draft()
+
+    def paste(self, code):
+        self.browser.run(f"location.hash = '{code}'; await shown('.intro.made')")
+
+    def test_a_cave_looks_the_same_whatever_was_on_the_screen_before_it(self):
+        for name, letter, letters in [("A Shared Load", "B", "ABC"), ("The Prop", "A", "AB"),
+                                      ("The Cathedral", "A", "ABCDEFG")]:
+            self.launch()
+            self.open_cave(name)
+            code = self.link_without(letter)
+            self.paste(code)
+            self.reload()
+            fresh = self.picture()
+            for before, steps in {
+                "the same cave with other tiles": [],
+                "a collapse": [lambda: self.strike(letter)],
+                "the same tiles": [lambda: self.strike(letter), self.reload],
+                "the same tiles in the maker": [self.open_maker],
+                "another cave": [lambda: self.choose_cave("Hairline")],
+                "an upright screen": [lambda: self.browser.resize(400, 800), self.picture],
+            }.items():
+                with self.subTest(cave=name, before=before):
+                    self.choose_cave(name)
+                    for step in steps:
+                        step()
+                    self.paste(code)
+                    self.browser.resize(1280, 800)
+                    self.assertEqual("".join(self.letters()), letters)
+                    self.assertEqual("".join(self.texts(".pillars button")), letters)
+                    self.assertEqual(self.picture(), fresh)
 
 
 if __name__ == "__main__":
