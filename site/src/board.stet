@@ -10,27 +10,37 @@ import ./paint/rockfall
 import ./paint/surface { Viewport, viewport_of }
 import ./paint/terrain
 import ./play
+import ./rules/cave { Cave }
 import ./rules/grid { Spot }
+import ./scene { Scene }
 
 var is_turned = false
+
+// All that the backdrop is painted from, so it's out of date just when this changes. The pillars
+// take their letters from `start`.
+data Scenery { start: Cave, scene: Scene, viewport: Viewport }
+
+fn scenery_of(canvas: HTMLCanvasElement) -> Scenery {
+  Scenery { start: play.level.start.cave, scene: play.scene, viewport: viewport_of(canvas) }
+}
 
 fn animate(canvas: HTMLCanvasElement) {
   pen = canvas.get_context("2d") else return
   backdrop = document.create_element("canvas")
-  var viewport = viewport_of(canvas), scene = play.scene, scene_began = 0.0
-  var fitted = repaint_terrain(canvas, backdrop, viewport)
+  var shown = scenery_of(canvas), scene_began = 0.0
+  var fitted = repaint_terrain(canvas, backdrop, shown)
   loop {
     now = await Window.next_frame() / 1000.0
-    if scene != play.scene or viewport != viewport_of(canvas) {
-      if scene != play.scene { scene_began = now }
-      scene = play.scene
-      viewport = viewport_of(canvas)
-      fitted = repaint_terrain(canvas, backdrop, viewport)
+    wanted = scenery_of(canvas)
+    if shown != wanted {
+      if shown.scene != wanted.scene { scene_began = now }
+      shown = wanted
+      fitted = repaint_terrain(canvas, backdrop, shown)
     }
 
     is_calm = Window.matches_media("(prefers-reduced-motion: reduce)")
     timing = if is_calm { frame.standstill } else { Timing { now, age: now - scene_began } }
-    paint_frame(Brush { pen, layout: fitted }, backdrop, viewport.pixel_ratio, timing)
+    paint_frame(Brush { pen, layout: fitted }, backdrop, shown.viewport.pixel_ratio, timing)
   }
 }
 
@@ -38,12 +48,12 @@ fn animate(canvas: HTMLCanvasElement) {
 fn repaint_terrain(
   canvas: HTMLCanvasElement,
   backdrop: HTMLCanvasElement,
-  viewport: Viewport,
+  scenery: Scenery,
 ) -> Layout {
-  fitted = viewport.fit(play.scene.cave)
+  fitted = scenery.viewport.fit(scenery.scene.cave)
   @is_turned = fitted.is_turned
-  brush = surface.prime(canvas, backdrop, viewport, fitted) else return fitted
-  terrain.paint(brush, play.level.start.cave, play.scene.cave)
+  brush = surface.prime(canvas, backdrop, scenery.viewport, fitted) else return fitted
+  terrain.paint(brush, scenery.start, scenery.scene.cave)
   fitted
 }
 
