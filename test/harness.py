@@ -34,11 +34,15 @@ const verdict = async () => {
 }
 """
 
+# These give a canvas a GPU to lose, which is drawn in software.
+GPU_FLAGS = ["--enable-gpu", "--use-angle=swiftshader", "--enable-unsafe-swiftshader",
+             "--ignore-gpu-blocklist", "--enable-gpu-rasterization"]
+
 
 class Browser:
     """A new Chromium with one tab, driven over its DevTools pipe."""
 
-    def __init__(self, cleanups, zoom):
+    def __init__(self, cleanups, zoom, has_gpu):
         names = [os.environ.get("CHROME_PATH"), os.environ.get("CHROME"), "chromium",
                  "chromium-browser", "google-chrome", "chrome-headless-shell"]
         program = next(filter(None, (shutil.which(name) for name in names if name)))
@@ -50,7 +54,7 @@ class Browser:
         preferences.write_text(
             json.dumps({"partition": {"default_zoom_level": {"x": math.log(zoom, 1.2)}}}))
         flags = ["--headless", "--remote-debugging-pipe", f"--user-data-dir={profile}",
-                 "--no-sandbox", "--disable-background-networking"]
+                 "--no-sandbox", "--disable-background-networking", *(GPU_FLAGS if has_gpu else [])]
 
         # Chromium wants the pipe's ends as files 3 and 4.
         self.process = cleanups.enter_context(subprocess.Popen(
@@ -110,10 +114,10 @@ class BrowserTest(unittest.TestCase):
         self.cleanups = contextlib.ExitStack()
         self.addCleanup(self.cleanups.close)
 
-    def launch(self, zoom=1):
+    def launch(self, zoom=1, has_gpu=False):
         """Starts a browser in place of any that this test had."""
         self.cleanups.close()
-        self.browser = Browser(self.cleanups, zoom)
+        self.browser = Browser(self.cleanups, zoom, has_gpu)
 
 
 class Site(http.server.SimpleHTTPRequestHandler):

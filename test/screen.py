@@ -206,5 +206,35 @@ class Picture(ScreenTest):
                     self.assertEqual(self.picture(), fresh)
 
 
+class GraphicsReset(ScreenTest):
+    def reset_graphics(self):
+        """Restarts the GPU's process, and returns a second after the canvas has been restored."""
+        self.browser.run("""
+          window.restored = new Promise(resolve => document.querySelector("canvas")
+            .addEventListener("contextrestored", () => setTimeout(resolve, 1000)))
+        """)
+        self.browser.call("Browser.crashGpuProcess")
+        self.browser.run("await restored")
+
+    def test_the_cave_and_the_draft_come_back_by_themselves(self):
+        self.launch(has_gpu=True)
+        self.open_cave("The Cathedral")
+        self.strike("A")
+        self.let_it_settle()
+        before = self.picture()
+        self.reset_graphics()
+        with self.subTest("the cave"):
+            self.assertEqual(self.picture(), before)
+            self.assertEqual(self.texts(".goals dd"), ["3/5", "3/3", "3"])
+
+        self.open_maker()
+        self.click(self.letters()["A"])
+        before = self.picture(), self.browser.run("return verdict()")
+        self.reset_graphics()
+        with self.subTest("the draft"):
+            self.assertEqual((self.picture(), self.browser.run("return verdict()")), before)
+            self.assertEqual(self.texts("header :enabled")[0], "Undo")
+
+
 if __name__ == "__main__":
     unittest.main()
