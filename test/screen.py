@@ -25,6 +25,18 @@ const letters = () => {
 }
 """
 
+# `canvases` has every canvas that the page draws on, seen or not. Each frame is given the same
+# time, so that ferns and bats keep still.
+CANVASES = """
+const canvases = new Set(), { getContext } = HTMLCanvasElement.prototype
+HTMLCanvasElement.prototype.getContext = function (...options) {
+  canvases.add(this)
+  return getContext.apply(this, options)
+}
+const nextFrame = requestAnimationFrame
+window.requestAnimationFrame = callback => nextFrame(() => callback(0))
+"""
+
 
 class ScreenTest(BrowserTest):
     def open_cave(self, name):
@@ -234,6 +246,29 @@ class GraphicsReset(ScreenTest):
         with self.subTest("the draft"):
             self.assertEqual((self.picture(), self.browser.run("return verdict()")), before)
             self.assertEqual(self.texts("header :enabled")[0], "Undo")
+
+    def test_whichever_canvas_is_handed_back_blank_the_picture_returns(self):
+        for motion in ["reduce", "no-preference"]:
+            self.launch()
+            self.browser.call("Emulation.setEmulatedMedia",
+                              features=[{"name": "prefers-reduced-motion", "value": motion}])
+            self.browser.open_game(LETTERS + CANVASES)
+            for screen in ["game", "maker"]:
+                if screen == "maker":
+                    self.open_maker()
+                self.point_at(self.letters()["B"])
+                before = self.picture()
+                for index in range(self.browser.run("return canvases.size")):
+                    with self.subTest(motion=motion, screen=screen, canvas=index):
+                        self.browser.run(f"""
+                          const canvas = [...canvases][{index}]
+                          canvas.dispatchEvent(new Event("contextlost"))
+                          canvas.getContext("2d").reset()
+                          await drawn()
+                          canvas.getContext("2d").reset()
+                          canvas.dispatchEvent(new Event("contextrestored"))
+                        """)
+                        self.assertEqual(self.picture(), before)
 
 
 if __name__ == "__main__":
