@@ -26,7 +26,7 @@ fn scenery_of(canvas: HTMLCanvasElement) -> Scenery {
 
 fn animate(canvas: HTMLCanvasElement) {
   pen = canvas.get_context("2d") else return
-  backdrop = document.create_element("canvas")
+  backdrop = surface.backdrop_for(canvas)
   var shown = scenery_of(canvas), scene_began = 0.0
   var fitted = repaint_terrain(canvas, backdrop, shown)
   loop {

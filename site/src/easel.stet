@@ -19,7 +19,7 @@ fn measure() -> Viewport { viewport_of(document.element("canvas#draft")) }
 // Nothing moves here, so a frame is painted only when there's something new to show.
 fn keep_painted(canvas: HTMLCanvasElement) {
   pen = canvas.get_context("2d") else return
-  backdrop = document.create_element("canvas")
+  backdrop = surface.backdrop_for(canvas)
   var shown: (Cave, Viewport)? = none, marked: Spot? = none
   loop {
     _ = await Window.next_frame()

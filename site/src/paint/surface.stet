@@ -6,15 +6,27 @@ import ../rules/cave { Cave }
 import ./brush { Brush }
 import ./terrain
 
+// How many times the browser has handed a canvas back blank, as it does when its graphics reset.
+var wipes = 0
+
+// Makes a canvas's backdrop, and watches both for a wipe.
+pub fn backdrop_for(canvas: HTMLCanvasElement) -> HTMLCanvasElement {
+  backdrop = document.create_element("canvas")
+  for surface in [canvas, backdrop] { surface.on_contextrestored(_ => @wipes += 1) }
+  backdrop
+}
+
 // A canvas's size. The painters and the pointer both go by this, since any other measure is rounded
-// differently, and may turn a nearly square cave the other way.
-pub type Viewport { width: F64, height: F64, pub readonly pixel_ratio: F64 }
+// differently, and may turn a nearly square cave the other way. Whatever was painted for one
+// viewport has to be painted again for another, so a wipe makes a new one.
+pub type Viewport { width: F64, height: F64, pub readonly pixel_ratio: F64, wipes: Int }
 
 pub fn viewport_of(canvas: HTMLCanvasElement) -> Viewport {
   Viewport {
     width: F64(max(canvas.client_width, 1)),
     height: F64(max(canvas.client_height, 1)),
     pixel_ratio: min(window.device_pixel_ratio, 2.0),
+    wipes: @wipes,
   }
 }
 
