@@ -1,5 +1,6 @@
 import test_tabs { BrowserTab, css, wait }
-import ./driver { cave_name, goals, knock_out, open_cave, open_game }
+import ./driver { cave_name, goals, is_on_screen, knock_out, open_cave, open_game }
+import ./driver { open_on_touch_screen, reload }
 
 with test_tabs
 
@@ -76,4 +77,48 @@ test "an Enter that's held on Take it back doesn't strike the pillar again" {
   tab.key_repeat("enter")
   tab.key_up("enter")
   expect goals(tab) == ["0/2", "1/1", "1"]
+}
+
+// Checks that the whole cave, the goals and the card are in the window, and that none hides
+// another.
+fn expect_all_in_sight(tab: BrowserTab, width: Int, height: Int) {
+  parts = [css("canvas"), css(".ending"), css(".goals"), css(".app > header")]
+  boxes = parts.map(part => tab.bounding_box(part))
+  for i, part in parts {
+    expect not boxes[..i].any(other => other.overlaps(boxes[i]))
+    expect is_on_screen(tab, part, width, height)
+  }
+
+  expect not tab.overflows_horizontally(css("html, .ending"))
+}
+
+test "on a phone on its side, the card leaves the woken roost in sight, and the cave stays put" {
+  tab = open_on_touch_screen("First Light", 800, 380)
+  box = tab.bounding_box(css("canvas"))
+  knock_out(tab, "A")
+  expect tab.is_visible("The bats are awake") and goals(tab) == ["0/2", "0/1", "0"]
+  expect_all_in_sight(tab, 800, 380)
+  expect tab.bounding_box(css("canvas")) == box
+  tab.tap("Take it back")
+  expect goals(tab) == ["0/2", "1/1", "1"] and tab.is_focused(css("canvas"))
+  expect tab.bounding_box(css("canvas")) == box
+}
+
+test "on an upright phone, the card leaves every lit fern in sight" {
+  set_time_limit(120s)
+  tab = open_on_touch_screen("The Cathedral", 360, 640)
+  tab.set_frame_rate(1)
+  knock_out(tab, "ACGE")
+  expect tab.is_visible("Daylight!") and goals(tab) == ["5/5", "3/3", "0"]
+  expect_all_in_sight(tab, 360, 640)
+}
+
+test "on an upright phone, a lost attempt is all in sight, also after a reload" {
+  tab = open_on_touch_screen("A Shared Load", 360, 640)
+  knock_out(tab, "BC")
+  for _ in 0..2 {
+    expect tab.is_visible("No strikes left") and goals(tab) == ["0/2", "1/1", "0"]
+    expect_all_in_sight(tab, 360, 640)
+    reload(tab)
+  }
 }
