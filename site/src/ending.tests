@@ -1,6 +1,11 @@
+import json
 import test_tabs { BrowserTab, css, wait }
+import ./attempt { Attempt, Origin }
 import ./driver { cave_name, goals, is_on_screen, knock_out, open_cave, open_game }
-import ./driver { open_on_touch_screen, reload }
+import ./driver { click_at, open_on_touch_screen, reload }
+import ./making/code
+import ./making/samples { crowded }
+import ./rules/grid
 
 with test_tabs
 
@@ -82,11 +87,11 @@ test "an Enter that's held on Take it back doesn't strike the pillar again" {
 // Checks that the whole cave, the goals and the card are in the window, and that none hides
 // another.
 fn expect_all_in_sight(tab: BrowserTab, width: Int, height: Int) {
-  parts = [css("canvas"), css(".ending"), css(".goals"), css(".app > header")]
-  boxes = parts.map(part => tab.bounding_box(part))
-  for i, part in parts {
-    expect not boxes[..i].any(other => other.overlaps(boxes[i]))
-    expect is_on_screen(tab, part, width, height)
+  var boxes = tab.bounding_boxes(css(".app > header"))
+  for part in [css("canvas"), css(".ending"), css(".goals")] {
+    box = tab.bounding_box(part)
+    expect is_on_screen(tab, part, width, height) and not boxes.any(other => other.overlaps(box))
+    boxes.push(box)
   }
 
   expect not tab.overflows_horizontally(css("html, .ending"))
@@ -120,5 +125,51 @@ test "on an upright phone, a lost attempt is all in sight, also after a reload" 
     expect tab.is_visible("No strikes left") and goals(tab) == ["0/2", "1/1", "0"]
     expect_all_in_sight(tab, 360, 640)
     reload(tab)
+  }
+}
+
+// Checks the card that has just come, and takes it away, which mustn't move the cave either.
+fn check_and_undo(tab: BrowserTab, width: Int, height: Int) {
+  expect_all_in_sight(tab, width, height)
+  expect tab.is_focused(css(".ending .primary"))
+  box = tab.bounding_box(css("canvas"))
+  tab.press("z")
+  expect tab.count(css(".ending")) == 0 and tab.bounding_box(css("canvas")) == box
+}
+
+// These have each of the three cards, the longest advice, the widest name and the most buttons.
+test "on any screen, any card is in sight with the goals and the whole cave, which stays put" {
+  set_time_limit(240s)
+  var made = crowded()
+  made.name = "W".repeat(24)
+  (origin, letters, last): (Origin, Str, u8) = each(
+    (:charted(1), "", 'A'),
+    (:charted(4), "C", 'B'),
+    (:charted(12), "ACG", 'E'),
+    (:made(code.write(made)), "", 'J'),
+  )
+  fresh = Attempt.begin(origin) else panic("no cave")
+  cave = fresh.game.cave
+  pillar = cave.pillars()[last - 'A']
+  tab = open_game()
+  tab.set_frame_rate(1)
+  tab.store(:local, "skylights-attempt", json.encode(fresh.kept()))
+  reload(tab)
+  knock_out(tab, letters)
+  for (width, height) in [
+    (360, 640), (390, 664), (430, 932), (799, 799), (820, 1180),
+    (800, 380), (932, 430), (1024, 575), (1024, 576), (1280, 672), (2560, 1440),
+  ] {
+    tab.resize(width, height)
+    box = tab.bounding_box(css("canvas"))
+    click_at(tab, cave, grid.column_of(pillar), grid.row_of(pillar))
+    wait(5s)
+    expect tab.bounding_box(css("canvas")) == box
+    check_and_undo(tab, width, height)
+
+    // The lettered buttons may be out of sight until the goals have been scrolled away.
+    knock_out(tab, "{Char(last)}")
+    check_and_undo(tab, width, height)
+    tab.scroll_by(css("canvas"), 0, -1000)
   }
 }
