@@ -63,7 +63,7 @@ aside {
 }
 
 aside section { display: grid; gap: 0.45rem }
-aside :is(h2, h3, p, dl), .ending :is(h2, p) { margin: 0 }
+aside :is(h2, h3, p, dl) { margin: 0 }
 aside h2 { font-size: 1.55rem; line-height: 1.15 }
 aside p { font-size: 0.9rem; line-height: 1.45 }
 aside p:is(.advice, .report) { flex: none; margin-top: calc(0.45rem - var(--gap)) }
@@ -88,6 +88,7 @@ aside h3, .goals dt {
   justify-content: space-between;
   padding: 0.7rem 0;
   border-block: 1px solid var(--line);
+  scroll-margin-top: 0.25rem;
 }
 
 .goals dd {
@@ -128,27 +129,23 @@ aside h3, .goals dt {
 .profile .sprig { stroke: #8fe0a4 }
 .forecast { color: var(--sun) }
 
-/* The end of an attempt */
+/* The end of an attempt. Its card is in the panel, where it neither covers nor moves the cave. */
+
+.outcome:not(:has(.ending)) { margin-top: calc(-1 * var(--gap)) }
 
 .ending {
-  position: absolute;
-  inset: auto 1rem 1rem;
-  display: flex;
-  flex-wrap: wrap;
-  align-items: center;
-  justify-content: space-between;
-  gap: 0.6rem 2rem;
-  width: fit-content;
-  margin-inline: auto;
-  padding: 0.8rem 1.2rem;
+  display: grid;
+  gap: 0.6rem;
+  padding: 0.7rem 0.8rem;
   border: 1px solid #7a3a48;
   border-radius: 0.9rem;
-  background: rgb(22 20 28 / 0.94);
-  box-shadow: 0 0.6rem 2.5rem #000;
+  background: var(--bedrock);
 }
 
 .ending h2 { font-size: 1.3rem }
-.ending.won { border-color: var(--sun); box-shadow: 0 0 3rem rgb(245 199 110 / 0.25) }
+.ending .row { gap: 0.4rem }
+.ending button { flex: auto; padding-inline: 0.5rem }
+.ending.won { border-color: var(--sun); box-shadow: inset 0 0 2rem rgb(245 199 110 / 0.15) }
 .ending.won h2 { color: var(--sun) }
 
 .wave {
@@ -305,6 +302,7 @@ dialog.help { width: min(38rem, 100vw - 2rem); max-width: none; font-size: 0.92r
   aside .goals { padding-block: 0.2rem }
   .goals dd { margin: 0; font-size: 1.05rem }
   aside .inspector { height: 6.5rem }
+  .ending { gap: 0.35rem; padding: 0.4rem 0.6rem 0.5rem }
   .report { order: 1 }
   .advice, .strikes { order: 2 }
   .intro.made h2 { overflow: hidden; text-overflow: ellipsis; white-space: nowrap }
@@ -341,7 +339,8 @@ dialog.help { width: min(38rem, 100vw - 2rem); max-width: none; font-size: 0.92r
   .intro, .goals { order: -1; padding-block: 0.2rem }
   .stage { height: max(24rem, 100svh - 18.5rem) }
   .advice, .strikes { padding-block: 0.5rem }
-  .ending { inset: auto 0.5rem 0.5rem; justify-content: center; text-align: center }
+  .outcome:not(:has(.ending)) { margin: 0 }
+  .ending { margin: 0.25rem 0.5rem; text-align: center }
 
   /* The grid is tall and thin here, so the brushes go beside it. */
   .app.making {

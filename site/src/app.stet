@@ -9,7 +9,6 @@ import ./bench { Bench }
 import ./board { Board }
 import ./double_press
 import ./easel { Easel }
-import ./ending { Ending }
 import ./help { Help }
 import ./hint
 import ./link
@@ -124,8 +123,6 @@ view Stage() {
     } else if play.is_collapsing and play.scene.wave > 0 {
       <p class="wave" key={play.scene.wave}>"Wave {play.scene.wave}"</p>
     }
-    // If the card goes while it has the focus, that falls to this element, which hands it on.
-    <div tabindex="-1" on.focus={Window.focus("cave")}><Ending/></div>
   </main>
 }
 

@@ -79,7 +79,7 @@ pub fn fallen_tiles(tab: BrowserTab, cave: Cave) -> List<Spot> {
   })
 }
 
-pub fn cave_name(tab: BrowserTab) -> Text { tab.texts(css("aside h2")).join("") }
+pub fn cave_name(tab: BrowserTab) -> Text { tab.texts(css(".intro h2")).join("") }
 
 // Strikes the pillar that Hint names.
 pub fn follow_hint(tab: BrowserTab) {

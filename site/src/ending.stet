@@ -27,8 +27,16 @@ pub view Ending() {
   }
 }
 
+// On a phone, the player may have scrolled past the goals to reach a lettered button. A reload
+// puts that scrolling back just after the card has come, so this waits for the frame.
+fn bring_into_sight() {
+  _ = await Window.next_frame()
+  Window.scroll_into_view("goals")
+  Window.scroll_into_view("ending")
+}
+
 view Card(title: Str, detail: Str, is_win: Bool = false, children: view()) {
-  <div class="ending" class.won={is_win}>
+  <div id="ending" class="ending" class.won={is_win} on.mount={await bring_into_sight()}>
     <hgroup role="alert"><h2>{title}</h2><p>{detail}</p></hgroup>
     <div class="row">children()</div>
   </div>

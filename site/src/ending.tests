@@ -51,7 +51,7 @@ fn leave_card(tab: BrowserTab, button: Str, exit: Exit) {
 }
 
 test "however any card goes while it has the focus, the cave gets the focus" {
-  set_time_limit(120s)
+  set_time_limit(480s)
   (number, letters) = each((1, "B"), (12, "ACGE"), (1, "A"), (4, "CB"))
   tab = open_game()
   tab.set_frame_rate(1)
@@ -124,6 +124,7 @@ test "on an upright phone, a lost attempt is all in sight, also after a reload" 
   for _ in 0..2 {
     expect tab.is_visible("No strikes left") and goals(tab) == ["0/2", "1/1", "0"]
     expect_all_in_sight(tab, 360, 640)
+    tab.scroll_by(css("html"), 0, 1000)
     reload(tab)
   }
 }

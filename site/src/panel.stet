@@ -1,7 +1,8 @@
-// The column beside the cave, with the goals and the pillars.
+// The column beside the cave, with the goals, the pillars and the ending's card.
 import icons { Icon }
 import ./aim
 import ./caves/levels
+import ./ending { Ending }
 import ./inspector { Inspector }
 import ./maker
 import ./play
@@ -27,6 +28,8 @@ pub view Panel() {
     <p class="advice">{play.level.advice}</p>
     <Goals/>
     <Pillars/>
+    // If the card goes while it has the focus, that falls to this element, which hands it on.
+    <div class="outcome" tabindex="-1" on.focus={Window.focus("cave")}><Ending/></div>
     <p class="report" role="status">{play.report}</p>
     <Inspector/>
   </aside>
@@ -38,7 +41,7 @@ view Goals() {
   lit = ferns.count(spot => cave.tiles[spot].has_fallen)
   dark = roosts.count(spot => not cave.tiles[spot].has_fallen)
 
-  <dl class="goals">
+  <dl id="goals" class="goals">
     <div class="ferns">
       <dt>"Ferns lit"</dt>
       <dd><Icon name={icons.sprout}/>"{lit}/{ferns.size}"</dd>
