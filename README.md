@@ -9,7 +9,7 @@ It's written in Stet, whose pages are experimental. It has only been tried in Ch
 
     stet run --watch       # serves it at http://127.0.0.1:8080, and needs Node 22.15 or later
     stet test              # runs the tests, many of them in Chromium
-    stet test --scripts    # also runs test/chromium.py, which needs Python 3.10 or later
+    stet test --scripts    # also runs the scripts in test/, which need Python 3.10 or later
     stet prove             # proves the claims
     stet release           # writes the site to site/dist
 
@@ -22,15 +22,29 @@ It's written in Stet, whose pages are experimental. It has only been tried in Ch
 - **On a phone,** the cave, its goals, the survey and the last strike's report are in sight
   together, from 360x640 upright, and at 800x380 on its side. The advice and the lettered buttons
   come after them, and may need scrolling.
+- **The ending's card** is beside the cave, or below it on an upright phone, and covers no tile.
+  From those sizes up, it's in sight with the goals and the whole cave, and the survey and the
+  report may then need scrolling. The cave keeps its place on the page as the card comes and goes.
+  If the goals had been scrolled away, the page goes back just far enough to show them.
 - **By keyboard,** Tab to the cave, move with the arrows and strike with Enter. Z undoes, R
   restarts, H gives a hint, C lists the caves, M mutes and ? explains. If the ending's card goes
   while it has the focus, the cave gets the focus. A key that's held down doesn't strike again.
+
+Two things must always hold, in the maker too:
+
+- The tile that's seen under the pointer is the one that's surveyed, struck or painted, at any size
+  and zoom.
+- What's drawn is the cave that's being played or made, with the letters that its buttons and survey
+  use, whatever was drawn before. If the browser resets its graphics, it comes back by itself.
 
 ## Making a cave
 
 "Make a cave", in Caves, opens your one draft. The first time, that's a copy of the cave in play, as
 it started. Making never changes your attempt.
 
+- **A double click or tap only opens it,** by "Make a cave" or "Back to the maker". The rule is that
+  a press does nothing if it comes within half a second and 40 CSS pixels of the click that opened
+  the maker, with no press elsewhere in between. Every other press counts, however quick.
 - **Paint** any tile but the grid's edge, by a click, a drag, or the arrows and Enter. A slab has
   one thing under it at most. Painting a thing keeps the thickness, and painting a thickness keeps
   the thing. Over rock or any skylight, the roof is new: 1 thick, with nothing under it.
@@ -60,8 +74,9 @@ it started. Making never changes your attempt.
   up the page for about a second, as a hint does. In play, the arrows cross rock between its
   chambers.
 
-Five things must always hold:
+Six things must always hold:
 
+- Opening the maker never changes a draft that was left there, if it can be read.
 - Every made cave that can be played, whether from the maker, a link or a save, stands by itself,
   keeps the limits, and can be won from its start.
 - A link gives exactly the cave that was shared: every tile, its name and its strikes.
@@ -99,6 +114,15 @@ Two things must always hold:
   and strikes left.
 - Whatever the browser has stored, the page opens at a position that legal strikes can reach, and
   coming back never marks a cave finished.
+
+## Known limits
+
+- Clear, Copy and opening a link don't ask first.
+- A saved draft that can't be read is replaced, by a copy of the cave in play.
+- No words name a roost that a draft's fall woke.
+- Typing into a full name drops its end.
+- The chosen brush isn't marked in forced colors.
+- A stalled connection delays the verdict.
 
 ## The rules
 
@@ -224,7 +248,8 @@ survey.stet, caves/wild.stet, caves/made.stet, making/ and app.stet.
 - On screens from 320 pixels wide, a hint is in sight and a survey moves no control. A mouse can
   read a whole survey without scrolling. A tap on the cave strikes only a pillar whose forecast was
   showing. On six phone screens, the cave, the survey and the report are in sight together.
-- The cave gets the focus, however the ending's card goes while it has it.
+- The cave gets the focus, however the ending's card goes while it has it. On eleven screens from
+  360x640 to 2560x1440, each card is in sight with the goals and the whole cave, and moves no tile.
 - Undo, Restart, hints and reloads during a collapse, against a plain stack of games. Four `tested
   claim`s are tried as the page tests run: at rest the cave that's drawn is the one that's played,
   Undo is offered just when a strike has been made, and while it's muted no sound is started and the
@@ -235,6 +260,8 @@ survey.stet, caves/wild.stet, caves/made.stet, making/ and app.stet.
 - The maker, by mouse, keys and touch: its words and marks, Undo, two tabs, a full store, and that
   it leaves the attempt alone. At 360x640 and 800x380, the draft, the brushes and the verdict are in
   sight together. Every charted cave, and the wild ones that were tried, can be copied to a draft.
+- A double click or tap on each way into the maker, on four screens, changes neither the draft, the
+  brush nor the focus. Later presses paint, and so do quick ones elsewhere.
 - "Let them fall", by mouse, keys and touch: when it's offered, its Undo, and that a tall heap and a
   lit fern outlast a link. At 360x640 and 800x380 it's in sight with the rest, and the draft stays
   put as it comes and goes. An Enter that's held on it doesn't go on to paint.
@@ -250,6 +277,12 @@ the largest cave is searched, that 401 answers are counted within five seconds, 
 can fall and be put back, that there's a verdict offline, and that a link is shown when it can't be
 copied. That sound comes out was measured by hand, but nobody has listened to it.
 
+Nor can a page test zoom, or reset the graphics, so test/screen.py does. It reads where each letter
+was really drawn, and checks that the pointer finds that pillar at five zooms, in nearly square
+canvases. At a pillar's very edge, a click and a tap pick what pointing does. A cave's picture is
+the same after six kinds of screen, and after the GPU's process restarts or any one canvas is wiped.
+That GPU is drawn in software.
+
 ## The code
 
 | In site/src/ | |
@@ -258,7 +291,7 @@ copied. That sound comes out was measured by hand, but nobody has listened to it
 | caves/ | The charted caves, the generator of wild ones, and the check of made ones |
 | making/ | A draft, its verdict and its code, with no vars or views |
 | paint/ | The canvas painters |
-| play, aim, hint, progress, sound, maker, link | The page's state |
+| play, aim, hint, progress, sound, maker, link, double_press | The page's state |
 | attempt | A cave and the strikes that have been made in it |
 | scene, survey, wording, layout, cursor | Plain functions that work out what to show |
 | app, board, panel, inspector, ending, atlas, help | The views |

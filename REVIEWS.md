@@ -106,3 +106,8 @@ These are in addition to the six above.
 9. **Should the verdict wait on a stalled connection?** If the request for the search's script
    hangs, "Searching for answers…" stays, with no "Play it" or "Copy link", until the request fails.
    That was 40 seconds here. Offline, the verdict does come.
+
+### What came of it
+
+The four bugs are fixed. The owner answered question 8: the card now covers no tile. For the other
+eight, the program stays as it is, and README.md gives its limits.
