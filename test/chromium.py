@@ -5,8 +5,9 @@ import unittest
 
 from harness import BrowserTest, server
 
-# Where pillar B of First Light is, in a window of 1280 by 800.
+# Where pillar B of First Light is in a window of 1280 by 800, in play and in the maker.
 PILLAR_B = {"x": 563, "y": 444}
+DRAFTED_B = {"x": 449, "y": 378}
 
 BLOCKED_STORAGE = """
 Object.defineProperty(window, "localStorage", {
@@ -174,6 +175,19 @@ class Maker(PlainBrowserTest):
         self.assertEqual((fall["fallen"].count("D"), fall["fallen"].count("j")), (382, 0))
         self.assertEqual((fall["said"], fall["undone"]), ("It can't be won.", code))
         self.assertLess(fall["milliseconds"], 5000)
+
+    def test_only_a_plain_click_of_the_main_button_paints(self):
+        self.browser.open_game()
+        self.open_maker()
+        ctrl = 2
+        for button, modifiers, verdict, can_undo in [
+                ("right", 0, "1 answer.", False), ("middle", 0, "1 answer.", False),
+                ("left", ctrl, "1 answer.", False), ("left", 0, "12 tiles have no support.", True)]:
+            for kind in ["mousePressed", "mouseReleased"]:
+                self.browser.call("Input.dispatchMouseEvent", type=kind, button=button,
+                                  modifiers=modifiers, clickCount=1, **DRAFTED_B)
+            self.assertEqual(self.browser.run("return verdict()"), verdict, button)
+            self.assertEqual("Undo" in self.browser.run("return texts('header :enabled')"), can_undo)
 
     def test_offline_there_is_still_a_verdict(self):
         self.browser.open_game()

@@ -1,6 +1,8 @@
 import test_tabs { BrowserTab, css, wait }
 import ./caves/levels
-import ./driver { goals, open_on_touch_screen, pixel_of }
+import ./driver {
+  goals, open_cave, open_game, open_maker, open_on_touch_screen, pixel_of, point_at,
+}
 
 with test_tabs
 
@@ -27,4 +29,51 @@ test "no tap strikes a pillar whose forecast wasn't showing, on any side of it" 
 
   tap_and_check(tab, pillar)
   expect goals(tab)[2] == "0"
+}
+
+test "a mouse strikes where its button is let go, and not where it was pressed" {
+  tab = open_game()
+  cave = levels.load(1).start.cave
+  point_at(tab, cave, 28, 8)
+  tab.pointer_down()
+  point_at(tab, cave, 30, 8)
+  tab.pointer_up()
+  wait(5s)
+  expect goals(tab) == ["0/2", "1/1", "1"]
+  expect tab.texts(css(".finding")) == ["Roof 1 thick, over a fern. Held by pillar B, 1 tile away."]
+  tab.pointer_down()
+  point_at(tab, cave, 28, 8)
+  tab.pointer_up()
+  wait(5s)
+  expect tab.texts(css(".report")) == ["Pillar B is out. 12 tiles fell."]
+}
+
+test "Space and Enter strike nothing until a tile is picked, and the cave leaves M to the page" {
+  tab = open_game()
+  tab.focus(css("canvas"))
+  for key in ["space", "enter"] { tab.press(key) }
+  wait(5s)
+  expect goals(tab) == ["0/2", "1/1", "1"]
+  for (shown, gone) in [("Unmute", "Mute"), ("Mute", "Unmute")] {
+    tab.press("m")
+    expect tab.is_visible(shown) and not tab.is_visible(gone)
+  }
+
+  for key in ["down", "space"] { tab.press(key) }
+  wait(5s)
+  expect tab.is_visible("The bats are awake") and goals(tab) == ["0/2", "0/1", "0"]
+}
+
+test "rock stops the arrows in a charted cave, and they cross it in a made copy" {
+  set_time_limit(120s)
+  keys = ["up", "up", "up", "up", "left", "left"]
+  tab = open_cave("The Cathedral")
+  tab.focus(css("canvas"))
+  for key in keys { tab.press(key) }
+  expect tab.texts(css(".finding")) == ["Roof 1 thick. Held by the wall, 1 tile away."]
+  open_maker(tab)
+  tab.click("Play it")
+  for key in keys { tab.press(key) }
+  expect tab.texts(css(".finding"))
+    == ["A skylight over rubble 1 high, which is too low to hold roof."]
 }

@@ -1,5 +1,6 @@
 import test_tabs { css, open_blank_tab, wait }
 import ./caves/levels
+import ./making/samples { charted, pillar }
 import ./rules/grid
 import ./rules/support
 import ./driver {
@@ -129,4 +130,22 @@ test "on a laptop, a pillar's forecast is on the screen" {
   point_at(tab, levels.load(12).start.cave, 19, 5)
   expect tab.has_text(css(".forecast"), "That snaps F")
   expect driver.is_on_screen(tab, css(".forecast"), 1280, 590)
+}
+
+test "a forecast names each of two or three pillars that would snap" {
+  set_time_limit(120s)
+  tab = open_cave("The Cathedral")
+  (c, g) = (pillar(charted(12), 'C'), pillar(charted(12), 'G'))
+  point_at(tab, charted(12).cave, grid.column_of(c), grid.row_of(c))
+  expect tab.texts(css(".forecast"))
+    == ["Knock it out now, and 14 tiles fall. That snaps F and J, so more may follow."]
+  driver.open_maker(tab)
+  driver.paint(tab, "Cracked pillar", [c])
+
+  // A separate model of the rules finds AGE, ABGE, AGBE, AGDE, AGIE, AIGE and BAGE.
+  expect driver.verdict(tab) == "7 answers."
+  tab.click("Play it")
+  point_at(tab, charted(12).cave, grid.column_of(g), grid.row_of(g))
+  expect tab.texts(css(".forecast"))
+    == ["Knock it out now, and 8 tiles fall. That snaps C and H and J, so more may follow."]
 }

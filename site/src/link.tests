@@ -150,3 +150,16 @@ test "a link's pillars have their own letters, after an attempt with the very sa
   knock_out(tab, "C")
   expect tab.texts(css(".report")) == ["Pillar C is out. 2 tiles fell."]
 }
+
+test "winning an unchanged copy of a charted cave offers no next cave, and finishes none" {
+  set_time_limit(120s)
+  tab = open_tab("/#{code.write(charted(2))}")
+  tab.set_frame_rate(5)
+  knock_out(tab, "BA")
+  expect tab.is_visible("Daylight!")
+  expect tab.texts(css(".ending button")) == ["Play it again", "Find a wild cave"]
+  reload(tab)
+  expect cave_name(tab) == "First Light" and goals(tab) == ["0/2", "1/1", "1"]
+  tab.click("Caves")
+  expect tab.count(css(".caves button")) == 12 and tab.count(css(".finished")) == 0
+}

@@ -138,3 +138,31 @@ test "a double click on Make a cave only opens the maker" {
   paint(tab, "Bare floor", [pillar(charted(2), 'B')])
   expect driver.verdict(tab) == "10 tiles have no support."
 }
+
+test "a Clear outlasts a reload with the name and the strikes, but its Undo and the brush don't" {
+  tab = make_from("The Prop")
+  tab.click("Roost")
+  tab.click("Clear")
+  reload(tab)
+  open_maker(tab)
+  expect saved_draft(tab)?.cave == cave.Cave.solid_rock()
+  expect tab.value("Name") == "The Prop" and tab.value("Strikes") == "2"
+  expect driver.verdict(tab) == "It needs a fern and a roost."
+  expect tab.is_disabled("Undo") and tab.is_checked("Bare floor")
+}
+
+test "finding a wild cave closes the maker, and leaves the draft and its Undo as they were" {
+  set_time_limit(120s)
+  tab = make_from("First Light")
+  b = pillar(charted(1), 'B')
+  paint(tab, "Bare floor", [b])
+  tab.click("Caves")
+  tab.click("Find a wild cave")
+  wait(3s)
+  expect tab.count(css("#draft")) == 0 and tab.is_visible("A wild cave") and goals(tab)[2] == "3"
+  open_maker(tab)
+  expect saved_draft(tab) == scribbled(1, [(b, :floor)])
+  expect driver.verdict(tab) == "12 tiles have no support."
+  tab.click("Undo")
+  expect driver.verdict(tab) == "1 answer."
+}
