@@ -25,14 +25,14 @@ pub fn point_at(target: Spot?) {
 }
 
 // The first press of an arrow picks the first pillar.
-pub fn nudge(arrow: Arrow, is_turned: Bool) {
+pub fn nudge(arrow: Arrow) {
   from = @spot else {
     @spot = play.level.start.cave.pillars().first()
     return
   }
 
-  @spot = cursor.step(play.game.cave, from, arrow, is_turned)
-  if @spot == from and play.is_made { @spot = cursor.leap(play.game.cave, from, arrow, is_turned) }
+  @spot = cursor.step(play.game.cave, from, arrow)
+  if @spot == from and play.is_made { @spot = cursor.leap(play.game.cave, from, arrow) }
 }
 
 pub fn is_finger_or_pen(event: PointerEvent) -> Bool { event.touch or event.pen }

@@ -3,6 +3,7 @@ import ./caves/levels
 import ./driver {
   goals, open_cave, open_game, open_maker, open_on_touch_screen, pixel_of, point_at,
 }
+import ./layout
 
 with test_tabs
 

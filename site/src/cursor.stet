@@ -12,13 +12,25 @@ pub table arrow_of(key: Str) -> Arrow? {
   else         => none
 }
 
+// The way that an arrow on the screen points on the grid.
+pub fn Arrow.on_grid(self, is_turned: Bool) -> Arrow {
+  if is_turned { turned(self) } else { self }
+}
+
+table turned(arrow: Arrow) -> Arrow {
+  :left  => :up
+  :right => :down
+  :up    => :left
+  :down  => :right
+}
+
 // The tile that an arrow leads to. It stays put if there's only rock that way.
-pub fn step(cave: Cave, from: Spot, arrow: Arrow, is_turned: Bool) -> Spot {
+pub fn step(cave: Cave, from: Spot, arrow: Arrow) -> Spot {
   (column, row) = (grid.column_of(from), grid.row_of(from))
 
   // Leaning one way on even rows and the other on odd rows keeps a run of presses in line.
   lean = if row % 2 == 0 { 1 } else { -1 }
-  choices: List<(Int, Int)> = match if is_turned { turned(arrow) } else { arrow } {
+  choices: List<(Int, Int)> = match arrow {
     :left => [(column - 2, row)]
     :right => [(column + 2, row)]
     :up => [(column + lean, row - 1), (column - lean, row - 1)]
@@ -31,10 +43,9 @@ pub fn step(cave: Cave, from: Spot, arrow: Arrow, is_turned: Bool) -> Spot {
 
 // The nearest tile that way, across any rock, for a made cave whose chambers don't join. It stays
 // in its row, or goes to the nearest row that has any tiles.
-pub fn leap(cave: Cave, from: Spot, arrow: Arrow, is_turned: Bool) -> Spot {
+pub fn leap(cave: Cave, from: Spot, arrow: Arrow) -> Spot {
   row = grid.row_of(from)
-  way = if is_turned { turned(arrow) } else { arrow }
-  ahead = cave.spots_where(tile => tile.ground != :wall).filter(spot => match way {
+  ahead = cave.spots_where(tile => tile.ground != :wall).filter(spot => match arrow {
     :left => grid.row_of(spot) == row and spot < from
     :right => grid.row_of(spot) == row and spot > from
     :up => grid.row_of(spot) < row
@@ -42,11 +53,4 @@ pub fn leap(cave: Cave, from: Spot, arrow: Arrow, is_turned: Bool) -> Spot {
   })
 
   ahead.min_by(spot => ((grid.row_of(spot) - row).abs(), grid.distance(from, spot))) else from
-}
-
-table turned(arrow: Arrow) -> Arrow {
-  :left  => :up
-  :right => :down
-  :up    => :left
-  :down  => :right
 }

@@ -2,10 +2,10 @@ import ./caves/levels
 import ./rules/samples { hall, spot }
 
 test "two presses down go straight down, and a wall stops the cursor" {
-  below = step(hall(), spot(15, 5), :down, false)
-  expect step(hall(), below, :down, false) == spot(15, 7)
-  expect step(hall(), spot(15, 7), :down, false) == spot(15, 7)
-  expect step(hall(), spot(15, 5), :down, true) == spot(17, 5)
+  below = step(hall(), spot(15, 5), :down)
+  expect step(hall(), below, :down) == spot(15, 7)
+  expect step(hall(), spot(15, 7), :down) == spot(15, 7)
+  expect step(hall(), spot(15, 5), Arrow.down.on_grid(true)) == spot(17, 5)
 }
 
 test "the arrows reach every tile of every cave" {
@@ -13,7 +13,7 @@ test "the arrows reach every tile of every cave" {
   var reached: List<Spot> = [cave.pillars()[0]], explored = 0
   while explored < reached.size {
     for arrow in Arrow.all {
-      next = step(cave, reached[explored], arrow, false)
+      next = step(cave, reached[explored], arrow)
       if not reached.has(next) { reached.push(next) }
     }
 
@@ -29,7 +29,7 @@ test "leaps reach every tile of a cave that's in pieces" (dug: List<Spot>, is_tu
   var reached: List<Spot> = [dug.first() else return], explored = 0
   while explored < reached.size {
     for arrow in Arrow.all {
-      next = leap(cave, reached[explored], arrow, is_turned)
+      next = leap(cave, reached[explored], arrow.on_grid(is_turned))
       if not reached.has(next) { reached.push(next) }
     }
 

@@ -1,58 +1,33 @@
-// The canvas on which the draft is painted. It shows the whole grid, so that nothing moves as the
-// cave grows.
+// The canvas on which the draft is painted.
 import browser
 import ./aim
-import ./cursor
 import ./double_press
 import ./layout { Point }
 import ./maker
-import ./making/draft { whole_grid }
-import ./paint/brush { Brush }
 import ./paint/marks
-import ./paint/plan
-import ./paint/surface { Viewport, viewport_of }
-import ./rules/cave { Cave }
+import ./paint/surface { Scenery, Surface }
 import ./rules/grid { Spot }
+import ./tile_canvas { TileCanvas, measure }
 
-fn measure() -> Viewport { viewport_of(document.element("canvas#draft")) }
+live scenery = Scenery.drafted(maker.draft.cave)
 
 // Nothing moves here, so a frame is painted only when there's something new to show.
 fn keep_painted(canvas: HTMLCanvasElement) {
-  pen = canvas.get_context("2d") else return
-  backdrop = surface.backdrop_for(canvas)
-  var shown: (Cave, Viewport)? = none, marked: Spot? = none
+  var surface = Surface.of(canvas) else return
+  var marked: Spot? = none
   loop {
     _ = await Window.next_frame()
-    (cave, viewport) = (maker.draft.cave, viewport_of(canvas))
-    is_new = shown != (cave, viewport)
-    if not is_new and marked == maker.spot { continue }
-    (shown, marked) = ((cave, viewport), maker.spot)
-    brush = Brush { pen, layout: viewport.fit(whole_grid) }
-    if is_new {
-      plan.paint(surface.prime(canvas, backdrop, viewport, brush.layout) else return, cave)
-    }
-
-    pen.reset_transform()
-    pen.draw_image(backdrop, 0, 0)
-    brush.use_map_units(viewport.pixel_ratio)
-    if maker.findings is some(found) { marks.paint(brush, cave, found) }
+    if marked == maker.spot and not surface.is_stale(@scenery) { continue }
+    marked = maker.spot
+    brush = surface.begin_frame(@scenery)
+    if maker.findings is some(found) { marks.paint(brush, maker.draft.cave, found) }
   }
 }
 
-fn press_key(event: KeyEvent) {
-  if cursor.arrow_of(event.key) is some(arrow) {
-    maker.nudge(arrow, measure().fit(whole_grid).is_turned)
-  } else if event.key is "Enter" | " " {
-    // A key that's held on "Let them fall" goes on repeating here.
-    if not event.repeat and maker.spot is some(spot) {
-      maker.begin_stroke()
-      maker.extend_stroke([spot])
-    }
-  } else {
-    return
-  }
-
-  event.prevent_default()
+fn paint_picked_tile() {
+  spot = maker.spot else return
+  maker.begin_stroke()
+  maker.extend_stroke([spot])
 }
 
 // The pointer that's painting, and where it last was.
@@ -73,7 +48,7 @@ pub view Easel() {
 
   fn move(event: PointerEvent) {
     viewport = measure()
-    (fitted, at) = (viewport.fit(whole_grid), viewport.point_of(event))
+    (fitted, at) = (@scenery.fit(viewport), viewport.point_of(event))
     if @drag is some(held) {
       if held.pointer != event.id { return }
       maker.extend_stroke(fitted.spots_along(held.at, at))
@@ -96,14 +71,13 @@ pub view Easel() {
     on.pointercancel={lift(event)}
     on.pointerleave={if not aim.is_finger_or_pen(event) { maker.point_at(none) }}
   >
-    <canvas
+    <TileCanvas
       id="draft"
-      role="application"
       aria-label="The draft from above"
       aria-description="Use the arrow keys to move over tiles, and Enter to paint."
-      tabindex="0"
-      on.keydown={press_key(event)}
+      on.arrow={maker.nudge(value)}
+      on.enter={paint_picked_tile()}
       on.mount={await keep_painted(element)}
-    ></canvas>
+    />
   </div>
 }

@@ -6,6 +6,7 @@ import ./rules/grid { Spot }
 import ./making/samples { charted, opened_by_hand, pillar, scribbled }
 import ./rules/samples as halls { spot }
 import ./making/code
+import ./making/draft
 
 with test_tabs
 

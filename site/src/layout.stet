@@ -24,13 +24,15 @@ pub data Layout {
   // Pixels to a map unit, and the pixel that the map's origin is at.
   scale: F64,
   origin: Point,
-  // On an upright screen, the rows run down instead of across.
   is_turned: Bool,
 }
 
+// On an upright canvas, the rows run down instead of across.
+pub fn turns_to_fit(width: F64, height: F64) -> Bool { height > width }
+
 // Centers a cave in a canvas, as large as it fits.
 pub fn fit(cave: Cave, width: F64, height: F64) -> Layout {
-  is_turned = height > width
+  is_turned = turns_to_fit(width, height)
   points = cave.spots_where(tile => tile.ground != :wall).map(spot => place(spot, is_turned))
   (left, right) = extent(points.map(point => point.x))
   (top, bottom) = extent(points.map(point => point.y))

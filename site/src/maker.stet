@@ -86,9 +86,9 @@ pub fn point_at(target: Spot?) {
 }
 
 // The first press of an arrow picks the first pillar, or else the middle of the grid.
-pub fn nudge(arrow: Arrow, is_turned: Bool) {
+pub fn nudge(arrow: Arrow) {
   @spot = match @spot {
-    some(from) => cursor.step(whole_grid, from, arrow, is_turned)
+    some(from) => cursor.step(whole_grid, from, arrow)
     none => @draft.cave.pillars().first() else grid.spot_count / 2
   }
 }

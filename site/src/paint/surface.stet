@@ -1,64 +1,83 @@
-// A canvas, and the hidden one behind it. The terrain has hundreds of shapes and seldom changes, so
-// it's kept on that backdrop.
+// A canvas, and the hidden one behind it. The scenery has hundreds of shapes and seldom changes, so
+// it's kept on that backdrop, and each frame begins as a copy of it.
 import browser
 import ../layout { Layout, Point }
+import ../making/draft { whole_grid }
 import ../rules/cave { Cave }
 import ./brush { Brush }
+import ./plan
 import ./terrain
+import ./viewport { Viewport }
+
+// What keeps still on a canvas. In play, the pillars have the letters that they had in `start`.
+pub type Scenery = played(start: Cave, cave: Cave) | drafted(Cave)
+
+// A draft's canvas shows the whole grid, so that nothing moves as the cave grows.
+pub fn Scenery.fit(self, viewport: Viewport) -> Layout {
+  match self {
+    :played(_, cave) => viewport.fit(cave)
+    :drafted(_) => viewport.fit(whole_grid)
+  }
+}
 
 // How many times the browser has handed a canvas back blank, as it does when its graphics reset.
 var wipes = 0
 
-// Makes a canvas's backdrop, and watches both for a wipe.
-pub fn backdrop_for(canvas: HTMLCanvasElement) -> HTMLCanvasElement {
-  backdrop = document.create_element("canvas")
-  for surface in [canvas, backdrop] { surface.on_contextrestored(_ => @wipes += 1) }
-  backdrop
+// All that a backdrop was painted from, so it's stale just when one of these has changed.
+data Painted { scenery: Scenery, viewport: Viewport, wipes: Int, layout: Layout }
+
+pub type Surface {
+  front: CanvasRenderingContext2D,
+  backdrop: CanvasRenderingContext2D,
+  painted: Painted? = none,
 }
 
-// A canvas's size. The painters and the pointer both go by this, since any other measure is rounded
-// differently, and may turn a nearly square cave the other way. Whatever was painted for one
-// viewport has to be painted again for another, so a wipe makes a new one.
-pub type Viewport { width: F64, height: F64, pub readonly pixel_ratio: F64, wipes: Int }
-
-pub fn viewport_of(canvas: HTMLCanvasElement) -> Viewport {
-  Viewport {
-    width: F64(max(canvas.client_width, 1)),
-    height: F64(max(canvas.client_height, 1)),
-    pixel_ratio: min(window.device_pixel_ratio, 2.0),
-    wipes: @wipes,
-  }
+pub fn Surface.of(canvas: HTMLCanvasElement) -> Surface? {
+  hidden = document.create_element("canvas")
+  for either in [canvas, hidden] { either.on_contextrestored(_ => @wipes += 1) }
+  Surface { front: try canvas.get_context("2d"), backdrop: try hidden.get_context("2d") }
 }
 
-pub fn Viewport.fit(self, cave: Cave) -> Layout { layout.fit(cave, @width, @height) }
-
-// How many of a canvas's own pixels it takes to cover a length.
-fn Viewport.pixels(self, length: F64) -> F64 { (length * @pixel_ratio).ceil() }
-
-// Where the pointer is in the picture, whose whole pixels the browser stretches to fill the canvas.
-pub fn Viewport.point_of(self, event: PointerEvent) -> Point {
-  Point {
-    x: event.x / event.width * @pixels(@width) / @pixel_ratio,
-    y: event.y / event.height * @pixels(@height) / @pixel_ratio,
-  }
+pub fn Surface.is_stale(self, scenery: Scenery) -> Bool {
+  painted = @painted else return true
+  painted.scenery != scenery
+    or painted.viewport != Viewport.of(@front.canvas)
+    or painted.wipes != surface.wipes
 }
 
-// Sizes both canvases, fills the backdrop with bedrock, and returns a brush for it.
-pub fn prime(
-  canvas: HTMLCanvasElement,
-  backdrop: HTMLCanvasElement,
-  viewport: Viewport,
-  fitted: Layout,
-) -> Brush? {
-  for surface in [canvas, backdrop] {
-    surface.width = viewport.pixels(viewport.width)
-    surface.height = viewport.pixels(viewport.height)
-  }
-
-  pen = try backdrop.get_context("2d")
-  pen.fill_style = terrain.bedrock
-  pen.fill_rect(0, 0, backdrop.width, backdrop.height)
-  brush = Brush { pen, layout: fitted }
-  brush.use_map_units(viewport.pixel_ratio)
+// Shows the scenery, shaken by `jolt` pixels, and returns a brush for whatever goes over it.
+pub fn Surface.begin_frame(
+  edit self,
+  scenery: Scenery,
+  jolt: Point = Point { x: 0.0, y: 0.0 },
+) -> Brush {
+  if @is_stale(scenery) { @repaint(scenery) }
+  painted = @painted else panic("a backdrop that was never painted is stale")
+  pixel_ratio = painted.viewport.pixel_ratio
+  @front.set_transform(1, 0, 0, 1, jolt.x * pixel_ratio, jolt.y * pixel_ratio)
+  @front.draw_image(@backdrop.canvas, 0, 0)
+  brush = Brush { pen: @front, layout: painted.layout }
+  brush.use_map_units(pixel_ratio)
+  @front.translate(jolt.x / brush.layout.scale, jolt.y / brush.layout.scale)
   brush
+}
+
+fn Surface.repaint(edit self, scenery: Scenery) {
+  viewport = Viewport.of(@front.canvas)
+  (across, down) = viewport.pixels()
+  for either in [@front.canvas, @backdrop.canvas] {
+    either.width = across
+    either.height = down
+  }
+
+  @backdrop.fill_style = terrain.bedrock
+  @backdrop.fill_rect(0, 0, across, down)
+  brush = Brush { pen: @backdrop, layout: scenery.fit(viewport) }
+  brush.use_map_units(viewport.pixel_ratio)
+  match scenery {
+    :played(start, cave) => terrain.paint(brush, start, cave)
+    :drafted(cave) => plan.paint(brush, cave)
+  }
+
+  @painted = Painted { scenery, viewport, wipes: surface.wipes, layout: brush.layout }
 }
