@@ -1,4 +1,3 @@
-import browser
 import icons { Icon }
 import router
 import widgets/shortcuts { Command }
@@ -60,12 +59,10 @@ fn run(tool: Tool) {
 }
 
 view Page() {
-  <div
+  <double_press.Guard
     class="app dark"
     class.making={maker.is_open}
     on.keydown={if @listener.press(event, @commands) is some(tool) { run(tool) }}
-    on.pointerdown={double_press.hear(event)}
-    on.mount={double_press.guard_clicks(element)}
   >
     <header>
       <h1>"Skylights " <span>"in the Lava Tube"</span></h1>
@@ -111,7 +108,7 @@ view Page() {
       <Help on.close={@is_helping = false}><shortcuts.Sheet commands={@commands}/></Help>
     }
     <toasts.ToastList/>
-  </div>
+  </double_press.Guard>
 }
 
 view Stage() {

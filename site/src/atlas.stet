@@ -3,6 +3,7 @@ import icons { Icon }
 import widgets/dialog
 import ./attempt { Attempt }
 import ./caves/levels
+import ./double_press { GuardedButton }
 import ./layout
 import ./maker
 import ./play
@@ -71,14 +72,14 @@ pub view Atlas(on.close) {
       >
         <Icon name={icons.compass}/>"Find a wild cave"
       </button>
-      <button
+      <GuardedButton
         on.click={
-          maker.open(event)
+          maker.open()
           on.close()
         }
       >
         <Icon name={icons.pickaxe}/>"Make a cave"
-      </button>
+      </GuardedButton>
     </footer>
   </dialog.Dialog>
 }

@@ -39,7 +39,6 @@ pub view Easel() {
   fn press(event: PointerEvent) {
     // On a Mac, Ctrl and a click open a menu, and the release is never reported.
     if event.button != 0 or event.ctrl { return }
-    if double_press.is_the_rest(event) { return }
     if @drag is some(held) and held.pointer != event.id { return }
     @drag = Drag { pointer: event.id, at: measure().point_of(event) }
     maker.begin_stroke()
@@ -62,10 +61,10 @@ pub view Easel() {
     if @drag?.pointer == event.id { @drag = none }
   }
 
-  <div
+  <double_press.Guard
     class="board easel"
     role="presentation"
-    on.pointerdown={press(event)}
+    on.press={press(value)}
     on.pointermove={move(event)}
     on.pointerup={lift(event)}
     on.pointercancel={lift(event)}
@@ -79,5 +78,5 @@ pub view Easel() {
       on.enter={paint_picked_tile()}
       on.mount={await keep_painted(element)}
     />
-  </div>
+  </double_press.Guard>
 }

@@ -126,6 +126,17 @@ test "pointing at roof traces its path, and paints nothing once the button is up
   expect saved_draft(tab) == scribbled(1, [(spot(5, 17), :fern)])
 }
 
+test "a drag that's let go off the draft is over when the mouse comes back" {
+  tab = make_from("First Light")
+  driver.point_at_draft(tab, spot(59, 17))
+  tab.pointer_down()
+  tab.point_at(css(".remarks"), 20.0, 20.0)
+  tab.pointer_up()
+  dragged = saved_draft(tab)
+  driver.point_at_draft(tab, spot(5, 17))
+  expect dragged != charted(1) and saved_draft(tab) == dragged
+}
+
 fn has_a_figure(tab: BrowserTab, at: Spot) -> Bool {
   wait(400ms)
   pixel = draft_pixel(tab, at)

@@ -2,7 +2,6 @@
 import storage
 import worker
 import ./cursor { Arrow }
-import ./double_press
 import ./making/code
 import ./making/draft { Draft, Name, Paint, Strikes, whole_grid }
 import ./making/verdict as verdicts { Search }
@@ -64,9 +63,8 @@ fn cave_in_play() -> Draft {
   Draft.of(play.level.name, start.strikes, start.cave) else panic("every cave keeps the limits")
 }
 
-// Whatever appears under the pointer mustn't take the rest of a double click.
-pub fn open(click: PointerEvent) {
-  double_press.drop_rest_of(click)
+// A button that calls this has to be a GuardedButton, or a double click on it would paint.
+pub fn open() {
   if code.read(@saved.value) is none { keep(cave_in_play()) }
   @is_open = true
   Window.focus("draft")

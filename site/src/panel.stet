@@ -2,6 +2,7 @@
 import icons { Icon }
 import ./aim
 import ./caves/levels
+import ./double_press { GuardedButton }
 import ./ending { Ending }
 import ./inspector { Inspector }
 import ./maker
@@ -20,9 +21,9 @@ pub view Panel() {
       </h3>
       <h2>{play.level.name}</h2>
       if play.origin is :made(_) {
-        <button class="small" aria-label="Back to the maker" on.click={maker.open(event)}>
+        <GuardedButton class="small" aria-label="Back to the maker" on.click={maker.open()}>
           <Icon name={icons.pickaxe}/><span>"Back to the maker"</span>
-        </button>
+        </GuardedButton>
       }
     </section>
     <p class="advice">{play.level.advice}</p>
