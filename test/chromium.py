@@ -97,7 +97,7 @@ class FirstLight(PlainBrowserTest):
         self.assertEqual(self.strikes_left(), "1")
 
 
-def letters_of(tiles):
+def symbols_of(tiles):
     return "".join(tiles.get((2 * spot % 63, 2 * spot // 63), "a") for spot in range(662))
 
 
@@ -110,7 +110,7 @@ def largest_code():
     tiles = {(column, row): "c" for row in range(1, 20) for column in range(2, 61)}
     tiles |= {it: "a" for it in rock} | {it: "f" for it in pillars} | {(3, 1): "o"}
     tiles |= {(column - 2, row): "l" for column, row in pillars[6:]}
-    return "cave1-4" + letters_of(tiles) + ("🦇" * 24).encode().hex() + "z"
+    return "cave1-4" + symbols_of(tiles) + ("🦇" * 24).encode().hex() + "z"
 
 
 class Maker(PlainBrowserTest):
@@ -160,7 +160,7 @@ class Maker(PlainBrowserTest):
         tiles = {(column, row): "d" for row in range(1, 20) for column in range(2, 61)}
         tiles |= {(column, row): "j" for row in (6, 14) for column in range(10, 60, 10)}
         tiles |= {(3, 1): "l", (5, 1): "o"}
-        code = f"cave1-4{letters_of(tiles)}z"
+        code = f"cave1-4{symbols_of(tiles)}z"
         self.browser.open_game(f"localStorage['skylights-draft'] = '{json.dumps(code)}'")
         self.open_maker()
         fall = self.browser.run("""

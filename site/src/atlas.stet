@@ -41,7 +41,7 @@ pub view Atlas(on.close) {
           <Sketch cave={level.start.cave}/>
           <strong>"{number}. {level.name}"</strong>
           <small>
-            {level.start.strikes.with_noun("strike", "strikes")}
+            {level.start.strikes_allowed.with_noun("strike", "strikes")}
             if is_finished { " · finished" }
           </small>
         </button>

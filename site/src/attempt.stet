@@ -30,7 +30,7 @@ pub type Attempt {
 fn level_of(origin: Origin) -> Level? {
   match origin {
     :charted(number) => levels.load(try levels.Number.of(number))
-    :wild(seed) => wild.attempt(seed)
+    :wild(seed) => wild.generate(seed)
     :made(code) | :shared(code) => made.load(code)
   }
 }

@@ -110,7 +110,7 @@ view Particulars() {
     </label>
     <label>
       "Strikes"
-      <select value={maker.draft.strikes} on.change={maker.set_strikes(value)}>
+      <select value={maker.draft.strikes_allowed} on.change={maker.set_strikes_allowed(value)}>
         for count in 1..=most_strikes { <option value={count}>"{count}"</option> }
       </select>
     </label>

@@ -15,7 +15,7 @@ const odd_name = "Pele & <b>Hiʻiaka</b> #1"
 
 fn odd_code() -> Text {
   var draft = charted(2)
-  draft.strikes = 3
+  draft.strikes_allowed = 3
   draft.name = odd_name
   code.write(draft)
 }

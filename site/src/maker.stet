@@ -3,7 +3,7 @@ import storage
 import worker
 import ./cursor { Arrow }
 import ./making/code
-import ./making/draft { Draft, Name, Paint, Strikes, whole_grid }
+import ./making/draft { Draft, Name, Paint, StrikesAllowed, whole_grid }
 import ./making/verdict as verdicts { Search }
 import ./play
 import ./rules/grid { Spot }
@@ -47,7 +47,7 @@ pub live answer = if @wants_answer and @verdict is some(:winnable(_, shortest)) 
 // A search can take a second or more, so it runs in a worker, and waits for a pause in a drag.
 task search {
   run while @is_open and @verdict is none
-  restart on @draft.cave, @draft.strikes
+  restart on @draft.cave, @draft.strikes_allowed
 
   await sleep(100ms)
   subject = @draft
@@ -60,7 +60,8 @@ pub fn show_answer() { @wants_answer = true }
 
 fn cave_in_play() -> Draft {
   start = play.level.start
-  Draft.of(play.level.name, start.strikes, start.cave) else panic("every cave keeps the limits")
+  Draft.of(play.level.name, start.strikes_allowed, start.cave)
+    else panic("every cave keeps the limits")
 }
 
 // A button that calls this has to be a GuardedButton, or a double click on it would paint.
@@ -117,9 +118,9 @@ pub fn rename(name: Name) {
   change(next)
 }
 
-pub fn set_strikes(strikes: Strikes) {
+pub fn set_strikes_allowed(count: StrikesAllowed) {
   var next = copy @draft
-  next.strikes = strikes
+  next.strikes_allowed = count
   change(next)
 }
 

@@ -32,7 +32,7 @@ pub live can_undo = not @current.strikes.is_empty()
 
 // At rest, the cave that's drawn is the one that's played, and just its strikes can be undone.
 tested claim @is_collapsing or @scene.cave == @game.cave
-tested claim @can_undo == (@game.strikes_left < @game.strikes)
+tested claim @can_undo == (@game.strikes_left < @game.strikes_allowed)
 
 pub fn can_strike(spot: Spot) -> Bool {
   not @is_busy and @outcome == :playing and @game.cave.tiles[spot].is_pillar()

@@ -9,7 +9,7 @@ pub data Level { number: Number?, name: Text, advice: Text, start: Game }
 // A pillar keeps the letter that it started with, as the others go.
 pub fn Level.letter_of(self, pillar: Spot) -> Text { @start.cave.letter_of(pillar) }
 
-data Entry { name: Str, strikes: Size, advice: Str, chart: Str }
+data Entry { name: Str, strikes_allowed: Size, advice: Str, chart: Str }
 
 const first_light: Str = embed "charts/first_light.txt"
 const shared_load: Str = embed "charts/shared_load.txt"
@@ -27,73 +27,73 @@ const cathedral: Str = embed "charts/cathedral.txt"
 const entries = [
   Entry {
     name: "First Light",
-    strikes: 1,
+    strikes_allowed: 1,
     advice: "Ferns need daylight, and bats need the dark. Point at a pillar to see what would fall, then knock out the right one.",
     chart: first_light,
   },
   Entry {
     name: "A Shared Load",
-    strikes: 2,
+    strikes_allowed: 2,
     advice: "Roof holds within two tiles of a wall or a pillar. Where two pillars reach the same tile, both have to go.",
     chart: shared_load,
   },
   Entry {
     name: "The Prop",
-    strikes: 2,
+    strikes_allowed: 2,
     advice: "A slab that's three thick lands as a tall heap, which holds roof as a pillar does. But it has to be down first.",
     chart: the_prop,
   },
   Entry {
     name: "Too Much Help",
-    strikes: 2,
+    strikes_allowed: 2,
     advice: "A heap doesn't care what it holds up. Make one too soon, and a fern may stay in the dark.",
     chart: too_much_help,
   },
   Entry {
     name: "Old Falls",
-    strikes: 2,
+    strikes_allowed: 2,
     advice: "Some of the floor has old rubble on it. Add the slab above, and if that makes three, it's a tall heap.",
     chart: old_falls,
   },
   Entry {
     name: "Three Knocks",
-    strikes: 3,
+    strikes_allowed: 3,
     advice: "Only one order works. Find the roosts that will need a heap, and work backward.",
     chart: three_knocks,
   },
   Entry {
     name: "Hairline",
-    strikes: 1,
+    strikes_allowed: 1,
     advice: "A cracked pillar snaps when a slab lands within three tiles of it. Its roof then falls in the next wave.",
     chart: hairline,
   },
   Entry {
     name: "Between Waves",
-    strikes: 2,
+    strikes_allowed: 2,
     advice: "A heap that lands in one wave is already holding roof when the next one comes.",
     chart: between_waves,
   },
   Entry {
     name: "Mind the Gap",
-    strikes: 3,
+    strikes_allowed: 3,
     advice: "Support only travels through unbroken roof. It can't cross a skylight, but it may go round one.",
     chart: mind_the_gap,
   },
   Entry {
     name: "The Long Gallery",
-    strikes: 3,
+    strikes_allowed: 3,
     advice: "Cracked pillars fall for free, whether you want them to or not.",
     chart: long_gallery,
   },
   Entry {
     name: "Pele's Loom",
-    strikes: 4,
+    strikes_allowed: 4,
     advice: "Four strikes, and one order. A heap that helps in one place may hinder in another.",
     chart: peles_loom,
   },
   Entry {
     name: "The Cathedral",
-    strikes: 4,
+    strikes_allowed: 4,
     advice: "The greatest hall of all. Take your time: the bats have been here for a thousand years.",
     chart: cathedral,
   },
@@ -105,7 +105,7 @@ pub type Number = Int where 1 <= it <= count
 
 pub fn load(number: Number) -> Level {
   entry = entries[number - 1]
-  start = Game(chart.read(entry.chart), entry.strikes) catch _ {
+  start = Game(chart.read(entry.chart), entry.strikes_allowed) catch _ {
     panic("cave {number} is badly charted")
   }
 

@@ -21,7 +21,7 @@ test "each cave has one answer, which takes every strike" {
   number = each(1..=count)
   level = load(number)
   answer = answers[number - 1]
-  expect answer.size == level.start.strikes
+  expect answer.size == level.start.strikes_allowed
 
   // The second cave comes before heaps, so its two strikes can go in either order.
   expected: List<Text> = if number == 2 {

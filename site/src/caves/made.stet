@@ -46,7 +46,7 @@ pub proof fn plays_as_it_was_made(made: Draft, shown: Verdict) {
       and if loaded is some(level) {
         level.name == made.title()
           and level.start.cave == made.cave
-          and level.start.strikes_left == made.strikes
+          and level.start.strikes_left == made.strikes_allowed
       }
   }
 

@@ -1,5 +1,5 @@
-// Makes new puzzles. It picks one way for a random cave to end up, and then places ferns and roosts
-// so that no other ending wins. The solver has the last word on whether that worked.
+// Makes new puzzles. It picks one way for a random cave's roof to fall, and then places ferns and
+// roosts so that no other way wins. The solver has the last word on whether that worked.
 import random { Rng }
 import ../rules/cave { Cave }
 import ../rules/collapse
@@ -9,7 +9,7 @@ import ../rules/solver { can_be_won, is_answer }
 import ./carve
 import ./levels { Level }
 
-const strikes = 3
+const strikes_allowed = 3
 const most_pillars = 8
 const most_life = 7
 
@@ -21,7 +21,7 @@ const moods = ["Whispering", "Ashen", "Dripping", "Crooked", "Drowsy", "Glassy",
 const places = ["Gallery", "Vault", "Grotto", "Throat", "Hollow", "Cellar", "Nave", "Burrow"]
 
 // Where the roof is open after some strikes, by spot.
-data Ending { strikes: Int, is_open: List<Bool> }
+data Roof { strikes_made: Int, is_open: List<Bool> }
 
 // A wild cave has ferns and bats, and can be won. Every answer takes three strikes, and fails if
 // they're made backward.
@@ -35,17 +35,17 @@ pub spec fn is_as_promised(start: Game) -> Bool {
 }
 
 // Many seeds give no good puzzle, so the caller tries another.
-pub fn attempt(seed: Int) -> Level? {
+pub fn generate(seed: Int) -> Level? {
   claim if result is some(level) {
     is_as_promised(level.start) and level.start.strikes_left == 3 and level.number is none
   }
 
   var rng = random.new(seed)
   bare = carve.carve(edit rng)
-  if not (strikes < bare.pillars().size <= most_pillars) { return none }
-  endings = endings_of(bare, 1)
-  for goal in rng.sample(endings.filter(it => it.strikes == strikes), 8) {
-    start = Game(populate(bare, goal, endings, edit rng), strikes) catch _ {
+  if not (strikes_allowed < bare.pillars().size <= most_pillars) { return none }
+  roofs = roofs_after(bare, 1)
+  for goal in rng.sample(roofs.filter(it => it.strikes_made == strikes_allowed), 8) {
+    start = Game(populate(bare, goal, roofs, edit rng), strikes_allowed) catch _ {
       panic("a carved cave stands by itself, and keeps off the edge")
     }
 
@@ -60,25 +60,25 @@ pub fn attempt(seed: Int) -> Level? {
   none
 }
 
-fn endings_of(cave: Cave, strike: Int) -> List<Ending> {
-  var endings = List<Ending>()
+fn roofs_after(cave: Cave, strike: Int) -> List<Roof> {
+  var roofs = List<Roof>()
   for pillar in cave.pillars() {
     var struck = cave
     struck.tiles[pillar].ground = :floor
     stages = collapse.stages(struck)
     settled = stages[stages.size - 1]
-    endings.push(Ending { strikes: strike, is_open: settled.tiles.map(tile => tile.has_fallen) })
-    if strike < strikes { endings.append(endings_of(settled, strike + 1)) }
+    roofs.push(Roof { strikes_made: strike, is_open: settled.tiles.map(tile => tile.has_fallen) })
+    if strike < strikes_allowed { roofs.append(roofs_after(settled, strike + 1)) }
   }
 
-  endings
+  roofs
 }
 
-// Each fern or roost goes where it rules out the most rival endings that are left.
-fn populate(take cave: Cave, goal: Ending, endings: [Ending], edit rng: Rng) -> Cave {
-  var rivals = endings.filter(it => it.is_open != goal.is_open)
+// Each fern or roost goes where it rules out the most rival roofs that are left.
+fn populate(take cave: Cave, goal: Roof, roofs: [Roof], edit rng: Rng) -> Cave {
+  var rivals = roofs.filter(it => it.is_open != goal.is_open)
   var sites = cave.spots_where(it => it.ground == :floor and it.thickness == 1 and it.rubble == 0)
-  sites.retain(spot => endings.any(it => it.is_open[spot]))
+  sites.retain(spot => roofs.any(it => it.is_open[spot]))
   rng.shuffle(edit sites)
   for _ in 0..most_life {
     if rivals.is_empty() and cave.ferns().size >= 3 { break }
@@ -99,5 +99,5 @@ fn is_good_puzzle(start: Game) -> Bool {
   if start.cave.ferns().size < 2 or start.cave.roosts().is_empty() { return false }
   answers = solver.answers(start)
   not answers.is_empty()
-    and answers.all(it => it.size == strikes and not answers.has(it.reversed()))
+    and answers.all(it => it.size == strikes_allowed and not answers.has(it.reversed()))
 }

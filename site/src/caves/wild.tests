@@ -29,20 +29,20 @@ fn reversible(answers: [Text]) -> List<Text> {
 
 // This seed once gave a cave that EBG and GBE both won. Its first answer, BEG, failed backward.
 test "a cave is passed over if a later answer wins backward" {
-  found = plain_answers(attempt(673115) else panic("no cave"))
+  found = plain_answers(generate(673115) else panic("no cave"))
   expect not found.is_empty() and reversible(found) == []
 }
 
 test "a wild cave has an answer, and none wins backward" (seed: u32) {
   set_time_limit(120s)
-  found = plain_answers(attempt(seed) else return)
+  found = plain_answers(generate(seed) else return)
   expect not found.is_empty() and reversible(found) == []
 }
 
 test "a wild cave turns up soon, and is won in three strikes and no fewer" {
   set_time_limit(120s)
   first_seed = each(0..12) * 1000
-  level = List.filled_by(12, i => first_seed + i).filter_map(attempt).first() else panic("no cave")
+  level = List.filled_by(12, i => first_seed + i).filter_map(generate).first() else panic("no cave")
   answer = solver.solve(level.start) else panic("no answer")
   var game = copy level.start
   for pillar in answer { _ = game.strike(pillar) }

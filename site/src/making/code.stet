@@ -1,7 +1,7 @@
 // A draft as text, for a link or a save. Links that have been sent have to go on working, so a
-// letter never changes its meaning, and a new layout needs a new beginning.
+// symbol never changes its meaning, and a new layout needs a new beginning.
 //
-//     cave1-   the strikes   a letter for each tile   the name in hex   z
+//     cave1-   the strikes   a symbol for each tile   the name in hex   z
 //
 // The z is nowhere else, so a code that's cut short is never the code of another draft.
 import codec
@@ -18,8 +18,8 @@ const to_capital: u8 = 'a' - 'A'
 pub fn write(draft: Draft) -> Text {
   claim result.size < 900
 
-  letters = draft.cave.tiles.map(tile => letter_of(tile)).utf8_lossy()
-  "{beginning}{draft.strikes}{letters}{codec.hex(draft.name)}z"
+  symbols = draft.cave.tiles.map(tile => encode_tile(tile)).utf8_lossy()
+  "{beginning}{draft.strikes_allowed}{symbols}{codec.hex(draft.name)}z"
 }
 
 // Returns none if the text is anything but the code of a draft.
@@ -33,14 +33,14 @@ pub fn read(code: Str) -> Draft? {
   Draft.of(try name.utf8(), Int(code[beginning.size]) - Int('0'), Cave { tiles })
 }
 
-fn read_tiles(letters: [u8]) -> List<Tile>? {
-  claim (result is none) == any letter in letters { tile_of(letter) is none }
+fn read_tiles(symbols: [u8]) -> List<Tile>? {
+  claim (result is none) == any symbol in symbols { decode_tile(symbol) is none }
   claim if result is some(tiles) {
-    tiles.size == letters.size and every i, letter in letters { tile_of(letter) == tiles[i] }
+    tiles.size == symbols.size and every i, symbol in symbols { decode_tile(symbol) == tiles[i] }
   }
 
   var tiles = List<Tile>()
-  for letter in letters { tiles.push(try tile_of(letter)) }
+  for symbol in symbols { tiles.push(try decode_tile(symbol)) }
   tiles
 }
 
@@ -52,17 +52,17 @@ pub proof fn reads_back(draft: Draft, cut_short: Str) {
   }
 
   code = write(draft).bytes
-  prove code[tiles_at..name_at] == draft.cave.tiles.map(tile => letter_of(tile))
+  prove code[tiles_at..name_at] == draft.cave.tiles.map(tile => encode_tile(tile))
   prove code[name_at..code.size - 1] == codec.hex(draft.name).bytes
-  prove code[beginning.size] == Int('0') + draft.strikes
+  prove code[beginning.size] == Int('0') + draft.strikes_allowed
   codec.hex_round_trip(draft.name.bytes)
 }
 
 // Rock is a and an old skylight is b. Slabs are from c to w, with three thicknesses for each thing.
-// Any other fallen slab has the capital of the letter that it had while it stood.
-fn letter_of(tile: Tile) -> u8 {
+// Any other fallen slab has the capital of the symbol that it had while it stood.
+fn encode_tile(tile: Tile) -> u8 {
   claim 'a' <= result <= 'w' or 'C' <= result <= 'W'
-  claim if is_draft_tile(tile) { tile_of(result) == tile }
+  claim if is_draft_tile(tile) { decode_tile(result) == tile }
 
   if tile.ground == :wall { return 'a' }
   if tile == old_skylight { return 'b' }
@@ -77,25 +77,25 @@ fn letter_of(tile: Tile) -> u8 {
     else => 'c'
   }
 
-  letter = u8(Int(thin) + tile.thickness - 1)
-  if tile.has_fallen { letter - to_capital } else { letter }
+  symbol = u8(Int(thin) + tile.thickness - 1)
+  if tile.has_fallen { symbol - to_capital } else { symbol }
 }
 
-fn tile_of(letter: u8) -> Tile? {
-  match letter {
+fn decode_tile(symbol: u8) -> Tile? {
+  match symbol {
     'a' => Tile {}
     'b' => old_skylight
     'D' | 'E' | 'L'..='W' => {
-      slab = try slab_of(letter + to_capital)
+      slab = try decode_slab(symbol + to_capital)
       Tile { ..slab, has_fallen: true, rubble: slab.rubble + slab.thickness }
     }
-    else => slab_of(letter)
+    else => decode_slab(symbol)
   }
 }
 
-fn slab_of(letter: u8) -> Tile? {
-  slab = Tile { ground: :floor, thickness: Thickness((Int(letter) - Int('c')).floor_mod(3) + 1) }
-  match letter {
+fn decode_slab(symbol: u8) -> Tile? {
+  slab = Tile { ground: :floor, thickness: Thickness((Int(symbol) - Int('c')).floor_mod(3) + 1) }
+  match symbol {
     'c'..='e' => slab
     'f'..='h' => Tile { ..slab, ground: :pillar }
     'i'..='k' => Tile { ..slab, ground: :cracked_pillar }

@@ -1,22 +1,22 @@
 import ../caves/levels
 import ../rules/cave { Life }
 import ../rules/grid { Spot }
-import ./draft { Name, Paint, Strikes }
+import ./draft { Name, Paint, StrikesAllowed }
 import ./samples { charted, scribbled }
 
 test "any draft is read back from its code" (
   number: levels.Number,
   touches: List<(Spot, Paint)>,
   name: Text,
-  strikes: Strikes,
+  strikes_allowed: StrikesAllowed,
 ) {
   var draft = scribbled(number, touches)
   draft.name = name.first_chars(24)
-  draft.strikes = strikes
+  draft.strikes_allowed = strikes_allowed
   expect read(write(draft)) == draft
 }
 
-test "each letter stands for the tile that it did when a link was sent" {
+test "each symbol stands for the tile that it did when a link was sent" {
   row = "##()1 2 3 1P2P3P1C2C3C1f2f3f1b2b3b1.2.3.1:2:3:"
   draft = Draft.of("Hiʻi #1", 3, chart.read("##\n ##{row}")) else panic("refused")
   code = "cave1-3{"a".repeat(33)}abcdefghijklmnopqrstuvw{"a".repeat(606)}4869cabb69202331z"

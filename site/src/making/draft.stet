@@ -14,7 +14,7 @@ pub const most_strikes = 4
 pub const most_pillars = 10
 
 pub type Name = Text where it.char_count() <= longest_name
-pub type Strikes = Int where 1 <= it <= most_strikes
+pub type StrikesAllowed = Int where 1 <= it <= most_strikes
 
 pub table Paint  | label: Str {
   rock           | "Rock"
@@ -61,19 +61,19 @@ pub fn keeps_the_limits(cave: Cave) -> Bool {
     and cave.tiles.count(tile => tile.is_pillar()) <= most_pillars
 }
 
-pub type Draft { pub name: Name, pub strikes: Strikes, pub readonly cave: Cave }
+pub type Draft { pub name: Name, pub strikes_allowed: StrikesAllowed, pub readonly cave: Cave }
   claim keeps_the_limits(@cave)
 
 // Returns none if that would break a limit.
-pub fn Draft.of(name: Str, strikes: Int, cave: Cave) -> Draft? {
+pub fn Draft.of(name: Str, strikes_allowed: Int, cave: Cave) -> Draft? {
   claim (result is none)
-    == not (name.char_count() <= 24 and 1 <= strikes <= 4 and keeps_the_limits(cave))
+    == not (name.char_count() <= 24 and 1 <= strikes_allowed <= 4 and keeps_the_limits(cave))
   claim if result is some(draft) {
-    draft.name == name and draft.strikes == strikes and identical(draft.cave, cave)
+    draft.name == name and draft.strikes_allowed == strikes_allowed and identical(draft.cave, cave)
   }
 
   if not keeps_the_limits(cave) { return none }
-  Draft { name: try Name.of(name), strikes: try Strikes.of(strikes), cave }
+  Draft { name: try Name.of(name), strikes_allowed: try StrikesAllowed.of(strikes_allowed), cave }
 }
 
 pub fn Draft.title(self) -> Text {
@@ -84,14 +84,14 @@ pub fn Draft.clear(edit self) { @cave = Cave.solid_rock() }
 
 // Takes another draft's tiles, and keeps its own name and strikes.
 pub fn Draft.take_tiles(edit self, other: Draft) {
-  claim @cave == other.cave and @name == old @name and @strikes == old @strikes
+  claim @cave == other.cave and @name == old @name and @strikes_allowed == old @strikes_allowed
 
   @cave = other.cave
 }
 
 // The draft once its loose roof has come down, and any later waves after it.
 pub fn Draft.after_fall(self) -> Draft {
-  claim result.name == @name and result.strikes == @strikes
+  claim result.name == @name and result.strikes_allowed == @strikes_allowed
   claim any stages: [Cave] { is_collapse(@cave, stages, result.cave) }
 
   // Nothing is left hanging, and no rock, fern or roost is lost.
@@ -161,7 +161,7 @@ pub fn Draft.paint(edit self, spot: Spot, paint: Paint) {
     and before.tiles.count(tile => tile.is_pillar()) == 10
   claim succeeds == (grid.is_inland(spot) and not is_eleventh)
   claim if fails { identical(self, old self) }
-  claim @name == old @name and @strikes == old @strikes
+  claim @name == old @name and @strikes_allowed == old @strikes_allowed
 
   // Nothing falls or snaps, whatever this tile was holding up.
   claim every other: Spot { other == spot or @cave.tiles[other] == before.tiles[other] }

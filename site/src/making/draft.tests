@@ -74,8 +74,8 @@ test "every charted cave, and each wild one that's tried, is within the limits" 
   }
 
   for seed in 0..12 {
-    level = wild.attempt(seed) else continue
-    expect Draft.of(level.name, level.start.strikes, level.start.cave) is not none
+    level = wild.generate(seed) else continue
+    expect Draft.of(level.name, level.start.strikes_allowed, level.start.cave) is not none
   }
 }
 
@@ -127,7 +127,7 @@ test "a slab lands on the old rubble under it, and its heap holds roof in the ne
   row = List.filled_by(10, i => fallen.cave.tiles[spot(7 + 2 * i, 5)])
   expect row.map(tile => tile.rubble) == [1, 1, 1, 1, 5, 0, 0, 1, 1, 1]
   expect row[1].life == :fern and fallen.cave.pillars() == []
-  expect fallen.name == "Hall" and fallen.strikes == 3
+  expect fallen.name == "Hall" and fallen.strikes_allowed == 3
 }
 
 test "after any painting and falling, a draft stands, and its code and its Undo are exact" (

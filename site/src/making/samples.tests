@@ -6,7 +6,7 @@ import ./draft { Draft, Paint }
 
 pub fn charted(number: levels.Number) -> Draft {
   level = levels.load(number)
-  Draft.of(level.name, level.start.strikes, level.start.cave) else panic("over a limit")
+  Draft.of(level.name, level.start.strikes_allowed, level.start.cave) else panic("over a limit")
 }
 
 pub fn pillar(draft: Draft, letter: u8) -> Spot { draft.cave.pillars()[letter - 'A'] }
@@ -24,7 +24,7 @@ pub fn scribbled(number: levels.Number, touches: [(Spot, Paint)]) -> Draft {
 // First Light with four strikes, and eight more pillars that hold nothing up.
 pub fn crowded() -> Draft {
   var draft = charted(1)
-  draft.strikes = 4
+  draft.strikes_allowed = 4
   draft.paint(spot(4, 2), :pillar)
   for column in 3..=15 by 2 { draft.paint(spot(column, 3), :pillar) }
   draft
@@ -35,7 +35,7 @@ pub fn struck(number: levels.Number, letter: u8) -> Draft {
   draft = charted(number)
   var game = levels.load(number).start
   _ = game.strike(pillar(draft, letter)) catch _ { panic("a first strike is never refused") }
-  Draft.of(draft.name, draft.strikes, game.cave) else panic("over a limit")
+  Draft.of(draft.name, draft.strikes_allowed, game.cave) else panic("over a limit")
 }
 
 // The ten tiles of A Shared Load that only pillar B holds, in reading order.

@@ -20,12 +20,12 @@ pub fn start_of(draft: Draft) -> Game? {
     == (is_stable(draft.cave) and has_life(draft.cave) and has_dark_fern(draft.cave))
   claim if result is some(start) {
     identical(start.cave, draft.cave)
-      and start.strikes == draft.strikes
-      and start.strikes_left == draft.strikes
+      and start.strikes_allowed == draft.strikes_allowed
+      and start.strikes_left == draft.strikes_allowed
   }
 
   if not has_life(draft.cave) or not has_dark_fern(draft.cave) { return none }
-  Game(draft.cave, draft.strikes) catch _ { return none }
+  Game(draft.cave, draft.strikes_allowed) catch _ { return none }
 }
 
 pub fn has_life(cave: Cave) -> Bool {
@@ -105,7 +105,7 @@ pub fn known(draft: Draft, latest: Search?) -> Verdict? {
 
   if latest is some(done)
       and done.draft.cave == draft.cave
-      and done.draft.strikes == draft.strikes {
+      and done.draft.strikes_allowed == draft.strikes_allowed {
     return done.verdict
   }
 

@@ -48,7 +48,7 @@ test "each order counts, and the answer that's shown is the shortest and then th
   cathedral.paint(pillar(cathedral, 'H'), :pillar)
   expect said_of(cathedral) == "4 answers. ACEG"
   expect said_of(shared_load) == "2 answers. AB"
-  shared_load.strikes = 3
+  shared_load.strikes_allowed = 3
   expect said_of(shared_load) == "10 answers. AB"
   expect said_of(crowded()) == "401 answers. J"
 }
@@ -59,6 +59,6 @@ test "a search says nothing of other tiles or strikes, but outlasts a change of 
   expect known(draft, none) is none
   draft.name = "Renamed"
   expect known(draft, done) is some(:winnable(2, _))
-  if each(true, false) { draft.strikes = 3 } else { draft.paint(spot(4, 4), :thick) }
+  if each(true, false) { draft.strikes_allowed = 3 } else { draft.paint(spot(4, 4), :thick) }
   expect known(draft, done) is none
 }

@@ -1,4 +1,5 @@
-// One attempt at a cave. The page can only change a cave through a Game.
+// A cave as it stands between strikes, and how many are left. Play can change a cave only through a
+// Game. Which cave it is, and which strikes led here, are an Attempt's business.
 import ./cave { Cave, Tile, span }
 import ./collapse { is_later, is_wave, keeps_wall_roof }
 import ./grid { Spot }
@@ -10,25 +11,27 @@ pub type Refusal = cave_at_the_edge | unstable_cave | not_a_pillar | game_over
 pub type Game {
   start: Frozen<Cave>,
   pub readonly cave: Cave,
-  pub readonly strikes: Size,
+  pub readonly strikes_allowed: Size,
   pub readonly strikes_left: Size,
 }
   // Between strikes, no tile hangs in the air, and no rock has been lost or made.
   claim is_stable(@cave)
   claim is_later(@start.value, @cave)
-  claim @strikes_left <= @strikes
+  claim @strikes_left <= @strikes_allowed
   claim @cave.keeps_off_the_edge()
   claim keeps_wall_roof(@start.value, @cave)
 
-pub fn Game.new(take cave: Cave, strikes: Size) -> Game {
+pub fn Game.new(take cave: Cave, strikes_allowed: Size) -> Game {
   claim succeeds == (old cave.keeps_off_the_edge() and is_stable(old cave))
   claim if succeeds { identical(result.start.value, old cave) }
   claim if succeeds { identical(result.cave, old cave) }
-  claim if succeeds { result.strikes == strikes and result.strikes_left == strikes }
+  claim if succeeds {
+    result.strikes_allowed == strikes_allowed and result.strikes_left == strikes_allowed
+  }
 
   if not cave.keeps_off_the_edge() { fail Refusal.cave_at_the_edge }
   if not is_stable(cave) { fail Refusal.unstable_cave }
-  Game { start: Frozen.of(cave), cave, strikes, strikes_left: strikes }
+  Game { start: Frozen.of(cave), cave, strikes_allowed, strikes_left: strikes_allowed }
 }
 
 fn is_dark_fern(tile: Tile) -> Bool { tile.life == :fern and not tile.has_fallen }
@@ -58,7 +61,7 @@ pub fn Game.outcome(self) -> Outcome {
 pub fn Game.strike(edit self, pillar: Spot) -> List<Cave> {
   claim succeeds == (old @outcome() == :playing and old @cave.tiles[pillar].is_pillar())
   claim if fails { identical(self, old self) } else { @strikes_left == old @strikes_left - 1 }
-  claim identical(@start, old @start) and @strikes == old @strikes
+  claim identical(@start, old @start) and @strikes_allowed == old @strikes_allowed
   claim keeps_wall_roof(old @cave, @cave)
   claim if succeeds { is_strike(old @cave, pillar, result, @cave) }
 
