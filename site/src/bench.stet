@@ -7,7 +7,7 @@ import ./attempt { Attempt }
 import ./link
 import ./maker
 import ./making/code
-import ./making/draft { Paint, longest_name, most_strikes, nameless }
+import ./making/draft { Brush, longest_name, most_strikes, nameless }
 import ./play
 import ./wording
 
@@ -117,25 +117,25 @@ view Particulars() {
   </div>
 }
 
-fn label_of(paint: Paint?) -> Str { paint?.label else "Just look" }
+fn label_of(brush: Brush?) -> Str { brush?.label else "Just look" }
 
 view Brushes() {
   <div class="brushes" role="radiogroup" aria-label="Brush">
-    for paint in Paint.all { <Choice paint={paint}/> }
-    <Choice paint={none}/>
+    for brush in Brush.all { <Choice brush={brush}/> }
+    <Choice brush={none}/>
   </div>
 }
 
-view Choice(paint: Paint?) {
-  <label class="paint-{paint?.name else "none"}" title={label_of(paint)}>
+view Choice(brush: Brush?) {
+  <label class="paint-{brush?.name else "none"}" title={label_of(brush)}>
     <input
       type="radio"
       name="brush"
-      checked={maker.paint == paint}
-      on.change={maker.choose(paint)}
+      checked={maker.brush == brush}
+      on.change={maker.choose(brush)}
     />
     <span class="mark" aria-hidden="true">
-      match paint {
+      match brush {
         none => <Icon name={icons.eye}/>
         some(:rock | :floor) => {}
         some(:thin) => "1"
@@ -150,6 +150,6 @@ view Choice(paint: Paint?) {
         some(:high_rubble) => "+2"
       }
     </span>
-    <span class="name">{label_of(paint)}</span>
+    <span class="name">{label_of(brush)}</span>
   </label>
 }

@@ -1,10 +1,10 @@
 // The canvas that shows the cave.
 import browser
 import ./aim
-import ./paint/frame { Timing }
-import ./paint/marks
-import ./paint/rockfall
-import ./paint/surface { Scenery, Surface }
+import ./drawing/frame { Timing }
+import ./drawing/marks
+import ./drawing/rockfall
+import ./drawing/surface { Scenery, Surface }
 import ./play
 import ./rules/grid { Spot }
 import ./tile_canvas { TileCanvas, measure }
@@ -19,9 +19,10 @@ fn animate(canvas: HTMLCanvasElement) {
     if scene != play.scene { (scene, scene_began) = (play.scene, now) }
     is_calm = Window.matches_media("(prefers-reduced-motion: reduce)")
     timing = if is_calm { frame.standstill } else { Timing { now, age: now - scene_began } }
-    brush = surface.begin_frame(@scenery, jolt: rockfall.jolt(scene.change.fallen.size, timing.age))
-    frame.paint(brush, scene, timing)
-    if aim.findings is some(found) { marks.paint(brush, play.game.cave, found) }
+    pencil =
+      surface.begin_frame(@scenery, jolt: rockfall.jolt(scene.change.fallen.size, timing.age))
+    frame.draw(pencil, scene, timing)
+    if aim.findings is some(found) { marks.draw(pencil, play.game.cave, found) }
   }
 }
 

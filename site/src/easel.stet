@@ -4,23 +4,23 @@ import ./aim
 import ./double_press
 import ./layout { Point }
 import ./maker
-import ./paint/marks
-import ./paint/surface { Scenery, Surface }
+import ./drawing/marks
+import ./drawing/surface { Scenery, Surface }
 import ./rules/grid { Spot }
 import ./tile_canvas { TileCanvas, measure }
 
 live scenery = Scenery.drafted(maker.draft.cave)
 
-// Nothing moves here, so a frame is painted only when there's something new to show.
-fn keep_painted(canvas: HTMLCanvasElement) {
+// Nothing moves here, so a frame is drawn only when there's something new to show.
+fn keep_drawn(canvas: HTMLCanvasElement) {
   var surface = Surface.of(canvas) else return
   var marked: Spot? = none
   loop {
     _ = await Window.next_frame()
     if marked == maker.spot and not surface.is_stale(@scenery) { continue }
     marked = maker.spot
-    brush = surface.begin_frame(@scenery)
-    if maker.findings is some(found) { marks.paint(brush, maker.draft.cave, found) }
+    pencil = surface.begin_frame(@scenery)
+    if maker.findings is some(found) { marks.draw(pencil, maker.draft.cave, found) }
   }
 }
 
@@ -76,7 +76,7 @@ pub view Easel() {
       aria-description="Use the arrow keys to move over tiles, and Enter to paint."
       on.arrow={maker.nudge(value)}
       on.enter={paint_picked_tile()}
-      on.mount={await keep_painted(element)}
+      on.mount={await keep_drawn(element)}
     />
   </double_press.Guard>
 }

@@ -252,7 +252,7 @@ test "the longest verdict fits beside the offer, and moves neither the draft nor
   tab = make_by_touch(width, height)
   parts = [css("canvas"), css(".brushes")]
   boxes = parts.map(part => tab.bounding_box(part))
-  dug = scribbled(3, List.filled_by(grid.spot_count, at => (at, draft.Paint.floor)))
+  dug = scribbled(3, List.filled_by(grid.spot_count, at => (at, draft.Brush.floor)))
   tab.store(:local, "skylights-draft", json.encode(code.write(dug)))
 
   // Eight rows of 25 and seven of 26 are three steps or more from the edge.

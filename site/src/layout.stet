@@ -1,4 +1,4 @@
-// Where each tile is on the canvas. The painters work in *map units*, in which neighbors are 1
+// Where each tile is on the canvas. Drawing is done in *map units*, in which neighbors are 1
 // apart.
 import ./rules/cave { Cave }
 import ./rules/grid { Spot }

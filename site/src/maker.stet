@@ -3,7 +3,7 @@ import storage
 import worker
 import ./cursor { Arrow }
 import ./making/code
-import ./making/draft { Draft, Name, Paint, StrikesAllowed, whole_grid }
+import ./making/draft { Draft, Name, Brush, StrikesAllowed, whole_grid }
 import ./making/verdict as verdicts { Search }
 import ./play
 import ./rules/grid { Spot }
@@ -18,8 +18,8 @@ pub live is_unsaved = @saved.has_failed
 
 pub var is_open = false
 
-// With no paint, a press only looks.
-pub var paint: Paint? = :floor
+// With no brush, a press only looks.
+pub var brush: Brush? = :floor
 pub var spot: Spot? = none
 pub live findings = @spot.map(it => survey.of_draft(@draft.cave, it))
 
@@ -78,7 +78,7 @@ pub fn close() {
   Window.focus("cave")
 }
 
-pub fn choose(paint: Paint?) { @paint = paint }
+pub fn choose(brush: Brush?) { @brush = brush }
 
 pub fn point_at(target: Spot?) {
   @spot = if target is some(it) and grid.is_inland(it) { it } else { none }
@@ -98,7 +98,7 @@ pub fn begin_stroke() {
 }
 
 pub fn extend_stroke(spots: [Spot]) {
-  chosen = @paint else return
+  chosen = @brush else return
   var next = copy @draft
   for at in spots {
     next.paint(at, chosen) catch refused {

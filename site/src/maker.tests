@@ -26,7 +26,7 @@ test "the draft is at first the cave in play as it started, and then stays until
 test "Undo takes back one stroke or Clear at a time, and skips any that changed nothing" {
   tab = make_from("First Light")
   paint(tab, "Slab 3 thick", [spot(5, 17), spot(15, 17)])
-  dug = scribbled(1, [5, 7, 9, 11, 13, 15].map(column => (spot(column, 17), Paint.thick)))
+  dug = scribbled(1, [5, 7, 9, 11, 13, 15].map(column => (spot(column, 17), Brush.thick)))
   expect saved_draft(tab) == dug
   for brush in ["Slab 3 thick", "Just look"] { paint(tab, brush, [spot(5, 17)]) }
   paint(tab, "Fern", [spot(0, 16), spot(0, 18)])

@@ -2,7 +2,7 @@
 import browser
 import random
 import storage
-import ./paint/rockfall { drop_time }
+import ./drawing/rockfall { drop_time }
 import ./rules/game { Outcome }
 import ./scene { Scene }
 

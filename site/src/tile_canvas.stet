@@ -1,7 +1,7 @@
 // What the cave's canvas and the draft's have in common: their measure and their keys.
 import browser
 import ./cursor { Arrow }
-import ./paint/viewport { Viewport }
+import ./drawing/viewport { Viewport }
 
 // The page shows one of the two at a time.
 pub fn measure() -> Viewport { Viewport.of(document.element(".board canvas")) }

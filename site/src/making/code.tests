@@ -1,12 +1,12 @@
 import ../caves/levels
 import ../rules/cave { Life }
 import ../rules/grid { Spot }
-import ./draft { Name, Paint, StrikesAllowed }
+import ./draft { Name, Brush, StrikesAllowed }
 import ./samples { charted, scribbled }
 
 test "any draft is read back from its code" (
   number: levels.Number,
-  touches: List<(Spot, Paint)>,
+  touches: List<(Spot, Brush)>,
   name: Text,
   strikes_allowed: StrikesAllowed,
 ) {

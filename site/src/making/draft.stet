@@ -16,7 +16,7 @@ pub const most_pillars = 10
 pub type Name = Text where it.char_count() <= longest_name
 pub type StrikesAllowed = Int where 1 <= it <= most_strikes
 
-pub table Paint  | label: Str {
+pub table Brush  | label: Str {
   rock           | "Rock"
   floor          | "Bare floor"
   thin           | "Slab 1 thick"
@@ -154,9 +154,9 @@ pub proof fn falls_as_in_play(draft: Draft, game: Game, pillar: Spot) {
   claim if after_strike(game, pillar) is some(next) { draft.after_fall().cave == next.cave }
 }
 
-pub fn Draft.paint(edit self, spot: Spot, paint: Paint) {
+pub fn Draft.paint(edit self, spot: Spot, brush: Brush) {
   spec before = old @cave
-  spec is_eleventh = paint is :pillar | :cracked_pillar
+  spec is_eleventh = brush is :pillar | :cracked_pillar
     and not before.tiles[spot].is_pillar()
     and before.tiles.count(tile => tile.is_pillar()) == 10
   claim succeeds == (grid.is_inland(spot) and not is_eleventh)
@@ -167,7 +167,7 @@ pub fn Draft.paint(edit self, spot: Spot, paint: Paint) {
   claim every other: Spot { other == spot or @cave.tiles[other] == before.tiles[other] }
 
   if not grid.is_inland(spot) { fail Refusal.at_the_edge }
-  tile = painted(@cave.tiles[spot], paint)
+  tile = painted(@cave.tiles[spot], brush)
   if tile.is_pillar() and not @cave.tiles[spot].is_pillar() {
     if @cave.tiles.count(it => it.is_pillar()) == most_pillars { fail Refusal.too_many_pillars }
   }
@@ -175,10 +175,10 @@ pub fn Draft.paint(edit self, spot: Spot, paint: Paint) {
   @cave.tiles[spot] = tile
 }
 
-fn painted(tile: Tile, paint: Paint) -> Tile {
+fn painted(tile: Tile, brush: Brush) -> Tile {
   slab = if tile.has_roof() { tile } else { Tile { ground: :floor } }
   bare = Tile { ground: :floor, thickness: slab.thickness }
-  match paint {
+  match brush {
     :rock => Tile {}
     :floor => bare
     :thin => Tile { ..slab, thickness: 1 }

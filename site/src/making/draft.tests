@@ -8,9 +8,9 @@ import ./samples as drafts { charted, pillar, scribbled, struck }
 // The tile that a chart would write as these two characters.
 fn tile_of(text: Str) -> Tile { chart.read("##\n ##{text}").tiles[spot(3, 1)] }
 
-test "each paint gives the tile that it should, over rock, a skylight and a slab with a thing" {
-  (paint, over_no_roof, over_a_roost, over_rubble) = each(
-    (Paint.rock, "##", "##", "##"),
+test "each brush gives the tile that it should, over rock, a skylight and a slab with a thing" {
+  (brush, over_no_roof, over_a_roost, over_rubble) = each(
+    (Brush.rock, "##", "##", "##"),
     (:floor, "1 ", "2 ", "3 "),
     (:thin, "1 ", "1b", "1:"),
     (:medium, "2 ", "2b", "2:"),
@@ -30,7 +30,7 @@ test "each paint gives the tile that it should, over rock, a skylight and a slab
     ("3:", over_rubble),
   ] {
     var draft = Draft.of("", 1, chart.read("##\n ##{before}")) else panic("refused")
-    draft.paint(spot(3, 1), paint)
+    draft.paint(spot(3, 1), brush)
     expect draft.cave.tiles[spot(3, 1)] == tile_of(after)
   }
 }
@@ -41,17 +41,17 @@ test "a pillar keeps through a change of thickness, and gives way to any other t
   expect painted(tile_of("2P"), :floor) == tile_of("2 ")
 }
 
-test "painting over any fallen slab is like painting over an old skylight" (paint: Paint) {
+test "painting over any fallen slab is like painting over an old skylight" (brush: Brush) {
   fallen = each(
     Tile { ..old_skylight, thickness: 3, rubble: 5 },
     Tile { ..old_skylight, life: :fern },
     Tile { ..old_skylight, life: :roost, thickness: 2, rubble: 2 },
   )
-  expect is_draft_tile(fallen) and painted(fallen, paint) == painted(old_skylight, paint)
+  expect is_draft_tile(fallen) and painted(fallen, brush) == painted(old_skylight, brush)
 }
 
 test "the whole grid can be dug, but for its edge" {
-  draft = scribbled(1, List.filled_by(grid.spot_count, at => (at, Paint.floor)))
+  draft = scribbled(1, List.filled_by(grid.spot_count, at => (at, Brush.floor)))
 
   // Ten rows have 29 tiles, and the nine between them have 30.
   expect draft.cave.spots_where(tile => tile.has_roof()).size == 560
@@ -60,7 +60,7 @@ test "the whole grid can be dug, but for its edge" {
 
 test "an eleventh pillar is refused, but one of the ten can be repainted" {
   var draft = charted(12)
-  expect draft.paint(spot(4, 2), each(Paint.pillar, :cracked_pillar)) fails :too_many_pillars
+  expect draft.paint(spot(4, 2), each(Brush.pillar, :cracked_pillar)) fails :too_many_pillars
   expect draft == charted(12)
   draft.paint(pillar(draft, 'H'), :pillar)
   draft.paint(pillar(draft, 'A'), :floor)
@@ -114,13 +114,13 @@ test "without any one pillar, a charted cave falls just as it does when that pil
 
 test "a slab lands on the old rubble under it, and its heap holds roof in the next wave" {
   var draft = Draft.of("Hall", 3, samples.hall()) else panic("refused")
-  for (column, paint) in [
-    (21, Paint.cracked_pillar),
+  for (column, brush) in [
+    (21, Brush.cracked_pillar),
     (15, :thick),
     (15, :high_rubble),
     (9, :fern),
   ] {
-    draft.paint(spot(column, 5), paint)
+    draft.paint(spot(column, 5), brush)
   }
 
   fallen = draft.after_fall()
@@ -132,13 +132,13 @@ test "a slab lands on the old rubble under it, and its heap holds roof in the ne
 
 test "after any painting and falling, a draft stands, and its code and its Undo are exact" (
   number: levels.Number,
-  rounds: [List<(Spot, Paint)>; 2],
+  rounds: [List<(Spot, Brush)>; 2],
 ) {
   var draft = charted(number)
   for touches in rounds {
     if draft.cave.pillars().first() is some(first) { draft.paint(first, :floor) }
-    for (at, paint) in touches {
-      draft.paint(at, paint) catch _ {}
+    for (at, brush) in touches {
+      draft.paint(at, brush) catch _ {}
     }
 
     fallen = draft.after_fall()

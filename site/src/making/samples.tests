@@ -2,7 +2,7 @@
 import ../caves/levels
 import ../rules/grid { Spot }
 import ../rules/samples { spot }
-import ./draft { Draft, Paint }
+import ./draft { Draft, Brush }
 
 pub fn charted(number: levels.Number) -> Draft {
   level = levels.load(number)
@@ -12,10 +12,10 @@ pub fn charted(number: levels.Number) -> Draft {
 pub fn pillar(draft: Draft, letter: u8) -> Spot { draft.cave.pillars()[letter - 'A'] }
 
 // A charted cave after any painting, without the touches that are refused.
-pub fn scribbled(number: levels.Number, touches: [(Spot, Paint)]) -> Draft {
+pub fn scribbled(number: levels.Number, touches: [(Spot, Brush)]) -> Draft {
   var draft = charted(number)
-  for (at, paint) in touches {
-    draft.paint(at, paint) catch _ {}
+  for (at, brush) in touches {
+    draft.paint(at, brush) catch _ {}
   }
 
   draft
@@ -46,4 +46,4 @@ pub fn held_by_b() -> List<Spot> {
 }
 
 // A Shared Load with those ten painted as skylights, as it had to be done by hand.
-pub fn opened_by_hand() -> Draft { scribbled(2, held_by_b().map(at => (at, Paint.skylight))) }
+pub fn opened_by_hand() -> Draft { scribbled(2, held_by_b().map(at => (at, Brush.skylight))) }

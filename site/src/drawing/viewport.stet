@@ -1,4 +1,4 @@
-// A canvas's size. The painters and the pointer both go by this, since any other measure is rounded
+// A canvas's size. The picture and the pointer both go by this, since any other measure is rounded
 // differently, and may turn a nearly square cave the other way.
 import browser
 import ../layout { Layout, Point }

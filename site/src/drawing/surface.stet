@@ -4,7 +4,7 @@ import browser
 import ../layout { Layout, Point }
 import ../making/draft { whole_grid }
 import ../rules/cave { Cave }
-import ./brush { Brush }
+import ./pencil { Pencil }
 import ./plan
 import ./terrain
 import ./viewport { Viewport }
@@ -23,13 +23,13 @@ pub fn Scenery.fit(self, viewport: Viewport) -> Layout {
 // How many times the browser has handed a canvas back blank, as it does when its graphics reset.
 var wipes = 0
 
-// All that a backdrop was painted from, so it's stale just when one of these has changed.
-data Painted { scenery: Scenery, viewport: Viewport, wipes: Int, layout: Layout }
+// All that a backdrop was drawn from, so it's stale just when one of these has changed.
+data Drawn { scenery: Scenery, viewport: Viewport, wipes: Int, layout: Layout }
 
 pub type Surface {
   front: CanvasRenderingContext2D,
   backdrop: CanvasRenderingContext2D,
-  painted: Painted? = none,
+  drawn: Drawn? = none,
 }
 
 pub fn Surface.of(canvas: HTMLCanvasElement) -> Surface? {
@@ -39,30 +39,30 @@ pub fn Surface.of(canvas: HTMLCanvasElement) -> Surface? {
 }
 
 pub fn Surface.is_stale(self, scenery: Scenery) -> Bool {
-  painted = @painted else return true
-  painted.scenery != scenery
-    or painted.viewport != Viewport.of(@front.canvas)
-    or painted.wipes != surface.wipes
+  drawn = @drawn else return true
+  drawn.scenery != scenery
+    or drawn.viewport != Viewport.of(@front.canvas)
+    or drawn.wipes != surface.wipes
 }
 
-// Shows the scenery, shaken by `jolt` pixels, and returns a brush for whatever goes over it.
+// Shows the scenery, shaken by `jolt` pixels, and returns a pencil for whatever goes over it.
 pub fn Surface.begin_frame(
   edit self,
   scenery: Scenery,
   jolt: Point = Point { x: 0.0, y: 0.0 },
-) -> Brush {
-  if @is_stale(scenery) { @repaint(scenery) }
-  painted = @painted else panic("a backdrop that was never painted is stale")
-  pixel_ratio = painted.viewport.pixel_ratio
+) -> Pencil {
+  if @is_stale(scenery) { @redraw(scenery) }
+  drawn = @drawn else panic("a backdrop that was never drawn is stale")
+  pixel_ratio = drawn.viewport.pixel_ratio
   @front.set_transform(1, 0, 0, 1, jolt.x * pixel_ratio, jolt.y * pixel_ratio)
   @front.draw_image(@backdrop.canvas, 0, 0)
-  brush = Brush { pen: @front, layout: painted.layout }
-  brush.use_map_units(pixel_ratio)
-  @front.translate(jolt.x / brush.layout.scale, jolt.y / brush.layout.scale)
-  brush
+  pencil = Pencil { context: @front, layout: drawn.layout }
+  pencil.use_map_units(pixel_ratio)
+  @front.translate(jolt.x / pencil.layout.scale, jolt.y / pencil.layout.scale)
+  pencil
 }
 
-fn Surface.repaint(edit self, scenery: Scenery) {
+fn Surface.redraw(edit self, scenery: Scenery) {
   viewport = Viewport.of(@front.canvas)
   (across, down) = viewport.pixels()
   for either in [@front.canvas, @backdrop.canvas] {
@@ -72,12 +72,12 @@ fn Surface.repaint(edit self, scenery: Scenery) {
 
   @backdrop.fill_style = terrain.bedrock
   @backdrop.fill_rect(0, 0, across, down)
-  brush = Brush { pen: @backdrop, layout: scenery.fit(viewport) }
-  brush.use_map_units(viewport.pixel_ratio)
+  pencil = Pencil { context: @backdrop, layout: scenery.fit(viewport) }
+  pencil.use_map_units(viewport.pixel_ratio)
   match scenery {
-    :played(start, cave) => terrain.paint(brush, start, cave)
-    :drafted(cave) => plan.paint(brush, cave)
+    :played(start, cave) => terrain.draw(pencil, start, cave)
+    :drafted(cave) => plan.draw(pencil, cave)
   }
 
-  @painted = Painted { scenery, viewport, wipes: surface.wipes, layout: brush.layout }
+  @drawn = Drawn { scenery, viewport, wipes: surface.wipes, layout: pencil.layout }
 }

@@ -1,152 +1,0 @@
-// Everything that keeps still between waves: the rock, the roof, the rubble and the pillars.
-import browser
-import math { tau }
-import ../rules/cave { Cave, Tile, tall_heap }
-import ../rules/grid { Spot }
-import ../layout { Point }
-import ../rules/support
-import ./brush { Brush, noise, tile_radius }
-
-pub const bedrock = "#0e0c11"
-
-// Bands of old lava that line the tube, from the outermost in.
-const linings = [
-  (3.1, "#110e14"),
-  (2.35, "#161118"),
-  (1.7, "#1e151b"),
-  (1.22, "#2e1b1f"),
-  (0.92, "#4d2724"),
-  (0.76, "#82402b"),
-  (0.66, "#090a11"),
-]
-
-// The pillars have the letters that they had in `start`.
-pub fn paint(brush: Brush, start: Cave, cave: Cave) {
-  hollow = cave.spots_where(tile => tile.ground != :wall)
-  paint_linings(brush, hollow)
-  for spot in hollow {
-    if cave.tiles[spot].has_fallen { paint_sunlit_floor(brush, spot) }
-  }
-
-  for spot in hollow {
-    tile = cave.tiles[spot]
-    center = brush.layout.center_of(spot)
-    if tile.has_fallen {
-      paint_rubble(brush, center, spot, tile)
-    } else if support.is_held_by_a_wall(cave, spot) {
-      paint_ledge(brush, center, spot)
-    } else {
-      paint_slab(brush, center, spot, tile)
-    }
-  }
-
-  for spot in cave.pillars() {
-    paint_pillar(brush, spot, start.letter_of(spot), cave.tiles[spot].ground == :cracked_pillar)
-  }
-}
-
-fn paint_linings(brush: Brush, hollow: [Spot]) {
-  for band, (reach, color) in linings {
-    brush.pen.begin_path()
-    for spot in hollow {
-      center = brush.layout.center_of(spot)
-      radius = reach + (reach - 0.66) * 0.45 * (noise(spot, band) - 0.5)
-      brush.pen.move_to(center.x + radius, center.y)
-      brush.pen.arc(center.x, center.y, radius, 0, tau)
-    }
-
-    brush.fill(color)
-    if band < 4 { paint_pores(brush, hollow, reach) }
-  }
-}
-
-// The bubbles that gas left in the lava.
-fn paint_pores(brush: Brush, hollow: [Spot], reach: F64) {
-  for spot in hollow {
-    center = brush.layout.center_of(spot).toward(noise(spot, 31) * tau + reach * 9.0, reach * 0.85)
-    brush.circle(center, 0.02 + 0.04 * noise(spot, 32))
-    brush.fill("rgb(190 120 100 / 0.13)")
-  }
-}
-
-// Roof that a wall holds can never fall, so it's drawn dark and plain.
-fn paint_ledge(brush: Brush, center: Point, spot: Spot) {
-  brush.hexagon(center, tile_radius - 0.03)
-  brush.fill("hsl(236 20% {(13.5 + 3.0 * noise(spot, 1)).to_fixed(1)}%)")
-}
-
-fn paint_slab(brush: Brush, center: Point, spot: Spot, tile: Tile) {
-  makes_heap = tile.thickness + tile.rubble >= tall_heap
-  tint = if makes_heap { "16 46%" } else { "226 23%" }
-  lightness = 23.0 + 4.0 * F64(tile.thickness) + 3.5 * noise(spot, 1)
-  edge = 0.03 * F64(tile.thickness)
-
-  brush.hexagon(center, tile_radius - 0.03)
-  brush.fill("hsl({tint} {(lightness - 9.0).to_fixed(1)}%)")
-  brush.hexagon(center.moved(0.0, -edge / 2.0), tile_radius - 0.03 - edge * 0.7)
-  brush.fill("hsl({tint} {lightness.to_fixed(1)}%)")
-  brush.stroke("hsl({tint} {(lightness + 7.0).to_fixed(1)}%)", 0.015)
-  paint_figures(brush, center, tile, if makes_heap { "#ffd9bd" } else { "#97a3c4" })
-}
-
-// A slab's thickness and any rubble under it, unless it's plain or something else is drawn there.
-pub fn paint_figures(brush: Brush, center: Point, tile: Tile, ink: Str) {
-  if tile.life != :nothing or tile.is_pillar() { return }
-  if tile.rubble > 0 {
-    brush.label("{tile.thickness}+{tile.rubble}", center.moved(0.0, -0.03), 0.36, ink)
-  } else if tile.thickness > 1 {
-    brush.label("{tile.thickness}", center.moved(0.0, -0.03), 0.4, ink)
-  }
-}
-
-fn paint_sunlit_floor(brush: Brush, spot: Spot) {
-  brush.hexagon(brush.layout.center_of(spot), tile_radius + 0.01)
-  brush.fill("hsl(41 62% {(59.0 + 4.0 * noise(spot, 2)).to_fixed(1)}%)")
-  moss = brush.layout.center_of(spot).toward(noise(spot, 8) * tau, 0.16)
-  brush.glow(moss, 0.36, "120 160 60", 0.6 * noise(spot, 9))
-}
-
-fn paint_rubble(brush: Brush, center: Point, spot: Spot, tile: Tile) {
-  if tile.is_tall_heap() { return }
-  for i in 0..3 * tile.rubble {
-    angle = (F64(i) / F64(3 * tile.rubble) + noise(spot, 3)) * tau
-    stone = center.toward(angle, 0.14 + 0.24 * noise(spot, i + 4))
-    paint_stone(brush, stone, 0.05 + 0.07 * noise(spot, i + 11), spot + i, "28 24%", 47.0)
-  }
-}
-
-// A heap is painted after the daylight, which would wash it out.
-pub fn paint_heap(brush: Brush, center: Point, spot: Spot, height: Int) {
-  brush.glow(center.moved(0.1, 0.14), 0.75, "50 20 10", 0.8)
-  for i in 0..8 {
-    paint_stone(brush, center.toward(F64(i) * tau / 8.0, 0.35), 0.18, spot + i, "15 42%", 27.0)
-  }
-
-  paint_stone(brush, center, 0.31, spot, "17 52%", 38.0)
-  brush.label("{height}", center, 0.4, "#fff1e2")
-}
-
-fn paint_stone(brush: Brush, center: Point, radius: F64, seed: Int, tint: Str, lightness: F64) {
-  brush.lump(center.moved(radius * 0.2, radius * 0.3), radius, seed)
-  brush.fill("rgb(50 25 10 / 0.4)")
-  brush.lump(center, radius, seed)
-  brush.fill("hsl({tint} {(lightness + 9.0 * noise(seed, 7)).to_fixed(1)}%)")
-}
-
-fn paint_pillar(brush: Brush, spot: Spot, letter: Str, is_cracked: Bool) {
-  center = brush.layout.center_of(spot)
-  brush.glow(center.moved(0.05, 0.12), 0.8, "0 0 8", 0.9)
-  brush.lump(center.moved(0.0, 0.04), 0.5, spot, corners: 11)
-  brush.fill(if is_cracked { "#a08e62" } else { "#8590a8" })
-  brush.lump(center.moved(0.0, -0.03), 0.43, spot, corners: 11)
-  brush.fill(if is_cracked { "#f3e5b5" } else { "#e4e9f3" })
-  if is_cracked {
-    for angle in [0.5, 2.5, 4.9] {
-      bends = [(0.0, 0.5), (0.2, 0.4), (-0.15, 0.33), (0.1, 0.24)]
-      brush.trace(bends.map(((turn, length)) => center.toward(angle + turn, length)))
-      brush.stroke("#3a2a10", 0.05)
-    }
-  }
-
-  brush.label(letter, center.moved(0.0, -0.03), 0.46, "#1b1d2c")
-}
