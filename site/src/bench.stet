@@ -3,6 +3,7 @@ import browser
 import icons { Icon }
 import widgets/dialog
 import widgets/toasts
+import ./aim
 import ./attempt { Attempt }
 import ./link
 import ./maker
@@ -26,7 +27,7 @@ pub view Bench() {
       <p class="refusal">{maker.refusal}</p>
       if maker.is_unsaved { <p class="unsaved">"The draft couldn't be saved."</p> }
       <p class="remark">
-        if maker.findings is some(found) {
+        if aim.findings is some(found) {
           {wording.finding(maker.draft.cave, maker.draft.cave, found)}
         } else {
           "Drag to paint, or point at roof to see what holds it up."

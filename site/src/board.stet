@@ -66,8 +66,7 @@ pub view Board() {
       id="cave"
       aria-label="The cave from above"
       aria-description="Use the arrow keys to survey tiles, and Enter to knock out a pillar."
-      on.arrow={aim.nudge(value)}
-      on.enter={if aim.spot is some(spot) { play.strike(spot) }}
+      on.enter={play.strike(value)}
       on.mount={await animate(element)}
     />
   </div>

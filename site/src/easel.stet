@@ -17,15 +17,14 @@ fn keep_drawn(canvas: HTMLCanvasElement) {
   var marked: Spot? = none
   loop {
     _ = await Window.next_frame()
-    if marked == maker.spot and not surface.is_stale(@scenery) { continue }
-    marked = maker.spot
+    if marked == aim.spot and not surface.is_stale(@scenery) { continue }
+    marked = aim.spot
     pencil = surface.begin_frame(@scenery)
-    if maker.findings is some(found) { marks.draw(pencil, maker.draft.cave, found) }
+    if aim.findings is some(found) { marks.draw(pencil, maker.draft.cave, found) }
   }
 }
 
-fn paint_picked_tile() {
-  spot = maker.spot else return
+fn paint_one(spot: Spot) {
   maker.begin_stroke()
   maker.extend_stroke([spot])
 }
@@ -54,7 +53,7 @@ pub view Easel() {
       @drag = Drag { pointer: event.id, at }
     }
 
-    maker.point_at(fitted.spot_under(at))
+    aim.point_at(fitted.spot_under(at))
   }
 
   fn lift(event: PointerEvent) {
@@ -68,14 +67,13 @@ pub view Easel() {
     on.pointermove={move(event)}
     on.pointerup={lift(event)}
     on.pointercancel={lift(event)}
-    on.pointerleave={if not aim.is_finger_or_pen(event) { maker.point_at(none) }}
+    on.pointerleave={aim.leave(event)}
   >
     <TileCanvas
       id="draft"
       aria-label="The draft from above"
       aria-description="Use the arrow keys to move over tiles, and Enter to paint."
-      on.arrow={maker.nudge(value)}
-      on.enter={paint_picked_tile()}
+      on.enter={paint_one(value)}
       on.mount={await keep_drawn(element)}
     />
   </double_press.Guard>

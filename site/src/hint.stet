@@ -32,7 +32,7 @@ pub action ask() {
   }
 
   pillar = solver.next_strike(play.game)
-  aim.point_at(pillar)
+  aim.point_out_hint(pillar)
   advice = match pillar {
     some(spot) => "Try pillar {play.level.letter_of(spot)}."
     none => "There's no way to win from here. Undo a strike."

@@ -1,13 +1,11 @@
 // The draft, and what the player can do to it. Nothing here changes the attempt.
 import storage
 import worker
-import ./cursor { Arrow }
 import ./making/code
-import ./making/draft { Draft, Name, Brush, StrikesAllowed, whole_grid }
+import ./making/draft { Draft, Name, Brush, StrikesAllowed }
 import ./making/verdict as verdicts { Search }
 import ./play
 import ./rules/grid { Spot }
-import ./survey
 
 // What Undo goes back to. Only a Copy changes the name and the strikes, so only its Undo does.
 type Step = tiles(Draft) | everything(Draft)
@@ -20,8 +18,6 @@ pub var is_open = false
 
 // With no brush, a press only looks.
 pub var brush: Brush? = :floor
-pub var spot: Spot? = none
-pub live findings = @spot.map(it => survey.of_draft(@draft.cave, it))
 
 // Why the last stroke left something out.
 pub var refusal = ""
@@ -74,23 +70,10 @@ pub fn open() {
 pub fn close() {
   if not @is_open { return }
   @is_open = false
-  @spot = none
   Window.focus("cave")
 }
 
 pub fn choose(brush: Brush?) { @brush = brush }
-
-pub fn point_at(target: Spot?) {
-  @spot = if target is some(it) and grid.is_inland(it) { it } else { none }
-}
-
-// The first press of an arrow picks the first pillar, or else the middle of the grid.
-pub fn nudge(arrow: Arrow) {
-  @spot = match @spot {
-    some(from) => cursor.step(whole_grid, from, arrow)
-    none => @draft.cave.pillars().first() else grid.spot_count / 2
-  }
-}
 
 pub fn begin_stroke() {
   @has_stroke_a_step = false

@@ -1,19 +1,21 @@
 // What the cave's canvas and the draft's have in common: their measure and their keys.
 import browser
-import ./cursor { Arrow }
+import ./aim
+import ./cursor
 import ./drawing/viewport { Viewport }
+import ./rules/grid { Spot }
 
 // The page shows one of the two at a time.
 pub fn measure() -> Viewport { Viewport.of(document.element(".board canvas")) }
 
-// `on.arrow` is given the way to go on the grid, which may be turned on the screen.
-pub view TileCanvas(on.arrow: Arrow, on.enter, ...canvas) {
+// The arrows move the aim, and Enter or Space sends `on.enter` the tile that's picked.
+pub view TileCanvas(on.enter: Spot, ...canvas) {
   fn press_key(event: KeyEvent) {
     if cursor.arrow_of(event.key) is some(arrow) {
-      on.arrow(arrow.on_grid(measure().is_turned()))
+      aim.nudge(arrow.on_grid(measure().is_turned()))
     } else if event.key is "Enter" | " " {
       // A key that's held on the ending's card, or on "Let them fall", goes on repeating here.
-      if not event.repeat { on.enter() }
+      if not event.repeat and aim.spot is some(spot) { on.enter(spot) }
     } else {
       return
     }
