@@ -1,5 +1,6 @@
 // The tile that the pointer, a finger or the arrow keys have picked out, on the canvas that shows.
 import ./cursor { Arrow }
+import ./editor
 import ./maker
 import ./making/draft { whole_grid }
 import ./play
@@ -16,7 +17,7 @@ live field = if maker.is_open { whole_grid } else { play.game.cave }
 
 // There's nothing to measure while the roof is on the move.
 pub live findings = if maker.is_open {
-  @in_draft.map(it => survey.of_draft(maker.draft.cave, it))
+  @in_draft.map(it => survey.of_draft(editor.draft.cave, it))
 } else if play.is_collapsing {
   none
 } else {
@@ -57,7 +58,7 @@ pub fn nudge(arrow: Arrow) {
 // The first press of an arrow picks the first pillar, or the middle of a draft that has none.
 fn first_pick() -> Spot? {
   if not maker.is_open { return play.level.start.cave.pillars().first() }
-  maker.draft.cave.pillars().first() else grid.spot_count / 2
+  editor.draft.cave.pillars().first() else grid.spot_count / 2
 }
 
 pub fn is_finger_or_pen(event: PointerEvent) -> Bool { event.touch or event.pen }

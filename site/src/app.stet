@@ -8,6 +8,7 @@ import ./bench { Bench }
 import ./board { Board }
 import ./double_press
 import ./easel { Easel }
+import ./editor
 import ./help { Help }
 import ./hint
 import ./link
@@ -49,7 +50,7 @@ task open_link {
 
 fn run(tool: Tool) {
   match tool {
-    :undo => if maker.is_open { maker.undo() } else { play.undo_strike() }
+    :undo => if maker.is_open { editor.apply(:undo) } else { play.undo_strike() }
     :restart => play.restart()
     :hint => hint.ask()
     :caves => @is_choosing = true
@@ -69,7 +70,7 @@ view Page() {
       <ToolButton
         label="Undo"
         icon={icons.undo_2}
-        disabled={not if maker.is_open { maker.can_undo } else { play.can_undo }}
+        disabled={not if maker.is_open { editor.can_undo } else { play.can_undo }}
         on.click={run(:undo)}
       />
       if maker.is_open {

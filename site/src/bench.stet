@@ -5,6 +5,8 @@ import widgets/dialog
 import widgets/toasts
 import ./aim
 import ./attempt { Attempt }
+import ./editor
+import ./judge
 import ./link
 import ./maker
 import ./making/code
@@ -18,17 +20,19 @@ pub view Bench() {
       <Verdict/>
       // If the button goes while it has the focus, that falls to this element, which hands it on.
       <div tabindex="-1" on.focus={document.element("canvas#draft").focus(prevent_scroll: true)}>
-        if maker.has_loose_roof {
-          <button on.click={maker.let_roof_fall()}>"Let them fall"</button>
+        if judge.has_loose_roof {
+          <button on.click={editor.apply(:let_fall)}>"Let them fall"</button>
         }
       </div>
     </div>
     <div class="remarks" aria-live="polite">
-      <p class="refusal">{maker.refusal}</p>
-      if maker.is_unsaved { <p class="unsaved">"The draft couldn't be saved."</p> }
+      <p class="refusal">
+        if editor.was_refused_a_pillar { "A cave can have ten pillars at most." }
+      </p>
+      if editor.is_unsaved { <p class="unsaved">"The draft couldn't be saved."</p> }
       <p class="remark">
         if aim.findings is some(found) {
-          {wording.finding(maker.draft.cave, maker.draft.cave, found)}
+          {wording.finding(editor.draft.cave, editor.draft.cave, found)}
         } else {
           "Drag to paint, or point at roof to see what holds it up."
         }
@@ -38,25 +42,27 @@ pub view Bench() {
     <Offers/>
     <Particulars/>
     <div class="row">
-      <button on.click={maker.copy_cave_in_play()}>"Copy the cave in play"</button>
-      <button on.click={maker.clear()}>"Clear"</button>
+      <button on.click={editor.apply(:copy_in(editor.cave_in_play()))}>
+        "Copy the cave in play"
+      </button>
+      <button on.click={editor.apply(:clear)}>"Clear"</button>
     </div>
   </aside>
 }
 
 view Verdict() {
   <div class="judgment" role="status">
-    <p class="verdict" class.good={maker.has_answer} class.pending={maker.verdict is none}>
-      {maker.verdict?.sentence() else "Searching for answers…"}
+    <p class="verdict" class.good={judge.has_answer} class.pending={judge.verdict is none}>
+      {judge.verdict?.sentence() else "Searching for answers…"}
     </p>
-    if maker.answer is some(pillars) {
-      <p class="answer">{pillars.map(spot => maker.draft.cave.letter_of(spot)).join(", ")}</p>
+    if judge.answer is some(pillars) {
+      <p class="answer">{pillars.map(spot => editor.draft.cave.letter_of(spot)).join(", ")}</p>
     }
   </div>
 }
 
 fn play_draft() {
-  play.enter(Attempt.begin(:made(code.write(maker.draft))) else panic("the draft has an answer"))
+  play.enter(Attempt.begin(:made(code.write(editor.draft))) else panic("the draft has an answer"))
   maker.close()
 }
 
@@ -64,7 +70,7 @@ view Offers() {
   var uncopied: Text? = none
 
   fn copy_link() {
-    address = link.to(maker.draft)
+    address = link.to(editor.draft)
     if await Clipboard.write(address) {
       toasts.show("Link copied.", kind: :success)
     } else {
@@ -73,11 +79,11 @@ view Offers() {
   }
 
   <div class="row offers">
-    <button disabled={not maker.has_answer} on.click={maker.show_answer()}>"Show answer"</button>
-    <button class="primary" disabled={not maker.has_answer} on.click={play_draft()}>
+    <button disabled={not judge.has_answer} on.click={judge.show_answer()}>"Show answer"</button>
+    <button class="primary" disabled={not judge.has_answer} on.click={play_draft()}>
       "Play it"
     </button>
-    <button disabled={not maker.has_answer} on.click={await copy_link()}>"Copy link"</button>
+    <button disabled={not judge.has_answer} on.click={await copy_link()}>"Copy link"</button>
   </div>
   if @uncopied is some(address) {
     <LinkToCopy address={address} on.close={@uncopied = none}/>
@@ -97,7 +103,7 @@ view LinkToCopy(address: Str, on.close) {
 // The name goes to the field as plain text, so that the handler hears one that's too long and cuts
 // it. The field's own maxlength would count an emoji as two characters.
 view Particulars() {
-  name: Text = maker.draft.name
+  name: Text = editor.draft.name
 
   <div class="particulars">
     <label>
@@ -106,12 +112,12 @@ view Particulars() {
         autocomplete="off"
         placeholder={nameless}
         value={name}
-        on.input={maker.rename(value.first_chars(longest_name))}
+        on.input={editor.apply(:rename(value.first_chars(longest_name)))}
       />
     </label>
     <label>
       "Strikes"
-      <select value={maker.draft.strikes_allowed} on.change={maker.set_strikes_allowed(value)}>
+      <select value={editor.draft.strikes_allowed} on.change={editor.apply(:allow_strikes(value))}>
         for count in 1..=most_strikes { <option value={count}>"{count}"</option> }
       </select>
     </label>

@@ -2,6 +2,7 @@
 import browser
 import ./aim
 import ./double_press
+import ./editor
 import ./layout { Point }
 import ./maker
 import ./drawing/marks
@@ -9,7 +10,7 @@ import ./drawing/surface { Scenery, Surface }
 import ./rules/grid { Spot }
 import ./tile_canvas { TileCanvas, measure }
 
-live scenery = Scenery.drafted(maker.draft.cave)
+live scenery = Scenery.drafted(editor.draft.cave)
 
 // Nothing moves here, so a frame is drawn only when there's something new to show.
 fn keep_drawn(canvas: HTMLCanvasElement) {
@@ -20,13 +21,17 @@ fn keep_drawn(canvas: HTMLCanvasElement) {
     if marked == aim.spot and not surface.is_stale(@scenery) { continue }
     marked = aim.spot
     pencil = surface.begin_frame(@scenery)
-    if aim.findings is some(found) { marks.draw(pencil, maker.draft.cave, found) }
+    if aim.findings is some(found) { marks.draw(pencil, editor.draft.cave, found) }
   }
 }
 
+fn paint(spots: [Spot]) {
+  if maker.brush is some(brush) { editor.apply(:paint(brush, spots)) }
+}
+
 fn paint_one(spot: Spot) {
-  maker.begin_stroke()
-  maker.extend_stroke([spot])
+  editor.begin_stroke()
+  paint([spot])
 }
 
 // The pointer that's painting, and where it last was.
@@ -40,7 +45,7 @@ pub view Easel() {
     if event.button != 0 or event.ctrl { return }
     if @drag is some(held) and held.pointer != event.id { return }
     @drag = Drag { pointer: event.id, at: measure().point_of(event) }
-    maker.begin_stroke()
+    editor.begin_stroke()
     move(event)
   }
 
@@ -49,7 +54,7 @@ pub view Easel() {
     (fitted, at) = (@scenery.fit(viewport), viewport.point_of(event))
     if @drag is some(held) {
       if held.pointer != event.id { return }
-      maker.extend_stroke(fitted.spots_along(held.at, at))
+      paint(fitted.spots_along(held.at, at))
       @drag = Drag { pointer: event.id, at }
     }
 
