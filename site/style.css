@@ -2,11 +2,35 @@
 
 @palette { color: #f0b654; gray: cool }
 
+/* Each color that's used in more than one place. src/drawing/colors.stet reads these for the canvas,
+   so write each as six hex digits and a semicolon. */
 :root {
-  --bedrock: #0e0c11;
   --panel: #16141c;
   --line: #2b2836;
   --sun: #f5c76e;
+  --soft-text: #c6c3d2;
+  --bad-news: #ff7b87;
+
+  --bedrock: #0e0c11;
+  --deep-rock: #2e1b1f;
+  --rock: #4d2724;
+  --rock-marking: #be7864;
+  --slab: #3f4a69;
+  --heap: #8a4a32;
+  --fern: #8fe0a4;
+  --roost: #d9a8ff;
+
+  --pillar: #e4e9f3;
+  --pillar-side: #8590a8;
+  --cracked-pillar: #f3e5b5;
+  --cracked-pillar-side: #a08e62;
+  --crack: #3a2a10;
+  --lettering: #1b1d2c;
+
+  --path: #5ff0ff;
+  --about-to-fall: #ffd682;
+  --peril: #ff5d6c;
+
   --font-heading: "Iowan Old Style", "Palatino Linotype", Palatino, Georgia, serif;
 }
 
@@ -42,7 +66,7 @@ canvas:focus-visible { outline-offset: -3px }
   position: sticky;
   top: 0;
   margin: 0;
-  background: rgb(22 20 28 / 0.85);
+  background: color-mix(in srgb, var(--panel) 85%, transparent);
   color: var(--sun);
   line-height: 1.7;
   text-align: center;
@@ -67,7 +91,7 @@ aside :is(h2, h3, p, dl) { margin: 0 }
 aside h2 { font-size: 1.55rem; line-height: 1.15 }
 aside p { font-size: 0.9rem; line-height: 1.45 }
 aside p:is(.advice, .report) { flex: none; margin-top: calc(0.45rem - var(--gap)) }
-.advice { color: #c6c3d2 }
+.advice { color: var(--soft-text) }
 .report { min-height: 2lh; color: var(--muted-foreground) }
 
 /* A made cave's name and its button mustn't push the survey out of sight. */
@@ -101,9 +125,9 @@ aside h3, .goals dt {
   font-variant-numeric: tabular-nums;
 }
 
-.ferns dd { color: #8fe0a4 }
-.roosts dd { color: #d9a8ff }
-.roosts.lost dd { color: #ff7b87 }
+.ferns dd { color: var(--fern) }
+.roosts dd { color: var(--roost) }
+.roosts.lost dd { color: var(--bad-news) }
 
 .pillars { display: flex; flex-wrap: wrap; gap: 0.5rem }
 
@@ -113,20 +137,30 @@ aside h3, .goals dt {
   padding: 0;
   border: 0;
   border-radius: 50%;
-  background: #e4e9f3;
-  box-shadow: inset 0 -4px #8590a8;
-  color: #1b1d2c;
+  background: var(--pillar);
+  box-shadow: inset 0 -4px var(--pillar-side);
+  color: var(--lettering);
   font-size: 1.05rem;
   font-weight: 700;
 }
 
-.pillars .cracked { background: #f3e5b5; box-shadow: inset 0 -4px #a08e62; border: 2px dashed #3a2a10 }
+.pillars .cracked { background: var(--cracked-pillar); box-shadow: inset 0 -4px var(--cracked-pillar-side); border: 2px dashed var(--crack) }
 .pillars .gone { border: 1px dashed; background: none; box-shadow: none; color: var(--muted-foreground) }
 
 .profile { width: 100%; max-width: 18rem; border-radius: 0.5rem; background: var(--bedrock) }
 .profile :is(.load, .sprig) { fill: none; stroke-width: 3; stroke-linecap: round; stroke-linejoin: round }
-.profile .load { stroke: #5ff0ff }
-.profile .sprig { stroke: #8fe0a4 }
+.profile .load { stroke: var(--path) }
+.profile .sprig { stroke: var(--fern) }
+.profile .start { fill: var(--path) }
+.profile .ground { fill: var(--deep-rock) }
+.profile .wall { fill: var(--rock) }
+.profile .daylight { fill: var(--sun); opacity: 0.3 }
+.profile .roof { fill: #4a5678 }
+.profile .roof.heavy { fill: var(--heap) }
+.profile .rubble { fill: #a5644a }
+.profile .pillar { fill: var(--pillar) }
+.profile .pillar.cracked { fill: var(--cracked-pillar) }
+.profile .bat { fill: var(--roost) }
 .forecast { color: var(--sun) }
 
 /* The end of an attempt. Its card is in the panel, where it neither covers nor moves the cave. */
@@ -145,7 +179,7 @@ aside h3, .goals dt {
 .ending h2 { font-size: 1.3rem }
 .ending .row { gap: 0.4rem }
 .ending button { flex: auto; padding-inline: 0.5rem }
-.ending.won { border-color: var(--sun); box-shadow: inset 0 0 2rem rgb(245 199 110 / 0.15) }
+.ending.won { border-color: var(--sun); box-shadow: inset 0 0 2rem color-mix(in srgb, var(--sun) 15%, transparent) }
 .ending.won h2 { color: var(--sun) }
 
 .wave {
@@ -192,9 +226,9 @@ dialog.atlas { width: min(56rem, 100vw - 2rem); max-width: none }
 .caves svg { width: 100%; height: auto }
 .caves path { stroke-width: 5; stroke-linecap: round }
 .caves .tube { stroke: #30364e; stroke-width: 9 }
-.caves .fern { stroke: #8fe0a4 }
-.caves .roost { stroke: #d9a8ff }
-.caves .pillar { stroke: #e4e9f3 }
+.caves .fern { stroke: var(--fern) }
+.caves .roost { stroke: var(--roost) }
+.caves .pillar { stroke: var(--pillar) }
 .caves .finished .tube { stroke: #94702f }
 .caves .finished small { color: var(--sun) }
 
@@ -214,10 +248,10 @@ dialog.help { width: min(38rem, 100vw - 2rem); max-width: none; font-size: 0.92r
   font-weight: 700;
 }
 
-.pillar .mark { background: #e4e9f3; color: #1b1d2c; clip-path: circle(1.25rem) }
-.cracked .mark { background: #f3e5b5; color: #1b1d2c; clip-path: circle(1.25rem) }
-.slab .mark { background: #3f4a69 }
-.heap .mark { background: #8a4a32 }
+.pillar .mark { background: var(--pillar); color: var(--lettering); clip-path: circle(1.25rem) }
+.cracked .mark { background: var(--cracked-pillar); color: var(--lettering); clip-path: circle(1.25rem) }
+.slab .mark { background: var(--slab) }
+.heap .mark { background: var(--heap) }
 
 /* The maker */
 
@@ -234,14 +268,14 @@ dialog.help { width: min(38rem, 100vw - 2rem); max-width: none; font-size: 0.92r
 
 .judgment { display: flex; flex: 1; align-items: baseline; justify-content: space-between }
 .judgment p { font-size: 1.1rem; font-weight: 650 }
-.verdict { color: #ff7b87 }
-.verdict.good { color: #8fe0a4 }
+.verdict { color: var(--bad-news) }
+.verdict.good { color: var(--fern) }
 .verdict.pending { color: var(--muted-foreground) }
 .answer { color: var(--sun) }
 
 /* This has a fixed height, so that the brushes stay put as the pointer moves. */
-.remarks { flex: none; height: 4rem; overflow-y: auto; color: #c6c3d2 }
-.refusal, .unsaved { color: #ff7b87 }
+.remarks { flex: none; height: 4rem; overflow-y: auto; color: var(--soft-text) }
+.refusal, .unsaved { color: var(--bad-news) }
 
 .brushes { display: grid; grid-template-columns: 1fr 1fr; gap: 0.15rem }
 
@@ -259,15 +293,15 @@ dialog.help { width: min(38rem, 100vw - 2rem); max-width: none; font-size: 0.92r
 .brushes label:has(:checked) { background: var(--line); box-shadow: inset 0 0 0 2px var(--sun) }
 .brushes label:has(:focus-visible) { outline: 2px solid #fff }
 .brushes input { position: absolute; z-index: 1; inset: 0; width: 100%; height: 100%; opacity: 0 }
-.brushes .mark { width: 1.6rem; height: 1.85rem; background: #3f4a69 }
-.paint-rock .mark { background: #4d2724 }
-.paint-thick .mark { background: #8a4a32 }
-.paint-skylight .mark { background: #d7ae5a; color: #1b1d2c }
-.paint-pillar .mark { background: #e4e9f3; color: #1b1d2c; clip-path: circle(0.8rem) }
-.paint-cracked_pillar .mark { background: #f3e5b5; color: #1b1d2c; clip-path: circle(0.8rem) }
-.paint-fern .mark { background: #0e3028; color: #8fe0a4 }
-.paint-roost .mark { background: #2d1c4f; color: #d9a8ff }
-.paint-none .mark { background: none; color: #5ff0ff }
+.brushes .mark { width: 1.6rem; height: 1.85rem; background: var(--slab) }
+.paint-rock .mark { background: var(--rock) }
+.paint-thick .mark { background: var(--heap) }
+.paint-skylight .mark { background: #d7ae5a; color: var(--lettering) }
+.paint-pillar .mark { background: var(--pillar); color: var(--lettering); clip-path: circle(0.8rem) }
+.paint-cracked_pillar .mark { background: var(--cracked-pillar); color: var(--lettering); clip-path: circle(0.8rem) }
+.paint-fern .mark { background: #0e3028; color: var(--fern) }
+.paint-roost .mark { background: #2d1c4f; color: var(--roost) }
+.paint-none .mark { background: none; color: var(--path) }
 
 /* On a small screen, the survey is compact and has a fixed height. If it grew, a touch on a lettered
    button would move that button from under the finger, and a mouse couldn't scroll to the rest. */

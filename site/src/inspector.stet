@@ -38,35 +38,45 @@ view Profile(survey: Survey) {
         <Slice tile={play.game.cave.tiles[spot]}/>
       </g>
     }
-    <rect y={floor} width={3 * tile_width} height="8" fill="#2e1b1f"/>
+    <rect class="ground" y={floor} width={3 * tile_width} height="8"/>
     if spots.size > 1 {
       end = left + (spots.size - 1) * tile_width + tile_width / 2
       <path class="load" d="M {left + tile_width / 2} {ceiling - 6} H {end} V {floor - 6}"/>
-      <circle cx={left + tile_width / 2} cy={ceiling - 6} r="4" fill="#5ff0ff"/>
+      <circle class="start" cx={left + tile_width / 2} cy={ceiling - 6} r="4"/>
     }
   </svg>
 }
 
 view Slice(tile: Tile) {
   if tile.ground == :wall {
-    <rect width={tile_width} height={floor} fill="#4d2724"/>
+    <rect class="wall" width={tile_width} height={floor}/>
   } else if tile.has_fallen {
-    <rect width={tile_width} height={floor} fill="#f5c76e" opacity="0.3"/>
+    <rect class="daylight" width={tile_width} height={floor}/>
   } else {
     height = tile.thickness * rock
-    color: Literal = if tile.thickness + tile.rubble >= tall_heap { "#8a4a32" } else { "#4a5678" }
-    <rect x="1" y={ceiling - height} width={tile_width - 2} height={height} rx="2" fill={color}/>
+    <rect
+      class="roof"
+      class.heavy={tile.would_make_tall_heap()}
+      x="1"
+      y={ceiling - height}
+      width={tile_width - 2}
+      height={height}
+      rx="2"
+    />
   }
   if tile.rubble > 0 {
     top = floor - tile.rubble * rock
     <path
+      class="rubble"
       d="M 0 {floor} L 12 {top + 8} L 22 {top} H 60 L 70 {top + 9} L 80 {floor} Z"
-      fill="#a5644a"
     />
   }
   if tile.is_pillar() {
-    color: Literal = if tile.ground == :cracked_pillar { "#f3e5b5" } else { "#e4e9f3" }
-    <path d="M 16 {ceiling} q 22 18 0 36 h 48 q -22 -18 0 -36 Z" fill={color}/>
+    <path
+      class="pillar"
+      class.cracked={tile.ground == :cracked_pillar}
+      d="M 16 {ceiling} q 22 18 0 36 h 48 q -22 -18 0 -36 Z"
+    />
   }
   match tile.life {
     :nothing => {}
@@ -75,6 +85,6 @@ view Slice(tile: Tile) {
       d="M 40 {floor} v -26 m 0 26 q -3 -22 -19 -18 m 19 18 q 3 -22 19 -18"
     />
     :roost if tile.has_fallen => {}
-    :roost => <path d="M 40 {ceiling} l -8 9 l 3 17 l 5 -4 l 5 4 l 3 -17 Z" fill="#d9a8ff"/>
+    :roost => <path class="bat" d="M 40 {ceiling} l -8 9 l 3 17 l 5 -4 l 5 4 l 3 -17 Z"/>
   }
 }

@@ -2,6 +2,7 @@
 import browser
 import math { tau }
 import ../layout { Point }
+import ./colors
 import ./pencil { Pencil, noise }
 
 const fronds = 7
@@ -58,14 +59,14 @@ pub fn draw_roost(pencil: Pencil, center: Point, seed: Int, time: F64) {
   pencil.fill("#1d1233")
   pencil.glow(center, 0.7, "190 120 255", 0.3)
   breath = 0.12 * (time * 1.6 + F64(seed)).sin()
-  draw_bat(pencil, center.moved(0.0, 0.02), 0.46, breath, "#d9a8ff")
+  draw_bat(pencil, center.moved(0.0, 0.02), 0.46, breath, colors.roost)
 }
 
 // Woken bats wheel round their roost, in circles that widen as `spread` goes from 0 to 1.
 pub fn draw_swarm(pencil: Pencil, center: Point, seed: Int, spread: F64, time: F64) {
   pencil.hexagon(center, 0.5)
   pencil.fill("rgb(214 48 64 / 0.55)")
-  pencil.stroke("#ff5d6c", 0.07)
+  pencil.stroke(colors.peril, 0.07)
   for i in 0..9 {
     angle = noise(seed, i) * tau + time * (1.2 + 1.3 * noise(seed, i + 10))
     reach = spread * (0.5 + 1.9 * noise(seed, i + 20) + 0.2 * (time * 3.0 + F64(i)).sin())

@@ -4,10 +4,11 @@ import ../rules/cave { Cave }
 import ../rules/collapse { Change, shock_reach }
 import ../rules/grid { Spot }
 import ../survey { Survey }
+import ./colors
 import ./pencil { Pencil, tile_radius }
 
-const path_color = "#5ff0ff"
-const danger_color = "#ff5d6c"
+const path_rgb = colors.channels(colors.path)
+const shock_rgb = colors.channels(colors.cracked_pillar)
 
 pub fn draw(pencil: Pencil, cave: Cave, survey: Survey) {
   if survey.forecast is some(change) { draw_forecast(pencil, cave, change) }
@@ -20,9 +21,9 @@ pub fn draw(pencil: Pencil, cave: Cave, survey: Survey) {
 fn draw_path(pencil: Pencil, path: [Spot]) {
   points = path.map(spot => pencil.layout.center_of(spot))
   end = points[points.size - 1]
-  pencil.glow(end, 0.9, "95 240 255", 0.4)
+  pencil.glow(end, 0.9, path_rgb, 0.4)
   pencil.hexagon(end, tile_radius)
-  pencil.stroke(path_color, 0.07)
+  pencil.stroke(colors.path, 0.07)
 
   // The line stops short of the support's center, so that a pillar's letter still shows.
   last = points[points.size - 2]
@@ -30,10 +31,10 @@ fn draw_path(pencil: Pencil, path: [Spot]) {
     points[..points.size - 1] + [last.moved((end.x - last.x) * 0.62, (end.y - last.y) * 0.62)]
   )
   pencil.stroke("#06222b", 0.17)
-  pencil.stroke(path_color, 0.08)
+  pencil.stroke(colors.path, 0.08)
   for point in points[..points.size - 1] {
     pencil.circle(point, 0.12)
-    pencil.fill(path_color)
+    pencil.fill(colors.path)
   }
 }
 
@@ -48,19 +49,19 @@ fn draw_forecast(pencil: Pencil, cave: Cave, change: Change) {
     }
 
     pencil.context.set_line_dash([0.1, 0.13])
-    pencil.stroke(if is_roost { danger_color } else { "#ffd682" }, 0.05)
+    pencil.stroke(if is_roost { colors.peril } else { colors.about_to_fall }, 0.05)
     pencil.context.set_line_dash([0.0, 0.0])
   }
 
   for spot in change.snapped {
     draw_shock_ring(pencil, spot)
     pencil.circle(pencil.layout.center_of(spot), 0.58)
-    pencil.stroke(danger_color, 0.09)
+    pencil.stroke(colors.peril, 0.09)
   }
 }
 
 // A slab that lands inside this ring snaps the pillar. Its corners point along the rows.
 fn draw_shock_ring(pencil: Pencil, pillar: Spot) {
   pencil.hexagon(pencil.layout.center_of(pillar), F64(shock_reach) + 0.5, twist: 30.0.to_radians())
-  pencil.stroke("rgb(243 229 181 / 0.5)", 0.035)
+  pencil.stroke("rgb({shock_rgb} / 0.5)", 0.035)
 }

@@ -4,15 +4,18 @@ import ../rules/collapse
 import ../rules/grid
 import ../rules/support
 import ../scene { Scene }
+import ./colors
 import ./pencil { Pencil, tile_radius }
 import ./frame
 import ./terrain
+
+const grid_color = "rgb({colors.channels(colors.rock_marking)} / 0.16)"
 
 pub fn draw(pencil: Pencil, cave: Cave) {
   terrain.draw(pencil, cave, cave)
   for spot in cave.spots_where(tile => tile.ground == :wall).filter(it => grid.is_inland(it)) {
     pencil.hexagon(pencil.layout.center_of(spot), tile_radius)
-    pencil.stroke("rgb(190 120 100 / 0.16)", 0.04)
+    pencil.stroke(grid_color, 0.04)
   }
 
   // In play these don't matter, but here a stroke has to be seen.
@@ -25,6 +28,6 @@ pub fn draw(pencil: Pencil, cave: Cave) {
   for spot in collapse.loose_spots(cave) {
     pencil.hexagon(pencil.layout.center_of(spot), tile_radius - 0.08)
     pencil.fill("rgb(255 40 70 / 0.42)")
-    pencil.stroke("#ff5d6c", 0.09)
+    pencil.stroke(colors.peril, 0.09)
   }
 }

@@ -4,6 +4,7 @@ import browser
 import ../layout { Layout, Point }
 import ../making/draft { whole_grid }
 import ../rules/cave { Cave }
+import ./colors
 import ./pencil { Pencil }
 import ./plan
 import ./terrain
@@ -70,7 +71,7 @@ fn Surface.redraw(edit self, scenery: Scenery) {
     either.height = down
   }
 
-  @backdrop.fill_style = terrain.bedrock
+  @backdrop.fill_style = colors.bedrock
   @backdrop.fill_rect(0, 0, across, down)
   pencil = Pencil { context: @backdrop, layout: scenery.fit(viewport) }
   pencil.use_map_units(viewport.pixel_ratio)

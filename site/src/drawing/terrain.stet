@@ -1,21 +1,22 @@
 // Everything that keeps still between waves: the rock, the roof, the rubble and the pillars.
 import browser
 import math { tau }
-import ../rules/cave { Cave, Tile, tall_heap }
+import ../rules/cave { Cave, Tile }
 import ../rules/grid { Spot }
 import ../layout { Point }
 import ../rules/support
+import ./colors
 import ./pencil { Pencil, noise, tile_radius }
 
-pub const bedrock = "#0e0c11"
+const pore_color = "rgb({colors.channels(colors.rock_marking)} / 0.13)"
 
 // Bands of old lava that line the tube, from the outermost in.
-const linings = [
+const linings: List<(F64, Text)> = [
   (3.1, "#110e14"),
   (2.35, "#161118"),
   (1.7, "#1e151b"),
-  (1.22, "#2e1b1f"),
-  (0.92, "#4d2724"),
+  (1.22, colors.deep_rock),
+  (0.92, colors.rock),
   (0.76, "#82402b"),
   (0.66, "#090a11"),
 ]
@@ -65,7 +66,7 @@ fn draw_pores(pencil: Pencil, hollow: [Spot], reach: F64) {
   for spot in hollow {
     center = pencil.layout.center_of(spot).toward(noise(spot, 31) * tau + reach * 9.0, reach * 0.85)
     pencil.circle(center, 0.02 + 0.04 * noise(spot, 32))
-    pencil.fill("rgb(190 120 100 / 0.13)")
+    pencil.fill(pore_color)
   }
 }
 
@@ -76,7 +77,7 @@ fn draw_ledge(pencil: Pencil, center: Point, spot: Spot) {
 }
 
 fn draw_slab(pencil: Pencil, center: Point, spot: Spot, tile: Tile) {
-  makes_heap = tile.thickness + tile.rubble >= tall_heap
+  makes_heap = tile.would_make_tall_heap()
   tint = if makes_heap { "16 46%" } else { "226 23%" }
   lightness = 23.0 + 4.0 * F64(tile.thickness) + 3.5 * noise(spot, 1)
   edge = 0.03 * F64(tile.thickness)
@@ -137,16 +138,16 @@ fn draw_pillar(pencil: Pencil, spot: Spot, letter: Str, is_cracked: Bool) {
   center = pencil.layout.center_of(spot)
   pencil.glow(center.moved(0.05, 0.12), 0.8, "0 0 8", 0.9)
   pencil.lump(center.moved(0.0, 0.04), 0.5, spot, corners: 11)
-  pencil.fill(if is_cracked { "#a08e62" } else { "#8590a8" })
+  pencil.fill(if is_cracked { colors.cracked_pillar_side } else { colors.pillar_side })
   pencil.lump(center.moved(0.0, -0.03), 0.43, spot, corners: 11)
-  pencil.fill(if is_cracked { "#f3e5b5" } else { "#e4e9f3" })
+  pencil.fill(if is_cracked { colors.cracked_pillar } else { colors.pillar })
   if is_cracked {
     for angle in [0.5, 2.5, 4.9] {
       bends = [(0.0, 0.5), (0.2, 0.4), (-0.15, 0.33), (0.1, 0.24)]
       pencil.trace(bends.map(((turn, length)) => center.toward(angle + turn, length)))
-      pencil.stroke("#3a2a10", 0.05)
+      pencil.stroke(colors.crack, 0.05)
     }
   }
 
-  pencil.label(letter, center.moved(0.0, -0.03), 0.46, "#1b1d2c")
+  pencil.label(letter, center.moved(0.0, -0.03), 0.46, colors.lettering)
 }

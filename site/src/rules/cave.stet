@@ -23,6 +23,9 @@ pub fn Tile.is_pillar(self) -> Bool { @ground is :pillar | :cracked_pillar }
 
 pub fn Tile.is_tall_heap(self) -> Bool { @rubble >= tall_heap }
 
+// Whether the slab would land as a tall heap, with any rubble that's under it now.
+pub fn Tile.would_make_tall_heap(self) -> Bool { @thickness + @rubble >= tall_heap }
+
 pub fn Tile.is_support(self) -> Bool { @ground == :wall or @is_pillar() or @is_tall_heap() }
 
 pub fn Tile.has_roof(self) -> Bool { @ground != :wall and not @has_fallen }
