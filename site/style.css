@@ -1,5 +1,9 @@
 @import "stet/look";
 
+/* This is only for the named screens below, which the build turns into plain media queries. The
+   page uses none of Tailwind's classes. */
+@import "tailwindcss/utilities" source(none);
+
 @palette { color: #f0b654; gray: cool }
 
 /* Each color that's used in more than one place. src/drawing/colors.stet reads these for the canvas,
@@ -34,6 +38,25 @@
   --font-heading: "Iowan Old Style", "Palatino Linotype", Palatino, Georgia, serif;
 }
 
+/* There are three kinds of small screen, and each includes the one before it. A narrow one has no
+   room for the panel beside the cave, a phone may also be on its side, and a small one may be a
+   laptop's low window. */
+@custom-variant narrow {
+  @media (width < 50rem) and (orientation: portrait), (width < 36rem) { @slot; }
+}
+
+@custom-variant phone {
+  @variant narrow { @slot; }
+  @media (height < 36rem) { @slot; }
+}
+
+@custom-variant small {
+  @variant narrow { @slot; }
+  @media (height < 42rem) { @slot; }
+}
+
+/* The page */
+
 body { background: var(--bedrock) }
 
 .app {
@@ -55,6 +78,11 @@ body { background: var(--bedrock) }
 h2 { font-family: var(--font-heading) }
 h1 { margin: 0 auto 0 0; color: var(--sun); font-size: 1.4rem }
 h1 span { color: var(--muted-foreground); font-size: 1rem; font-style: italic; font-weight: 400 }
+
+/* Where there's no room for their labels, the header's buttons are just icons. */
+@media (width < 58rem) {
+  .app > header button span { display: none }
+}
 
 .stage { position: relative }
 .board, canvas { position: absolute; width: 100%; height: 100%; touch-action: manipulation }
@@ -90,6 +118,8 @@ aside section { display: grid; gap: 0.45rem }
 aside :is(h2, h3, p, dl) { margin: 0 }
 aside h2 { font-size: 1.55rem; line-height: 1.15 }
 aside p { font-size: 0.9rem; line-height: 1.45 }
+
+/* These belong with what's above them, so the margin shrinks the panel's gap to a section's. */
 aside p:is(.advice, .report) { flex: none; margin-top: calc(0.45rem - var(--gap)) }
 .advice { color: var(--soft-text) }
 .report { min-height: 2lh; color: var(--muted-foreground) }
@@ -97,6 +127,8 @@ aside p:is(.advice, .report) { flex: none; margin-top: calc(0.45rem - var(--gap)
 /* A made cave's name and its button mustn't push the survey out of sight. */
 .intro { position: relative }
 .intro.made h2 { font-size: 1.1rem; overflow-wrap: anywhere }
+
+/* The button is taller than the small heading beside it, so it's raised to keep clear of the name. */
 .intro button { position: absolute; top: -0.45rem; right: 0; min-height: 0; height: 1.65rem }
 
 aside h3, .goals dt {
@@ -165,6 +197,8 @@ aside h3, .goals dt {
 
 /* The end of an attempt. Its card is in the panel, where it neither covers nor moves the cave. */
 
+/* With no card this is empty, but it can't be hidden, since it catches the focus as the card goes.
+   The margin takes back the gap that it would add to the panel. */
 .outcome:not(:has(.ending)) { margin-top: calc(-1 * var(--gap)) }
 
 .ending {
@@ -198,6 +232,76 @@ aside h3, .goals dt {
 }
 
 @keyframes rise { from { opacity: 0; translate: 0 0.7rem } }
+
+/* On a small screen, the survey is compact and has a fixed height. If it grew, a touch on a lettered
+   button would move that button from under the finger, and a mouse couldn't scroll to the rest. */
+
+@variant small {
+  aside { --gap: 0.6rem; padding-block: 0.6rem }
+
+  aside .inspector {
+    flex: none;
+    grid-template-columns: 1fr auto;
+    align-content: safe center;
+    align-items: center;
+    column-gap: 0.7rem;
+    height: 7.5rem;
+    overflow-y: auto;
+  }
+
+  .inspector h3 { display: none }
+  .inspector p { grid-column: 1 / -1 }
+  .inspector .finding { grid-area: 1 / 1 }
+  .profile { grid-area: 1 / 2; width: 7rem }
+}
+
+/* On a phone, whichever way up, the cave has to be in sight with the survey and the report. So the
+   rest is tighter, and the advice and the lettered buttons come last. */
+
+@variant phone {
+  aside { --gap: 0.45rem }
+  aside h2 { font-size: 1.2rem }
+  aside p { font-size: 0.85rem; line-height: 1.3 }
+  aside section { gap: 0.25rem }
+  aside .goals { padding-block: 0.2rem }
+  .goals dd { margin: 0; font-size: 1.05rem }
+  aside .inspector { height: 6.5rem }
+  .ending { gap: 0.35rem; padding: 0.4rem 0.6rem 0.5rem }
+  .report { order: 1 }
+  .advice, .strikes { order: 2 }
+  .intro.made h2 { overflow: hidden; text-overflow: ellipsis; white-space: nowrap }
+  .intro:has(button) h2 { margin-right: 2.6rem }
+  .intro button { inset: auto 0.4rem 0 auto }
+  .intro button span { display: none }
+}
+
+/* On a narrow screen, the panel's parts go above and below the cave, and the page scrolls. */
+
+@variant narrow {
+  .app { display: flex; flex-direction: column; height: auto; min-height: 100dvh; background: var(--panel) }
+  .app > header { order: -2; gap: 0; padding: 0.1rem 0.4rem 0.1rem 1rem }
+  .app > header button { min-width: 0; padding-inline: 0.55rem }
+  h1 { font-size: 1.2rem }
+  h1 span, .intro h3 { display: none }
+  aside { display: contents }
+  aside > :is(section, p, .goals) { padding-inline: 1rem }
+  .intro, .goals { order: -1; padding-block: 0.2rem }
+  .advice, .strikes { padding-block: 0.5rem }
+  .ending { margin: 0.25rem 0.5rem; text-align: center }
+
+  /* There are no gaps here to take back. */
+  .outcome:not(:has(.ending)) { margin: 0 }
+
+  /* The cave gets the screen less 18.5rem. The header, the name and the goals take about 7rem above
+     it, and the survey and the report up to 9rem below, which leaves a glimpse of the advice. At its
+     least, 24rem, they all still fit 360x640. */
+  .stage { height: max(24rem, 100svh - 18.5rem) }
+
+  /* Upright, and from 360 pixels wide, a survey takes four lines at most. */
+  @media (width >= 22.5rem) and (orientation: portrait) {
+    aside .inspector { height: 5.6rem }
+  }
+}
 
 /* Dialogs */
 
@@ -274,7 +378,8 @@ dialog.help { width: min(38rem, 100vw - 2rem); max-width: none; font-size: 0.92r
 .answer { color: var(--sun) }
 
 /* This has a fixed height, so that the brushes stay put as the pointer moves. */
-.remarks { flex: none; height: 4rem; overflow-y: auto; color: var(--soft-text) }
+.remarks { flex: none; height: 4rem; overflow-y: auto }
+.remark { color: var(--soft-text) }
 .refusal, .unsaved { color: var(--bad-news) }
 
 .brushes { display: grid; grid-template-columns: 1fr 1fr; gap: 0.15rem }
@@ -303,48 +408,9 @@ dialog.help { width: min(38rem, 100vw - 2rem); max-width: none; font-size: 0.92r
 .paint-roost .mark { background: #2d1c4f; color: var(--roost) }
 .paint-none .mark { background: none; color: var(--path) }
 
-/* On a small screen, the survey is compact and has a fixed height. If it grew, a touch on a lettered
-   button would move that button from under the finger, and a mouse couldn't scroll to the rest. */
+/* On a phone, the whole maker is in sight, since a finger on the draft doesn't scroll. */
 
-@media (height < 42rem), (width < 50rem) and (orientation: portrait), (width < 36rem) {
-  aside { --gap: 0.6rem; padding-block: 0.6rem }
-
-  aside .inspector {
-    flex: none;
-    grid-template-columns: 1fr auto;
-    align-content: safe center;
-    align-items: center;
-    column-gap: 0.7rem;
-    height: 7.5rem;
-    overflow-y: auto;
-  }
-
-  .inspector h3 { display: none }
-  .inspector p { grid-column: 1 / -1 }
-  .inspector .finding { grid-area: 1 / 1 }
-  .profile { grid-area: 1 / 2; width: 7rem }
-}
-
-/* On a phone, whichever way up, the cave has to be in sight with the survey and the report. So the
-   rest is tighter, and the advice and the lettered buttons come last. */
-
-@media (height < 36rem), (width < 50rem) and (orientation: portrait), (width < 36rem) {
-  aside { --gap: 0.45rem }
-  aside h2 { font-size: 1.2rem }
-  aside p { font-size: 0.85rem; line-height: 1.3 }
-  aside section { gap: 0.25rem }
-  aside .goals { padding-block: 0.2rem }
-  .goals dd { margin: 0; font-size: 1.05rem }
-  aside .inspector { height: 6.5rem }
-  .ending { gap: 0.35rem; padding: 0.4rem 0.6rem 0.5rem }
-  .report { order: 1 }
-  .advice, .strikes { order: 2 }
-  .intro.made h2 { overflow: hidden; text-overflow: ellipsis; white-space: nowrap }
-  .intro:has(button) h2 { margin-right: 2.6rem }
-  .intro button { inset: auto 0.4rem 0 auto }
-  .intro button span { display: none }
-
-  /* The whole maker is in sight, since a finger on the draft doesn't scroll. */
+@variant phone {
   aside.bench { --gap: 0.2rem; padding: 0.3rem 0.5rem }
   .bench :is(button, select, .particulars input) { min-height: 0; height: 2rem; padding-block: 0 }
   .remarks { height: 2.25rem }
@@ -356,27 +422,9 @@ dialog.help { width: min(38rem, 100vw - 2rem); max-width: none; font-size: 0.92r
   .particulars :is(input, select) { flex: 1; min-width: 0 }
 }
 
-/* On a narrow screen, the panel's parts go above and below the cave, and the page scrolls. */
+/* On a narrow screen the grid is tall and thin, so the brushes go beside it. */
 
-@media (width < 58rem) {
-  .app > header button span { display: none }
-}
-
-@media (width < 50rem) and (orientation: portrait), (width < 36rem) {
-  .app { display: flex; flex-direction: column; height: auto; min-height: 100dvh; background: var(--panel) }
-  .app > header { order: -2; gap: 0; padding: 0.1rem 0.4rem 0.1rem 1rem }
-  .app > header button { min-width: 0; padding-inline: 0.55rem }
-  h1 { font-size: 1.2rem }
-  h1 span, .intro h3 { display: none }
-  aside { display: contents }
-  aside > :is(section, p, .goals) { padding-inline: 1rem }
-  .intro, .goals { order: -1; padding-block: 0.2rem }
-  .stage { height: max(24rem, 100svh - 18.5rem) }
-  .advice, .strikes { padding-block: 0.5rem }
-  .outcome:not(:has(.ending)) { margin: 0 }
-  .ending { margin: 0.25rem 0.5rem; text-align: center }
-
-  /* The grid is tall and thin here, so the brushes go beside it. */
+@variant narrow {
   .app.making {
     display: grid;
     grid-template: auto minmax(21rem, 1fr) / minmax(0, 1fr) 6.5rem;
@@ -388,10 +436,4 @@ dialog.help { width: min(38rem, 100vw - 2rem); max-width: none; font-size: 0.92r
   .making .stage { grid-area: 2 / 1; height: auto }
   .brushes { grid-area: 2 / 2; grid-template-columns: 1fr 1fr; align-content: space-evenly; padding: 0.2rem }
   .bench > :is(.ruling, .remarks, .row, .particulars) { grid-column: 1 / -1; padding-inline: 0.6rem }
-}
-
-/* Upright, and from 360 pixels wide, a survey takes four lines at most. */
-
-@media (22.5rem <= width < 50rem) and (orientation: portrait) {
-  aside .inspector { height: 5.6rem }
 }
