@@ -1,7 +1,8 @@
 import test_tabs { css, wait }
-import ./driver { click_at, color_of, goals, is_sunlit, knock_out, open_cave, open_game }
 import ./caves/levels
+import ./driver { click_at, color_of, goals, is_sunlit, knock_out, open_cave, open_game, point_at }
 import ./rules/grid
+import ./rules/sample_caves { pillar_of }
 
 with test_tabs
 
@@ -79,7 +80,7 @@ test "a heap holds the roost's roof, but only if it falls first" {
   expect goals(tab) == ["1/2", "2/2", "1"]
   knock_out(tab, "B")
   expect tab.is_visible("Daylight!")
-  driver.point_at(tab, levels.load(3).start.cave, 25, 5)
+  point_at(tab, levels.load(3).start.cave, 25, 5)
   expect tab.texts(css(".finding"))
     == ["Roof 1 thick, over a roost. Held by a tall heap, 2 tiles away."]
 }
@@ -145,7 +146,7 @@ test "the largest cave fits a phone, where it's turned upright and can still be 
   box = tab.bounding_box(css("canvas"))
   expect box.height > box.width and box.y + box.height <= 740.0
   cave = levels.load(12).start.cave
-  click_at(tab, cave, grid.column_of(cave.pillars()[0]), grid.row_of(cave.pillars()[0]))
+  click_at(tab, cave, grid.column_of(pillar_of(cave, 'A')), grid.row_of(pillar_of(cave, 'A')))
   wait(5s)
   expect tab.texts(css(".report"))[0].starts_with("Pillar A is out")
 }

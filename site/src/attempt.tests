@@ -1,8 +1,10 @@
 import crc
+import ./rules/sample_caves { pillar_of }
 
 fn strike_each(edit attempt: Attempt, letters: Str) {
-  pillars = attempt.level.start.cave.pillars()
-  for letter in letters.bytes { _ = attempt.strike(pillars[letter - 'A']) }
+  for letter in letters.bytes {
+    _ = attempt.strike(pillar_of(attempt.level.start.cave, letter))
+  }
 }
 
 test "rewinding gives the attempt as it was after that many strikes" {

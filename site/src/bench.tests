@@ -1,13 +1,14 @@
 import test_tabs { BrowserTab, css, open_tab, wait }
 import ./caves/levels
-import ./driver { cave_name, goals, knock_out, make_from, open_cave, open_game, open_maker, paint }
-import ./driver { reload, remark, saved_draft, shown_answer, verdict }
+import ./driver { cave_name, color_of, fallen_tiles, goals, is_sunlit, knock_out, make_from }
+import ./driver { open_cave, open_game, open_maker, paint, point_at_draft, reload, remark }
+import ./driver { saved_draft, shown_answer, verdict }
 import ./layout
-import ./making/samples { charted, crowded, held_by_b, opened_by_hand, pillar, scribbled, struck }
-import ./rules/grid { Spot }
-import ./rules/samples as halls { spot }
+import ./making/sample_drafts { charted, crowded, held_by_b, opened_by_hand, scribbled, struck }
 import ./rules/cave
 import ./rules/collapse
+import ./rules/grid { Spot }
+import ./rules/sample_caves { pillar_of, spot }
 
 with test_tabs
 
@@ -20,7 +21,7 @@ test "the verdict follows each change to First Light, and each Undo" {
   expect tab.value("Name") == "First Light" and tab.value("Strikes") == "1"
   expect verdict(tab) == "1 answer." and shown_answer(tab) == "B"
   expect offers(tab) == ["Show answer", "Play it", "Copy link"]
-  paint(tab, "Cracked pillar", [pillar(first, 'A')])
+  paint(tab, "Cracked pillar", [pillar_of(first.cave, 'A')])
   expect verdict(tab) == "It can't be won." and offers(tab) == []
   tab.click("Undo")
   paint(tab, "Bare floor", first.cave.roosts())
@@ -53,7 +54,7 @@ test "roof that loses its pillar is marked but stands, and outlasts a reload bes
   knock_out(tab, "A")
   open_maker(tab)
   var expected = charted(12)
-  (a, h) = (pillar(expected, 'A'), pillar(expected, 'H'))
+  (a, h) = (pillar_of(expected.cave, 'A'), pillar_of(expected.cave, 'H'))
   expect tab.value("Strikes") == "4" and verdict(tab) == "1 answer."
   expect shown_answer(tab) == "A, C, G, E"
   paint(tab, "Pillar", [spot(24, 6)])
@@ -75,7 +76,7 @@ test "roof that loses its pillar is marked but stands, and outlasts a reload bes
     (spot(36, 6), "Roof 1 thick. Held by pillar A, 1 tile away."),
     (spot(50, 18), "Solid rock."),
   ] {
-    driver.point_at_draft(tab, at)
+    point_at_draft(tab, at)
     expect remark(tab) == text
   }
 
@@ -196,7 +197,7 @@ const fall = "Let them fall"
 // Opens the maker on a charted cave, paints bare floor on a pillar, and lets the roof fall.
 fn fall_without(number: levels.Number, letter: u8) -> BrowserTab {
   tab = make_from(charted(number).name)
-  paint(tab, "Bare floor", [pillar(charted(number), letter)])
+  paint(tab, "Bare floor", [pillar_of(charted(number).cave, letter)])
   tab.click(fall)
   tab
 }
@@ -204,7 +205,7 @@ fn fall_without(number: levels.Number, letter: u8) -> BrowserTab {
 test "the marked tiles can be let fall, and one Undo puts them back" {
   set_time_limit(120s)
   tab = make_from("A Shared Load")
-  b = pillar(charted(2), 'B')
+  b = pillar_of(charted(2).cave, 'B')
   expect verdict(tab) == "2 answers." and not tab.is_visible(fall)
   paint(tab, "Bare floor", [b])
   expect verdict(tab) == "10 tiles have no support." and marked_near(tab, b) == held_by_b()
@@ -215,9 +216,9 @@ test "the marked tiles can be let fall, and one Undo puts them back" {
   expect marked_near(tab, b) == []
   for (at, text) in [
     (b, "A skylight over rubble 1 high, which is too low to hold roof."),
-    (pillar(charted(2), 'D'), "Roof 1 thick, resting on pillar C."),
+    (pillar_of(charted(2).cave, 'D'), "Roof 1 thick, resting on pillar C."),
   ] {
-    driver.point_at_draft(tab, at)
+    point_at_draft(tab, at)
     expect remark(tab) == text
   }
 
@@ -230,7 +231,7 @@ test "the marked tiles can be let fall, and one Undo puts them back" {
 
 test "a cracked pillar snaps in the fall, and comes back with all fourteen slabs" {
   tab = make_from("A Shared Load")
-  (b, c) = (pillar(charted(2), 'B'), pillar(charted(2), 'C'))
+  (b, c) = (pillar_of(charted(2).cave, 'B'), pillar_of(charted(2).cave, 'C'))
   paint(tab, "Cracked pillar", [c])
   paint(tab, "Bare floor", [b])
   expect verdict(tab) == "10 tiles have no support."
@@ -245,7 +246,7 @@ test "a cracked pillar snaps in the fall, and comes back with all fourteen slabs
 
 test "painting goes on after a fall, and still makes nothing fall" {
   tab = fall_without(2, 'B')
-  b = pillar(charted(2), 'B')
+  b = pillar_of(charted(2).cave, 'B')
   paint(tab, "Bare floor", [b])
   expect verdict(tab) == "1 tile has no support." and tab.is_visible(fall)
   paint(tab, "Pillar", [b])
@@ -257,7 +258,7 @@ test "the Undo of a fall keeps a later name and strikes, as that of a stroke doe
   tab.type("Name", "Mine")
   tab.type("Strikes", "4")
   tab.click("Undo")
-  before = scribbled(2, [(pillar(charted(2), 'B'), :floor)])
+  before = scribbled(2, [(pillar_of(charted(2).cave, 'B'), :floor)])
   expect saved_draft(tab) == draft.Draft.of("Mine", 4, before.cave)
 }
 
@@ -266,7 +267,7 @@ test "a fall outlasts a reload, and leaves the attempt alone" {
   tab = open_cave("The Cathedral")
   knock_out(tab, "A")
   open_maker(tab)
-  paint(tab, "Bare floor", [pillar(charted(12), 'B')])
+  paint(tab, "Bare floor", [pillar_of(charted(12).cave, 'B')])
   expect verdict(tab) == "3 tiles have no support."
   tab.click(fall)
   expect verdict(tab) == "1 answer." and shown_answer(tab) == "A, B, F, D"
@@ -300,7 +301,7 @@ test "a fallen cave is played with its skylights open, and so is its link" {
   friend = send_link(tab)
   tab.click("Play it")
   for it in [tab, friend] {
-    expect driver.fallen_tiles(it, charted(2).cave) == held_by_b()
+    expect fallen_tiles(it, charted(2).cave) == held_by_b()
     expect goals(it) == ["0/2", "1/1", "2"]
     knock_out(it, "A")
     expect it.is_visible("Daylight!") and goals(it) == ["2/2", "1/1", "1"]
@@ -311,9 +312,9 @@ test "a tall heap and a lit fern outlast a link, a reload and a Copy" {
   set_time_limit(120s)
   tab = fall_without(3, 'A')
   expect verdict(tab) == "1 answer." and shown_answer(tab) == "A"
-  driver.point_at_draft(tab, spot(21, 5))
+  point_at_draft(tab, spot(21, 5))
   expect remark(tab) == "A skylight over a heap 3 high, which is tall enough to hold roof."
-  expect driver.is_sunlit(driver.color_of(tab, draft.whole_grid, 19, 5))
+  expect is_sunlit(color_of(tab, draft.whole_grid, 19, 5))
 
   friend = send_link(tab)
   reload(friend)

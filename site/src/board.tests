@@ -1,8 +1,7 @@
 import test_tabs { BrowserTab, css, wait }
 import ./caves/levels
-import ./driver {
-  goals, open_cave, open_game, open_maker, open_on_touch_screen, pixel_of, point_at,
-}
+import ./driver { goals, open_cave, open_game, open_maker, open_on_touch_screen, pixel_of }
+import ./driver { point_at }
 import ./layout
 
 with test_tabs

@@ -1,5 +1,5 @@
 import ./caves/levels
-import ./rules/samples { hall, spot }
+import ./rules/sample_caves { hall, spot }
 
 test "two presses down go straight down, and a wall stops the cursor" {
   below = step(hall(), spot(15, 5), :down)

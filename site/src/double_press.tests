@@ -1,9 +1,10 @@
 import json
 import test_tabs { BrowserTab, css, wait }
-import ./driver { open_on_touch_screen, saved_draft }
+import ./driver { cave_name, open_game, open_maker, open_on_touch_screen, saved_draft }
 import ./layout { Point }
 import ./making/code
-import ./making/samples { charted, pillar, scribbled }
+import ./making/sample_drafts { charted, scribbled }
+import ./rules/sample_caves { pillar_of }
 
 with test_tabs
 
@@ -49,10 +50,10 @@ test "however the maker is opened, a double click or a double tap does nothing e
     each((360, 640, true), (800, 380, true), (1280, 800, false), (1920, 1080, false))
   tab = open_on_touch_screen("A Shared Load", width, height)
   tab.set_frame_rate(1)
-  driver.open_maker(tab)
+  open_maker(tab)
   wait(1s)
   tab.click("Play it")
-  left = scribbled(2, [(pillar(charted(2), 'B'), :floor)])
+  left = scribbled(2, [(pillar_of(charted(2).cave, 'B'), :floor)])
   tab.store(:local, "skylights-draft", json.encode(code.write(left)))
   tab.click("Back to the maker")
   wait(1s)
@@ -73,7 +74,7 @@ test "a later press on the same spot paints, and so do quick ones elsewhere" {
   set_time_limit(120s)
   is_finger = each(false, true)
   tab = open_on_touch_screen("A Shared Load", 1440, 900)
-  driver.open_maker(tab)
+  open_maker(tab)
   at = reopen(tab, :from_the_game, 0.2, is_finger)
 
   // A tile is 36 pixels wide here, and these four are all rock.
@@ -85,11 +86,11 @@ test "a later press on the same spot paints, and so do quick ones elsewhere" {
 }
 
 test "after a double click, keys and clicks work, also in a dialog that a key opens" {
-  tab = driver.open_game()
+  tab = open_game()
   tab.click("Caves")
   tab.double_click("Make a cave")
   tab.press_in("Caves", "enter")
   wait(1s)
   tab.click("Hairline")
-  expect driver.cave_name(tab) == "Hairline"
+  expect cave_name(tab) == "Hairline"
 }

@@ -1,12 +1,12 @@
 // Helpers for the page tests.
 import json
 import test_tabs { BrowserTab, TestColor, css, open_blank_tab, open_tab, wait }
+import ./layout { Point }
 import ./making/code
 import ./making/draft { Draft, whole_grid }
 import ./rules/cave { Cave }
-import ./layout { Point }
 import ./rules/grid { Spot }
-import ./rules/samples
+import ./rules/sample_caves { spot }
 import ./rules/support
 
 pub fn open_game() -> BrowserTab {
@@ -48,7 +48,7 @@ pub fn is_on_screen(tab: BrowserTab, target: Str, width: Int, height: Int) -> Bo
 
 pub fn pixel_of(tab: BrowserTab, cave: Cave, column: Int, row: Int) -> Point {
   box = tab.bounding_box(css("canvas"))
-  layout.fit(cave, box.width, box.height).pixel_of(samples.spot(column, row))
+  layout.fit(cave, box.width, box.height).pixel_of(spot(column, row))
 }
 
 pub fn point_at(tab: BrowserTab, cave: Cave, column: Int, row: Int) {

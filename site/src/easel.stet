@@ -25,13 +25,13 @@ fn keep_drawn(canvas: HTMLCanvasElement) {
   }
 }
 
-fn paint(spots: [Spot]) {
+fn extend_stroke(spots: [Spot]) {
   if maker.brush is some(brush) { editor.apply(:paint(brush, spots)) }
 }
 
 fn paint_one(spot: Spot) {
   editor.begin_stroke()
-  paint([spot])
+  extend_stroke([spot])
 }
 
 // The pointer that's painting, and where it last was.
@@ -54,7 +54,7 @@ pub view Easel() {
     (fitted, at) = (@scenery.fit(viewport), viewport.point_of(event))
     if @drag is some(held) {
       if held.pointer != event.id { return }
-      paint(fitted.spots_along(held.at, at))
+      extend_stroke(fitted.spots_along(held.at, at))
       @drag = Drag { pointer: event.id, at }
     }
 

@@ -1,12 +1,12 @@
 import json
 import test_tabs { BrowserTab, TestColor, css, wait }
-import ./driver { draft_pixel, is_on_screen, make_from, open_game, open_on_touch_screen }
-import ./driver { remark, saved_draft, verdict }
-import ./rules/grid { Spot }
-import ./making/samples { charted, opened_by_hand, pillar, scribbled }
-import ./rules/samples as halls { spot }
+import ./driver { draft_pixel, is_on_screen, make_from, open_game, open_on_touch_screen, paint }
+import ./driver { point_at_draft, remark, saved_draft, verdict }
 import ./making/code
 import ./making/draft
+import ./making/sample_drafts { charted, opened_by_hand, scribbled }
+import ./rules/grid { Spot }
+import ./rules/sample_caves { pillar_of, spot }
 
 with test_tabs
 
@@ -118,8 +118,8 @@ fn color_of(tab: BrowserTab, at: Spot) -> TestColor {
 test "pointing at roof traces its path, and paints nothing once the button is up" {
   tab = make_from("First Light")
   expect color_of(tab, spot(32, 8)).b < 150
-  driver.paint(tab, "Fern", [spot(5, 17)])
-  driver.point_at_draft(tab, spot(32, 8))
+  paint(tab, "Fern", [spot(5, 17)])
+  point_at_draft(tab, spot(32, 8))
   expect remark(tab) == "Roof 1 thick. Held by pillar B, 2 tiles away."
   traced = color_of(tab, spot(32, 8))
   expect traced.g > 220 and traced.b > 220 and traced.r < 120
@@ -128,12 +128,12 @@ test "pointing at roof traces its path, and paints nothing once the button is up
 
 test "a drag that's let go off the draft is over when the mouse comes back" {
   tab = make_from("First Light")
-  driver.point_at_draft(tab, spot(59, 17))
+  point_at_draft(tab, spot(59, 17))
   tab.pointer_down()
   tab.point_at(css(".remarks"), 20.0, 20.0)
   tab.pointer_up()
   dragged = saved_draft(tab)
-  driver.point_at_draft(tab, spot(5, 17))
+  point_at_draft(tab, spot(5, 17))
   expect dragged != charted(1) and saved_draft(tab) == dragged
 }
 
@@ -148,7 +148,7 @@ fn has_a_figure(tab: BrowserTab, at: Spot) -> Bool {
 test "a thickness shows even on a tile that the wall holds" {
   tab = make_from("First Light")
   expect not has_a_figure(tab, spot(4, 6))
-  driver.paint(tab, "Slab 3 thick", [spot(4, 6)])
+  paint(tab, "Slab 3 thick", [spot(4, 6)])
   tab.hover("Clear")
   expect has_a_figure(tab, spot(4, 6))
 }
@@ -223,7 +223,7 @@ test "on a phone, the roof is let fall by touch, and the draft keeps its place t
   expect verdict(tab) == "2 answers." and not tab.is_visible("Let them fall")
 
   // The offer comes while the finger is still down.
-  touch(tab, pillar(charted(2), 'B'))
+  touch(tab, pillar_of(charted(2).cave, 'B'))
   expect verdict(tab) == "10 tiles have no support." and tab.bounding_box(css("canvas")) == box
   tab.finger_up()
   expect_all_in_sight(tab, width, height)
@@ -237,7 +237,7 @@ test "on a phone, the roof is let fall by touch, and the draft keeps its place t
 
 test "on a screen that's too low for the maker, a fall doesn't scroll back to the draft" {
   tab = make_by_touch(320, 480, from: "A Shared Load")
-  touch(tab, pillar(charted(2), 'B'))
+  touch(tab, pillar_of(charted(2).cave, 'B'))
   tab.finger_up()
   tab.scroll_by(css("html"), 0, 200)
   box = tab.bounding_box(css("canvas"))

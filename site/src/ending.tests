@@ -1,11 +1,12 @@
 import json
 import test_tabs { BrowserTab, css, wait }
 import ./attempt { Attempt, Origin }
-import ./driver { cave_name, goals, is_on_screen, knock_out, open_cave, open_game }
-import ./driver { click_at, open_on_touch_screen, reload }
+import ./driver { cave_name, click_at, goals, is_on_screen, knock_out, open_cave, open_game }
+import ./driver { open_on_touch_screen, reload }
 import ./making/code
-import ./making/samples { crowded }
+import ./making/sample_drafts { charted, crowded }
 import ./rules/grid
+import ./rules/sample_caves { pillar_of }
 
 with test_tabs
 
@@ -151,7 +152,7 @@ test "on any screen, any card is in sight with the goals and the whole cave, whi
   )
   fresh = Attempt.begin(origin) else panic("no cave")
   cave = fresh.game.cave
-  pillar = cave.pillars()[last - 'A']
+  pillar = pillar_of(cave, last)
   tab = open_game()
   tab.set_frame_rate(1)
   tab.store(:local, "skylights-attempt", json.encode(fresh.kept()))

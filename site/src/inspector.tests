@@ -1,11 +1,11 @@
 import test_tabs { css, open_blank_tab, wait }
 import ./caves/levels
-import ./making/samples { charted, pillar }
+import ./driver { color_of, goals, ground_color, is_on_screen, is_rust, knock_out, open_cave }
+import ./driver { open_game, open_maker, open_on_touch_screen, paint, pixel_of, point_at, verdict }
+import ./making/sample_drafts { charted }
 import ./rules/grid
+import ./rules/sample_caves { pillar_of }
 import ./rules/support
-import ./driver {
-  color_of, goals, ground_color, is_rust, knock_out, open_cave, open_game, pixel_of, point_at,
-}
 
 with test_tabs
 
@@ -58,7 +58,7 @@ test "a finger's first tap on a pillar only looks, and its second strikes" {
 }
 
 test "a first tap at the very edge of a pillar doesn't strike it" {
-  tab = driver.open_on_touch_screen("First Light", 390, 664)
+  tab = open_on_touch_screen("First Light", 390, 664)
   cave = levels.load(1).start.cave
   (pillar, fern) = (pixel_of(tab, cave, 28, 8), pixel_of(tab, cave, 30, 8))
   for x in [fern.x, (pillar.x + fern.x) / 2.0 + 0.01] {
@@ -129,21 +129,21 @@ test "on a laptop, a pillar's forecast is on the screen" {
   tab.resize(1280, 590)
   point_at(tab, levels.load(12).start.cave, 19, 5)
   expect tab.has_text(css(".forecast"), "That snaps F")
-  expect driver.is_on_screen(tab, css(".forecast"), 1280, 590)
+  expect is_on_screen(tab, css(".forecast"), 1280, 590)
 }
 
 test "a forecast names each of two or three pillars that would snap" {
   set_time_limit(120s)
   tab = open_cave("The Cathedral")
-  (c, g) = (pillar(charted(12), 'C'), pillar(charted(12), 'G'))
+  (c, g) = (pillar_of(charted(12).cave, 'C'), pillar_of(charted(12).cave, 'G'))
   point_at(tab, charted(12).cave, grid.column_of(c), grid.row_of(c))
   expect tab.texts(css(".forecast"))
     == ["Knock it out now, and 14 tiles fall. That snaps F and J, so more may follow."]
-  driver.open_maker(tab)
-  driver.paint(tab, "Cracked pillar", [c])
+  open_maker(tab)
+  paint(tab, "Cracked pillar", [c])
 
   // A separate model of the rules finds AGE, ABGE, AGBE, AGDE, AGIE, AIGE and BAGE.
-  expect driver.verdict(tab) == "7 answers."
+  expect verdict(tab) == "7 answers."
   tab.click("Play it")
   point_at(tab, charted(12).cave, grid.column_of(g), grid.row_of(g))
   expect tab.texts(css(".forecast"))

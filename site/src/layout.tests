@@ -1,5 +1,5 @@
 import ./caves/levels
-import ./rules/samples { hall, spot }
+import ./rules/sample_caves { hall, spot }
 
 test "a cave is centered, and fills the tighter direction" {
   // The hall's centers span 14 units across, so with its margins it's 16.

@@ -1,12 +1,12 @@
 import json
 import test_tabs { BrowserTab, TestColor, css, open_blank_tab, open_tab, wait }
 import ./attempt { Kept }
-import ./driver { cave_name, goals, knock_out, open_cave, open_game, reload }
+import ./driver { cave_name, goals, knock_out, open_cave, open_game, pixel_of, reload }
 import ./making/code
-import ./making/samples { charted, pillar, struck }
+import ./making/sample_drafts { charted, struck }
 import ./rules/cave { Cave }
 import ./rules/grid
-import ./rules/samples as halls { spot }
+import ./rules/sample_caves { pillar_of, spot }
 
 with test_tabs
 
@@ -24,8 +24,8 @@ fn odd_code() -> Text {
 // once it has been lost or won.
 fn unplayable_codes() -> List<Text> {
   var cracked = charted(1), unpropped = charted(1), batless = charted(1)
-  cracked.paint(pillar(cracked, 'A'), :cracked_pillar)
-  unpropped.paint(pillar(unpropped, 'B'), :floor)
+  cracked.paint(pillar_of(cracked.cave, 'A'), :cracked_pillar)
+  unpropped.paint(pillar_of(unpropped.cave, 'B'), :floor)
   batless.paint(batless.cave.roosts()[0], :floor)
   [code.write(charted(1)).replace("cave1-1", "cave1-5")]
     + [cracked, unpropped, batless, struck(1, 'A'), struck(1, 'B')].map(draft => code.write(draft))
@@ -126,7 +126,7 @@ test "a kept attempt in a cave that the maker wouldn't offer is ignored" {
 // The colors on and round the letter of each of a cave's pillars.
 fn lettering(tab: BrowserTab, cave: Cave) -> List<TestColor> {
   cave.pillars().flat_map(at => {
-    center = driver.pixel_of(tab, cave, grid.column_of(at), grid.row_of(at))
+    center = pixel_of(tab, cave, grid.column_of(at), grid.row_of(at))
     List
       .filled_by(12, i => center.toward(F64(i) * 2.4, F64(i)))
       .map(it => tab.color_at(css("canvas"), it.x, it.y))

@@ -1,9 +1,9 @@
-import test_tabs { BrowserTab, css, open_blank_tab, wait }
-import ./driver { cave_name, goals, knock_out, make_from, open_cave, open_maker, paint, reload }
-import ./driver { point_at_draft, remark, saved_draft }
-import ./making/samples { charted, pillar, scribbled }
-import ./rules/samples as halls { spot }
+import test_tabs { css, wait }
+import ./driver { cave_name, goals, knock_out, make_from, open_cave, open_maker, paint }
+import ./driver { point_at_draft, reload, remark, saved_draft, verdict }
+import ./making/sample_drafts { charted, scribbled }
 import ./rules/cave
+import ./rules/sample_caves { pillar_of, spot }
 
 with test_tabs
 
@@ -133,10 +133,10 @@ test "a double click on Make a cave only opens the maker" {
   tab.click("Caves")
   tab.double_click("Make a cave")
   expect saved_draft(tab) == charted(2) and tab.is_disabled("Undo")
-  expect driver.verdict(tab) == "2 answers."
+  expect verdict(tab) == "2 answers."
   wait(600ms)
-  paint(tab, "Bare floor", [pillar(charted(2), 'B')])
-  expect driver.verdict(tab) == "10 tiles have no support."
+  paint(tab, "Bare floor", [pillar_of(charted(2).cave, 'B')])
+  expect verdict(tab) == "10 tiles have no support."
 }
 
 test "a Clear outlasts a reload with the name and the strikes, but its Undo and the brush don't" {
@@ -147,14 +147,14 @@ test "a Clear outlasts a reload with the name and the strikes, but its Undo and 
   open_maker(tab)
   expect saved_draft(tab)?.cave == cave.Cave.solid_rock()
   expect tab.value("Name") == "The Prop" and tab.value("Strikes") == "2"
-  expect driver.verdict(tab) == "It needs a fern and a roost."
+  expect verdict(tab) == "It needs a fern and a roost."
   expect tab.is_disabled("Undo") and tab.is_checked("Bare floor")
 }
 
 test "finding a wild cave closes the maker, and leaves the draft and its Undo as they were" {
   set_time_limit(120s)
   tab = make_from("First Light")
-  b = pillar(charted(1), 'B')
+  b = pillar_of(charted(1).cave, 'B')
   paint(tab, "Bare floor", [b])
   tab.click("Caves")
   tab.click("Find a wild cave")
@@ -162,7 +162,7 @@ test "finding a wild cave closes the maker, and leaves the draft and its Undo as
   expect tab.count(css("#draft")) == 0 and tab.is_visible("A wild cave") and goals(tab)[2] == "3"
   open_maker(tab)
   expect saved_draft(tab) == scribbled(1, [(b, :floor)])
-  expect driver.verdict(tab) == "12 tiles have no support."
+  expect verdict(tab) == "12 tiles have no support."
   tab.click("Undo")
-  expect driver.verdict(tab) == "1 answer."
+  expect verdict(tab) == "1 answer."
 }

@@ -4,10 +4,10 @@ import ./attempt { Attempt, Origin }
 import ./caves/levels
 import ./driver { is_on_screen, open_cave, open_on_touch_screen, pixel_of, point_at }
 import ./making/code
-import ./making/samples { charted }
+import ./making/sample_drafts { charted }
 import ./rules/cave { Cave }
 import ./rules/grid { Spot }
-import ./rules/samples as halls { spot }
+import ./rules/sample_caves { pillar_of, spot }
 
 with test_tabs
 
@@ -86,13 +86,13 @@ test "on a short phone, the cave is in sight with a forecast, and then with the 
   (width, height) = each((360, 640), (390, 664), (800, 380))
   tab = open_on_touch_screen("The Cathedral", width, height)
   cave = levels.load(12).start.cave
-  tap_tile(tab, cave, cave.pillars()[0])
+  tap_tile(tab, cave, pillar_of(cave, 'A'))
   wait(400ms)
   expect tab.texts(css(".forecast"))
     == ["Knock it out now, and 6 tiles fall. That snaps F, so more may follow."]
   expect is_on_screen(tab, css("canvas"), width, height)
   expect is_on_screen(tab, css(".forecast"), width, height)
-  tap_tile(tab, cave, cave.pillars()[0])
+  tap_tile(tab, cave, pillar_of(cave, 'A'))
   wait(5s)
   expect tab.texts(css(".report")) == ["Pillar A is out. 28 tiles fell in 3 waves."]
   expect is_on_screen(tab, css("canvas"), width, height)
@@ -133,7 +133,7 @@ test "on a phone, the cave, any survey and the last report are in sight together
   expect_all_in_sight(tab, width, height)
   survey_each_pillar(tab, cave, width, height)
   for letter in letters.bytes {
-    for _ in 0..2 { tap_tile(tab, cave, cave.pillars()[letter - 'A']) }
+    for _ in 0..2 { tap_tile(tab, cave, pillar_of(cave, letter)) }
     wait(5s)
     expect tab.has_text(css(".report"), "Pillar {Char(letter)} is out.")
     expect_all_in_sight(tab, width, height)

@@ -1,6 +1,7 @@
 import test_tabs { BrowserTab, css, open_blank_tab, wait }
 import ./caves/levels
-import ./driver { cave_name, goals, knock_out, open_cave, reload }
+import ./driver { cave_name, fallen_tiles, goals, knock_out, open_cave, reload }
+import ./rules/sample_caves { pillar_of }
 
 with test_tabs
 
@@ -73,8 +74,8 @@ fn standing(tab: BrowserTab) -> Text { tab.texts(css(".pillars button:not(.gone)
 
 // The text that's kept for an attempt at a charted cave.
 fn kept_text(number: levels.Number, letters: Str) -> Text {
-  pillars = levels.load(number).start.cave.pillars()
-  spots = letters.bytes.map(letter => "{pillars[letter - 'A']}")
+  cave = levels.load(number).start.cave
+  spots = letters.bytes.map(letter => "{pillar_of(cave, letter)}")
   `{"origin":{"charted":` + "{number}" + `},"strikes":[` + spots.join(",") + "]}"
 }
 
@@ -102,7 +103,7 @@ test "a strike is kept while its collapse is still showing, and comes back at re
   reload(tab)
   expect tab.count(css(".wave")) == 0
   expect goals(tab) == ["3/5", "3/3", "3"] and standing(tab) == "BCDEGHI"
-  expect driver.fallen_tiles(tab, levels.load(12).start.cave).size == 28
+  expect fallen_tiles(tab, levels.load(12).start.cave).size == 28
   knock_out(tab, "CGE")
   expect tab.is_visible("Daylight!")
 }

@@ -1,4 +1,4 @@
-import ./rules/samples { hall, spot }
+import ./rules/sample_caves { hall, spot }
 
 test "each wave trembles in one scene and falls in the next" {
   var cave = hall()

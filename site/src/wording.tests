@@ -1,7 +1,6 @@
-import ./caves/levels
 import ./rules/cave { Ground }
 import ./rules/game { Game }
-import ./rules/samples { hall, spot }
+import ./rules/sample_caves { hall, spot, two_pillar_hall }
 
 // Strikes the west pillar of the hall, with thick slabs in these columns of its middle row.
 fn report_with(east_pillar: Ground, thick_columns: [Int]) -> Text {
@@ -22,7 +21,7 @@ test report_with {
 }
 
 test "a pillar that holds nothing alone is forecast and reported as harmless" {
-  var cave = samples.two_pillar_hall()
+  var cave = two_pillar_hall()
   cave.tiles[spot(3, 3)].ground = :pillar
   level = Level { number: none, name: "", advice: "", start: Game(cave, 1) }
   change = survey.of(level.start, spot(3, 3)).forecast else panic("no forecast")
@@ -34,7 +33,7 @@ test "a pillar that holds nothing alone is forecast and reported as harmless" {
 
 // What's said of a tile that's next to a cracked pillar.
 fn finding_for(tile: Tile) -> Text {
-  var cave = samples.two_pillar_hall()
+  var cave = two_pillar_hall()
   cave.tiles[spot(11, 5)].ground = :cracked_pillar
   cave.tiles[spot(9, 5)] = tile
   cave.tiles[spot(7, 5)].has_fallen = true

@@ -1,7 +1,7 @@
 import test_tabs { BrowserTab, TestColor, css, wait }
 import ../caves/levels
-import ../rules/cave { Cave }
 import ../driver { color_of, goals, is_sunlit, knock_out, open_game, pixel_of }
+import ../rules/cave { Cave }
 
 with test_tabs
 

@@ -1,8 +1,8 @@
 import ../caves/levels
 import ../rules/cave { Life }
 import ../rules/grid { Spot }
-import ./draft { Name, Brush, StrikesAllowed }
-import ./samples { charted, scribbled }
+import ./draft { Brush, StrikesAllowed }
+import ./sample_drafts { charted, scribbled }
 
 test "any draft is read back from its code" (
   number: levels.Number,

@@ -1,9 +1,9 @@
 import ../caves/levels
 import ../caves/wild
-import ../rules/samples { spot }
+import ../rules/sample_caves { hall, pillar_of, spot }
 import ../rules/support
 import ./code
-import ./samples as drafts { charted, pillar, scribbled, struck }
+import ./sample_drafts { charted, scribbled, struck }
 
 // The tile that a chart would write as these two characters.
 fn tile_of(text: Str) -> Tile { chart.read("##\n ##{text}").tiles[spot(3, 1)] }
@@ -62,8 +62,8 @@ test "an eleventh pillar is refused, but one of the ten can be repainted" {
   var draft = charted(12)
   expect draft.paint(spot(4, 2), each(Brush.pillar, :cracked_pillar)) fails :too_many_pillars
   expect draft == charted(12)
-  draft.paint(pillar(draft, 'H'), :pillar)
-  draft.paint(pillar(draft, 'A'), :floor)
+  draft.paint(pillar_of(draft.cave, 'H'), :pillar)
+  draft.paint(pillar_of(draft.cave, 'A'), :floor)
   draft.paint(spot(4, 2), :pillar)
   expect draft.cave.pillars().size == 10
 }
@@ -113,7 +113,7 @@ test "without any one pillar, a charted cave falls just as it does when that pil
 }
 
 test "a slab lands on the old rubble under it, and its heap holds roof in the next wave" {
-  var draft = Draft.of("Hall", 3, samples.hall()) else panic("refused")
+  var draft = Draft.of("Hall", 3, hall()) else panic("refused")
   for (column, brush) in [
     (21, Brush.cracked_pillar),
     (15, :thick),

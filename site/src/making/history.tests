@@ -1,5 +1,5 @@
-import ../rules/samples as halls { spot }
-import ./samples { charted, scribbled }
+import ../rules/sample_caves { spot }
+import ./sample_drafts { charted, scribbled }
 
 // Makes each edit in turn, as the page would.
 fn after_edits(edit history: History, take draft: Draft, edits: [Edit]) -> Draft {

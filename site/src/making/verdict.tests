@@ -1,5 +1,5 @@
-import ../rules/samples { spot }
-import ./samples as drafts { charted, crowded, pillar, struck }
+import ../rules/sample_caves { pillar_of, spot }
+import ./sample_drafts { charted, crowded, struck }
 
 // The verdict in words, and then any answer that it would show.
 fn said_of(draft: Draft) -> Text {
@@ -11,7 +11,7 @@ fn said_of(draft: Draft) -> Text {
 test "First Light can't be won with A cracked, and needs its roost and a fern" {
   var draft = charted(1)
   expect said_of(draft) == "1 answer. B"
-  draft.paint(pillar(draft, 'A'), :cracked_pillar)
+  draft.paint(pillar_of(draft.cave, 'A'), :cracked_pillar)
   expect said_of(draft) == "It can't be won."
   for home in each(draft.cave.roosts(), draft.cave.ferns()) { draft.paint(home, :floor) }
   expect said_of(draft) == "It needs a fern and a roost."
@@ -19,7 +19,7 @@ test "First Light can't be won with A cracked, and needs its roost and a fern" {
 
 test "tiles with no support come first, and are counted" {
   var draft = charted(12)
-  draft.paint(pillar(draft, 'A'), :floor)
+  draft.paint(pillar_of(draft.cave, 'A'), :floor)
   expect said_of(draft) == "6 tiles have no support."
 
   // Only the middle of this room is three steps from its walls.
@@ -45,7 +45,7 @@ test "each order counts, and the answer that's shown is the shortest and then th
   set_time_limit(120s)
   var cathedral = charted(12), shared_load = charted(2)
   expect said_of(cathedral) == "1 answer. ACGE"
-  cathedral.paint(pillar(cathedral, 'H'), :pillar)
+  cathedral.paint(pillar_of(cathedral.cave, 'H'), :pillar)
   expect said_of(cathedral) == "4 answers. ACEG"
   expect said_of(shared_load) == "2 answers. AB"
   shared_load.strikes_allowed = 3

@@ -1,5 +1,5 @@
 import ./cave { Ground, Thickness }
-import ./samples { hall, spot }
+import ./sample_caves { hall, spot }
 
 // Only the tiles in columns 7 to 25 of row 5 depend on these pillars.
 fn hall_with(pillars: [(Int, Ground)]) -> Cave {

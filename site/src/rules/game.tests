@@ -1,4 +1,4 @@
-import ./samples { hall, spot, two_pillar_hall }
+import ./sample_caves { hall, spot, two_pillar_hall }
 
 test "a cave that would fall by itself is refused" {
   expect Game(hall(), 1) fails Refusal.unstable_cave

@@ -1,4 +1,4 @@
-import ./samples { spot, two_pillar_hall }
+import ./sample_caves { spot, two_pillar_hall }
 
 test "the solver finds the one order that wins" {
   expect solve(Game(two_pillar_hall(), 2)) == [spot(11, 5), spot(21, 5)]

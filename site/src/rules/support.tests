@@ -1,4 +1,4 @@
-import ./samples { hall, spot }
+import ./sample_caves { hall, spot }
 
 test "a wall holds two tiles, and not the third" {
   cave = hall()

@@ -1,8 +1,10 @@
-// Small caves for the tests of the rules.
+// Small caves for the tests, and ways to name a tile in any cave.
 import ./cave { Cave, Tile }
 import ./grid { Spot }
 
 pub fn spot(column: Int, row: Int) -> Spot { grid.spot_at(column, row) else panic("not a tile") }
+
+pub fn pillar_of(cave: Cave, letter: u8) -> Spot { cave.pillars()[letter - 'A'] }
 
 // A hall under thin roof. Its walls are too far off to hold anything in row 5, from column 7 to 25.
 pub fn hall() -> Cave {

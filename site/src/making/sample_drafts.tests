@@ -1,15 +1,13 @@
 // Drafts for the tests.
 import ../caves/levels
 import ../rules/grid { Spot }
-import ../rules/samples { spot }
+import ../rules/sample_caves { pillar_of, spot }
 import ./draft { Draft, Brush }
 
 pub fn charted(number: levels.Number) -> Draft {
   level = levels.load(number)
   Draft.of(level.name, level.start.strikes_allowed, level.start.cave) else panic("over a limit")
 }
-
-pub fn pillar(draft: Draft, letter: u8) -> Spot { draft.cave.pillars()[letter - 'A'] }
 
 // A charted cave after any painting, without the touches that are refused.
 pub fn scribbled(number: levels.Number, touches: [(Spot, Brush)]) -> Draft {
@@ -34,7 +32,10 @@ pub fn crowded() -> Draft {
 pub fn struck(number: levels.Number, letter: u8) -> Draft {
   draft = charted(number)
   var game = levels.load(number).start
-  _ = game.strike(pillar(draft, letter)) catch _ { panic("a first strike is never refused") }
+  _ = game.strike(pillar_of(draft.cave, letter)) catch _ {
+    panic("a first strike is never refused")
+  }
+
   Draft.of(draft.name, draft.strikes_allowed, game.cave) else panic("over a limit")
 }
 
