@@ -1,36 +1,36 @@
 import test_tabs { css, wait }
 import ./caves/levels
 import ./driver { click_at, color_of, goals, is_sunlit, knock_out, open_cave, open_game, point_at }
-import ./rules/grid
-import ./rules/sample_caves { pillar_of }
+import ./driver { press_each }
+import ./rules/sample_caves { pillar_of, spot }
 
 with test_tabs
 
 test "the first cave is dark, but for its old skylight" {
   tab = open_game()
   cave = levels.load(1).start.cave
-  expect is_sunlit(color_of(tab, cave, 6, 2))
-  expect not is_sunlit(color_of(tab, cave, 30, 8))
-  expect not is_sunlit(color_of(tab, cave, 25, 7))
+  expect is_sunlit(color_of(tab, cave, spot(6, 2)))
+  expect not is_sunlit(color_of(tab, cave, spot(30, 8)))
+  expect not is_sunlit(color_of(tab, cave, spot(25, 7)))
 }
 
 test "a click on the right pillar opens the roof over the ferns" {
   tab = open_game()
   cave = levels.load(1).start.cave
   expect goals(tab) == ["0/2", "1/1", "1"]
-  click_at(tab, cave, 28, 8)
+  click_at(tab, cave, spot(28, 8))
   wait(5s)
   expect goals(tab) == ["2/2", "1/1", "0"]
   expect tab.is_visible("Daylight!")
-  expect is_sunlit(color_of(tab, cave, 28, 8))
-  expect not is_sunlit(color_of(tab, cave, 23, 9))
+  expect is_sunlit(color_of(tab, cave, spot(28, 8)))
+  expect not is_sunlit(color_of(tab, cave, spot(23, 9)))
 }
 
 test "a click on a wall or on plain roof costs nothing" {
   tab = open_game()
   cave = levels.load(1).start.cave
-  click_at(tab, cave, 4, 12)
-  click_at(tab, cave, 26, 8)
+  click_at(tab, cave, spot(4, 12))
+  click_at(tab, cave, spot(26, 8))
   wait(5s)
   expect goals(tab) == ["0/2", "1/1", "1"] and tab.is_disabled("Undo")
 }
@@ -41,11 +41,11 @@ test "the wrong pillar wakes the bats, and can be taken back" {
   knock_out(tab, "A")
   expect tab.is_visible("The bats are awake") and goals(tab) == ["0/2", "0/1", "0"]
   expect tab.is_disabled("Knock out pillar B")
-  expect is_sunlit(color_of(tab, cave, 23, 7))
+  expect is_sunlit(color_of(tab, cave, spot(23, 7)))
   tab.click("Take it back")
   wait(1s)
   expect goals(tab) == ["0/2", "1/1", "1"] and tab.count(css(".ending")) == 0
-  expect not is_sunlit(color_of(tab, cave, 23, 7))
+  expect not is_sunlit(color_of(tab, cave, spot(23, 7)))
 }
 
 test "the goals and the ending wait for the roof to land" {
@@ -67,7 +67,7 @@ test "a collapse that's interrupted doesn't go on" {
   tab.click(each("Undo", "Restart"))
   wait(5s)
   expect goals(tab) == ["0/2", "1/1", "1"] and tab.texts(css(".report")) == [""]
-  expect not is_sunlit(color_of(tab, levels.load(1).start.cave, 28, 8))
+  expect not is_sunlit(color_of(tab, levels.load(1).start.cave, spot(28, 8)))
 }
 
 test "a heap holds the roost's roof, but only if it falls first" {
@@ -80,7 +80,7 @@ test "a heap holds the roost's roof, but only if it falls first" {
   expect goals(tab) == ["1/2", "2/2", "1"]
   knock_out(tab, "B")
   expect tab.is_visible("Daylight!")
-  point_at(tab, levels.load(3).start.cave, 25, 5)
+  point_at(tab, levels.load(3).start.cave, spot(25, 5))
   expect tab.texts(css(".finding"))
     == ["Roof 1 thick, over a roost. Held by a tall heap, 2 tiles away."]
 }
@@ -98,8 +98,8 @@ test "cracked pillars carry one strike through three waves" {
 test "a second strike is ignored while the roof is falling" {
   tab = open_cave("The Prop")
   cave = levels.load(3).start.cave
-  click_at(tab, cave, 20, 6)
-  click_at(tab, cave, 26, 6)
+  click_at(tab, cave, spot(20, 6))
+  click_at(tab, cave, spot(26, 6))
   wait(5s)
   expect goals(tab) == ["1/2", "2/2", "1"]
 }
@@ -109,7 +109,7 @@ test "the first cave can be won from the keyboard" {
   tab.focus(css("canvas"))
   tab.press("down")
   expect tab.texts(css(".finding")) == ["Roof 1 thick, resting on pillar A."]
-  for key in ["down", "right", "right", "right", "enter"] { tab.press(key) }
+  press_each(tab, "down right right right enter")
   wait(5s)
   expect tab.is_visible("Daylight!") and tab.is_focused("Next cave")
   tab.press("z")
@@ -146,7 +146,7 @@ test "the largest cave fits a phone, where it's turned upright and can still be 
   box = tab.bounding_box(css("canvas"))
   expect box.height > box.width and box.y + box.height <= 740.0
   cave = levels.load(12).start.cave
-  click_at(tab, cave, grid.column_of(pillar_of(cave, 'A')), grid.row_of(pillar_of(cave, 'A')))
+  click_at(tab, cave, pillar_of(cave, 'A'))
   wait(5s)
   expect tab.texts(css(".report"))[0].starts_with("Pillar A is out")
 }
@@ -158,7 +158,7 @@ test "the arrows follow the screen when the cave is turned upright" {
   tab.focus(css("canvas"))
 
   // The first press picks pillar A. B is then one row to the right, and three tiles down.
-  for key in ["down", "right", "down", "down", "down"] { tab.press(key) }
+  press_each(tab, "down right down down down")
   expect tab.texts(css(".finding")) == ["Roof 1 thick, resting on pillar B."]
 }
 

@@ -1,5 +1,6 @@
 import test_tabs { BrowserTab, TestColor, css, wait }
-import ./driver { cave_name, follow_hint, goals, knock_out, open_cave, open_game, reload }
+import ./driver { cave_name, choose_cave, follow_hint, goals, has_finished_none, knock_out }
+import ./driver { open_cave, open_game, point_away, reload }
 
 with test_tabs
 
@@ -18,14 +19,14 @@ test "a lost cave isn't counted as finished" {
   tab = open_game()
   knock_out(tab, "A")
   tab.click("Caves")
-  expect tab.count(css(".caves button")) == 12 and tab.count(css(".finished")) == 0
+  expect has_finished_none(tab)
 }
 
 test "a cave that's half done, or ran out of strikes, isn't counted as finished" {
   tab = open_cave("Too Much Help")
   knock_out(tab, each("B", "CB"))
   tab.click("Caves")
-  expect tab.count(css(".caves button")) == 12 and tab.count(css(".finished")) == 0
+  expect has_finished_none(tab)
 }
 
 test "two tabs keep each other's finished caves" {
@@ -41,8 +42,7 @@ test "leaving in the middle of a collapse leaves it behind" {
   tab = open_cave("Hairline")
   tab.click("Knock out pillar A")
   wait(1s)
-  tab.click("Caves")
-  tab.click("The Prop")
+  choose_cave(tab, "The Prop")
   wait(5s)
   expect goals(tab) == ["0/2", "2/2", "2"] and tab.texts(css(".report")) == [""]
 }
@@ -63,8 +63,7 @@ test "a wild cave can be won by its hints, and finishes no charted cave" {
 
 test "choosing a charted cave calls off the search for a wild one" {
   tab = open_cave("Find a wild cave")
-  tab.click("Caves")
-  tab.click("The Prop")
+  choose_cave(tab, "The Prop")
   wait(3s)
   expect tab.texts(css("aside h2")) == ["The Prop"]
 }
@@ -77,15 +76,14 @@ fn wild_offers(tab: BrowserTab) -> List<Text> {
 }
 
 fn find_wild_cave(tab: BrowserTab) -> Text {
-  tab.click("Caves")
-  tab.click("Find a wild cave")
+  choose_cave(tab, "Find a wild cave")
   wait(3s)
   cave_name(tab)
 }
 
 // Colors from all over the canvas, with nothing surveyed. They keep still with reduced motion.
 fn picture(tab: BrowserTab) -> List<TestColor> {
-  tab.point_at(css("canvas"), 1.0, 1.0)
+  point_away(tab)
   wait(400ms)
   List.filled_by(
     150,
@@ -110,8 +108,7 @@ test "a wild cave comes back after a reload, and Caves offers it afresh once it'
   tab.click("First Light")
   reload(tab)
   expect cave_name(tab) == "First Light"
-  tab.click("Caves")
-  tab.click(name)
+  choose_cave(tab, name)
   expect cave_name(tab) == name and goals(tab)[2] == "3" and (goals(tab), picture(tab)) == at_start
 }
 

@@ -1,9 +1,9 @@
-import test_tabs { BrowserTab, css, open_tab, wait }
+import test_tabs { BrowserTab, css, wait }
 import ./caves/levels
-import ./driver { cave_name, color_of, fallen_tiles, goals, is_sunlit, knock_out, make_from }
-import ./driver { open_cave, open_game, open_maker, paint, point_at_draft, reload, remark }
-import ./driver { saved_draft, shown_answer, verdict }
-import ./layout
+import ./driver { cave_name, color_at, color_of, fallen_tiles, goals, has_finished_none, is_sunlit }
+import ./driver { knock_out, layout_of, make_from, open_cave, open_game, open_maker, open_page }
+import ./driver { paint, paste_link, point_at_draft, point_away, reload, remark, saved_draft }
+import ./driver { shown_answer, verdict }
 import ./making/sample_drafts { charted, crowded, held_by_b, opened_by_hand, scribbled, struck }
 import ./rules/cave
 import ./rules/collapse
@@ -36,14 +36,12 @@ test "the verdict follows each change to First Light, and each Undo" {
 
 // The tiles near this one that are outlined in red.
 fn marked_near(tab: BrowserTab, middle: Spot) -> List<Spot> {
-  tab.point_at(css("canvas"), 1.0, 1.0)
+  point_away(tab)
   wait(400ms)
-  box = tab.bounding_box(css("canvas"))
-  fitted = layout.fit(draft.whole_grid, box.width, box.height)
+  fitted = layout_of(tab, draft.whole_grid)
   draft.whole_grid.spots_where(tile => tile.has_roof()).filter(it => {
     if grid.distance(it, middle) > 3 { return false }
-    pixel = fitted.pixel_of(it)
-    color = tab.color_at(css("canvas"), pixel.x, pixel.y + 0.48 * fitted.scale)
+    color = color_at(tab, fitted.pixel_of(it).moved(0.0, 0.48 * fitted.scale))
     color.r > 220 and color.g < 120
   })
 }
@@ -133,7 +131,7 @@ test "a made cave is played and won, and finishes no charted cave" {
   knock_out(tab, "AB")
   expect tab.is_visible("Daylight!")
   tab.click("Caves")
-  expect tab.count(css(".caves button")) == 12 and tab.count(css(".finished")) == 0
+  expect has_finished_none(tab)
 }
 
 test "later painting changes no attempt, and a link changes no draft" {
@@ -150,22 +148,20 @@ test "later painting changes no attempt, and a link changes no draft" {
   expect tab.is_visible("Daylight!")
 
   tab.click("Back to the maker")
-  tab.visit("/#{code.write(charted(2))}")
-  wait(400ms)
+  paste_link(tab, code.write(charted(2)))
   expect cave_name(tab) == "A Shared Load" and not tab.is_visible("Back to the maker")
   open_maker(tab)
   expect saved_draft(tab)?.cave == cave.Cave.solid_rock() and tab.value("Name") == "The Prop"
 }
 
-// Copies the draft's link, and opens it in another browser.
-fn send_link(tab: BrowserTab) -> BrowserTab {
+fn copy_link(tab: BrowserTab) -> Text {
   tab.click("Copy link")
   wait(100ms)
-  address = tab.copied() else panic("nothing was copied")
-  friend = open_tab("/#{address.cut('#').1 else ""}", browser: "friend")
-  friend.set_frame_rate(5)
-  wait(400ms)
-  friend
+  tab.copied() else panic("nothing was copied")
+}
+
+fn open_as_a_friend(address: Str) -> BrowserTab {
+  open_page("/#{address.cut('#').1 else ""}", browser: "friend")
 }
 
 test "a copied link opens just that cave in another browser, even if nothing can be saved" {
@@ -178,15 +174,12 @@ test "a copied link opens just that cave in another browser, even if nothing can
   tab.type("Strikes", "3")
   tab.type("Name", name)
   expect verdict(tab) == "10 answers."
-  tab.click("Copy link")
-  wait(100ms)
+  address = copy_link(tab)
   expect tab.is_visible("Link copied.")
-  address = tab.copied() else panic("nothing was copied")
   tab.click("Clear")
   expect address.size < 2000
 
-  friend = open_tab("/#{address.cut('#').1 else ""}", browser: "friend")
-  friend.set_frame_rate(5)
+  friend = open_as_a_friend(address)
   expect cave_name(friend) == name and goals(friend) == ["0/2", "1/1", "3"]
   open_maker(friend)
   expect saved_draft(friend) == draft.Draft.of(name, 3, charted(2).cave)
@@ -298,7 +291,7 @@ test "a fallen cave is played with its skylights open, and so is its link" {
   set_time_limit(120s)
   tab = fall_without(2, 'B')
   expect verdict(tab) == "3 answers."
-  friend = send_link(tab)
+  friend = open_as_a_friend(copy_link(tab))
   tab.click("Play it")
   for it in [tab, friend] {
     expect fallen_tiles(it, charted(2).cave) == held_by_b()
@@ -314,9 +307,9 @@ test "a tall heap and a lit fern outlast a link, a reload and a Copy" {
   expect verdict(tab) == "1 answer." and shown_answer(tab) == "A"
   point_at_draft(tab, spot(21, 5))
   expect remark(tab) == "A skylight over a heap 3 high, which is tall enough to hold roof."
-  expect is_sunlit(color_of(tab, draft.whole_grid, 19, 5))
+  expect is_sunlit(color_of(tab, draft.whole_grid, spot(19, 5)))
 
-  friend = send_link(tab)
+  friend = open_as_a_friend(copy_link(tab))
   reload(friend)
   expect goals(friend) == ["1/2", "2/2", "2"]
   knock_out(friend, "A")

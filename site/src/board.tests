@@ -1,16 +1,16 @@
 import test_tabs { BrowserTab, css, wait }
 import ./caves/levels
 import ./driver { goals, open_cave, open_game, open_maker, open_on_touch_screen, pixel_of }
-import ./driver { point_at }
+import ./driver { point_at, press_each, tap_pixel }
 import ./layout
+import ./rules/sample_caves { spot }
 
 with test_tabs
 
 // Taps the first cave, and checks that this strikes only if a forecast was already showing.
 fn tap_and_check(tab: BrowserTab, pixel: layout.Point) {
   had_forecast = tab.count(css(".forecast")) == 1
-  tab.finger_down(css("canvas"), pixel.x, pixel.y)
-  tab.finger_up()
+  tap_pixel(tab, pixel)
   wait(400ms)
   expect had_forecast or goals(tab)[2] == "1"
 }
@@ -21,7 +21,7 @@ test "no tap strikes a pillar whose forecast wasn't showing, on any side of it" 
   tab = open_on_touch_screen("First Light", 390, 664)
   tab.set_frame_rate(1)
   cave = levels.load(1).start.cave
-  (pillar, neighbor) = (pixel_of(tab, cave, 28, 8), pixel_of(tab, cave, column, row))
+  (pillar, neighbor) = (pixel_of(tab, cave, spot(28, 8)), pixel_of(tab, cave, spot(column, row)))
   for part in [0.53, 0.51, 0.501, 0.49, 0.0] {
     tap_and_check(tab, neighbor)
     tap_and_check(tab, pillar.moved(part * (neighbor.x - pillar.x), part * (neighbor.y - pillar.y)))
@@ -34,15 +34,15 @@ test "no tap strikes a pillar whose forecast wasn't showing, on any side of it" 
 test "a mouse strikes where its button is let go, and not where it was pressed" {
   tab = open_game()
   cave = levels.load(1).start.cave
-  point_at(tab, cave, 28, 8)
+  point_at(tab, cave, spot(28, 8))
   tab.pointer_down()
-  point_at(tab, cave, 30, 8)
+  point_at(tab, cave, spot(30, 8))
   tab.pointer_up()
   wait(5s)
   expect goals(tab) == ["0/2", "1/1", "1"]
   expect tab.texts(css(".finding")) == ["Roof 1 thick, over a fern. Held by pillar B, 1 tile away."]
   tab.pointer_down()
-  point_at(tab, cave, 28, 8)
+  point_at(tab, cave, spot(28, 8))
   tab.pointer_up()
   wait(5s)
   expect tab.texts(css(".report")) == ["Pillar B is out. 12 tiles fell."]
@@ -51,7 +51,7 @@ test "a mouse strikes where its button is let go, and not where it was pressed" 
 test "Space and Enter strike nothing until a tile is picked, and the cave leaves M to the page" {
   tab = open_game()
   tab.focus(css("canvas"))
-  for key in ["space", "enter"] { tab.press(key) }
+  press_each(tab, "space enter")
   wait(5s)
   expect goals(tab) == ["0/2", "1/1", "1"]
   for (shown, gone) in [("Unmute", "Mute"), ("Mute", "Unmute")] {
@@ -59,21 +59,21 @@ test "Space and Enter strike nothing until a tile is picked, and the cave leaves
     expect tab.is_visible(shown) and not tab.is_visible(gone)
   }
 
-  for key in ["down", "space"] { tab.press(key) }
+  press_each(tab, "down space")
   wait(5s)
   expect tab.is_visible("The bats are awake") and goals(tab) == ["0/2", "0/1", "0"]
 }
 
 test "rock stops the arrows in a charted cave, and they cross it in a made copy" {
   set_time_limit(120s)
-  keys = ["up", "up", "up", "up", "left", "left"]
+  keys = "up up up up left left"
   tab = open_cave("The Cathedral")
   tab.focus(css("canvas"))
-  for key in keys { tab.press(key) }
+  press_each(tab, keys)
   expect tab.texts(css(".finding")) == ["Roof 1 thick. Held by the wall, 1 tile away."]
   open_maker(tab)
   tab.click("Play it")
-  for key in keys { tab.press(key) }
+  press_each(tab, keys)
   expect tab.texts(css(".finding"))
     == ["A skylight over rubble 1 high, which is too low to hold roof."]
 }

@@ -1,8 +1,6 @@
-import json
 import test_tabs { BrowserTab, css, wait }
-import ./driver { cave_name, open_game, open_maker, open_on_touch_screen, saved_draft }
+import ./driver { cave_name, open_game, open_maker, open_on_touch_screen, saved_draft, store_draft }
 import ./layout { Point }
-import ./making/code
 import ./making/sample_drafts { charted, scribbled }
 import ./rules/sample_caves { pillar_of }
 
@@ -54,7 +52,7 @@ test "however the maker is opened, a double click or a double tap does nothing e
   wait(1s)
   tab.click("Play it")
   left = scribbled(2, [(pillar_of(charted(2).cave, 'B'), :floor)])
-  tab.store(:local, "skylights-draft", json.encode(code.write(left)))
+  store_draft(tab, left)
   tab.click("Back to the maker")
   wait(1s)
   tab.click("Roost")

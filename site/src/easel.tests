@@ -1,18 +1,13 @@
-import json
 import test_tabs { BrowserTab, TestColor, css, wait }
-import ./driver { draft_pixel, is_on_screen, make_from, open_game, open_on_touch_screen, paint }
-import ./driver { point_at_draft, remark, saved_draft, verdict }
-import ./making/code
+import ./driver { color_at, draft_pixel, has_finished_none, is_on_screen, make_from, open_game }
+import ./driver { open_on_touch_screen, paint, point_at_draft, press_each, remark, saved_draft }
+import ./driver { store_draft, tap_tile, verdict }
 import ./making/draft
 import ./making/sample_drafts { charted, opened_by_hand, scribbled }
 import ./rules/grid { Spot }
 import ./rules/sample_caves { pillar_of, spot }
 
 with test_tabs
-
-fn press_each(tab: BrowserTab, keys: Str) {
-  for key in keys.words() { tab.press(key.utf8_lossy()) }
-}
 
 fn tab_to(tab: BrowserTab, target: Str) {
   for _ in 0..30 {
@@ -55,7 +50,7 @@ test "a cave can be made, played and won by keyboard alone" {
 
   expect tab.is_visible("Daylight!")
   tab.press("c")
-  expect tab.count(css(".caves button")) == 12 and tab.count(css(".finished")) == 0
+  expect has_finished_none(tab)
   tab.press("escape")
   choose(tab, "Back to the maker")
   expect tab.is_focused(css("#draft"))
@@ -109,19 +104,18 @@ test "Help explains the maker, and lists only the keys that work there" {
   expect tab.texts(css(".shortcuts dt")) == ["Undo", "Caves", "Sound on or off", "Help"]
 }
 
-fn color_of(tab: BrowserTab, at: Spot) -> TestColor {
+fn drawn_color(tab: BrowserTab, at: Spot) -> TestColor {
   wait(400ms)
-  pixel = draft_pixel(tab, at)
-  tab.color_at(css("canvas"), pixel.x, pixel.y)
+  color_at(tab, draft_pixel(tab, at))
 }
 
 test "pointing at roof traces its path, and paints nothing once the button is up" {
   tab = make_from("First Light")
-  expect color_of(tab, spot(32, 8)).b < 150
+  expect drawn_color(tab, spot(32, 8)).b < 150
   paint(tab, "Fern", [spot(5, 17)])
   point_at_draft(tab, spot(32, 8))
   expect remark(tab) == "Roof 1 thick. Held by pillar B, 2 tiles away."
-  traced = color_of(tab, spot(32, 8))
+  traced = drawn_color(tab, spot(32, 8))
   expect traced.g > 220 and traced.b > 220 and traced.r < 120
   expect saved_draft(tab) == scribbled(1, [(spot(5, 17), :fern)])
 }
@@ -140,9 +134,7 @@ test "a drag that's let go off the draft is over when the mouse comes back" {
 fn has_a_figure(tab: BrowserTab, at: Spot) -> Bool {
   wait(400ms)
   pixel = draft_pixel(tab, at)
-  List
-    .filled_by(9, i => F64(i - 4))
-    .any(dy => { tab.color_at(css("canvas"), pixel.x, pixel.y + dy).b > 100 })
+  List.filled_by(9, i => F64(i - 4)).any(dy => color_at(tab, pixel.moved(0.0, dy)).b > 100)
 }
 
 test "a thickness shows even on a tile that the wall holds" {
@@ -195,8 +187,7 @@ test "on a phone, a cave is made and won by touch, with the draft, brush and ver
     ("Old rubble 1 high", "1 answer.", "Roof 2 thick, over old rubble 1 high."),
   ] {
     tab.tap(brush)
-    touch(tab, spot(21, 5))
-    tab.finger_up()
+    tap_tile(tab, draft.whole_grid, spot(21, 5))
     expect verdict(tab) == expected and remark(tab) == "{slab} Held by pillar A, 1 tile away."
     expect_all_in_sight(tab, width, height)
   }
@@ -212,7 +203,7 @@ test "on a phone, a cave is made and won by touch, with the draft, brush and ver
 
   expect tab.is_visible("Daylight!")
   tab.tap("Caves")
-  expect tab.count(css(".caves button")) == 12 and tab.count(css(".finished")) == 0
+  expect has_finished_none(tab)
 }
 
 test "on a phone, the roof is let fall by touch, and the draft keeps its place throughout" {
@@ -237,8 +228,7 @@ test "on a phone, the roof is let fall by touch, and the draft keeps its place t
 
 test "on a screen that's too low for the maker, a fall doesn't scroll back to the draft" {
   tab = make_by_touch(320, 480, from: "A Shared Load")
-  touch(tab, pillar_of(charted(2).cave, 'B'))
-  tab.finger_up()
+  tap_tile(tab, draft.whole_grid, pillar_of(charted(2).cave, 'B'))
   tab.scroll_by(css("html"), 0, 200)
   box = tab.bounding_box(css("canvas"))
   expect box.y < 0.0
@@ -253,7 +243,7 @@ test "the longest verdict fits beside the offer, and moves neither the draft nor
   parts = [css("canvas"), css(".brushes")]
   boxes = parts.map(part => tab.bounding_box(part))
   dug = scribbled(3, List.filled_by(grid.spot_count, at => (at, draft.Brush.floor)))
-  tab.store(:local, "skylights-draft", json.encode(code.write(dug)))
+  store_draft(tab, dug)
 
   // Eight rows of 25 and seven of 26 are three steps or more from the edge.
   expect verdict(tab) == "382 tiles have no support."

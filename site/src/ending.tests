@@ -1,11 +1,9 @@
-import json
 import test_tabs { BrowserTab, css, wait }
 import ./attempt { Attempt, Origin }
-import ./driver { cave_name, click_at, goals, is_on_screen, knock_out, open_cave, open_game }
-import ./driver { open_on_touch_screen, reload }
+import ./driver { cave_name, choose_cave, click_at, goals, is_on_screen, knock_out, open_cave }
+import ./driver { open_game, open_on_touch_screen, press_each, reload, store_attempt }
 import ./making/code
-import ./making/sample_drafts { charted, crowded }
-import ./rules/grid
+import ./making/sample_drafts { crowded }
 import ./rules/sample_caves { pillar_of }
 
 with test_tabs
@@ -13,7 +11,7 @@ with test_tabs
 test "after Enter on Next cave, an arrow surveys that cave with no Tab" {
   tab = open_game()
   tab.focus(css("canvas"))
-  for key in ["down", "down", "right", "right", "right", "enter"] { tab.press(key) }
+  press_each(tab, "down down right right right enter")
   wait(5s)
   expect tab.is_focused("Next cave")
   tab.press("enter")
@@ -25,11 +23,11 @@ test "after Enter on Next cave, an arrow surveys that cave with no Tab" {
 test "after the bats wake, the arrows work as soon as the strike is taken back" {
   tab = open_game()
   tab.focus(css("canvas"))
-  for key in ["down", "enter"] { tab.press(key) }
+  press_each(tab, "down enter")
   wait(5s)
   expect tab.is_visible("The bats are awake") and tab.is_focused("Take it back")
   tab.press(each("enter", "z", "r"))
-  for key in ["down", "right", "right", "right"] { tab.press(key) }
+  press_each(tab, "down right right right")
   expect tab.texts(css(".finding")) == ["Roof 1 thick, resting on pillar B."]
 }
 
@@ -58,8 +56,7 @@ test "however any card goes while it has the focus, the cave gets the focus" {
   tab.set_frame_rate(1)
   for exit in Exit.all {
     for button in [css(".ending button:first-child"), css(".ending button:last-child")] {
-      tab.click("Caves")
-      tab.click(css(".caves button:nth-child({number})"))
+      choose_cave(tab, css(".caves button:nth-child({number})"))
       knock_out(tab, letters)
       leave_card(tab, button, exit)
       expect tab.count(css(".ending")) == 0 and tab.is_focused(css("canvas"))
@@ -77,7 +74,7 @@ test "a card that goes without the focus leaves the focus where it is" {
 test "an Enter that's held on Take it back doesn't strike the pillar again" {
   tab = open_game()
   tab.focus(css("canvas"))
-  for key in ["down", "enter"] { tab.press(key) }
+  press_each(tab, "down enter")
   wait(5s)
   tab.key_down("enter")
   tab.key_repeat("enter")
@@ -155,7 +152,7 @@ test "on any screen, any card is in sight with the goals and the whole cave, whi
   pillar = pillar_of(cave, last)
   tab = open_game()
   tab.set_frame_rate(1)
-  tab.store(:local, "skylights-attempt", json.encode(fresh.kept()))
+  store_attempt(tab, fresh.kept())
   reload(tab)
   knock_out(tab, letters)
   for (width, height) in [
@@ -164,7 +161,7 @@ test "on any screen, any card is in sight with the goals and the whole cave, whi
   ] {
     tab.resize(width, height)
     box = tab.bounding_box(css("canvas"))
-    click_at(tab, cave, grid.column_of(pillar), grid.row_of(pillar))
+    click_at(tab, cave, pillar)
     wait(5s)
     expect tab.bounding_box(css("canvas")) == box
     check_and_undo(tab, width, height)

@@ -1,10 +1,12 @@
-import test_tabs { css, open_blank_tab, wait }
+import test_tabs { css, wait }
 import ./caves/levels
 import ./driver { color_of, goals, ground_color, is_on_screen, is_rust, knock_out, open_cave }
-import ./driver { open_game, open_maker, open_on_touch_screen, paint, pixel_of, point_at, verdict }
+import ./driver { open_game, open_maker, open_on_touch_screen, paint, pixel_of, point_at }
+import ./driver { tap_pixel, tap_tile, verdict }
+import ./layout { Point }
 import ./making/sample_drafts { charted }
 import ./rules/grid
-import ./rules/sample_caves { pillar_of }
+import ./rules/sample_caves { pillar_of, spot }
 import ./rules/support
 
 with test_tabs
@@ -12,45 +14,40 @@ with test_tabs
 test "a standing tile names its support, and its path is drawn" {
   tab = open_game()
   cave = levels.load(1).start.cave
-  point_at(tab, cave, 26, 10)
+  point_at(tab, cave, spot(26, 10))
   wait(400ms)
   expect tab.texts(css(".finding"))
     == ["Roof 1 thick, over a fern. Held by pillar B, 2 tiles away."]
   expect tab.count(css(".profile g")) == 3
 
   // The only path goes through the tile between them, and not the one beside that.
-  expect color_of(tab, cave, 27, 9).g > 200 and color_of(tab, cave, 25, 9).g < 120
+  expect color_of(tab, cave, spot(27, 9)).g > 200 and color_of(tab, cave, spot(25, 9)).g < 120
 
-  point_at(tab, cave, 27, 11)
+  point_at(tab, cave, spot(27, 11))
   expect tab.texts(css(".finding")) == ["Roof 1 thick. Held by the wall, 2 tiles away."]
-  point_at(tab, cave, 4, 12)
+  point_at(tab, cave, spot(4, 12))
   expect tab.count(css(".finding")) == 0
 }
 
 test "a pillar forecasts the tiles that then fall" {
   tab = open_game()
   cave = levels.load(1).start.cave
-  unmarked = color_of(tab, cave, 27, 9)
+  unmarked = color_of(tab, cave, spot(27, 9))
   tab.hover("Knock out pillar B")
   wait(400ms)
   expect tab.texts(css(".forecast")) == ["Knock it out now, and 12 tiles fall."]
-  expect color_of(tab, cave, 27, 9).r > unmarked.r + 30
+  expect color_of(tab, cave, spot(27, 9)).r > unmarked.r + 30
   knock_out(tab, "B")
   expect tab.texts(css(".report")) == ["Pillar B is out. 12 tiles fell."]
-  point_at(tab, cave, 27, 9)
+  point_at(tab, cave, spot(27, 9))
   expect tab.texts(css(".finding"))
     == ["A skylight over rubble 1 high, which is too low to hold roof."]
 }
 
 test "a finger's first tap on a pillar only looks, and its second strikes" {
-  tab = open_blank_tab()
-  tab.add_touch_screen()
-  tab.visit("/")
-  tab.set_frame_rate(5)
-  pixel = pixel_of(tab, levels.load(1).start.cave, 28, 8)
+  tab = open_on_touch_screen("First Light", 1280, 800)
   for strikes_left in ["1", "0"] {
-    tab.finger_down(css("canvas"), pixel.x, pixel.y)
-    tab.finger_up()
+    tap_tile(tab, levels.load(1).start.cave, spot(28, 8))
     wait(500ms)
     expect goals(tab)[2] == strikes_left
     expect tab.count(css(".forecast")) == if strikes_left == "1" { 1 } else { 0 }
@@ -60,10 +57,9 @@ test "a finger's first tap on a pillar only looks, and its second strikes" {
 test "a first tap at the very edge of a pillar doesn't strike it" {
   tab = open_on_touch_screen("First Light", 390, 664)
   cave = levels.load(1).start.cave
-  (pillar, fern) = (pixel_of(tab, cave, 28, 8), pixel_of(tab, cave, 30, 8))
+  (pillar, fern) = (pixel_of(tab, cave, spot(28, 8)), pixel_of(tab, cave, spot(30, 8)))
   for x in [fern.x, (pillar.x + fern.x) / 2.0 + 0.01] {
-    tab.finger_down(css("canvas"), x, fern.y)
-    tab.finger_up()
+    tap_pixel(tab, Point { x, y: fern.y })
     wait(500ms)
   }
 
@@ -76,11 +72,12 @@ test "slabs that would make tall heaps are rust-colored, and so are the heaps" {
   wait(400ms)
 
   // These are 3 thick, 2 thick over old rubble, and 2 thick over bare floor.
-  expect is_rust(ground_color(tab, cave, 36, 6)) and is_rust(ground_color(tab, cave, 35, 11))
-  expect not is_rust(ground_color(tab, cave, 32, 6))
+  expect is_rust(ground_color(tab, cave, spot(36, 6)))
+    and is_rust(ground_color(tab, cave, spot(35, 11)))
+  expect not is_rust(ground_color(tab, cave, spot(32, 6)))
   knock_out(tab, "F")
-  expect is_rust(ground_color(tab, cave, 36, 6))
-  expect not is_rust(ground_color(tab, cave, 32, 6))
+  expect is_rust(ground_color(tab, cave, spot(36, 6)))
+  expect not is_rust(ground_color(tab, cave, spot(32, 6)))
 }
 
 test "a tile is drawn dark just if it would stand with no pillars at all" {
@@ -92,14 +89,14 @@ test "a tile is drawn dark just if it would stand with no pillars at all" {
   // These rows cross the hall, clear of the old skylight's glow.
   for spot in cave.spots_where(tile => tile.ground == :floor and tile.life == :nothing) {
     if not (9 <= grid.row_of(spot) <= 11) { continue }
-    is_dark = color_of(tab, cave, grid.column_of(spot), grid.row_of(spot)).b < 65
+    is_dark = color_of(tab, cave, spot).b < 65
     expect is_dark == not support.is_loose(bare, spot)
   }
 }
 
 test "the side view draws each slab on the path as thick as it is" {
   tab = open_cave("The Long Gallery")
-  point_at(tab, levels.load(10).start.cave, 20, 6)
+  point_at(tab, levels.load(10).start.cave, spot(20, 6))
   expect tab.texts(css(".finding")) == ["Roof 3 thick. Held by pillar A, 1 tile away."]
   expect tab.attribute(css(".profile g:nth-of-type(1) rect"), "height") == "36"
   expect tab.attribute(css(".profile g:nth-of-type(2) rect"), "height") == "12"
@@ -107,7 +104,7 @@ test "the side view draws each slab on the path as thick as it is" {
 
 test "the side view draws old rubble as high as it is" {
   tab = open_cave("The Long Gallery")
-  point_at(tab, levels.load(10).start.cave, 21, 11)
+  point_at(tab, levels.load(10).start.cave, spot(21, 11))
   expect tab.has_text(css(".finding"), "Roof 1 thick, over old rubble 2 high.")
 
   // The floor is at 78, and each unit of rock is 12.
@@ -118,7 +115,7 @@ test "the side view draws old rubble as high as it is" {
 test "nothing is surveyed until the roof has landed" {
   tab = open_cave("The Prop")
   tab.click("Knock out pillar A")
-  point_at(tab, levels.load(3).start.cave, 21, 5)
+  point_at(tab, levels.load(3).start.cave, spot(21, 5))
   expect tab.count(css(".finding")) == 0
   wait(5s)
   expect tab.has_text(css(".finding"), "A skylight over a heap 3 high")
@@ -127,7 +124,7 @@ test "nothing is surveyed until the roof has landed" {
 test "on a laptop, a pillar's forecast is on the screen" {
   tab = open_cave("The Cathedral")
   tab.resize(1280, 590)
-  point_at(tab, levels.load(12).start.cave, 19, 5)
+  point_at(tab, levels.load(12).start.cave, spot(19, 5))
   expect tab.has_text(css(".forecast"), "That snaps F")
   expect is_on_screen(tab, css(".forecast"), 1280, 590)
 }
@@ -136,7 +133,7 @@ test "a forecast names each of two or three pillars that would snap" {
   set_time_limit(120s)
   tab = open_cave("The Cathedral")
   (c, g) = (pillar_of(charted(12).cave, 'C'), pillar_of(charted(12).cave, 'G'))
-  point_at(tab, charted(12).cave, grid.column_of(c), grid.row_of(c))
+  point_at(tab, charted(12).cave, c)
   expect tab.texts(css(".forecast"))
     == ["Knock it out now, and 14 tiles fall. That snaps F and J, so more may follow."]
   open_maker(tab)
@@ -145,7 +142,7 @@ test "a forecast names each of two or three pillars that would snap" {
   // A separate model of the rules finds AGE, ABGE, AGBE, AGDE, AGIE, AIGE and BAGE.
   expect verdict(tab) == "7 answers."
   tab.click("Play it")
-  point_at(tab, charted(12).cave, grid.column_of(g), grid.row_of(g))
+  point_at(tab, charted(12).cave, g)
   expect tab.texts(css(".forecast"))
     == ["Knock it out now, and 8 tiles fall. That snaps C and H and J, so more may follow."]
 }

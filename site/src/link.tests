@@ -1,11 +1,10 @@
-import json
-import test_tabs { BrowserTab, TestColor, css, open_blank_tab, open_tab, wait }
+import test_tabs { BrowserTab, TestColor, css, open_blank_tab, wait }
 import ./attempt { Kept }
-import ./driver { cave_name, goals, knock_out, open_cave, open_game, pixel_of, reload }
+import ./driver { cave_name, choose_cave, color_at, goals, has_finished_none, knock_out, open_cave }
+import ./driver { open_game, open_page, paste_link, pixel_of, reload, store_attempt }
 import ./making/code
 import ./making/sample_drafts { charted, struck }
 import ./rules/cave { Cave }
-import ./rules/grid
 import ./rules/sample_caves { pillar_of, spot }
 
 with test_tabs
@@ -31,15 +30,9 @@ fn unplayable_codes() -> List<Text> {
     + [cracked, unpropped, batless, struck(1, 'A'), struck(1, 'B')].map(draft => code.write(draft))
 }
 
-fn open_link(tab: BrowserTab, text: Str) {
-  tab.visit("/#{text}")
-  wait(400ms)
-}
-
 test "a link starts its cave, and after that a reload keeps the player's place" {
   set_time_limit(120s)
-  tab = open_tab("/#{odd_code()}")
-  tab.set_frame_rate(5)
+  tab = open_page("/#{odd_code()}")
   expect cave_name(tab) == odd_name and goals(tab) == ["0/2", "1/1", "3"]
   expect tab.is_visible("A shared cave") and tab.address() == "/"
   knock_out(tab, "B")
@@ -47,12 +40,11 @@ test "a link starts its cave, and after that a reload keeps the player's place" 
   tab.click("Hint")
   wait(200ms)
   expect goals(tab)[2] == "2" and tab.texts(css(".hint")) == ["Try pillar A."]
-  tab.click("Caves")
-  tab.click("Hairline")
+  choose_cave(tab, "Hairline")
   reload(tab)
   expect cave_name(tab) == "Hairline"
   for _ in 0..2 {
-    open_link(tab, odd_code())
+    paste_link(tab, odd_code())
     expect cave_name(tab) == odd_name and goals(tab)[2] == "3"
     knock_out(tab, "B")
   }
@@ -64,8 +56,8 @@ test "a link that's cut short, unreadable or unplayable is refused, and changes 
   knock_out(tab, "A")
   good = odd_code()
   for text in [good[..good.size - 10], "cav", "%E0%A4%A"] + unplayable_codes() {
-    open_link(tab, text)
-    other = open_tab("/#{text}")
+    paste_link(tab, text)
+    other = open_page("/#{text}")
     for it in [tab, other] {
       expect it.is_visible(refusal) and it.address() == "/"
       expect cave_name(it) == "The Cathedral" and goals(it) == ["3/5", "3/3", "3"]
@@ -75,13 +67,13 @@ test "a link that's cut short, unreadable or unplayable is refused, and changes 
     tab.click("OK")
   }
 
-  open_link(tab, "cav")
-  open_link(tab, good)
+  paste_link(tab, "cav")
+  paste_link(tab, good)
   expect cave_name(tab) == odd_name and not tab.is_visible(refusal)
 }
 
 test "the refusal waits for someone who opened the link in the background" {
-  tab = open_tab("/#cav")
+  tab = open_page("/#cav")
   tab.hide()
   wait(1m)
   tab.show()
@@ -92,7 +84,7 @@ test "a link closes any dialog, and leaves the latest wild cave and the finished
   tab = open_game()
   tab.store(:local, "skylights-wild", "1")
   tab.click(each("Caves", "Help"))
-  open_link(tab, code.write(charted(1)))
+  paste_link(tab, code.write(charted(1)))
   expect tab.count(css("dialog")) == 0
   knock_out(tab, "B")
   expect tab.is_visible("Daylight!") and not tab.is_visible("Next cave")
@@ -103,8 +95,7 @@ test "a link closes any dialog, and leaves the latest wild cave and the finished
 test "the arrows cross rock to another chamber of a made cave" {
   var draft = charted(1)
   draft.paint(spot(55, 7), :thick)
-  tab = open_tab("/#{code.write(draft)}")
-  tab.set_frame_rate(5)
+  tab = open_page("/#{code.write(draft)}")
   tab.focus(css("canvas"))
   for _ in 0..14 { tab.press("right") }
   expect tab.texts(css(".finding")) == ["Roof 3 thick. Held by the wall, 1 tile away."]
@@ -117,7 +108,7 @@ test "a kept attempt in a cave that the maker wouldn't offer is ignored" {
   tab.store(:local, "skylights", `{"finished":[1,2]}`)
   for text in [odd_code(), ""] + unplayable_codes() {
     kept = Kept { origin: if is_own { :made(text) } else { :shared(text) }, strikes: [] }
-    tab.store(:local, "skylights-attempt", json.encode(kept))
+    store_attempt(tab, kept)
     tab.visit("/")
     expect cave_name(tab) == if text == odd_code() { odd_name } else { "The Prop" }
   }
@@ -126,10 +117,8 @@ test "a kept attempt in a cave that the maker wouldn't offer is ignored" {
 // The colors on and round the letter of each of a cave's pillars.
 fn lettering(tab: BrowserTab, cave: Cave) -> List<TestColor> {
   cave.pillars().flat_map(at => {
-    center = pixel_of(tab, cave, grid.column_of(at), grid.row_of(at))
-    List
-      .filled_by(12, i => center.toward(F64(i) * 2.4, F64(i)))
-      .map(it => tab.color_at(css("canvas"), it.x, it.y))
+    center = pixel_of(tab, cave, at)
+    List.filled_by(12, i => center.toward(F64(i) * 2.4, F64(i))).map(it => color_at(tab, it))
   })
 }
 
@@ -137,14 +126,13 @@ test "a link's pillars have their own letters, after an attempt with the very sa
   set_time_limit(120s)
   is_reloaded = each(false, true)
   shared = struck(2, 'B')
-  fresh = open_tab("/#{code.write(shared)}", browser: "another")
-  fresh.set_frame_rate(5)
+  fresh = open_page("/#{code.write(shared)}", browser: "another")
   tab = open_cave("A Shared Load")
   for it in [fresh, tab] { it.set_reduced_motion(true) }
   knock_out(tab, if is_reloaded { "B" } else { "BC" })
   if is_reloaded { reload(tab) } else { tab.click("Undo") }
   wait(400ms)
-  open_link(tab, code.write(shared))
+  paste_link(tab, code.write(shared))
   expect tab.texts(css(".pillars button")) == ["A", "B", "C"] and goals(tab) == ["0/2", "1/1", "2"]
   expect lettering(tab, shared.cave) == lettering(fresh, shared.cave)
   knock_out(tab, "C")
@@ -153,13 +141,12 @@ test "a link's pillars have their own letters, after an attempt with the very sa
 
 test "winning an unchanged copy of a charted cave offers no next cave, and finishes none" {
   set_time_limit(120s)
-  tab = open_tab("/#{code.write(charted(2))}")
-  tab.set_frame_rate(5)
+  tab = open_page("/#{code.write(charted(2))}")
   knock_out(tab, "BA")
   expect tab.is_visible("Daylight!")
   expect tab.texts(css(".ending button")) == ["Play it again", "Find a wild cave"]
   reload(tab)
   expect cave_name(tab) == "First Light" and goals(tab) == ["0/2", "1/1", "1"]
   tab.click("Caves")
-  expect tab.count(css(".caves button")) == 12 and tab.count(css(".finished")) == 0
+  expect has_finished_none(tab)
 }

@@ -1,6 +1,6 @@
 import test_tabs { css, wait }
-import ./driver { cave_name, goals, knock_out, make_from, open_cave, open_maker, paint }
-import ./driver { point_at_draft, reload, remark, saved_draft, verdict }
+import ./driver { cave_name, choose_cave, goals, knock_out, make_from, open_cave, open_maker }
+import ./driver { paint, point_at_draft, press_each, reload, remark, saved_draft, verdict }
 import ./making/sample_drafts { charted, scribbled }
 import ./rules/cave
 import ./rules/sample_caves { pillar_of, spot }
@@ -12,8 +12,7 @@ test "the draft is at first the cave in play as it started, and then stays until
   knock_out(tab, "A")
   open_maker(tab)
   expect saved_draft(tab) == charted(12) and tab.is_disabled("Undo")
-  tab.click("Caves")
-  tab.click("The Prop")
+  choose_cave(tab, "The Prop")
   expect cave_name(tab) == "The Prop"
   open_maker(tab)
   expect saved_draft(tab) == charted(12)
@@ -77,7 +76,7 @@ test "no key in the maker changes the attempt" {
   tab = open_cave("The Cathedral")
   knock_out(tab, "A")
   open_maker(tab)
-  for key in ["z", "r", "h"] { tab.press(key) }
+  press_each(tab, "z r h")
   tab.click("Back to the game")
   wait(400ms)
   expect goals(tab) == ["3/5", "3/3", "3"] and tab.texts(css(".hint")) == [""]
@@ -156,8 +155,7 @@ test "finding a wild cave closes the maker, and leaves the draft and its Undo as
   tab = make_from("First Light")
   b = pillar_of(charted(1).cave, 'B')
   paint(tab, "Bare floor", [b])
-  tab.click("Caves")
-  tab.click("Find a wild cave")
+  choose_cave(tab, "Find a wild cave")
   wait(3s)
   expect tab.count(css("#draft")) == 0 and tab.is_visible("A wild cave") and goals(tab)[2] == "3"
   open_maker(tab)

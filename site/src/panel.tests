@@ -1,12 +1,12 @@
-import json
 import test_tabs { BrowserTab, css, wait }
 import ./attempt { Attempt, Origin }
 import ./caves/levels
-import ./driver { is_on_screen, open_cave, open_on_touch_screen, pixel_of, point_at }
+import ./driver { is_on_screen, open_cave, open_on_touch_screen, point_at, point_away }
+import ./driver { store_attempt, tap_tile }
 import ./making/code
 import ./making/sample_drafts { charted }
 import ./rules/cave { Cave }
-import ./rules/grid { Spot }
+import ./rules/grid
 import ./rules/sample_caves { pillar_of, spot }
 
 with test_tabs
@@ -31,7 +31,7 @@ test "no control moves when a pillar is surveyed" {
   tab.set_frame_rate(1)
   for (width, height) in [(320, 568), (360, 640), (430, 740), (768, 1024), (1280, 800)] {
     tab.resize(width, height)
-    tab.point_at(css("canvas"), 1.0, 1.0)
+    point_away(tab)
     expect tab.count(css(".finding")) == 0
     at_rest = control_offsets(tab)
     for letter in "ABCDEFGHIJ".chars {
@@ -68,18 +68,12 @@ test "a mouse can read every pillar's survey without scrolling" {
   for (width, height) in [(1280, 672), (1366, 640), (1280, 590), (1280, 576), (900, 400)] {
     tab.resize(width, height)
     for pillar in cave.pillars() {
-      point_at(tab, cave, grid.column_of(pillar), grid.row_of(pillar))
+      point_at(tab, cave, pillar)
       for part in [css(".profile"), css(".finding"), css(".forecast")] {
         expect is_on_screen(tab, part, width, height)
       }
     }
   }
-}
-
-fn tap_tile(tab: BrowserTab, cave: Cave, spot: Spot) {
-  pixel = pixel_of(tab, cave, grid.column_of(spot), grid.row_of(spot))
-  tab.finger_down(css("canvas"), pixel.x, pixel.y)
-  tab.finger_up()
 }
 
 test "on a short phone, the cave is in sight with a forecast, and then with the report" {
@@ -128,7 +122,7 @@ test "on a phone, the cave, any survey and the last report are in sight together
   cave = fresh.game.cave
   tab = open_on_touch_screen("First Light", width, height)
   tab.set_frame_rate(1)
-  tab.store(:local, "skylights-attempt", json.encode(fresh.kept()))
+  store_attempt(tab, fresh.kept())
   tab.reload()
   expect_all_in_sight(tab, width, height)
   survey_each_pillar(tab, cave, width, height)
@@ -173,7 +167,7 @@ test "a made cave's name, button and longest survey are all in sight" {
   set_time_limit(120s)
   fresh = wordiest_cave()
   tab = open_on_touch_screen("First Light", 360, 640)
-  tab.store(:local, "skylights-attempt", json.encode(fresh.kept()))
+  store_attempt(tab, fresh.kept())
   tab.reload()
   tap_tile(tab, fresh.game.cave, spot(20, 10))
   expect tab.texts(css(".forecast"))[0]

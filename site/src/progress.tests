@@ -1,6 +1,6 @@
 import test_tabs { BrowserTab, css, open_blank_tab, wait }
 import ./caves/levels
-import ./driver { cave_name, fallen_tiles, goals, knock_out, open_cave, reload }
+import ./driver { cave_name, choose_cave, fallen_tiles, goals, knock_out, load, open_cave, reload }
 import ./rules/sample_caves { pillar_of }
 
 with test_tabs
@@ -8,8 +8,7 @@ with test_tabs
 fn open_with(key: Str, saved_text: Str) -> BrowserTab {
   tab = open_blank_tab()
   tab.store(:local, key, saved_text)
-  tab.visit("/")
-  tab.set_frame_rate(5)
+  load(tab)
   tab
 }
 
@@ -183,8 +182,7 @@ test "a key that changes nothing doesn't replace another tab's attempt" {
 test "a choice is kept even if the tab has missed another's save" {
   tab = open_cave("The Prop")
   tab.store(:local, "skylights-attempt", kept_text(12, "A"), is_heard: false)
-  tab.click("Caves")
-  tab.click("The Prop")
+  choose_cave(tab, "The Prop")
   reload(tab)
   expect cave_name(tab) == "The Prop"
 }

@@ -1,7 +1,8 @@
 import test_tabs { BrowserTab, TestColor, css, wait }
 import ../caves/levels
-import ../driver { color_of, goals, is_sunlit, knock_out, open_game, pixel_of }
+import ../driver { color_at, color_of, goals, is_sunlit, knock_out, open_game, pixel_of }
 import ../rules/cave { Cave }
+import ../rules/sample_caves { spot }
 
 with test_tabs
 
@@ -9,7 +10,7 @@ with test_tabs
 fn colors(tab: BrowserTab) -> List<TestColor> {
   cave = levels.load(1).start.cave
   places = [(6, 2), (7, 1), (30, 8), (26, 10), (23, 9), (28, 8), (27, 9), (29, 7), (30, 6)]
-  places.map(((column, row)) => color_of(tab, cave, column, row))
+  places.map(((column, row)) => color_of(tab, cave, spot(column, row)))
 }
 
 fn changes_within(tab: BrowserTab, time: Duration) -> Bool {
@@ -29,7 +30,7 @@ test "with reduced motion, the cave keeps still, and a wave is shown as it ends 
   // The wave starts after 800 ms, and its slabs would take 400 ms more to land.
   tab.click("Knock out pillar B")
   wait(900ms)
-  expect is_sunlit(color_of(tab, levels.load(1).start.cave, 27, 9)) == is_reduced
+  expect is_sunlit(color_of(tab, levels.load(1).start.cave, spot(27, 9))) == is_reduced
   expect changes_within(tab, 400ms) == not is_reduced
 
   wait(1s)
@@ -40,7 +41,8 @@ test "with reduced motion, the cave keeps still, and a wave is shown as it ends 
 // Whether light is leaking in between two tiles of a row of the first cave.
 fn is_cracking(tab: BrowserTab, left_column: Int, row: Int) -> Bool {
   cave = levels.load(1).start.cave
-  (left, right) = (pixel_of(tab, cave, left_column, row), pixel_of(tab, cave, left_column + 2, row))
+  (left, right) =
+    (pixel_of(tab, cave, spot(left_column, row)), pixel_of(tab, cave, spot(left_column + 2, row)))
 
   // A crack is thin, and shakes from side to side.
   parts = [0.44, 0.47, 0.5, 0.53, 0.56]
@@ -62,9 +64,9 @@ test "a roost is violet until it's woken, and a fern's tile is dark until it's l
   tab = open_game()
   tab.set_reduced_motion(true)
   wait(400ms)
-  asleep = color_of(tab, cave, 23, 9)
+  asleep = color_of(tab, cave, spot(23, 9))
   knock_out(tab, "A")
-  woken = color_of(tab, cave, 23, 9)
+  woken = color_of(tab, cave, spot(23, 9))
   expect asleep.b > asleep.r + 20 and woken.r > woken.b + 50
 
   tab.click("Undo")
@@ -76,8 +78,8 @@ test "a roost is violet until it's woken, and a fern's tile is dark until it's l
 
 // Whether the floor shows bright between the fronds of the first cave's east fern.
 fn is_fern_in_the_sun(tab: BrowserTab, cave: Cave) -> Bool {
-  center = pixel_of(tab, cave, 30, 8)
-  radius = 0.38 * center.distance_to(pixel_of(tab, cave, 32, 8))
+  center = pixel_of(tab, cave, spot(30, 8))
+  radius = 0.38 * center.distance_to(pixel_of(tab, cave, spot(32, 8)))
   around = List.filled_by(16, i => center.toward(F64(i) * 0.4, radius))
-  around.any(it => is_sunlit(tab.color_at(css("canvas"), it.x, it.y)))
+  around.any(it => is_sunlit(color_at(tab, it)))
 }
