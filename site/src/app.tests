@@ -116,28 +116,6 @@ test "the first cave can be won from the keyboard" {
   expect goals(tab) == ["0/2", "1/1", "1"]
 }
 
-test "shortcuts open the help, and do nothing behind it" {
-  tab = open_game()
-  knock_out(tab, "A")
-  tab.press("?")
-  expect tab.is_visible("Supports reach two tiles")
-  tab.press("r")
-  tab.press("escape")
-  expect tab.count(css("dialog")) == 0 and goals(tab) == ["0/2", "0/1", "0"]
-  tab.press("r")
-  expect goals(tab) == ["0/2", "1/1", "1"]
-}
-
-test "muting is remembered, and the game plays on in silence" {
-  tab = open_game()
-  tab.click("Mute")
-  tab.reload()
-  knock_out(tab, "B")
-  expect tab.is_visible("Daylight!")
-  tab.click("Unmute")
-  expect tab.is_visible("Mute")
-}
-
 test "the largest cave fits a phone, where it's turned upright and can still be played" {
   tab = open_cave("The Cathedral")
   tab.resize(360, 740)

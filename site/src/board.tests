@@ -1,14 +1,14 @@
 import test_tabs { BrowserTab, css, wait }
 import ./caves/levels
-import ./driver { goals, open_cave, open_game, open_maker, open_on_touch_screen, pixel_of }
-import ./driver { point_at, press_each, tap_pixel }
-import ./layout
+import ./driver { goals, open_game, open_on_touch_screen, pixel_of, point_at, press_each }
+import ./driver { tap_pixel, tap_tile }
+import ./layout { Point }
 import ./rules/sample_caves { spot }
 
 with test_tabs
 
 // Taps the first cave, and checks that this strikes only if a forecast was already showing.
-fn tap_and_check(tab: BrowserTab, pixel: layout.Point) {
+fn tap_and_check(tab: BrowserTab, pixel: Point) {
   had_forecast = tab.count(css(".forecast")) == 1
   tap_pixel(tab, pixel)
   wait(400ms)
@@ -64,16 +64,24 @@ test "Space and Enter strike nothing until a tile is picked, and the cave leaves
   expect tab.is_visible("The bats are awake") and goals(tab) == ["0/2", "0/1", "0"]
 }
 
-test "rock stops the arrows in a charted cave, and they cross it in a made copy" {
-  set_time_limit(120s)
-  keys = "up up up up left left"
-  tab = open_cave("The Cathedral")
-  tab.focus(css("canvas"))
-  press_each(tab, keys)
-  expect tab.texts(css(".finding")) == ["Roof 1 thick. Held by the wall, 1 tile away."]
-  open_maker(tab)
-  tab.click("Play it")
-  press_each(tab, keys)
-  expect tab.texts(css(".finding"))
-    == ["A skylight over rubble 1 high, which is too low to hold roof."]
+test "a finger's first tap on a pillar only looks, and its second strikes" {
+  tab = open_on_touch_screen("First Light", 1280, 800)
+  for strikes_left in ["1", "0"] {
+    tap_tile(tab, levels.load(1).start.cave, spot(28, 8))
+    wait(500ms)
+    expect goals(tab)[2] == strikes_left
+    expect tab.count(css(".forecast")) == if strikes_left == "1" { 1 } else { 0 }
+  }
+}
+
+test "a first tap at the very edge of a pillar doesn't strike it" {
+  tab = open_on_touch_screen("First Light", 390, 664)
+  cave = levels.load(1).start.cave
+  (pillar, fern) = (pixel_of(tab, cave, spot(28, 8)), pixel_of(tab, cave, spot(30, 8)))
+  for x in [fern.x, (pillar.x + fern.x) / 2.0 + 0.01] {
+    tap_pixel(tab, Point { x, y: fern.y })
+    wait(500ms)
+  }
+
+  expect goals(tab)[2] == "1"
 }

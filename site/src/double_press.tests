@@ -1,5 +1,6 @@
 import test_tabs { BrowserTab, css, wait }
-import ./driver { cave_name, open_game, open_maker, open_on_touch_screen, saved_draft, store_draft }
+import ./driver { cave_name, make_from, open_game, open_maker, open_on_touch_screen, paint, reload }
+import ./driver { saved_draft, store_draft, verdict }
 import ./layout { Point }
 import ./making/sample_drafts { charted, scribbled }
 import ./rules/sample_caves { pillar_of }
@@ -91,4 +92,19 @@ test "after a double click, keys and clicks work, also in a dialog that a key op
   wait(1s)
   tab.click("Hairline")
   expect cave_name(tab) == "Hairline"
+}
+
+test "a double click on Make a cave only opens the maker" {
+  set_time_limit(120s)
+  (width, height) = each((1920, 1080), (1440, 900))
+  tab = make_from("A Shared Load")
+  tab.resize(width, height)
+  reload(tab)
+  tab.click("Caves")
+  tab.double_click("Make a cave")
+  expect saved_draft(tab) == charted(2) and tab.is_disabled("Undo")
+  expect verdict(tab) == "2 answers."
+  wait(600ms)
+  paint(tab, "Bare floor", [pillar_of(charted(2).cave, 'B')])
+  expect verdict(tab) == "10 tiles have no support."
 }

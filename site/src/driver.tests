@@ -76,6 +76,11 @@ pub fn is_on_screen(tab: BrowserTab, target: Str, width: Int, height: Int) -> Bo
   0.0 <= box.x <= F64(width) - box.width and 0.0 <= box.y <= F64(height) - box.height
 }
 
+// Checks that each element that these selectors pick is wholly in the window.
+pub fn expect_on_screen(tab: BrowserTab, selectors: [Str], width: Int, height: Int) {
+  for selector in selectors { expect is_on_screen(tab, css(selector), width, height) }
+}
+
 pub fn layout_of(tab: BrowserTab, cave: Cave) -> Layout {
   box = tab.bounding_box(css("canvas"))
   layout.fit(cave, box.width, box.height)

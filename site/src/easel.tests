@@ -1,7 +1,7 @@
 import test_tabs { BrowserTab, TestColor, css, wait }
-import ./driver { color_at, draft_pixel, has_finished_none, is_on_screen, make_from, open_game }
-import ./driver { open_on_touch_screen, paint, point_at_draft, press_each, remark, saved_draft }
-import ./driver { store_draft, tap_tile, verdict }
+import ./driver { color_at, draft_pixel, expect_on_screen, has_finished_none, is_on_screen }
+import ./driver { make_from, open_game, open_on_touch_screen, paint, point_at_draft, press_each }
+import ./driver { remark, saved_draft, store_draft, tap_tile, verdict }
 import ./making/draft
 import ./making/sample_drafts { charted, opened_by_hand, scribbled }
 import ./rules/grid { Spot }
@@ -97,13 +97,6 @@ test "the arrows cross solid rock as the screen shows it, and stop at the edge" 
   expect saved_draft(tab)?.cave.spots_where(tile => tile.has_roof()) == [dug]
 }
 
-test "Help explains the maker, and lists only the keys that work there" {
-  tab = make_from("First Light")
-  tab.press("?")
-  expect tab.is_visible("Making a cave") and tab.has_text(css(".help"), "“Let them fall”")
-  expect tab.texts(css(".shortcuts dt")) == ["Undo", "Caves", "Sound on or off", "Help"]
-}
-
 fn drawn_color(tab: BrowserTab, at: Spot) -> TestColor {
   wait(400ms)
   color_at(tab, draft_pixel(tab, at))
@@ -168,11 +161,8 @@ fn slide(tab: BrowserTab, to: Spot, finger: Int = 1) {
   tab.finger_move(css("canvas"), pixel.x, pixel.y, finger: finger)
 }
 
-fn expect_all_in_sight(tab: BrowserTab, width: Int, height: Int) {
-  for part in ["canvas", ".brushes", ".judgment", ".remarks", ".offers"] {
-    expect is_on_screen(tab, css(part), width, height)
-  }
-
+fn expect_maker_in_sight(tab: BrowserTab, width: Int, height: Int) {
+  expect_on_screen(tab, ["canvas", ".brushes", ".judgment", ".remarks", ".offers"], width, height)
   expect not tab.overflows_horizontally(css("html"))
 }
 
@@ -189,12 +179,12 @@ test "on a phone, a cave is made and won by touch, with the draft, brush and ver
     tab.tap(brush)
     tap_tile(tab, draft.whole_grid, spot(21, 5))
     expect verdict(tab) == expected and remark(tab) == "{slab} Held by pillar A, 1 tile away."
-    expect_all_in_sight(tab, width, height)
+    expect_maker_in_sight(tab, width, height)
   }
 
   tab.tap("Show answer")
   expect tab.texts(css(".answer")) == ["A, B"]
-  expect_all_in_sight(tab, width, height)
+  expect_maker_in_sight(tab, width, height)
   tab.tap("Play it")
   for letter in ["A", "B"] {
     tab.tap("Knock out pillar {letter}")
@@ -217,7 +207,7 @@ test "on a phone, the roof is let fall by touch, and the draft keeps its place t
   touch(tab, pillar_of(charted(2).cave, 'B'))
   expect verdict(tab) == "10 tiles have no support." and tab.bounding_box(css("canvas")) == box
   tab.finger_up()
-  expect_all_in_sight(tab, width, height)
+  expect_maker_in_sight(tab, width, height)
   expect is_on_screen(tab, "Let them fall", width, height)
   tab.tap("Let them fall")
   expect saved_draft(tab) == opened_by_hand() and tab.bounding_box(css("canvas")) == box

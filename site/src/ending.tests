@@ -84,7 +84,7 @@ test "an Enter that's held on Take it back doesn't strike the pillar again" {
 
 // Checks that the whole cave, the goals and the card are in the window, and that none hides
 // another.
-fn expect_all_in_sight(tab: BrowserTab, width: Int, height: Int) {
+fn expect_card_in_sight(tab: BrowserTab, width: Int, height: Int) {
   var boxes = tab.bounding_boxes(css(".app > header"))
   for part in [css("canvas"), css(".ending"), css(".goals")] {
     box = tab.bounding_box(part)
@@ -100,7 +100,7 @@ test "on a phone on its side, the card leaves the woken roost in sight, and the 
   box = tab.bounding_box(css("canvas"))
   knock_out(tab, "A")
   expect tab.is_visible("The bats are awake") and goals(tab) == ["0/2", "0/1", "0"]
-  expect_all_in_sight(tab, 800, 380)
+  expect_card_in_sight(tab, 800, 380)
   expect tab.bounding_box(css("canvas")) == box
   tab.tap("Take it back")
   expect goals(tab) == ["0/2", "1/1", "1"] and tab.is_focused(css("canvas"))
@@ -113,7 +113,7 @@ test "on an upright phone, the card leaves every lit fern in sight" {
   tab.set_frame_rate(1)
   knock_out(tab, "ACGE")
   expect tab.is_visible("Daylight!") and goals(tab) == ["5/5", "3/3", "0"]
-  expect_all_in_sight(tab, 360, 640)
+  expect_card_in_sight(tab, 360, 640)
 }
 
 test "on an upright phone, a lost attempt is all in sight, also after a reload" {
@@ -121,7 +121,7 @@ test "on an upright phone, a lost attempt is all in sight, also after a reload" 
   knock_out(tab, "BC")
   for _ in 0..2 {
     expect tab.is_visible("No strikes left") and goals(tab) == ["0/2", "1/1", "0"]
-    expect_all_in_sight(tab, 360, 640)
+    expect_card_in_sight(tab, 360, 640)
     tab.scroll_by(css("html"), 0, 1000)
     reload(tab)
   }
@@ -129,7 +129,7 @@ test "on an upright phone, a lost attempt is all in sight, also after a reload" 
 
 // Checks the card that has just come, and takes it away, which mustn't move the cave either.
 fn check_and_undo(tab: BrowserTab, width: Int, height: Int) {
-  expect_all_in_sight(tab, width, height)
+  expect_card_in_sight(tab, width, height)
   expect tab.is_focused(css(".ending .primary"))
   box = tab.bounding_box(css("canvas"))
   tab.press("z")

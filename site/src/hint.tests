@@ -99,3 +99,20 @@ test "on a phone, the hint that there's no way to win is on the screen" {
   expect tab.texts(css(".hint")) == ["There's no way to win from here. Undo a strike."]
   expect is_on_screen(tab, css(".hint"), 390, 664)
 }
+
+test "a hint is on the screen, whatever its size and however far the page has scrolled" {
+  set_time_limit(120s)
+  tab = open_cave("Between Waves")
+  tab.set_frame_rate(1)
+  for (width, height) in [
+    (320, 568), (390, 664), (667, 300), (844, 340), (1280, 590), (1280, 800),
+  ] {
+    tab.resize(width, height)
+    for control in ["Hint", "Knock out pillar A"] {
+      tab.press_in(control, "h")
+      wait(200ms)
+      expect tab.texts(css(".hint")) == ["Try pillar D."]
+      expect is_on_screen(tab, css(".hint"), width, height)
+    }
+  }
+}

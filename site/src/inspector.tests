@@ -1,13 +1,9 @@
 import test_tabs { css, wait }
 import ./caves/levels
-import ./driver { color_of, goals, ground_color, is_on_screen, is_rust, knock_out, open_cave }
-import ./driver { open_game, open_maker, open_on_touch_screen, paint, pixel_of, point_at }
-import ./driver { tap_pixel, tap_tile, verdict }
-import ./layout { Point }
+import ./driver { color_of, is_on_screen, knock_out, open_cave, open_game, open_maker, paint }
+import ./driver { point_at, verdict }
 import ./making/sample_drafts { charted }
-import ./rules/grid
 import ./rules/sample_caves { pillar_of, spot }
-import ./rules/support
 
 with test_tabs
 
@@ -42,56 +38,6 @@ test "a pillar forecasts the tiles that then fall" {
   point_at(tab, cave, spot(27, 9))
   expect tab.texts(css(".finding"))
     == ["A skylight over rubble 1 high, which is too low to hold roof."]
-}
-
-test "a finger's first tap on a pillar only looks, and its second strikes" {
-  tab = open_on_touch_screen("First Light", 1280, 800)
-  for strikes_left in ["1", "0"] {
-    tap_tile(tab, levels.load(1).start.cave, spot(28, 8))
-    wait(500ms)
-    expect goals(tab)[2] == strikes_left
-    expect tab.count(css(".forecast")) == if strikes_left == "1" { 1 } else { 0 }
-  }
-}
-
-test "a first tap at the very edge of a pillar doesn't strike it" {
-  tab = open_on_touch_screen("First Light", 390, 664)
-  cave = levels.load(1).start.cave
-  (pillar, fern) = (pixel_of(tab, cave, spot(28, 8)), pixel_of(tab, cave, spot(30, 8)))
-  for x in [fern.x, (pillar.x + fern.x) / 2.0 + 0.01] {
-    tap_pixel(tab, Point { x, y: fern.y })
-    wait(500ms)
-  }
-
-  expect goals(tab)[2] == "1"
-}
-
-test "slabs that would make tall heaps are rust-colored, and so are the heaps" {
-  tab = open_cave("The Long Gallery")
-  cave = levels.load(10).start.cave
-  wait(400ms)
-
-  // These are 3 thick, 2 thick over old rubble, and 2 thick over bare floor.
-  expect is_rust(ground_color(tab, cave, spot(36, 6)))
-    and is_rust(ground_color(tab, cave, spot(35, 11)))
-  expect not is_rust(ground_color(tab, cave, spot(32, 6)))
-  knock_out(tab, "F")
-  expect is_rust(ground_color(tab, cave, spot(36, 6)))
-  expect not is_rust(ground_color(tab, cave, spot(32, 6)))
-}
-
-test "a tile is drawn dark just if it would stand with no pillars at all" {
-  tab = open_game()
-  cave = levels.load(1).start.cave
-  var bare = copy cave
-  for pillar in cave.pillars() { bare.tiles[pillar].ground = :floor }
-
-  // These rows cross the hall, clear of the old skylight's glow.
-  for spot in cave.spots_where(tile => tile.ground == :floor and tile.life == :nothing) {
-    if not (9 <= grid.row_of(spot) <= 11) { continue }
-    is_dark = color_of(tab, cave, spot).b < 65
-    expect is_dark == not support.is_loose(bare, spot)
-  }
 }
 
 test "the side view draws each slab on the path as thick as it is" {

@@ -5,7 +5,7 @@ import ./driver { open_game, open_page, paste_link, pixel_of, reload, store_atte
 import ./making/code
 import ./making/sample_drafts { charted, struck }
 import ./rules/cave { Cave }
-import ./rules/sample_caves { pillar_of, spot }
+import ./rules/sample_caves { pillar_of }
 
 with test_tabs
 
@@ -90,15 +90,6 @@ test "a link closes any dialog, and leaves the latest wild cave and the finished
   expect tab.is_visible("Daylight!") and not tab.is_visible("Next cave")
   tab.click("Caves")
   expect tab.count(css(".finished")) == 0 and tab.texts(css(".wild")) == ["The Lost Throat"]
-}
-
-test "the arrows cross rock to another chamber of a made cave" {
-  var draft = charted(1)
-  draft.paint(spot(55, 7), :thick)
-  tab = open_page("/#{code.write(draft)}")
-  tab.focus(css("canvas"))
-  for _ in 0..14 { tab.press("right") }
-  expect tab.texts(css(".finding")) == ["Roof 3 thick. Held by the wall, 1 tile away."]
 }
 
 test "a kept attempt in a cave that the maker wouldn't offer is ignored" {

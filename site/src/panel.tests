@@ -1,8 +1,8 @@
 import test_tabs { BrowserTab, css, wait }
 import ./attempt { Attempt, Origin }
 import ./caves/levels
-import ./driver { is_on_screen, open_cave, open_on_touch_screen, point_at, point_away }
-import ./driver { store_attempt, tap_tile }
+import ./driver { expect_on_screen, is_on_screen, open_cave, open_on_touch_screen, point_at }
+import ./driver { point_away, store_attempt, tap_tile }
 import ./making/code
 import ./making/sample_drafts { charted }
 import ./rules/cave { Cave }
@@ -41,23 +41,6 @@ test "no control moves when a pillar is surveyed" {
   }
 }
 
-test "a hint is on the screen, whatever its size and however far the page has scrolled" {
-  set_time_limit(120s)
-  tab = open_cave("Between Waves")
-  tab.set_frame_rate(1)
-  for (width, height) in [
-    (320, 568), (390, 664), (667, 300), (844, 340), (1280, 590), (1280, 800),
-  ] {
-    tab.resize(width, height)
-    for control in ["Hint", "Knock out pillar A"] {
-      tab.press_in(control, "h")
-      wait(200ms)
-      expect tab.texts(css(".hint")) == ["Try pillar D."]
-      expect is_on_screen(tab, css(".hint"), width, height)
-    }
-  }
-}
-
 // A survey goes when the mouse leaves its tile, so it can't be scrolled to.
 test "a mouse can read every pillar's survey without scrolling" {
   set_time_limit(120s)
@@ -69,9 +52,7 @@ test "a mouse can read every pillar's survey without scrolling" {
     tab.resize(width, height)
     for pillar in cave.pillars() {
       point_at(tab, cave, pillar)
-      for part in [css(".profile"), css(".finding"), css(".forecast")] {
-        expect is_on_screen(tab, part, width, height)
-      }
+      expect_on_screen(tab, [".profile", ".finding", ".forecast"], width, height)
     }
   }
 }
@@ -94,11 +75,8 @@ test "on a short phone, the cave is in sight with a forecast, and then with the 
 }
 
 // Checks that what a player goes by is all in the window, and that the survey's box cuts off none.
-fn expect_all_in_sight(tab: BrowserTab, width: Int, height: Int) {
-  for part in ["aside h2", ".goals", "canvas", ".inspector", ".report"] {
-    expect is_on_screen(tab, css(part), width, height)
-  }
-
+fn expect_survey_in_sight(tab: BrowserTab, width: Int, height: Int) {
+  expect_on_screen(tab, ["aside h2", ".goals", "canvas", ".inspector", ".report"], width, height)
   frame = tab.bounding_box(css(".inspector"))
   for box in tab.bounding_boxes(css(".inspector > *")) {
     expect frame.y <= box.y and box.y + box.height <= frame.y + frame.height
@@ -109,7 +87,7 @@ fn survey_each_pillar(tab: BrowserTab, cave: Cave, width: Int, height: Int) {
   for pillar in cave.pillars() {
     tap_tile(tab, cave, pillar)
     expect tab.count(css(".finding")) == 1
-    expect_all_in_sight(tab, width, height)
+    expect_survey_in_sight(tab, width, height)
   }
 }
 
@@ -124,13 +102,13 @@ test "on a phone, the cave, any survey and the last report are in sight together
   tab.set_frame_rate(1)
   store_attempt(tab, fresh.kept())
   tab.reload()
-  expect_all_in_sight(tab, width, height)
+  expect_survey_in_sight(tab, width, height)
   survey_each_pillar(tab, cave, width, height)
   for letter in letters.bytes {
     for _ in 0..2 { tap_tile(tab, cave, pillar_of(cave, letter)) }
     wait(5s)
     expect tab.has_text(css(".report"), "Pillar {Char(letter)} is out.")
-    expect_all_in_sight(tab, width, height)
+    expect_survey_in_sight(tab, width, height)
   }
 
   survey_each_pillar(tab, cave, width, height)
@@ -175,6 +153,6 @@ test "a made cave's name, button and longest survey are all in sight" {
   for (width, height) in [(360, 640), (390, 664), (800, 380), (1280, 576), (1280, 672)] {
     tab.resize(width, height)
     expect is_on_screen(tab, "Back to the maker", width, height)
-    expect_all_in_sight(tab, width, height)
+    expect_survey_in_sight(tab, width, height)
   }
 }

@@ -1,5 +1,5 @@
 import test_tabs { wait }
-import ./driver { open_game }
+import ./driver { knock_out, open_game }
 
 with test_tabs
 
@@ -17,4 +17,14 @@ test "muting silences a crash or a tune that's already on its way, in any tab" {
   tab.click("Knock out pillar B")
   wait(3s)
   expect tab.is_visible("Mute") and tab.is_visible("Daylight!")
+}
+
+test "muting is remembered, and the game plays on in silence" {
+  tab = open_game()
+  tab.click("Mute")
+  tab.reload()
+  knock_out(tab, "B")
+  expect tab.is_visible("Daylight!")
+  tab.click("Unmute")
+  expect tab.is_visible("Mute")
 }
