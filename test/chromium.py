@@ -23,23 +23,17 @@ class PlainBrowserTest(BrowserTest):
 
 
 class FirstLight(PlainBrowserTest):
-    def tap(self, pointer):
-        for kind in ["mousePressed", "mouseReleased"]:
-            self.browser.call("Input.dispatchMouseEvent", type=kind, pointerType=pointer,
-                              button="left", clickCount=1, **PILLAR_B)
-        self.browser.run("await drawn()")
-
     def strikes_left(self):
-        return self.browser.run("return texts('.goals dd')[2]")
+        return self.texts(".goals dd")[2]
 
     def test_a_pens_first_tap_only_looks_and_its_second_strikes(self):
         self.browser.open_game()
-        self.tap("pen")
+        self.tap_with_pen(PILLAR_B)
         self.assertEqual(self.strikes_left(), "1")
-        self.assertEqual(self.browser.run("return texts('.finding, .forecast')"),
+        self.assertEqual(self.texts(".finding, .forecast"),
                          ["Roof 1 thick, resting on pillar B.",
                           "Knock it out now, and 12 tiles fall."])
-        self.tap("pen")
+        self.tap_with_pen(PILLAR_B)
         self.assertEqual(self.strikes_left(), "0")
 
     def test_mute_cuts_off_a_sound_thats_on_its_way(self):
@@ -65,14 +59,13 @@ class FirstLight(PlainBrowserTest):
             return { before, after: audible() }
           })
         """)
-        self.tap("mouse")
+        self.click(PILLAR_B)
         heard = self.browser.run("return heard")
         self.assertGreater(heard["before"], 0)
         self.assertEqual(heard["after"], 0)
 
     def animated_during_a_win(self, motion):
-        self.browser.call("Emulation.setEmulatedMedia",
-                          features=[{"name": "prefers-reduced-motion", "value": motion}])
+        self.prefer_motion(motion)
         self.browser.open_game("""
           const animated = new Set()
           new MutationObserver(() => {
@@ -81,7 +74,7 @@ class FirstLight(PlainBrowserTest):
             }
           }).observe(document, { childList: true, subtree: true })
         """)
-        self.tap("mouse")
+        self.click(PILLAR_B)
         return self.browser.run("await shown('.ending'); await drawn(); return [...animated]")
 
     def test_the_waves_label_and_the_card_slide_in(self):
@@ -92,7 +85,7 @@ class FirstLight(PlainBrowserTest):
 
     def test_with_blocked_storage_play_goes_on(self):
         self.browser.open_game(BLOCKED_STORAGE)
-        self.tap("mouse")
+        self.click(PILLAR_B)
         self.browser.run("await shown('.ending.won'); press('Undo'); await drawn()")
         self.assertEqual(self.strikes_left(), "1")
 
@@ -114,9 +107,6 @@ def largest_code():
 
 
 class Maker(PlainBrowserTest):
-    def open_maker(self):
-        self.browser.run("press('Caves'); await drawn(); choose('Make a cave'); await drawn()")
-
     def test_the_largest_cave_opens_from_a_pasted_link_and_is_searched_as_the_page_goes_on(self):
         self.browser.open_game()
         self.browser.run(f"location.hash = '{largest_code()}'; await shown('.intro.made')")
@@ -141,7 +131,7 @@ class Maker(PlainBrowserTest):
     def test_first_light_with_ten_pillars_has_its_verdict_within_five_seconds(self):
         self.browser.open_game()
         self.open_maker()
-        code = list(json.loads(self.browser.run("return localStorage['skylights-draft']")))
+        code = list(self.draft())
         code[6] = "4"
         for column, row in [(4, 2)] + [(column, 3) for column in range(3, 17, 2)]:
             code[7 + (63 * row + column) // 2] = "f"
@@ -183,18 +173,16 @@ class Maker(PlainBrowserTest):
         for button, modifiers, verdict, can_undo in [
                 ("right", 0, "1 answer.", False), ("middle", 0, "1 answer.", False),
                 ("left", ctrl, "1 answer.", False), ("left", 0, "12 tiles have no support.", True)]:
-            for kind in ["mousePressed", "mouseReleased"]:
-                self.browser.call("Input.dispatchMouseEvent", type=kind, button=button,
-                                  modifiers=modifiers, clickCount=1, **DRAFTED_B)
-            self.assertEqual(self.browser.run("return verdict()"), verdict, button)
-            self.assertEqual("Undo" in self.browser.run("return texts('header :enabled')"), can_undo)
+            self.click(DRAFTED_B, button, modifiers)
+            self.assertEqual(self.verdict(), verdict, button)
+            self.assertEqual("Undo" in self.texts("header :enabled"), can_undo)
 
     def test_offline_there_is_still_a_verdict(self):
         self.browser.open_game()
         server.is_offline = True
         self.addCleanup(setattr, server, "is_offline", False)
         self.open_maker()
-        self.assertEqual(self.browser.run("return verdict()"), "1 answer.")
+        self.assertEqual(self.verdict(), "1 answer.")
 
     def test_with_no_storage_or_clipboard_the_link_is_shown_and_works(self):
         self.browser.open_game(BLOCKED_STORAGE + """

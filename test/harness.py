@@ -119,6 +119,42 @@ class BrowserTest(unittest.TestCase):
         self.cleanups.close()
         self.browser = Browser(self.cleanups, zoom, has_gpu)
 
+    def prefer_motion(self, motion):
+        self.browser.call("Emulation.setEmulatedMedia",
+                          features=[{"name": "prefers-reduced-motion", "value": motion}])
+
+    def open_maker(self):
+        self.browser.run("press('Caves'); await drawn(); choose('Make a cave'); await drawn()")
+
+    def texts(self, selector):
+        return self.browser.run(f"await drawn(); return texts('{selector}')")
+
+    def verdict(self):
+        return self.browser.run("return verdict()")
+
+    def draft(self):
+        return json.loads(self.browser.run("return localStorage['skylights-draft']"))
+
+    def point_at(self, point):
+        self.browser.call("Input.dispatchMouseEvent", type="mouseMoved", **point)
+
+    def press_and_release(self, point, **options):
+        for kind in ["mousePressed", "mouseReleased"]:
+            self.browser.call("Input.dispatchMouseEvent",
+                              type=kind, clickCount=1, **point, **options)
+
+    def click(self, point, button="left", modifiers=0):
+        self.point_at(point)
+        self.press_and_release(point, button=button, modifiers=modifiers)
+
+    def tap_with_pen(self, point):
+        """This pen doesn't hover first."""
+        self.press_and_release(point, button="left", pointerType="pen")
+
+    def tap_with_finger(self, point):
+        self.browser.call("Input.dispatchTouchEvent", type="touchStart", touchPoints=[point])
+        self.browser.call("Input.dispatchTouchEvent", type="touchEnd", touchPoints=[])
+
 
 class Site(http.server.SimpleHTTPRequestHandler):
     def do_GET(self):

@@ -1,7 +1,6 @@
 #!/usr/bin/env python3
 """Checks in Chromium that the canvas can be trusted. It goes by where the letters were really
 drawn, and knows nothing of how the page lays a cave out."""
-import json
 import unittest
 import zlib
 
@@ -41,8 +40,7 @@ window.requestAnimationFrame = callback => nextFrame(() => callback(0))
 class ScreenTest(BrowserTest):
     def open_cave(self, name):
         # With reduced motion, the canvas keeps still.
-        self.browser.call("Emulation.setEmulatedMedia",
-                          features=[{"name": "prefers-reduced-motion", "value": "reduce"}])
+        self.prefer_motion("reduce")
         self.browser.open_game(LETTERS)
         self.choose_cave(name)
 
@@ -69,30 +67,8 @@ class ScreenTest(BrowserTest):
         shot = self.browser.call("Page.captureScreenshot", clip=clip, optimizeForSpeed=True)
         return zlib.crc32(shot["data"].encode())
 
-    def open_maker(self):
-        self.browser.run("press('Caves'); await drawn(); choose('Make a cave'); await drawn()")
-
-    def texts(self, selector):
-        return self.browser.run(f"await drawn(); return texts('{selector}')")
-
     def letters(self):
         return self.browser.run("await drawn(); return letters()")
-
-    def draft(self):
-        return json.loads(self.browser.run("return localStorage['skylights-draft']"))
-
-    def point_at(self, point):
-        self.browser.call("Input.dispatchMouseEvent", type="mouseMoved", **point)
-
-    def click(self, point):
-        self.point_at(point)
-        for kind in ["mousePressed", "mouseReleased"]:
-            self.browser.call("Input.dispatchMouseEvent",
-                              type=kind, button="left", clickCount=1, **point)
-
-    def tap(self, point):
-        self.browser.call("Input.dispatchTouchEvent", type="touchStart", touchPoints=[point])
-        self.browser.call("Input.dispatchTouchEvent", type="touchEnd", touchPoints=[])
 
     def is_surveyed(self, letter):
         return f"pillar {letter}." in "".join(self.texts(".finding, .remark"))
@@ -121,7 +97,7 @@ class Pointer(ScreenTest):
         before = self.draft()
         self.browser.run("document.querySelector('.paint-fern input').click()")
         self.click(self.letters()["A"])
-        self.assertEqual(self.browser.run("return verdict()"), "6 tiles have no support.")
+        self.assertEqual(self.verdict(), "6 tiles have no support.")
         self.assertEqual(sum(old != new for old, new in zip(before, self.draft())), 1)
         self.assertEqual("".join(self.letters()), "ABCDEFGHI")
 
@@ -169,7 +145,7 @@ class Pointer(ScreenTest):
             for point, is_on_it in [(inside, True), (outside, False)]:
                 with self.subTest(axis=axis, step=step, is_on_it=is_on_it):
                     self.point_at({"x": 1, "y": 1})
-                    self.tap(point)
+                    self.tap_with_finger(point)
                     self.browser.run("await shown('.finding')")
                     self.assertEqual(self.is_surveyed("D"), is_on_it)
                 with self.subTest(axis=axis, step=step, is_on_it=is_on_it):
@@ -241,17 +217,16 @@ class GraphicsReset(ScreenTest):
 
         self.open_maker()
         self.click(self.letters()["A"])
-        before = self.picture(), self.browser.run("return verdict()")
+        before = self.picture(), self.verdict()
         self.reset_graphics()
         with self.subTest("the draft"):
-            self.assertEqual((self.picture(), self.browser.run("return verdict()")), before)
+            self.assertEqual((self.picture(), self.verdict()), before)
             self.assertEqual(self.texts("header :enabled")[0], "Undo")
 
     def test_whichever_canvas_is_handed_back_blank_the_picture_returns(self):
         for motion in ["reduce", "no-preference"]:
             self.launch()
-            self.browser.call("Emulation.setEmulatedMedia",
-                              features=[{"name": "prefers-reduced-motion", "value": motion}])
+            self.prefer_motion(motion)
             self.browser.open_game(LETTERS + CANVASES)
             for screen in ["game", "maker"]:
                 if screen == "maker":
