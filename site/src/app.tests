@@ -1,10 +1,37 @@
 import test_tabs { css, wait }
 import ./caves/levels
-import ./driver { click_at, color_of, goals, is_sunlit, knock_out, open_cave, open_game, point_at }
-import ./driver { press_each }
+import ./driver { cave_name, click_at, color_of, copy_link, goals, is_sunlit, knock_out }
+import ./driver { open_as_a_friend, open_cave, open_game, open_maker, point_at, press_each }
+import ./driver { verdict }
+import ./making/draft
 import ./rules/sample_caves { pillar_of, spot }
 
 with test_tabs
+
+test "README.md's first cave, and the cave that it then makes and shares, go as it says" {
+  set_time_limit(120s)
+  tab = open_game()
+  cave = levels.load(1).start.cave
+  point_at(tab, cave, cave.roosts()[0])
+  expect tab.is_visible("Roof 1 thick, over a roost. Held by pillar A, 2 tiles away.")
+  point_at(tab, cave, pillar_of(cave, 'B'))
+  expect tab.is_visible("Knock it out now, and 12 tiles fall.")
+  click_at(tab, cave, pillar_of(cave, 'B'))
+  wait(5s)
+  expect tab.is_visible("Daylight!")
+  tab.click("Next cave")
+  expect cave_name(tab) == "A Shared Load"
+
+  open_maker(tab)
+  expect verdict(tab) == "2 answers." and tab.is_checked("Bare floor")
+  click_at(tab, draft.whole_grid, pillar_of(levels.load(2).start.cave, 'B'))
+  expect verdict(tab) == "10 tiles have no support."
+  tab.click("Let them fall")
+  expect verdict(tab) == "3 answers."
+  friend = open_as_a_friend(copy_link(tab))
+  knock_out(friend, "A")
+  expect friend.is_visible("Daylight!")
+}
 
 test "the first cave is dark, but for its old skylight" {
   tab = open_game()

@@ -1,9 +1,9 @@
 import test_tabs { BrowserTab, css, wait }
 import ./caves/levels
-import ./driver { cave_name, color_at, color_of, fallen_tiles, goals, has_finished_none, is_sunlit }
-import ./driver { knock_out, layout_of, make_from, open_cave, open_game, open_maker, open_page }
-import ./driver { paint, paste_link, point_at_draft, point_away, reload, remark, saved_draft }
-import ./driver { shown_answer, verdict }
+import ./driver { cave_name, color_at, color_of, copy_link, fallen_tiles, goals, has_finished_none }
+import ./driver { is_sunlit, knock_out, layout_of, make_from, open_as_a_friend, open_cave }
+import ./driver { open_game, open_maker, paint, paste_link, point_at_draft, point_away, reload }
+import ./driver { remark, saved_draft, shown_answer, verdict }
 import ./making/sample_drafts { charted, crowded, held_by_b, opened_by_hand, scribbled, struck }
 import ./rules/cave
 import ./rules/collapse
@@ -152,16 +152,6 @@ test "later painting changes no attempt, and a link changes no draft" {
   expect cave_name(tab) == "A Shared Load" and not tab.is_visible("Back to the maker")
   open_maker(tab)
   expect saved_draft(tab)?.cave == cave.Cave.solid_rock() and tab.value("Name") == "The Prop"
-}
-
-fn copy_link(tab: BrowserTab) -> Text {
-  tab.click("Copy link")
-  wait(100ms)
-  tab.copied() else panic("nothing was copied")
-}
-
-fn open_as_a_friend(address: Str) -> BrowserTab {
-  open_page("/#{address.cut('#').1 else ""}", browser: "friend")
 }
 
 test "a copied link opens just that cave in another browser, even if nothing can be saved" {

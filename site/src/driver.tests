@@ -212,3 +212,13 @@ pub fn shown_answer(tab: BrowserTab) -> Text {
   tab.click("Show answer")
   tab.texts(css(".answer")).join("")
 }
+
+pub fn copy_link(tab: BrowserTab) -> Text {
+  tab.click("Copy link")
+  wait(100ms)
+  tab.copied() else panic("nothing was copied")
+}
+
+pub fn open_as_a_friend(address: Str) -> BrowserTab {
+  open_page("/#{address.cut('#').1 else ""}", browser: "friend")
+}

@@ -2,11 +2,11 @@
 import browser
 import ./aim
 import ./double_press
+import ./drawing/marks
+import ./drawing/surface { Scenery, Surface }
 import ./editor
 import ./layout { Point }
 import ./maker
-import ./drawing/marks
-import ./drawing/surface { Scenery, Surface }
 import ./rules/grid { Spot }
 import ./tile_canvas { TileCanvas, measure }
 
