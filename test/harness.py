@@ -34,9 +34,10 @@ const verdict = async () => {
 }
 """
 
-# These give a canvas a GPU to lose, which is drawn in software.
+# These give a canvas a GPU to lose, which is drawn in software. The last turns multisampling off,
+# since with it a picture is rounded differently whenever a busy GPU draws it in two passes.
 GPU_FLAGS = ["--enable-gpu", "--use-angle=swiftshader", "--enable-unsafe-swiftshader",
-             "--ignore-gpu-blocklist", "--enable-gpu-rasterization"]
+             "--ignore-gpu-blocklist", "--enable-gpu-rasterization", "--msaa_is_slow"]
 
 
 class Browser:
